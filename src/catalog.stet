@@ -1,0 +1,19 @@
+// The routes for what the master enters.
+import server/http { Request, Response }
+import server/verbs { Verbs }
+import ./accounts { Master }
+import ./state { database }
+import ./units { Name }
+import ./ware { Ware }
+
+pub fn add_routes(edit router: http.Router<Text>) {
+  // allow(mass-assignment): the master sets every one of a ware's limits.
+  router.write("PUT /wares/:name", put_ware)
+}
+
+fn put_ware(master: Master, request: Request, name: Name, ware: Ware) -> Response {
+  database.write(request, master, (state, _) => {
+    state.wares.put(name, ware)
+    http.json_of(200, ware)
+  })
+}

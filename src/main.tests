@@ -1,0 +1,36 @@
+// These tests run the real server on a simulated network, disk and clock.
+import server/scenarios { TestClient, anonymous, as_user }
+
+with scenarios
+
+fn with_server(scene: fn()) {
+  scenarios.run(main, settings: ["MASTER_NAME=mara", "MASTER_PASSWORD=mara password"], scene)
+}
+
+fn signed_in(path: Str, name: Str) -> TestClient {
+  as_user(name).with_login(anonymous().post(path, "name={name}&password={name}+password", :form))
+}
+
+fn master() -> TestClient { signed_in("/login", "mara") }
+
+const tile = """
+  \{"max_rate":120,"max_temperature":1070,"open_below":100,
+   "slow_zones":[\{"from":0,"to":200,"max_rate":60},\{"from":540,"to":600,"max_rate":70}]}
+  """
+
+test "only the master enters a ware's limits" {
+  with_server(() => {
+    expect master().put("/wares/tile", tile).int_at("slow_zones.0.max_rate") == 60
+    expect signed_in("/join", "eve").put("/wares/tile", tile).status() == 403
+    expect anonymous().put("/wares/tile", tile).status() == 401
+  })
+}
+
+test "limits that make no sense are refused" {
+  with_server(() => {
+    mara = master()
+    for (good, bad) in [(":120", ":0"), (":540", ":600"), (":100", ":1070"), (":1070", ":10700")] {
+      expect mara.put("/wares/tile", tile.replace(good, bad)).status() == 400
+    }
+  })
+}

@@ -1,0 +1,26 @@
+// These tests break each rule in `State.rules` on purpose. The routes never do, so nothing else
+// would notice if a rule were weakened or removed.
+
+const tile = Ware { max_rate: 100, max_temperature: 1060, open_below: 100 }
+
+// Returns whether the rules let someone with this role make the edit.
+fn is_allowed(role: Int, make_edit: fn(edit State)) -> Bool {
+  var before = State {}
+  before.wares.put("tile", tile)
+  var after = copy before, tx = saved_state.fake_tx("ann", Moment.epoch(), role)
+  make_edit(edit after)
+  saved_state.run_rules(before, after, edit tx)
+  tx.broken_rule is none
+}
+
+test "only a master changes the limits" {
+  role = each(0..=master_role)
+  is_master = role == master_role
+  expect is_allowed(role, state => state.wares.put("bowl", tile)) == is_master
+  expect is_allowed(role, state => state.wares.remove("tile")) == is_master
+}
+
+test "the catalog has a limited size" {
+  expect is_allowed(master_role, state => for i in 1..500 { state.wares.put("{i}", tile) })
+  expect not is_allowed(master_role, state => for i in 1..501 { state.wares.put("{i}", tile) })
+}

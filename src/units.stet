@@ -1,0 +1,12 @@
+// The quantities that the whole program shares.
+
+// No pottery kiln gets this hot, so a higher number is a slip of the hand.
+pub const max_celsius = 2_000
+
+pub type Celsius = Int where -50 <= it <= max_celsius
+
+// Degrees Celsius an hour.
+pub type Rate = Int where 1 <= it <= 2_000
+
+// What the master calls a kind of ware, a glaze or a kiln. It has to fit in a path.
+pub type Name = Text where 1 <= it.char_count() <= 60 and not it.is_blank() and not it.has('/')
