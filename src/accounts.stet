@@ -1,16 +1,25 @@
-// Signing up and logging in. A new account can do nothing in the workshop.
+// Signing up, logging in and joining the crew. A new account can do nothing in the workshop until a
+// master takes it on as an apprentice.
+import error
 import server/http { Anyone, NoLimit, Request, Response, SignedIn }
 import server/members
 import server/verbs { Verbs }
 import ./state { database }
 
+const outsider_role = 0
+pub const apprentice_role = 1
 pub const master_role = 2
+
+// The caller of a route that's for apprentices and masters.
+pub type Crew = verbs.HasRole<Text, apprentice_role>
 
 // The caller of a route that's only for masters.
 pub type Master = http.Staff<Text>
 
 pub fn add_routes(edit router: http.Router<Text>) {
   router.write("POST /logout", log_out)
+  router.write("PUT /apprentices/:name", take_on)
+  router.write("DELETE /apprentices/:name", dismiss)
 
   // These hash a password, so they get a longer time limit.
   router.with(members.slow, group => {
@@ -30,4 +39,21 @@ fn log_in(_: Anyone<NoLimit>, request: Request) -> Response {
 
 fn log_out(caller: SignedIn<Text>, request: Request) -> Response {
   members.log_out(request, caller, database)
+}
+
+fn take_on(master: Master, request: Request, name: Str) -> Response {
+  set_role(master, request, name, apprentice_role)
+}
+
+fn dismiss(master: Master, request: Request, name: Str) -> Response {
+  set_role(master, request, name, outsider_role)
+}
+
+// The library refuses to change the role of a master, so the workshop always has one.
+fn set_role(master: Master, request: Request, name: Str, role: Int) -> Response {
+  database.write(request, master, (_, tx) => {
+    member = error.found(tx.members.by_name(name))
+    members.set_role(edit tx, member.id, role, members.as_staff(master), database)
+    http.empty(204)
+  })
 }

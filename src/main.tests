@@ -13,6 +13,12 @@ fn signed_in(path: Str, name: Str) -> TestClient {
 
 fn master() -> TestClient { signed_in("/login", "mara") }
 
+fn apprentice(name: Str) -> TestClient {
+  client = signed_in("/join", name)
+  expect master().put("/apprentices/{name}", "").status() == 204
+  client
+}
+
 const tile = """
   \{"max_rate":120,"max_temperature":1070,"open_below":100,
    "slow_zones":[\{"from":0,"to":200,"max_rate":60},\{"from":540,"to":600,"max_rate":70}]}
@@ -22,6 +28,7 @@ test "only the master enters a ware's limits" {
   with_server(() => {
     expect master().put("/wares/tile", tile).int_at("slow_zones.0.max_rate") == 60
     expect signed_in("/join", "eve").put("/wares/tile", tile).status() == 403
+    expect apprentice("ann").put("/wares/tile", tile).status() == 403
     expect anonymous().put("/wares/tile", tile).status() == 401
   })
 }
@@ -32,5 +39,22 @@ test "limits that make no sense are refused" {
     for (good, bad) in [(":120", ":0"), (":540", ":600"), (":100", ":1070"), (":1070", ":10700")] {
       expect mara.put("/wares/tile", tile.replace(good, bad)).status() == 400
     }
+  })
+}
+
+test "an account sees the workshop only while it's in the crew" {
+  with_server(() => {
+    (mara, ann) = (master(), signed_in("/join", "ann"))
+    expect mara.put("/wares/tile", tile).status() == 200
+    expect ann.get("/wares").status() == 403
+    expect ann.put("/apprentices/ann", "").status() == 403
+
+    expect mara.put("/apprentices/ann", "").status() == 204
+    expect ann.get("/wares").int_at("tile.max_rate") == 120
+
+    expect mara.delete("/apprentices/ann").status() == 204
+    expect ann.get("/wares").status() == 403
+    expect mara.delete("/apprentices/mara").status() == 403
+    expect mara.put("/apprentices/nobody", "").status() == 404
   })
 }
