@@ -2,6 +2,7 @@
 import server/http { Request, Response }
 import server/verbs { Verbs }
 import ./accounts { Crew, Master }
+import ./glaze { Glaze }
 import ./state { database }
 import ./units { Name }
 import ./ware { Ware }
@@ -11,6 +12,11 @@ pub fn add_routes(edit router: http.Router<Text>) {
 
   // allow(mass-assignment): the master sets every one of a ware's limits.
   router.write("PUT /wares/:name", put_ware)
+
+  router.read("GET /glazes", list_glazes)
+
+  // allow(mass-assignment): the master sets all of a glaze.
+  router.write("PUT /glazes/:name", put_glaze)
 }
 
 fn list_wares(_: Crew, request: Request) -> Map<Text, Ware> {
@@ -21,5 +27,16 @@ fn put_ware(master: Master, request: Request, name: Name, ware: Ware) -> Respons
   database.write(request, master, (state, _) => {
     state.wares.put(name, ware)
     http.json_of(200, ware)
+  })
+}
+
+fn list_glazes(_: Crew, request: Request) -> Map<Text, Glaze> {
+  database.read(request, state => state.glazes.all().to_map())
+}
+
+fn put_glaze(master: Master, request: Request, name: Name, glaze: Glaze) -> Response {
+  database.write(request, master, (state, _) => {
+    state.glazes.put(name, glaze)
+    http.json_of(200, glaze)
   })
 }

@@ -1,5 +1,7 @@
 // These tests run the real server on a simulated network, disk and clock.
+import json
 import server/scenarios { TestClient, anonymous, as_user }
+import ./samples
 
 with scenarios
 
@@ -19,10 +21,8 @@ fn apprentice(name: Str) -> TestClient {
   client
 }
 
-const tile = """
-  \{"max_rate":120,"max_temperature":1070,"open_below":100,
-   "slow_zones":[\{"from":0,"to":200,"max_rate":60},\{"from":540,"to":600,"max_rate":70}]}
-  """
+const tile = json.encode(samples.tile)
+const majolica = json.encode(samples.majolica)
 
 test "only the master enters a ware's limits" {
   with_server(() => {
@@ -56,5 +56,18 @@ test "an account sees the workshop only while it's in the crew" {
     expect ann.get("/wares").status() == 403
     expect mara.delete("/apprentices/mara").status() == 403
     expect mara.put("/apprentices/nobody", "").status() == 404
+  })
+}
+
+test "a glaze's table has to be in order, and to cover its peak" {
+  with_server(() => {
+    mara = master()
+    expect mara.put("/glazes/white", majolica).status() == 200
+    expect mara.get("/glazes").int_at("white.maturing.size") == 4
+
+    expect mara.put("/glazes/white", `{"maturing":[],"peak":1000}`).status() == 400
+    for (good, bad) in [(":960", ":1000"), (":180", ":1800"), (`"peak":1040`, `"peak":1081`)] {
+      expect mara.put("/glazes/white", majolica.replace(good, bad)).status() == 400
+    }
   })
 }

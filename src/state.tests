@@ -1,7 +1,6 @@
 // These tests break each rule in `State.rules` on purpose. The routes never do, so nothing else
 // would notice if a rule were weakened or removed.
-
-const tile = Ware { max_rate: 100, max_temperature: 1060, open_below: 100 }
+import ./samples { majolica, tile }
 
 // Returns whether the rules let someone with this role make the edit.
 fn is_allowed(role: Int, make_edit: fn(edit State)) -> Bool {
@@ -18,6 +17,7 @@ test "only a master changes the limits" {
   is_master = role == master_role
   expect is_allowed(role, state => state.wares.put("bowl", tile)) == is_master
   expect is_allowed(role, state => state.wares.remove("tile")) == is_master
+  expect is_allowed(role, state => state.glazes.put("white", majolica)) == is_master
 }
 
 test "the catalog has a limited size" {

@@ -1,0 +1,23 @@
+// Wares and glazes that several modules' tests share.
+import ./glaze { Glaze, Hold }
+import ./ware { SlowZone, Ware }
+
+pub const tile = Ware {
+  max_rate: 120,
+  slow_zones: [
+    SlowZone { from: 0, to: 200, max_rate: 60 },
+    SlowZone { from: 540, to: 600, max_rate: 70 },
+  ],
+  max_temperature: 1070,
+  open_below: 100,
+}
+
+pub const majolica = Glaze {
+  maturing: [
+    Hold { temperature: 960, minutes: 600 },
+    Hold { temperature: 1000, minutes: 180 },
+    Hold { temperature: 1040, minutes: 60 },
+    Hold { temperature: 1080, minutes: 20 },
+  ],
+  peak: 1040,
+}
