@@ -41,7 +41,7 @@ fn Hold.speed(self) -> Int { mature.ceil_div(@minutes * 60) }
 
 // The heat work that a second at this temperature adds. It's nothing below the table, follows a
 // straight line between two rows, and stays at the last row's above it.
-pub fn Glaze.speed_at(self, temperature: Celsius) -> Int {
+pub fn Glaze.speed_at(self, temperature: Int) -> Int {
   row = @maturing.find_last_where(hold => hold.temperature <= temperature) else return 0
   below = @maturing[row]
   above = @maturing.get(row + 1) else return below.speed()
@@ -50,7 +50,7 @@ pub fn Glaze.speed_at(self, temperature: Celsius) -> Int {
 }
 
 // The heat work of a steady climb or fall from one temperature to another.
-pub fn Glaze.work(self, from: Celsius, to: Celsius, seconds: Int) -> Int {
+pub fn Glaze.work(self, from: Int, to: Int, seconds: Int) -> Int {
   (low, high) = (min(from, to), max(from, to))
   if low == high { return @speed_at(low) * seconds }
 
@@ -65,4 +65,11 @@ pub fn Glaze.work(self, from: Celsius, to: Celsius, seconds: Int) -> Int {
   }
 
   twice_area / (2 * (high - low)) * seconds
+}
+
+// How long it takes to add this much heat work, or none if the temperature is too low to add any.
+pub fn Glaze.minutes_for(self, work: Int, temperature: Int) -> Int? {
+  if work <= 0 { return 0 }
+  speed = @speed_at(temperature)
+  if speed == 0 { none } else { work.ceil_div(speed * 60) }
 }

@@ -12,6 +12,8 @@ pub const tile = Ware {
   open_below: 100,
 }
 
+pub const bowl = Ware { max_rate: 100, max_temperature: 1100, open_below: 150 }
+
 pub const majolica = Glaze {
   maturing: [
     Hold { temperature: 960, minutes: 600 },

@@ -8,5 +8,16 @@ pub type Celsius = Int where -50 <= it <= max_celsius
 // Degrees Celsius an hour.
 pub type Rate = Int where 1 <= it <= 2_000
 
+// Something that's known for the top of the kiln and for the bottom.
+pub data Levels<T> { top: T, bottom: T }
+
+pub fn Levels.high<T: Ordered + Copy>(self) -> T {
+  if @top < @bottom { @bottom } else { @top }
+}
+
+pub fn Levels.low<T: Ordered + Copy>(self) -> T {
+  if @top < @bottom { @top } else { @bottom }
+}
+
 // What the master calls a kind of ware, a glaze or a kiln. It has to fit in a path.
 pub type Name = Text where 1 <= it.char_count() <= 60 and not it.is_blank() and not it.has('/')

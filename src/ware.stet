@@ -17,3 +17,38 @@ pub data Ware {
 } where open_below < max_temperature, "open_below must be less than max_temperature"
 
 pub Ware is Json
+
+// One entry for each kind of ware that's in the kiln.
+pub type Load = List<Ware> where 1 <= it.size <= 20
+
+// Whether every piece may climb at this rate through the degree that starts at `temperature`.
+pub spec fn can_take(load: [Ware], rate: Int, temperature: Int) -> Bool {
+  every ware in load {
+    rate <= ware.max_rate and every zone in ware.slow_zones {
+      if zone.from <= temperature < zone.to { rate <= zone.max_rate }
+    }
+  }
+}
+
+// The fastest that the whole load may climb, if its pieces may be anywhere from `low` up to `high`.
+pub fn safe_rate(load: Load, low: Int, high: Int) -> Rate {
+  claim every temperature in low..high { can_take(load, result, temperature) }
+
+  var rate = load[0].max_rate
+  for ware in load { rate = min(rate, ware.rate_limit(low, high)) }
+  rate
+}
+
+fn Ware.rate_limit(self, low: Int, high: Int) -> Rate {
+  claim result <= @max_rate
+  claim every zone in @slow_zones {
+    if zone.from < high and low < zone.to { result <= zone.max_rate }
+  }
+
+  var rate = @max_rate
+  for zone in @slow_zones {
+    if zone.from < high and low < zone.to { rate = min(rate, zone.max_rate) }
+  }
+
+  rate
+}

@@ -1,0 +1,89 @@
+// Plans the rest of a firing. A plan starts from where the kiln is, and knows nothing of where it
+// should have been by now, so a delay can only make the firing longer.
+import json { Json }
+import ./glaze { Glaze, mature }
+import ./units { Celsius, Levels, Rate }
+import ./ware { Load, can_take, safe_rate }
+
+// A steady climb of the hotter level.
+pub data Leg { from: Celsius, to: Celsius, rate: Rate, minutes: Int }
+
+pub data Schedule { legs: List<Leg>, soak_minutes: Int }
+pub Schedule is Json
+
+pub fn Schedule.minutes(self) -> Int { @legs.sum(leg => leg.minutes) + @soak_minutes }
+
+// Whether the leg is slow enough for the hotter level, for one that's `spread` degrees cooler and
+// for everything in between, and is given the time that its rate needs.
+pub spec fn is_gentle(leg: Leg, load: Load, spread: Int) -> Bool {
+  leg.from < leg.to
+    and (leg.to - leg.from) * 60 <= leg.rate * leg.minutes
+    and every temperature in (leg.from - spread)..leg.to { can_take(load, leg.rate, temperature) }
+}
+
+// `work` is the heat work so far at each level.
+pub fn plan(load: Load, glaze: Glaze, now: Levels<Celsius>, work: Levels<Int>) -> Schedule {
+  claim every leg in result.legs { is_gentle(leg, load, now.high() - now.low()) }
+
+  spread = now.high() - now.low()
+  legs = climb(load, now.high(), glaze.peak, spread)
+  Schedule { soak_minutes: soak_minutes(glaze, legs, spread, work), legs }
+}
+
+fn climb(load: Load, start: Celsius, peak: Celsius, spread: Int) -> List<Leg> {
+  require spread >= 0
+  claim every leg in result { is_gentle(leg, load, spread) }
+
+  // The legs go from the start to the peak, and skip no degree.
+  claim result.is_empty() == (start >= peak)
+  claim if start < peak {
+    result[0].from == start and result[result.size - 1].to == peak
+  }
+
+  claim every i in 1..result.size { result[i].from == result[i - 1].to }
+
+  var legs = List<Leg>(), from = start
+  while from < peak {
+    to = end_of_leg(load, from, peak, spread)
+    rate = safe_rate(load, from - spread, to)
+    legs.push(Leg { from, to, rate, minutes: ((to - from) * 60).ceil_div(rate) })
+    from = to
+  }
+
+  legs
+}
+
+// The next temperature at which the safe rate changes.
+fn end_of_leg(load: Load, from: Celsius, peak: Celsius, spread: Int) -> Celsius {
+  require from < peak
+  claim from < result <= peak
+
+  first_rate = safe_rate(load, from - spread, from + 1)
+  var end = peak
+  for ware in load {
+    for zone in ware.slow_zones {
+      // The hotter level enters a zone first, and the cooler one leaves it last.
+      for edge in [Int(zone.from), zone.to + spread] {
+        if from < edge < end and safe_rate(load, edge - spread, edge + 1) != first_rate {
+          end = edge
+        }
+      }
+    }
+  }
+
+  end
+}
+
+// The soak ends when the cooler level is mature, or sooner if the hotter would be overfired.
+fn soak_minutes(glaze: Glaze, legs: [Leg], spread: Int, work: Levels<Int>) -> Int {
+  var cooler = work.low(), hotter = work.high()
+  for leg in legs {
+    cooler += glaze.work(leg.from - spread, leg.to - spread, leg.minutes * 60)
+    hotter += glaze.work(leg.from, leg.to, leg.minutes * 60)
+  }
+
+  until_overfired = glaze.minutes_for(glaze.overfired() - hotter, glaze.peak)
+    else panic("a glaze's peak is within its table")
+  until_mature = glaze.minutes_for(mature - cooler, glaze.peak - spread) else return until_overfired
+  min(until_mature, until_overfired)
+}
