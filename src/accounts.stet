@@ -3,6 +3,7 @@
 import error
 import server/http { Anyone, NoLimit, Request, Response, SignedIn }
 import server/members
+import server/saved_state { Tx }
 import server/verbs { Verbs }
 import ./state { database }
 
@@ -15,6 +16,12 @@ pub type Crew = verbs.HasRole<Text, apprentice_role>
 
 // The caller of a route that's only for masters.
 pub type Master = http.Staff<Text>
+
+// The name of the member who is making this change. Names are unique and never change, so they're
+// what a firing records.
+pub fn name_in(tx: Tx) -> Text {
+  tx.members.get(tx.user_id)?.name else panic("the change has a signed-in caller")
+}
 
 pub fn add_routes(edit router: http.Router<Text>) {
   router.write("POST /logout", log_out)

@@ -1,5 +1,6 @@
 // These tests run the real server on a simulated network, disk and clock.
 import json
+import tasks
 import server/scenarios { TestClient, anonymous, as_user }
 import ./samples
 
@@ -23,6 +24,22 @@ fn apprentice(name: Str) -> TestClient {
 
 const tile = json.encode(samples.tile)
 const majolica = json.encode(samples.majolica)
+const electric = json.encode(samples.electric)
+const tile_firing = `{"kiln":"big","wares":["tile"],"glaze":"white"}`
+
+// Enters a ware, a glaze and a kiln, and returns the master.
+fn stock_workshop() -> TestClient {
+  mara = master()
+  expect mara.put("/wares/tile", tile).status() == 200
+  expect mara.put("/glazes/white", majolica).status() == 200
+  expect mara.put("/kilns/big", electric).status() == 200
+  mara
+}
+
+// Returns the firing's path.
+fn start_firing(keeper: TestClient) -> Text {
+  "/firings/{keeper.post("/firings", tile_firing).text_at("id")}"
+}
 
 test "only the master enters a ware's limits" {
   with_server(() => {
@@ -69,5 +86,45 @@ test "a glaze's table has to be in order, and to cover its peak" {
     for (good, bad) in [(":960", ":1000"), (":180", ":1800"), (`"peak":1040`, `"peak":1081`)] {
       expect mara.put("/glazes/white", majolica.replace(good, bad)).status() == 400
     }
+  })
+}
+
+test "whoever starts a firing keeps it, and the newest is listed first" {
+  with_server(() => {
+    (mara, ann) = (stock_workshop(), apprentice("ann"))
+    firing = start_firing(ann)
+    expect mara.get(firing).text_at("keeper") == "ann"
+    expect mara.get(firing).int_at("setup.glaze.peak") == 1040
+    expect mara.put("/kilns/big", electric).text_at("error") == "kiln_busy"
+
+    expect mara.put("/kilns/small", electric).status() == 200
+    expect mara.post("/firings", tile_firing.replace("big", "small")).status() == 201
+    first_page = ann.get("/firings?limit=1")
+    expect first_page.text_at("firings.0.kiln") == "small"
+    expect ann.get("/firings?from={first_page.text_at("next")}").text_at("firings.0.kiln") == "big"
+  })
+}
+
+test "a load that can't be fired safely isn't started" {
+  with_server(() => {
+    mara = stock_workshop()
+    expect mara.post("/firings", tile_firing.replace("tile", "vase")).status() == 400
+    expect mara.post("/firings", tile_firing.replace(`"tile"`, "")).status() == 400
+
+    expect mara.put("/kilns/big", electric.replace(`step":20`, `step":61`)).status() == 200
+    expect mara.post("/firings", tile_firing).text_at("error") == "dial_too_coarse"
+    expect mara.put("/wares/tile", tile.replace("1070", "1040")).status() == 200
+    expect mara.post("/firings", tile_firing).text_at("error") == "peak_too_hot"
+  })
+}
+
+test "when two people start the same kiln, only one succeeds" {
+  with_server(() => {
+    crew = [stock_workshop(), apprentice("ann")]
+    statuses = simulate(
+      only: [],
+      () => tasks.map_index(2, i => crew[i].post("/firings", tile_firing).status()),
+    )
+    expect statuses.sorted() == [201, 409]
   })
 }

@@ -1,5 +1,6 @@
-// Wares and glazes that several modules' tests share.
+// What several modules' tests share.
 import ./glaze { Glaze, Hold }
+import ./kiln { Kiln }
 import ./ware { SlowZone, Ware }
 
 pub const tile = Ware {
@@ -23,3 +24,5 @@ pub const majolica = Glaze {
   ],
   peak: 1040,
 }
+
+pub const electric = Kiln { dial_steps: 20, rate_per_step: 20, lag_minutes: 10 }

@@ -1,6 +1,6 @@
 // These tests break each rule in `State.rules` on purpose. The routes never do, so nothing else
 // would notice if a rule were weakened or removed.
-import ./samples { majolica, tile }
+import ./samples { electric, majolica, tile }
 
 // Returns whether the rules let someone with this role make the edit.
 fn is_allowed(role: Int, make_edit: fn(edit State)) -> Bool {
@@ -18,6 +18,7 @@ test "only a master changes the limits" {
   expect is_allowed(role, state => state.wares.put("bowl", tile)) == is_master
   expect is_allowed(role, state => state.wares.remove("tile")) == is_master
   expect is_allowed(role, state => state.glazes.put("white", majolica)) == is_master
+  expect is_allowed(role, state => state.kilns.put("big", electric)) == is_master
 }
 
 test "the catalog has a limited size" {

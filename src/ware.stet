@@ -52,3 +52,11 @@ fn Ware.rate_limit(self, low: Int, high: Int) -> Rate {
 
   rate
 }
+
+// The temperature at which the first piece is spoiled.
+pub fn max_temperature(load: Load) -> Celsius {
+  claim every ware in load { result <= ware.max_temperature }
+  claim any ware in load { result == ware.max_temperature }
+
+  load.map(ware => ware.max_temperature).min() else panic("a load isn't empty")
+}

@@ -1,0 +1,14 @@
+// How a kiln answers its dial.
+import json { Json }
+import ./units { Rate }
+
+pub const max_dial_steps = 100
+pub const max_lag_minutes = 90
+
+pub type DialSteps = Int where 1 <= it <= max_dial_steps
+pub type LagMinutes = Int where 1 <= it <= max_lag_minutes
+
+// The dial goes from 0 to `dial_steps`. Each step adds about `rate_per_step` to the climb, which
+// shows in the readings `lag_minutes` after the turn.
+pub data Kiln { dial_steps: DialSteps, rate_per_step: Rate, lag_minutes: LagMinutes }
+pub Kiln is Json

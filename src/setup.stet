@@ -1,0 +1,17 @@
+// All that the advice for a firing depends on, apart from its log.
+import json { Json }
+import ./glaze { Glaze }
+import ./kiln { Kiln }
+import ./ware { Load }
+
+pub data Setup { load: Load, glaze: Glaze, kiln: Kiln }
+pub Setup is Json
+
+// Why a load can't be fired with this glaze in this kiln.
+pub type Mismatch = peak_too_hot | dial_too_coarse
+
+pub fn Setup.mismatch(self) -> Mismatch? {
+  if @glaze.peak >= ware.max_temperature(@load) { return :peak_too_hot }
+  if @kiln.rate_per_step > ware.safe_rate(@load, 0, max(@glaze.peak, 1)) { return :dial_too_coarse }
+  none
+}
