@@ -1,7 +1,7 @@
 // These tests run the real server on a simulated network, disk and clock.
 import json
 import tasks
-import server/scenarios { TestClient, anonymous, as_user }
+import server/scenarios { Reply, TestClient, anonymous, as_user }
 import ./samples
 
 with scenarios
@@ -39,6 +39,14 @@ fn stock_workshop() -> TestClient {
 // Returns the firing's path.
 fn start_firing(keeper: TestClient) -> Text {
   "/firings/{keeper.post("/firings", tile_firing).text_at("id")}"
+}
+
+fn report(client: TestClient, firing: Str, top: Int, bottom: Int) -> Reply {
+  client.post("{firing}/readings", json.object().put("top", top).put("bottom", bottom).finish())
+}
+
+fn turn(client: TestClient, firing: Str, setting: Int) -> Reply {
+  client.post("{firing}/dial", json.object().put("setting", setting).finish())
 }
 
 test "only the master enters a ware's limits" {
@@ -126,5 +134,61 @@ test "when two people start the same kiln, only one succeeds" {
       () => tasks.map_index(2, i => crew[i].post("/firings", tile_firing).status()),
     )
     expect statuses.sorted() == [201, 409]
+  })
+}
+
+test "the log says who reported what" {
+  with_server(() => {
+    (mara, ann) = (stock_workshop(), apprentice("ann"))
+    firing = start_firing(ann)
+    expect report(ann, firing, 21, 19).int_at("number") == 1
+    expect turn(ann, firing, 2).status() == 201
+    expect mara.post("{firing}/shut-off", "").status() == 201
+
+    expect turn(ann, firing, 21).status() == 400
+    expect report(ann, firing, 2001, 19).status() == 400
+    expect ann.post("{firing}/readings", `{"top":21}`).status() == 400
+    expect report(ann, "/firings/other", 21, 19).status() == 404
+
+    log = ann.get("{firing}/log")
+    expect log.int_at("entries.size") == 3
+    expect log.json_at("entries.0.event") == `{"type":"reading","top":21,"bottom":19}`
+    expect log.text_at("entries.2.by") == "mara"
+  })
+}
+
+test "a wrong reading is struck out by its author or whoever is in charge, and stays in the log" {
+  with_server(() => {
+    (_, ann, bo) = (stock_workshop(), apprentice("ann"), apprentice("bo"))
+    firing = start_firing(ann)
+    for reporter in [ann, bo, bo] { expect report(reporter, firing, 210, 19).status() == 201 }
+
+    expect bo.delete("{firing}/readings/1").status() == 403
+    expect bo.delete("{firing}/readings/2").status() == 204
+    expect ann.delete("{firing}/readings/3").status() == 204
+    expect ann.delete("{firing}/readings/3").status() == 404
+    expect ann.get("{firing}/log").text_at("entries.2.event.struck_by") == "ann"
+  })
+}
+
+test "whatever fails, an acknowledged reading is kept and a retry doesn't log it twice" {
+  with_server(() => {
+    mara = stock_workshop()
+    firing = start_firing(mara)
+    clients = [0, 1, 2].map(i => mara.with_header("idempotency-key", "key-{i}"))
+    replies = simulate(() => tasks.map_index(3, i => report(clients[i], firing, 100 + i, 90)))
+
+    log = mara.get("{firing}/log")
+    for i, reply in replies {
+      if reply.end is :status(201) {
+        expect log.int_at("entries.{reply.int_at("number") - 1}.event.top") == 100 + i
+      }
+    }
+
+    for i in 0..3 {
+      expect report(clients[i], firing, 100 + i, 90).status() == 201
+    }
+
+    expect mara.get("{firing}/log").int_at("entries.size") == 3
   })
 }

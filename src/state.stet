@@ -1,15 +1,20 @@
 // The stored data, and the rules that every change to it has to pass.
+import error
 import server/saved_state { Tx }
 import server/store
 import ./accounts { master_role }
 import ./glaze { Glaze }
 import ./kiln { Kiln }
+import ./logbook { Entry, Event }
 import ./setup { Setup }
 import ./units { Name }
 import ./ware { Ware }
 
 // A generous size for each of the master's lists.
 const max_catalog_size = 500
+
+// That's a reading every minute for over three days.
+pub const max_log_size = 5_000
 
 pub type WareNames = List<Name> where 1 <= it.size <= 20
 
@@ -27,6 +32,12 @@ pub data Firing {
   status: Status = :under_way,
 }
 
+pub fn Firing.check_in_charge(self, tx: Tx) {
+  if tx.role < master_role and accounts.name_in(tx) != @keeper {
+    fail error.forbidden("only the firing's keeper or a master may do that", code: "not_keeper")
+  }
+}
+
 pub data FiringIndexes { busy_kiln: store.Index<Text> }
 
 pub FiringIndexes is store.Indexes<Text, Firing> {
@@ -40,6 +51,7 @@ pub type State {
   pub glazes: store.Table<Text, Glaze> = store.Table(),
   pub kilns: store.Table<Text, Kiln> = store.Table(),
   pub firings: store.Table<Text, Firing, store.InMemory, FiringIndexes> = store.Table(),
+  pub log: store.Table<(Text, Int), Entry> = store.Table(),  // by firing, and numbered from 1
 }
 
 pub State is store.Tables
@@ -48,18 +60,52 @@ pub const database = saved_state.Database<State>.new()
 
 pub fn State.is_busy(self, kiln: Str) -> Bool { @firings.count_by(it => it.busy_kiln, kiln) > 0 }
 
+pub fn State.firing_under_way(self, id: Str) -> Firing {
+  firing = error.found(@firings.get(id))
+  if firing.status is not :under_way { fail error.conflict("that firing is over", code: "over") }
+  firing
+}
+
+// Adds an entry to a firing's log, and returns its number.
+pub fn State.append(edit self, tx: Tx, id: Str, event: Event) -> Int {
+  _ = @firing_under_way(id)
+  size = @log.count_under(id)
+
+  // The last place is kept for shutting off.
+  room = if event is :shut_off { max_log_size } else { max_log_size - 1 }
+  if size >= room {
+    fail error.conflict("this firing's log is full", code: "log_full")
+  }
+
+  @log.insert((id, size + 1), Entry { at: tx.now, by: accounts.name_in(tx), event })
+  size + 1
+}
+
+fn is_struck_out(before: Entry, after: Entry) -> Bool {
+  before.event is :reading(reading)
+    and after.event is :struck(struck)
+    and (after.at, after.by, struck.reading) == (before.at, before.by, reading)
+}
+
 pub State is saved_state.Stored {
   keeps_members = true
 
   fn rules(before: State, after: State, edit tx: Tx) {
     // A new table won't compile until it's listed here.
-    State { wares, glazes, kilns, firings: _ } = after
+    State { wares, glazes, kilns, firings: _, log } = after
 
     is_master = tx.role >= master_role
     only_master = wares.all_changes(before.wares, (_, _, _) => is_master)
       and glazes.all_changes(before.glazes, (_, _, _) => is_master)
       and kilns.all_changes(before.kilns, (_, _, _) => is_master)
     tx.guard_rule("only a master changes the limits", only_master)
+
+    log_stands = log.all_changes(before.log, (_, old_entry, new_entry) => {
+      earlier = old_entry else return true
+      new_entry is some(later) and is_struck_out(earlier, later)
+    })
+
+    tx.guard_rule("the log only grows, though a reading can be struck out", log_stands)
 
     tx.guard_rule(
       "the catalog has a limited size",

@@ -1,11 +1,17 @@
 // These tests break each rule in `State.rules` on purpose. The routes never do, so nothing else
 // would notice if a rule were weakened or removed.
+import ./logbook { Reading, Struck }
 import ./samples { electric, majolica, tile }
+
+const reading = Reading { top: 20, bottom: 21 }
+
+fn entry(event: Event) -> Entry { Entry { at: Moment.epoch(), by: "ann", event } }
 
 // Returns whether the rules let someone with this role make the edit.
 fn is_allowed(role: Int, make_edit: fn(edit State)) -> Bool {
   var before = State {}
   before.wares.put("tile", tile)
+  before.log.put(("first", 1), entry(:reading(reading)))
   var after = copy before, tx = saved_state.fake_tx("ann", Moment.epoch(), role)
   make_edit(edit after)
   saved_state.run_rules(before, after, edit tx)
@@ -24,4 +30,14 @@ test "only a master changes the limits" {
 test "the catalog has a limited size" {
   expect is_allowed(master_role, state => for i in 1..500 { state.wares.put("{i}", tile) })
   expect not is_allowed(master_role, state => for i in 1..501 { state.wares.put("{i}", tile) })
+}
+
+test "the log only grows, though a reading can be struck out" {
+  struck = Struck { reading, struck_by: "bo" }
+  altered = Struck { ..struck, reading: Reading { top: 0, bottom: 0 } }
+  expect is_allowed(master_role, state => state.log.put(("first", 2), entry(:shut_off)))
+  expect is_allowed(master_role, state => state.log.put(("first", 1), entry(:struck(struck))))
+  expect not is_allowed(master_role, state => state.log.put(("first", 1), entry(:struck(altered))))
+  expect not is_allowed(master_role, state => state.log.put(("first", 1), entry(:shut_off)))
+  expect not is_allowed(master_role, state => state.log.remove(("first", 1)))
 }

@@ -1,0 +1,75 @@
+// The routes for a firing's log. Anyone in the crew may report, and not only the keeper, because
+// the advice is safest when it knows all that was seen and done.
+import error
+import json { Json }
+import server/http { Created, Reply, Request, Response }
+import server/saved_state { Tx }
+import server/verbs { Verbs }
+import ./accounts { Crew }
+import ./logbook { Event, Setting, Struck, Turn }
+import ./state { State, database }
+import ./units { Celsius, Levels }
+
+pub fn add_routes(edit router: http.Router<Text>) {
+  router.write("POST /firings/:id/readings", report_reading)
+  router.write("DELETE /firings/:id/readings/:number", strike_reading)
+  router.write("POST /firings/:id/dial", report_dial)
+  router.write("POST /firings/:id/shut-off", report_shut_off)
+  router.read("GET /firings/:id/log", show_log)
+}
+
+data Recorded is Json { number: Int }
+
+fn record(edit state: State, tx: Tx, id: Str, event: Event) -> Response {
+  Created(Recorded { number: state.append(tx, id, event) }).respond()
+}
+
+data NewReading is Json { top: Celsius, bottom: Celsius }
+
+fn report_reading(crew: Crew, request: Request, id: Str, new: NewReading) -> Response {
+  database.write(request, crew.caller, (state, tx) => {
+    record(edit state, tx, id, :reading(Levels { top: new.top, bottom: new.bottom }))
+  })
+}
+
+data NewSetting is Json { setting: Setting }
+
+fn report_dial(crew: Crew, request: Request, id: Str, new: NewSetting) -> Response {
+  database.write(request, crew.caller, (state, tx) => {
+    steps = state.firing_under_way(id).setup.kiln.dial_steps
+    error.check(new.setting <= steps, "this kiln's dial only goes up to {steps}")
+    record(edit state, tx, id, :dial(Turn { setting: new.setting }))
+  })
+}
+
+fn report_shut_off(crew: Crew, request: Request, id: Str) -> Response {
+  database.write(request, crew.caller, (state, tx) => record(edit state, tx, id, :shut_off))
+}
+
+fn strike_reading(crew: Crew, request: Request, id: Str, number: Int) -> Response {
+  database.write(request, crew.caller, (state, tx) => {
+    firing = state.firing_under_way(id)
+    var entry = error.found(state.log.get((id, number)))
+    :reading(reading) = entry.event else fail error.not_found()
+    name = accounts.name_in(tx)
+    if entry.by != name { firing.check_in_charge(tx) }
+
+    entry.event = :struck(Struck { reading, struck_by: name })
+    state.log.put((id, number), entry)
+    http.empty(204)
+  })
+}
+
+data Numbered is Json { number: Int, at: Moment, by: Text, event: Event }
+data Entries is Json { entries: List<Numbered> }
+
+fn show_log(_: Crew, request: Request, id: Str) -> Entries {
+  database.read(request, state => {
+    if not state.firings.has(id) { fail error.not_found() }
+    entries = state.log.all().under(id).to_list().map((((_, number), entry)) => {
+      Numbered { number, at: entry.at, by: entry.by, event: entry.event }
+    })
+
+    Entries { entries }
+  })
+}
