@@ -16,3 +16,25 @@ pub type Event = reading(Reading) | struck(Struck) | dial(Turn) | shut_off
 pub Event is Json { tag = :member("type") }
 
 pub data Entry { at: Moment, by: Text, event: Event }
+
+pub const fresh_for = 10m
+
+// A reading from the future isn't fresh, since the clock has been set back and its age is unknown.
+pub fn is_fresh(taken_at: Moment, now: Moment) -> Bool { 0s <= now - taken_at <= fresh_for }
+
+pub data Observation { position: Size, at: Moment, reading: Reading }
+
+pub fn latest_reading(log: [Entry]) -> Observation? {
+  position = try log.find_last_where(entry => entry.event is :reading(_))
+  :reading(reading) = log[position].event else panic("that entry is a reading")
+  Observation { position, at: log[position].at, reading }
+}
+
+// The position of the entry that shut the kiln off, unless it has been lit again. A dial at 0 is
+// only a pause in the heating, and doesn't count as shutting off.
+pub fn find_shut_off(log: [Entry]) -> Size? {
+  position = try log.find_last_where(entry => entry.event is :shut_off or entry.event.is_heat())
+  if log[position].event is :shut_off { position } else { none }
+}
+
+fn Event.is_heat(self) -> Bool { self is :dial(turn) and turn.setting > 0 }

@@ -1,6 +1,9 @@
 // What several modules' tests share.
 import ./glaze { Glaze, Hold }
 import ./kiln { Kiln }
+import ./logbook { Entry, Reading, Turn }
+import ./setup { Setup }
+import ./units { Celsius }
 import ./ware { SlowZone, Ware }
 
 pub const tile = Ware {
@@ -26,3 +29,17 @@ pub const majolica = Glaze {
 }
 
 pub const electric = Kiln { dial_steps: 20, rate_per_step: 20, lag_minutes: 10 }
+
+pub const tiles_and_bowls = Setup { load: [bowl, tile], glaze: majolica, kiln: electric }
+
+pub fn minute(count: Int) -> Moment { Moment.epoch() + 1m * count }
+
+pub fn read_at(at: Int, top: Celsius, bottom: Celsius) -> Entry {
+  Entry { at: minute(at), by: "ann", event: :reading(Reading { top, bottom }) }
+}
+
+pub fn dial_at(at: Int, setting: logbook.Setting) -> Entry {
+  Entry { at: minute(at), by: "ann", event: :dial(Turn { setting }) }
+}
+
+pub fn off_at(at: Int) -> Entry { Entry { at: minute(at), by: "ann", event: :shut_off } }

@@ -60,3 +60,10 @@ pub fn max_temperature(load: Load) -> Celsius {
 
   load.map(ware => ware.max_temperature).min() else panic("a load isn't empty")
 }
+
+pub fn opening_limit(load: Load) -> Celsius {
+  claim every ware in load { result <= ware.open_below }
+  claim any ware in load { result == ware.open_below }
+
+  load.map(ware => ware.open_below).min() else panic("a load isn't empty")
+}

@@ -1,0 +1,69 @@
+// The advice for a kiln that has been shut off.
+import ./advice { Advice }
+import ./logbook { Entry, Observation, is_fresh, latest_reading }
+import ./setup { Setup }
+import ./ware { Ware, opening_limit }
+
+// A missed digit makes a hot kiln look cool, so a drop of more than this has to be confirmed.
+const sudden_drop = 100
+
+// The entry is the log's last reading, is at most ten minutes old, and has both levels below every
+// piece's limit.
+pub spec fn shows_cool(log: [Entry], position: Int, load: [Ware], now: Moment) -> Bool {
+  0 <= position < log.size
+    and log[position].event is :reading(reading)
+    and 0s <= now - log[position].at <= 10m
+    and (every ware in load {
+      reading.top < ware.open_below and reading.bottom < ware.open_below
+    })
+    and every later in (position + 1)..log.size { log[later].event is not :reading(_) }
+}
+
+// `shut_off` is the position in the log at which the kiln was shut off.
+pub fn advise(setup: Setup, log: [Entry], shut_off: Size, now: Moment) -> Advice {
+  require shut_off < log.size
+  claim result.reason.action is :look_again | :keep_shut | :open
+  claim if result.reason.action is :open {
+    any position in (shut_off + 1)..log.size { shows_cool(log, position, setup.load, now) }
+  }
+
+  look_now = Advice { reason: :needs_reading, next_reading_at: now }
+
+  // The temperature goes on rising for about the kiln's lag, so earlier readings say nothing.
+  settled_at = log[shut_off].at + 1m * setup.kiln.lag_minutes
+  if now < settled_at {
+    return Advice { reason: :coasting, next_reading_at: settled_at }
+  }
+
+  latest = latest_reading(log) else return look_now
+  if latest.position <= shut_off or not (settled_at <= latest.at <= now) { return look_now }
+
+  previous = latest_reading(log[..latest.position])
+  limit = opening_limit(setup.load)
+  if latest.reading.high() >= limit {
+    due = latest.at + time_to_wait(previous, latest, limit)
+    return if now < due { Advice { reason: :still_hot, next_reading_at: due } } else { look_now }
+  }
+
+  if not is_fresh(latest.at, now) { return look_now }
+  if previous is some(before) and is_sudden_drop(before, latest) {
+    return Advice { reason: :sudden_drop, next_reading_at: now }
+  }
+
+  prove shows_cool(log, latest.position, setup.load, now)
+  Advice { reason: :cool, next_reading_at: latest.at + logbook.fresh_for }
+}
+
+fn is_sudden_drop(before: Observation, after: Observation) -> Bool {
+  before.reading.top - after.reading.top > sudden_drop
+    or before.reading.bottom - after.reading.bottom > sudden_drop
+}
+
+// How long the kiln would take to get below the limit at the rate of its last two readings. Cooling
+// slows down, so that's never too late to look.
+fn time_to_wait(previous: Observation?, latest: Observation, limit: Int) -> Duration {
+  before = previous else return 30m
+  drop = before.reading.high() - latest.reading.high()
+  if drop <= 0 { return 30m }
+  ((latest.at - before.at) * (latest.reading.high() - limit + 1) / drop).clamp(15m, 4h)
+}

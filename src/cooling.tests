@@ -1,0 +1,49 @@
+import ./advice { Reason }
+import ./samples { minute, off_at, read_at, tiles_and_bowls }
+
+// The kiln is shut off at minute 0 and has a lag of 10. The tiles may be opened below 100.
+fn advice_at(now: Int, later: [Entry]) -> Advice {
+  advise(tiles_and_bowls, [off_at(0)] + later, 0, minute(now))
+}
+
+fn reason_at(now: Int, later: [Entry]) -> Reason { advice_at(now, later).reason }
+
+test "both levels have to be below the lowest limit in the load" {
+  expect reason_at(600, [read_at(600, 99, 99)]) == :cool
+  expect reason_at(600, [read_at(600, 100, 99)]) == :still_hot
+  expect reason_at(600, [read_at(600, 99, 100)]) == :still_hot
+  expect reason_at(600, [read_at(599, 99, 99), read_at(600, 120, 99)]) == :still_hot
+}
+
+test "a cool reading is good for ten minutes, and not if it's from the future" {
+  expect reason_at(610, [read_at(600, 90, 90)]) == :cool
+  expect reason_at(611, [read_at(600, 90, 90)]) == :needs_reading
+  expect reason_at(599, [read_at(600, 90, 90)]) == :needs_reading
+}
+
+test "a reading counts only once the kiln's lag has passed" {
+  expect advice_at(5, [read_at(5, 90, 90)])
+    == Advice { reason: :coasting, next_reading_at: minute(10) }
+  expect reason_at(10, [read_at(5, 90, 90)]) == :needs_reading
+  expect reason_at(10, []) == :needs_reading
+  expect reason_at(10, [read_at(10, 90, 90)]) == :cool
+}
+
+test "a reading from before the shut-off doesn't count, whatever the clock said" {
+  log = [read_at(20, 90, 90), off_at(0)]
+  expect advise(tiles_and_bowls, log, 1, minute(20)).reason == :needs_reading
+}
+
+test "a sudden drop has to be confirmed" {
+  slip = [read_at(30, 980, 975), read_at(60, 95, 94)]
+  expect reason_at(60, slip) == :sudden_drop
+  expect reason_at(61, slip + [read_at(61, 950, 940)]) == :still_hot
+  expect reason_at(61, slip + [read_at(61, 95, 94)]) == :cool
+}
+
+test "the next reading is when the kiln could first be cool" {
+  falling = [read_at(500, 179, 170), read_at(560, 139, 130)]
+  expect advice_at(560, falling).next_reading_at == minute(620)
+  expect reason_at(620, falling) == :needs_reading
+  expect advice_at(30, [read_at(30, 1000, 990)]).next_reading_at == minute(60)
+}
