@@ -1,0 +1,64 @@
+// A log laid out on a timeline, for the sums over temperatures and settings. Its seconds count from
+// the log's first entry, and stand still where the clock was set back.
+import ./glaze { Glaze }
+import ./logbook { Entry, Reading, Setting }
+import ./units { Levels }
+
+pub data Sample { second: Int, reading: Reading }
+
+// `dial_seconds` is the setting added up over every second before this change.
+pub data DialChange { second: Int, setting: Setting, dial_seconds: Int }
+
+pub type History {
+  pub readonly samples: List<Sample> = [],
+  pub readonly changes: List<DialChange> = [],
+}
+
+pub fn replay(log: [Entry]) -> History {
+  var history = History {}, elapsed = 0s
+  for position, entry in log {
+    if position > 0 { elapsed += max(entry.at - log[position - 1].at, 0s) }
+    second = elapsed.seconds()
+    match entry.event {
+      :reading(reading) => history.samples.push(Sample { second, reading })
+      :dial(turn) => history.set_dial(second, turn.setting)
+      :shut_off => history.set_dial(second, 0)
+      :struck(_) => {}
+    }
+  }
+
+  history
+}
+
+fn History.set_dial(edit self, second: Int, setting: Setting) {
+  if setting == @setting() { return }
+  @changes.push(DialChange { second, setting, dial_seconds: @dial_seconds(second) })
+}
+
+// Where the dial is now. It starts at 0.
+pub fn History.setting(self) -> Setting { @changes.last()?.setting else 0 }
+
+// The dial's setting, added up over each second in from..to.
+pub fn History.dial_seconds_in(self, from: Int, to: Int) -> Int {
+  @dial_seconds(to) - @dial_seconds(from)
+}
+
+fn History.dial_seconds(self, until: Int) -> Int {
+  count = @changes.partition_point(change => change.second <= until)
+  last = @changes[..count].last() else return 0
+  last.dial_seconds + last.setting * (until - last.second)
+}
+
+// The heat work at each level up to the latest reading, taking the temperature to move steadily
+// from each reading to the next.
+pub fn History.work(self, glaze: Glaze) -> Levels<Int> {
+  var work = Levels<Int> { top: 0, bottom: 0 }
+  for i in 1..@samples.size {
+    (before, after) = (@samples[i - 1], @samples[i])
+    seconds = after.second - before.second
+    work.top += glaze.work(before.reading.top, after.reading.top, seconds)
+    work.bottom += glaze.work(before.reading.bottom, after.reading.bottom, seconds)
+  }
+
+  work
+}
