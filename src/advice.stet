@@ -4,6 +4,14 @@ import ./logbook { Setting }
 pub type Action = turn_up | hold | turn_down | shut_off | look_again | keep_shut | open
 
 pub table Reason | action: Action | sentence: Str {
+  too_slow       | :turn_up       | "Turn the dial up."
+  too_fast       | :turn_down     | "Turn the dial down. The load can't take this much heat."
+  near_peak      | :turn_down     | "Turn the dial down, to level out at the peak."
+  on_course      | :hold          | "Leave the dial as it is."
+  settling       | :hold          | "Leave the dial as it is. The last turn has yet to show."
+  soaking        | :hold          | "Leave the dial as it is. The glaze is maturing."
+  stalled        | :hold          | "The kiln isn't climbing, and can't safely be turned up. Fetch the master."
+  losing_heat    | :hold          | "The kiln is cooling when it shouldn't. Check its power or fuel."
   needs_reading  | :look_again    | "Read the top and the bottom now."
   sudden_drop    | :look_again    | "That's a big drop. Read both levels once more before opening."
   coasting       | :keep_shut     | "Keep the kiln shut. It may still be getting hotter."

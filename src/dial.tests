@@ -1,0 +1,52 @@
+import ./history { replay }
+import ./logbook { Entry }
+import ./samples { dial_at, read_at, tiles_and_bowls }
+
+// A step adds 20 degrees an hour, ten minutes after the turn. The load takes 100 an hour, but 60
+// below 200 and 70 from 540 to 600.
+fn choice_after(log: [Entry]) -> (Reason, Int) {
+  (setup, history) = (tiles_and_bowls, replay(log))
+  latest = history.samples.last() else panic("the test has a reading")
+  planned = planned_rate(setup, latest.reading, reaction_minutes(setup.kiln))
+  choice = choose(setup, history, latest, trend(history, setup.kiln, latest), planned)
+  (choice.reason, choice.setting)
+}
+
+// Half an hour between two readings, long after the dial was set.
+fn steady(setting: Setting, from: units.Celsius, to: units.Celsius) -> List<Entry> {
+  [dial_at(0, setting), read_at(100, from, from), read_at(130, to, to)]
+}
+
+test "the dial follows the measured rate" {
+  expect choice_after([read_at(0, 20, 20)]) == (:too_slow, 2)
+  expect choice_after(steady(8, 300, 335)) == (:too_slow, 9)
+  expect choice_after(steady(8, 300, 345)) == (:on_course, 8)
+  expect choice_after(steady(8, 300, 365)) == (:too_fast, 6)
+}
+
+test "the faster level decides" {
+  log = [dial_at(0, 8), read_at(100, 340, 300), read_at(130, 360, 360)]
+  expect choice_after(log) == (:too_fast, 7)
+}
+
+test "a turn isn't advised again while it has yet to show" {
+  expect choice_after(steady(8, 300, 335) + [dial_at(130, 9)]) == (:settling, 9)
+  expect choice_after(steady(8, 300, 365) + [dial_at(130, 6)]) == (:on_course, 6)
+}
+
+test "the kiln slows before it reaches a slow zone or the peak" {
+  expect choice_after(steady(8, 455, 500)) == (:too_fast, 7)
+  expect choice_after(steady(16, 980, 1025)) == (:near_peak, 13)
+  expect choice_after(steady(12, 1040, 1040)) == (:soaking, 12)
+}
+
+test "a kiln that has lost its power isn't turned up" {
+  expect choice_after(steady(8, 480, 450)) == (:losing_heat, 8)
+  expect choice_after(steady(8, 20, 20)) == (:too_fast, 4)
+  expect choice_after(steady(4, 20, 20)) == (:stalled, 4)
+}
+
+test "a kiln that was paused is turned up again" {
+  paused = [dial_at(0, 8), dial_at(60, 0), read_at(100, 480, 480), read_at(130, 450, 450)]
+  expect choice_after(paused) == (:too_slow, 4)
+}
