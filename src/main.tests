@@ -1,7 +1,7 @@
 // These tests run the real server on a simulated network, disk and clock.
 import json
 import tasks
-import server/scenarios { Reply, TestClient, anonymous, as_user }
+import server/scenarios { Reply, TestClient, anonymous, as_user, move_clock }
 import ./samples
 
 with scenarios
@@ -186,9 +186,48 @@ test "whatever fails, an acknowledged reading is kept and a retry doesn't log it
     }
 
     for i in 0..3 {
-      expect report(clients[i], firing, 100 + i, 90).status() == 201
+      retry = report(clients[i], firing, 100 + i, 90)
+      if log.contains("\"top\":{100 + i}") {
+        expect retry.text_at("error") == "already_done"
+      } else {
+        expect retry.status() == 201
+      }
     }
 
     expect mara.get("{firing}/log").int_at("entries.size") == 3
+  })
+}
+
+test "each report is answered with advice, and a struck reading no longer counts" {
+  with_server(() => {
+    mara = stock_workshop()
+    firing = start_firing(mara)
+    expect mara.get("{firing}/guidance").text_at("action") == "look_again"
+
+    first = report(mara, firing, 20, 20)
+    expect first.text_at("guidance.action") == "turn_up" and first.int_at("guidance.setting") == 2
+    expect first.int_at("guidance.plan.legs.0.rate") == 60
+    expect turn(mara, firing, 2).text_at("guidance.action") == "hold"
+
+    move_clock(11m)
+    expect mara.get("{firing}/guidance").text_at("action") == "look_again"
+    expect report(mara, firing, 1240, 24).text_at("guidance.action") == "shut_off"
+    expect mara.delete("{firing}/readings/3").status() == 204
+    expect report(mara, firing, 24, 24).text_at("guidance.action") == "hold"
+  })
+}
+
+test "advice to open isn't repeated once its reading is old" {
+  with_server(() => {
+    mara = stock_workshop()
+    firing = start_firing(mara)
+    expect mara.post("{firing}/shut-off", "").text_at("guidance.action") == "keep_shut"
+    move_clock(1h)
+    keyed = mara.with_header("idempotency-key", "last")
+    expect report(keyed, firing, 90, 80).text_at("guidance.action") == "open"
+
+    move_clock(11m)
+    expect mara.get("{firing}/guidance").text_at("action") == "look_again"
+    expect report(keyed, firing, 90, 80).text_at("error") == "already_done"
   })
 }

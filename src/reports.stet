@@ -6,6 +6,7 @@ import server/http { Created, Reply, Request, Response }
 import server/saved_state { Tx }
 import server/verbs { Verbs }
 import ./accounts { Crew }
+import ./guidance { Guidance }
 import ./logbook { Event, Setting, Struck, Turn }
 import ./state { State, database }
 import ./units { Celsius, Levels }
@@ -16,19 +17,24 @@ pub fn add_routes(edit router: http.Router<Text>) {
   router.write("POST /firings/:id/dial", report_dial)
   router.write("POST /firings/:id/shut-off", report_shut_off)
   router.read("GET /firings/:id/log", show_log)
+  router.read("GET /firings/:id/guidance", show_guidance)
 }
 
-data Recorded is Json { number: Int }
+data Recorded is Json { number: Int, guidance: Guidance }
 
-fn record(edit state: State, tx: Tx, id: Str, event: Event) -> Response {
-  Created(Recorded { number: state.append(tx, id, event) }).respond()
+fn record(edit state: State, edit tx: Tx, id: Str, event: Event) -> Response {
+  number = state.append(tx, id, event)
+
+  // A repeat of the request mustn't be sent this advice again, since it may be out of date by then.
+  tx.mark_response_secret()
+  Created(Recorded { number, guidance: state.guide(id, tx.now) }).respond()
 }
 
 data NewReading is Json { top: Celsius, bottom: Celsius }
 
 fn report_reading(crew: Crew, request: Request, id: Str, new: NewReading) -> Response {
   database.write(request, crew.caller, (state, tx) => {
-    record(edit state, tx, id, :reading(Levels { top: new.top, bottom: new.bottom }))
+    record(edit state, edit tx, id, :reading(Levels { top: new.top, bottom: new.bottom }))
   })
 }
 
@@ -38,12 +44,12 @@ fn report_dial(crew: Crew, request: Request, id: Str, new: NewSetting) -> Respon
   database.write(request, crew.caller, (state, tx) => {
     steps = state.firing_under_way(id).setup.kiln.dial_steps
     error.check(new.setting <= steps, "this kiln's dial only goes up to {steps}")
-    record(edit state, tx, id, :dial(Turn { setting: new.setting }))
+    record(edit state, edit tx, id, :dial(Turn { setting: new.setting }))
   })
 }
 
 fn report_shut_off(crew: Crew, request: Request, id: Str) -> Response {
-  database.write(request, crew.caller, (state, tx) => record(edit state, tx, id, :shut_off))
+  database.write(request, crew.caller, (state, tx) => record(edit state, edit tx, id, :shut_off))
 }
 
 fn strike_reading(crew: Crew, request: Request, id: Str, number: Int) -> Response {
@@ -72,4 +78,10 @@ fn show_log(_: Crew, request: Request, id: Str) -> Entries {
 
     Entries { entries }
   })
+}
+
+fn show_guidance(_: Crew, id: Str) -> Guidance {
+  // The clock is read last, so that no reading looks fresher than it is.
+  state = database.state()
+  state.guide(id, Clock.now())
 }

@@ -1,6 +1,5 @@
 // Plans the rest of a firing. A plan starts from where the kiln is, and knows nothing of where it
 // should have been by now, so a delay can only make the firing longer.
-import json { Json }
 import ./glaze { Glaze, mature }
 import ./units { Celsius, Levels, Rate }
 import ./ware { Load, can_take, safe_rate }
@@ -9,7 +8,6 @@ import ./ware { Load, can_take, safe_rate }
 pub data Leg { from: Celsius, to: Celsius, rate: Rate, minutes: Int }
 
 pub data Schedule { legs: List<Leg>, soak_minutes: Int }
-pub Schedule is Json
 
 pub fn Schedule.minutes(self) -> Int { @legs.sum(leg => leg.minutes) + @soak_minutes }
 

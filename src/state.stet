@@ -4,6 +4,7 @@ import server/saved_state { Tx }
 import server/store
 import ./accounts { master_role }
 import ./glaze { Glaze }
+import ./guidance { Guidance }
 import ./kiln { Kiln }
 import ./logbook { Entry, Event }
 import ./setup { Setup }
@@ -64,6 +65,12 @@ pub fn State.firing_under_way(self, id: Str) -> Firing {
   firing = error.found(@firings.get(id))
   if firing.status is not :under_way { fail error.conflict("that firing is over", code: "over") }
   firing
+}
+
+pub fn State.entries(self, id: Str) -> List<Entry> { @log.all().under(id).values() }
+
+pub fn State.guide(self, id: Str, now: Moment) -> Guidance {
+  guidance.guide(@firing_under_way(id).setup, @entries(id), now)
 }
 
 // Adds an entry to a firing's log, and returns its number.

@@ -1,0 +1,115 @@
+// All that a potter is told about a firing that's under way.
+import json { Json }
+import ./advice { Action, Advice, Reason }
+import ./cooling { shows_cool }
+import ./heating { has_been_too_hot }
+import ./history { replay }
+import ./logbook { Entry, Reading, Setting, find_shut_off, latest_reading }
+import ./schedule { Leg, is_gentle }
+import ./setup { Setup }
+import ./units { Levels }
+import ./glaze
+
+pub data LatestReading { at: Moment, top: Int, bottom: Int }
+
+// `delay_minutes` is how much later it ends than the plan from the first reading did.
+pub data Plan {
+  starts_at: Moment,
+  legs: List<Leg>,
+  soak_minutes: Int,
+  ends_at: Moment,
+  delay_minutes: Int,
+}
+
+pub data Guidance {
+  action: Action,
+  reason: Reason,
+  say: Text,
+  setting: Setting,
+  next_reading_at: Moment,
+  latest_reading: LatestReading?,
+  maturity_percent: Levels<Int>,
+  plan: Plan?,
+}
+
+pub Guidance is Json { writes_null = true }
+
+// The kiln was shut off at this entry, and hasn't been turned on since.
+spec fn stays_off_from(log: [Entry], position: Int) -> Bool {
+  0 <= position < log.size
+    and log[position].event is :shut_off
+    and every later in (position + 1)..log.size {
+      if log[later].event is :dial(turn) { turn.setting == 0 }
+    }
+}
+
+pub fn guide(setup: Setup, log: [Entry], now: Moment) -> Guidance {
+  claim if result.action is :open {
+    any off in 0..log.size {
+      stays_off_from(log, off)
+        and any position in (off + 1)..log.size { shows_cool(log, position, setup.load, now) }
+    }
+  }
+
+  claim if has_been_too_hot(log, setup.load) {
+    result.action is :shut_off or any off in 0..log.size { stays_off_from(log, off) }
+  }
+
+  claim if result.plan is some(plan) {
+    result.latest_reading is some(latest) and every leg in plan.legs {
+      is_gentle(leg, setup.load, (latest.top - latest.bottom).abs())
+    }
+  }
+
+  shut_off = find_shut_off(log)
+  Advice { reason, setting, next_reading_at } = match shut_off {
+    some(position) => cooling.advise(setup, log, position, now)
+    none => heating.advise(setup, log, now)
+  }
+
+  work = replay(log).work(setup.glaze)
+  var latest_shown: LatestReading? = none, plan: Plan? = none
+  if latest_reading(log) is some(latest) {
+    Reading { top, bottom } = latest.reading
+    latest_shown = LatestReading { at: latest.at, top, bottom }
+    if shut_off is none and reason.action is not :shut_off {
+      // Time in which nobody looked isn't counted as progress.
+      starts_at = if reason is :needs_reading { now } else { latest.at }
+      plan = plan_from(setup, log, latest.reading, work, starts_at)
+    }
+  }
+
+  Guidance {
+    action: reason.action,
+    reason,
+    say: reason.sentence,
+    setting,
+    next_reading_at,
+    latest_reading: latest_shown,
+    maturity_percent: Levels { top: glaze.percent(work.top), bottom: glaze.percent(work.bottom) },
+    plan,
+  }
+}
+
+fn plan_from(
+  setup: Setup,
+  log: [Entry],
+  reading: Reading,
+  work: Levels<Int>,
+  starts_at: Moment,
+) -> Plan {
+  rest = schedule.plan(setup.load, setup.glaze, reading, work)
+  ends_at = starts_at + 1m * rest.minutes()
+  delay_minutes = (ends_at - first_planned_end(setup, log)) / 1m
+  Plan { starts_at, legs: rest.legs, soak_minutes: rest.soak_minutes, ends_at, delay_minutes }
+}
+
+fn first_planned_end(setup: Setup, log: [Entry]) -> Moment {
+  for entry in log {
+    :reading(reading) = entry.event else continue
+    whole = schedule.plan(setup.load, setup.glaze, reading, Levels<Int> { top: 0, bottom: 0 })
+    return entry.at + 1m * whole.minutes()
+  }
+
+  panic("a plan is only made once there's a reading")
+}
