@@ -7,8 +7,9 @@ pub table Reason | action: Action | sentence: Str {
   too_slow       | :turn_up       | "Turn the dial up."
   too_fast       | :turn_down     | "Turn the dial down. The load can't take this much heat."
   near_peak      | :turn_down     | "Turn the dial down, to level out at the peak."
+  has_cooled     | :turn_down     | "The kiln has cooled. Turn the dial down, and check its power or fuel."
   on_course      | :hold          | "Leave the dial as it is."
-  settling       | :hold          | "Leave the dial as it is. The last turn has yet to show."
+  settling       | :hold          | "Leave the dial as it is. The last change has yet to show in full."
   soaking        | :hold          | "Leave the dial as it is. The glaze is maturing."
   stalled        | :hold          | "The kiln isn't climbing, and can't safely be turned up. Fetch the master."
   losing_heat    | :hold          | "The kiln is cooling when it shouldn't. Check its power or fuel."

@@ -10,6 +10,9 @@ import ./ware { can_take, max_temperature, safe_rate }
 // Whole degrees over a shorter time say too little about the rate.
 const shortest_measure = 600
 
+// The temperature at which a kiln loses no heat.
+const room = 20
+
 // How the faster level is moving, in degrees an hour. `at_zero` is what that would become with the
 // dial at 0, and `error` is how much of it may be the rounding of the readings.
 pub data Trend { rate: Int = 0, at_zero: Int = 0, error: Int = 0 }
@@ -17,8 +20,20 @@ pub data Trend { rate: Int = 0, at_zero: Int = 0, error: Int = 0 }
 // Until there's a rate to measure, this supposes that the kiln loses no heat, which is the most
 // cautious guess.
 pub fn trend(history: History, kiln: Kiln, latest: Sample) -> Trend {
-  earlier = history.samples.last_where(each => each.second <= latest.second - shortest_measure)
-    else return Trend {}
+  measured = measure(history, kiln, latest) else return Trend {}
+  if not is_settling(history, kiln, latest) { return measured }
+
+  // Part of the last turn already shows, and would be counted twice. So go by the reading before
+  // it, unless the kiln is already climbing faster than that foretold.
+  turn = history.changes[history.changes.size - 1]
+  before_turn = history.samples.last_where(each => each.second <= turn.second) else return measured
+  foretold = measure(history, kiln, before_turn) else Trend {}
+  at_zero = max(foretold.at_zero, measured.rate - kiln.rate_per_step * turn.setting)
+  Trend { ..measured, at_zero }
+}
+
+fn measure(history: History, kiln: Kiln, latest: Sample) -> Trend? {
+  earlier = try history.sample_before(latest, shortest_measure)
   seconds = latest.second - earlier.second
   rise =
     max(latest.reading.top - earlier.reading.top, latest.reading.bottom - earlier.reading.bottom)
@@ -60,8 +75,29 @@ fn wanted_rate(setup: Setup, now: Reading, planned: Rate) -> Int {
 // A kiln that can reach the peak never needs more than this, since it loses less heat when it's
 // cooler. If it seems to, its power has failed, and it would race when that came back.
 fn highest_needed(setup: Setup, now: Reading, planned: Rate) -> Int {
-  for_losses = (setup.kiln.dial_steps * max(now.high(), 0)).ceil_div(max(setup.glaze.peak, 1))
-  min(planned / setup.kiln.rate_per_step + for_losses, setup.kiln.dial_steps)
+  Kiln { dial_steps, rate_per_step, .. } = setup.kiln
+  most_lost =
+    dial_steps * rate_per_step * max(now.high() - room, 0) / max(setup.glaze.peak - room, 1)
+  min((planned + most_lost) / rate_per_step, dial_steps)
+}
+
+// The setting that would give the planned rate if the kiln worked as it did when it was a little
+// cooler. Failing power looks like a need for more heat, and this keeps the dial from chasing it.
+fn usual_setting(history: History, kiln: Kiln, latest: Sample, planned: Rate) -> Int? {
+  degrees = latest.reading.high()
+
+  // A kiln that has kept its heat for an hour has power, and may simply need more than it did.
+  hour_ago = history.sample_before(latest, 3600)
+  if hour_ago is some(sample) and (sample.reading.high() - degrees).abs() <= 5 { return none }
+
+  cooler = history.samples.last_where(each => each.reading.high() <= degrees - 15)
+  if cooler is some(sample) and measure(history, kiln, sample) is some(then) {
+    return max((planned - then.at_zero) / kiln.rate_per_step, 0)
+  }
+
+  // With nothing to compare with, a kiln that's cooling gets no more than it has had.
+  if (try measure(history, kiln, latest)).rate >= 0 { return none }
+  history.changes.map(change => Int(change.setting)).max()
 }
 
 // Whether the dial was turned up too recently for the latest reading to show all of it.
@@ -70,6 +106,14 @@ fn is_settling(history: History, kiln: Kiln, latest: Sample) -> Bool {
   previous = history.changes.get(history.changes.size - 2)?.setting else 0
   wait = max(2 * kiln.lag_minutes * 60, shortest_measure)
   last.setting > previous and latest.second < last.second + wait
+}
+
+// Whether the kiln has only just stopped cooling, so that it's climbing faster than was measured.
+fn is_picking_up(history: History, kiln: Kiln, latest: Sample) -> Bool {
+  earlier = history.sample_before(latest, shortest_measure) else return false
+  measure(history, kiln, earlier) is some(before)
+    and before.rate < 0
+    and latest.reading.high() > earlier.reading.high()
 }
 
 pub data Choice { reason: Reason, setting: Setting }
@@ -95,6 +139,11 @@ pub fn choose(
   highest = highest_needed(setup, now, planned)
 
   allowed = max(min((wanted - trend.at_zero).floor_div(step), highest), 0)
+  usual = usual_setting(history, setup.kiln, latest, planned)
+  if trend.rate < 0 and usual is some(setting) and setting <= min(current, allowed) {
+    return Choice { reason: if setting < current { :has_cooled } else { :losing_heat }, setting }
+  }
+
   if allowed < current {
     return Choice {
       reason: if wanted < planned { :near_peak } else { :too_fast },
@@ -102,26 +151,19 @@ pub fn choose(
     }
   }
 
-  if is_settling(history, setup.kiln, latest) {
+  if is_settling(history, setup.kiln, latest) or is_picking_up(history, setup.kiln, latest) {
     return Choice { reason: :settling, setting: current }
   }
 
   // The margin keeps a rounded reading from turning the dial up, only for the next to turn it down.
-  margin = if current > 0 { trend.error } else { 0 }
+  // It always leaves room for one step, or a coarse dial would never move.
+  margin = max(min(trend.error, (planned - step) / 2), 0)
   var target = min((wanted - margin - trend.at_zero).floor_div(step), allowed)
+  if usual is some(setting) { target = min(target, setting) }
 
-  // A working kiln doesn't cool at the setting that got it this hot.
-  if trend.rate < -trend.error {
-    highest_used = history.changes.map(change => change.setting).max()
-    if highest_used is some(used) and target > used {
-      if current == used { return Choice { reason: :losing_heat, setting: current } }
-      target = used
-    }
-  }
-
-  // Going halfway is safe even if a step does twice as much as is thought.
+  // Going halfway leaves room for a step to do more than is thought.
   if target > current {
-    return Choice { reason: :too_slow, setting: (current + target + 1) / 2 }
+    return Choice { reason: :too_slow, setting: current + max((target - current) / 2, 1) }
   }
 
   reason: Reason = if wanted < planned and setup.glaze.speed_at(now.high()) > 0 {

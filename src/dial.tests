@@ -18,7 +18,7 @@ fn steady(setting: Setting, from: units.Celsius, to: units.Celsius) -> List<Entr
 }
 
 test "the dial follows the measured rate" {
-  expect choice_after([read_at(0, 20, 20)]) == (:too_slow, 2)
+  expect choice_after([read_at(0, 20, 20)]) == (:too_slow, 1)
   expect choice_after(steady(8, 300, 335)) == (:too_slow, 9)
   expect choice_after(steady(8, 300, 345)) == (:on_course, 8)
   expect choice_after(steady(8, 300, 365)) == (:too_fast, 6)
@@ -42,11 +42,16 @@ test "the kiln slows before it reaches a slow zone or the peak" {
 
 test "a kiln that has lost its power isn't turned up" {
   expect choice_after(steady(8, 480, 450)) == (:losing_heat, 8)
-  expect choice_after(steady(8, 20, 20)) == (:too_fast, 4)
-  expect choice_after(steady(4, 20, 20)) == (:stalled, 4)
+  expect choice_after(steady(8, 20, 20)) == (:too_fast, 3)
+  expect choice_after(steady(3, 20, 20)) == (:stalled, 3)
+}
+
+test "as it cools, the dial goes back to what that temperature needed" {
+  outage = steady(6, 300, 345) + [dial_at(130, 8), read_at(370, 480, 480), read_at(400, 400, 400)]
+  expect choice_after(outage) == (:has_cooled, 6)
 }
 
 test "a kiln that was paused is turned up again" {
   paused = [dial_at(0, 8), dial_at(60, 0), read_at(100, 480, 480), read_at(130, 450, 450)]
-  expect choice_after(paused) == (:too_slow, 4)
+  expect choice_after(paused) == (:too_slow, 3)
 }

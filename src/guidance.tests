@@ -1,4 +1,6 @@
-import ./samples { dial_at, minute, off_at, read_at, tiles_and_bowls }
+import ./kiln { Kiln }
+import ./practice { Mishaps, ModelKiln, Stretch, fire }
+import ./samples { dial_at, electric, minute, off_at, read_at, tiles_and_bowls }
 
 fn guide_at(now: Int, log: [Entry]) -> Guidance { guide(tiles_and_bowls, log, minute(now)) }
 
@@ -33,4 +35,44 @@ test "a cool kiln may be opened only while it's shut off" {
   expect guide_at(60, [dial_at(0, 0), cool]).action == :turn_up
   expect guide_at(60, [off_at(0), cool, dial_at(60, 1)]).action != :open
   expect guide_at(60, [off_at(0), cool]).plan is none
+}
+
+test "following the advice fires the load well, within a day" {
+  kilns = [
+    Kiln { dial_steps: 20, rate_per_step: 20, lag_minutes: 3 },
+    Kiln { dial_steps: 20, rate_per_step: 20, lag_minutes: 25 },
+    Kiln { dial_steps: 7, rate_per_step: 55, lag_minutes: 10 },
+    Kiln { dial_steps: 10, rate_per_step: 40, lag_minutes: 10 },
+    Kiln { dial_steps: 100, rate_per_step: 4, lag_minutes: 10 },
+  ]
+
+  figures = each(kilns)
+  Kiln { rate_per_step, lag_minutes, .. } = figures
+  record =
+    fire(figures, ModelKiln { rate_per_step: F64(rate_per_step), lag_minutes: F64(lag_minutes) })
+  record.expect_well_fired()
+  expect record.shut_off_minute is some(minutes) and minutes < 24 * 60
+}
+
+test "a wrong lag, or a step that does less than is thought, doesn't harm the load" {
+  model = ModelKiln { rate_per_step: each(13.0, 20.0), lag_minutes: each(4.0, 25.0) }
+  fire(electric, model).expect_unharmed()
+}
+
+// Nothing can foresee what that one step will do.
+test "a step that does 15 degrees an hour more than is thought overshoots by no more than that" {
+  record = fire(electric, ModelKiln { rate_per_step: 35.0, lag_minutes: each(4.0, 25.0) })
+  expect record.worst_share_of_limit <= (60.0 + 15.0) / 60.0 and record.hottest < 1070.0
+}
+
+test "the firing recovers from an apprentice's absence" {
+  from = each(100, 300)
+  fire(electric, ModelKiln {}, Mishaps { absence: Stretch { from, to: from + 180 } })
+    .expect_well_fired()
+}
+
+test "the kiln doesn't race when its power comes back" {
+  (from, minutes) = (each(60, 200, 400, 650, 930), each(30, 120, 250, 900))
+  fire(electric, ModelKiln {}, Mishaps { outage: Stretch { from, to: from + minutes } })
+    .expect_well_fired()
 }

@@ -35,6 +35,11 @@ fn History.set_dial(edit self, second: Int, setting: Setting) {
   @changes.push(DialChange { second, setting, dial_seconds: @dial_seconds(second) })
 }
 
+// The last sample that was taken at least this long before another.
+pub fn History.sample_before(self, later: Sample, seconds: Int) -> Sample? {
+  @samples.last_where(sample => sample.second <= later.second - seconds)
+}
+
 // Where the dial is now. It starts at 0.
 pub fn History.setting(self) -> Setting { @changes.last()?.setting else 0 }
 

@@ -205,9 +205,9 @@ test "each report is answered with advice, and a struck reading no longer counts
     expect mara.get("{firing}/guidance").text_at("action") == "look_again"
 
     first = report(mara, firing, 20, 20)
-    expect first.text_at("guidance.action") == "turn_up" and first.int_at("guidance.setting") == 2
+    expect first.text_at("guidance.action") == "turn_up" and first.int_at("guidance.setting") == 1
     expect first.int_at("guidance.plan.legs.0.rate") == 60
-    expect turn(mara, firing, 2).text_at("guidance.action") == "hold"
+    expect turn(mara, firing, 1).text_at("guidance.action") == "hold"
 
     move_clock(11m)
     expect mara.get("{firing}/guidance").text_at("action") == "look_again"
