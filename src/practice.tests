@@ -14,8 +14,10 @@ const room = 20.0
 pub data ModelKiln {
   rate_per_step: F64 = 20.0,
   lag_minutes: F64 = 10.0,
+  element_minutes: F64 = 1.0,  // a second lag, before the first
   setting: Int = 0,
   has_power: Bool = true,
+  element: F64 = 0.0,
   heat: F64 = 0.0,  // the degrees an hour that are reaching the ware
   top: F64 = room,
 }
@@ -24,7 +26,8 @@ fn ModelKiln.bottom(self) -> F64 { room + (@top - room) * 0.99 }
 
 fn ModelKiln.pass_minute(edit self) {
   supply = if @has_power { F64(@setting) * @rate_per_step } else { 0.0 }
-  @heat += (supply - @heat) / @lag_minutes
+  @element += (supply - @element) / @element_minutes
+  @heat += (@element - @heat) / @lag_minutes
   rise = (@top - room) / 1000.0
   @top += (@heat - 150.0 * rise - 70.0 * rise.powi(3)) / 60.0
 }
