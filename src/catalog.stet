@@ -1,10 +1,13 @@
 // The routes for what the master enters.
 import error
+import format
+import json { Json }
 import server/http { Request, Response }
 import server/verbs { Verbs }
 import ./accounts { Crew, Master }
 import ./glaze { Glaze }
-import ./kiln { Kiln }
+import ./kiln { Kiln, LagMinutes }
+import ./lag { Measured }
 import ./state { database }
 import ./units { Name }
 import ./ware { Ware }
@@ -48,8 +51,14 @@ fn put_glaze(master: Master, request: Request, name: Name, glaze: Glaze) -> Resp
   })
 }
 
-fn list_kilns(_: Crew, request: Request) -> Map<Text, Kiln> {
-  database.read(request, state => state.kilns.all().to_map())
+data KilnView is Json { figures: format.Flat<Kiln>, measured_lags: List<LagMinutes> }
+
+fn list_kilns(_: Crew, request: Request) -> Map<Text, KilnView> {
+  database.read(request, state => Map.of(state.kilns.all().keys(), name => {
+    figures = state.kiln_as_learned(name) else panic("that kiln was just listed")
+    measured = state.lags.get(name) else Measured {}
+    (name, KilnView { figures: format.Flat(figures), measured_lags: measured.lags })
+  }))
 }
 
 fn put_kiln(master: Master, request: Request, name: Name, kiln: Kiln) -> Response {
@@ -60,6 +69,7 @@ fn put_kiln(master: Master, request: Request, name: Name, kiln: Kiln) -> Respons
     }
 
     state.kilns.put(name, kiln)
+    state.lags.remove(name)  // The master may have rebuilt it, so its learning starts again.
     http.json_of(200, kiln)
   })
 }

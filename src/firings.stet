@@ -52,7 +52,7 @@ fn look_up(state: State, new: NewFiring) -> Setup {
   Setup {
     load: new.wares.map(name => error.check_field("wares", state.wares.get(name), "isn't known")),
     glaze: error.check_field("glaze", state.glazes.get(new.glaze), "isn't known"),
-    kiln: error.check_field("kiln", state.kilns.get(new.kiln), "isn't known"),
+    kiln: error.check_field("kiln", state.kiln_as_learned(new.kiln), "isn't known"),
   }
 }
 

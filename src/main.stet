@@ -11,6 +11,7 @@ import server/members
 import server/saved_state
 import ./accounts
 import ./catalog
+import ./endings
 import ./firings
 import ./reports
 import ./state { database }
@@ -20,6 +21,7 @@ fn add_routes(edit router: http.Router<Text>) {
   catalog.add_routes(edit router)
   firings.add_routes(edit router)
   reports.add_routes(edit router)
+  endings.add_routes(edit router)
   router.health("/healthz", () => true)
 }
 

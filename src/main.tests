@@ -1,7 +1,8 @@
 // These tests run the real server on a simulated network, disk and clock.
 import json
 import tasks
-import server/scenarios { Reply, TestClient, anonymous, as_user, move_clock }
+import server/scenarios { Reply, TestClient, anonymous, as_user, checkpoint, move_clock }
+import ./practice { ModelKiln }
 import ./samples
 
 with scenarios
@@ -229,5 +230,78 @@ test "advice to open isn't repeated once its reading is old" {
     move_clock(11m)
     expect mara.get("{firing}/guidance").text_at("action") == "look_again"
     expect report(keyed, firing, 90, 80).text_at("error") == "already_done"
+  })
+}
+
+test "the keeper can record the opening only while it's advised, and that frees the kiln" {
+  with_server(() => {
+    (_, ann, bo) = (stock_workshop(), apprentice("ann"), apprentice("bo"))
+    firing = start_firing(ann)
+    expect ann.post("{firing}/shut-off", "").status() == 201
+    move_clock(1h)
+    expect report(ann, firing, 100, 80).status() == 201
+    expect ann.post("{firing}/opened", "").text_at("error") == "keep_shut"
+
+    expect report(ann, firing, 99, 80).status() == 201
+    expect bo.post("{firing}/opened", "").text_at("error") == "not_keeper"
+    expect ann.post("{firing}/opened", "").status() == 204
+    expect ann.get(firing).text_at("status") == "opened"
+    expect report(ann, firing, 99, 80).text_at("error") == "over"
+    expect ann.post("/firings", tile_firing).status() == 201
+  })
+}
+
+test "a master can abandon a firing once it's shut off" {
+  with_server(() => {
+    (mara, ann) = (stock_workshop(), apprentice("ann"))
+    firing = start_firing(ann)
+    expect mara.post("{firing}/abandon", "").text_at("error") == "still_on"
+    expect ann.post("{firing}/shut-off", "").status() == 201
+    expect ann.post("{firing}/abandon", "").status() == 403
+    expect mara.post("{firing}/abandon", "").status() == 204
+    expect ann.get("{firing}/guidance").text_at("error") == "over"
+  })
+}
+
+// Fires the model through the server, doing as it says, and returns the firing's path.
+fn fire_as_told(keeper: TestClient, model: ModelKiln) -> Text {
+  firing = start_firing(keeper)
+  var oven = copy model
+  loop {
+    reading = oven.read()
+    told = report(keeper, firing, reading.top, reading.bottom)
+    oven.setting = told.int_at("guidance.setting")
+    match told.text_at("guidance.action") {
+      "turn_up" | "turn_down" => expect turn(keeper, firing, oven.setting).status() == 201
+      "shut_off" => expect keeper.post("{firing}/shut-off", "").status() == 201
+      "open" => break
+      else => {}
+    }
+
+    due = json.decode<Moment>(told.json_at("guidance.next_reading_at"))
+    while Moment.from_ms(checkpoint().at) < due {
+      for _ in 0..5 { oven.pass_minute() }
+      move_clock(5m)
+    }
+  }
+
+  expect keeper.post("{firing}/opened", "").status() == 204
+  firing
+}
+
+test "the next firing uses the lag that was learned, until the master enters the kiln again" {
+  set_time_limit(120s)
+  with_server(() => {
+    mara = stock_workshop()
+    _ = fire_as_told(mara, ModelKiln { lag_minutes: 30.0 })
+    learned = mara.get("/kilns").int_at("big.measured_lags.0")
+    expect 20 <= learned <= 40
+
+    next = start_firing(mara)
+    expect mara.get(next).int_at("setup.kiln.lag_minutes") == learned
+    expect mara.post("{next}/shut-off", "").status() == 201
+    expect mara.post("{next}/abandon", "").status() == 204
+    expect mara.put("/kilns/big", electric).status() == 200
+    expect mara.get("/kilns").int_at("big.lag_minutes") == 10
   })
 }

@@ -24,7 +24,7 @@ pub data ModelKiln {
 
 fn ModelKiln.bottom(self) -> F64 { room + (@top - room) * 0.99 }
 
-fn ModelKiln.pass_minute(edit self) {
+pub fn ModelKiln.pass_minute(edit self) {
   supply = if @has_power { F64(@setting) * @rate_per_step } else { 0.0 }
   @element += (supply - @element) / @element_minutes
   @heat += (@element - @heat) / @lag_minutes
@@ -32,7 +32,7 @@ fn ModelKiln.pass_minute(edit self) {
   @top += (@heat - 150.0 * rise - 70.0 * rise.powi(3)) / 60.0
 }
 
-fn ModelKiln.read(self) -> Reading { Reading { top: whole(@top), bottom: whole(@bottom()) } }
+pub fn ModelKiln.read(self) -> Reading { Reading { top: whole(@top), bottom: whole(@bottom()) } }
 
 fn whole(degrees: F64) -> Celsius {
   Celsius(degrees.round().to_int() else panic("the model's temperature is a number"))

@@ -6,6 +6,7 @@ import ./accounts { master_role }
 import ./glaze { Glaze }
 import ./guidance { Guidance }
 import ./kiln { Kiln }
+import ./lag { Measured }
 import ./logbook { Entry, Event }
 import ./setup { Setup }
 import ./units { Name }
@@ -51,6 +52,7 @@ pub type State {
   pub wares: store.Table<Text, Ware> = store.Table(),
   pub glazes: store.Table<Text, Glaze> = store.Table(),
   pub kilns: store.Table<Text, Kiln> = store.Table(),
+  pub lags: store.Table<Text, Measured> = store.Table(),  // by kiln
   pub firings: store.Table<Text, Firing, store.InMemory, FiringIndexes> = store.Table(),
   pub log: store.Table<(Text, Int), Entry> = store.Table(),  // by firing, and numbered from 1
 }
@@ -58,6 +60,13 @@ pub type State {
 pub State is store.Tables
 
 pub const database = saved_state.Database<State>.new()
+
+// A kiln's figures, with the lag that it has shown in place of the master's guess.
+pub fn State.kiln_as_learned(self, name: Str) -> Kiln? {
+  entered = try @kilns.get(name)
+  learned = @lags.get(name) else return entered
+  Kiln { ..entered, lag_minutes: learned.typical() else entered.lag_minutes }
+}
 
 pub fn State.is_busy(self, kiln: Str) -> Bool { @firings.count_by(it => it.busy_kiln, kiln) > 0 }
 
@@ -99,7 +108,7 @@ pub State is saved_state.Stored {
 
   fn rules(before: State, after: State, edit tx: Tx) {
     // A new table won't compile until it's listed here.
-    State { wares, glazes, kilns, firings: _, log } = after
+    State { wares, glazes, kilns, lags: _, firings, log } = after
 
     is_master = tx.role >= master_role
     only_master = wares.all_changes(before.wares, (_, _, _) => is_master)
@@ -113,6 +122,13 @@ pub State is saved_state.Stored {
     })
 
     tx.guard_rule("the log only grows, though a reading can be struck out", log_stands)
+
+    ends_once = firings.all_changes(before.firings, (_, old_firing, new_firing) => {
+      earlier = old_firing else return true
+      new_firing is some(later) and (earlier.status is :under_way or later.status == earlier.status)
+    })
+
+    tx.guard_rule("a firing is never removed, and ends only once", ends_once)
 
     tx.guard_rule(
       "the catalog has a limited size",

@@ -1,16 +1,30 @@
 // These tests break each rule in `State.rules` on purpose. The routes never do, so nothing else
 // would notice if a rule were weakened or removed.
 import ./logbook { Reading, Struck }
-import ./samples { electric, majolica, tile }
+import ./samples { electric, majolica, tile, tiles_and_bowls }
 
 const reading = Reading { top: 20, bottom: 21 }
 
 fn entry(event: Event) -> Entry { Entry { at: Moment.epoch(), by: "ann", event } }
 
+fn firing(status: Status) -> Firing {
+  Firing {
+    kiln: "big",
+    wares: ["bowl", "tile"],
+    glaze: "white",
+    setup: tiles_and_bowls,
+    started_at: Moment.epoch(),
+    keeper: "ann",
+    status,
+  }
+}
+
 // Returns whether the rules let someone with this role make the edit.
 fn is_allowed(role: Int, make_edit: fn(edit State)) -> Bool {
   var before = State {}
   before.wares.put("tile", tile)
+  before.firings.put("old", firing(:opened))
+  before.firings.put("first", firing(:under_way))
   before.log.put(("first", 1), entry(:reading(reading)))
   var after = copy before, tx = saved_state.fake_tx("ann", Moment.epoch(), role)
   make_edit(edit after)
@@ -40,4 +54,10 @@ test "the log only grows, though a reading can be struck out" {
   expect not is_allowed(master_role, state => state.log.put(("first", 1), entry(:struck(altered))))
   expect not is_allowed(master_role, state => state.log.put(("first", 1), entry(:shut_off)))
   expect not is_allowed(master_role, state => state.log.remove(("first", 1)))
+}
+
+test "a firing is never removed, and ends only once" {
+  expect is_allowed(master_role, state => state.firings.put("first", firing(:abandoned)))
+  expect not is_allowed(master_role, state => state.firings.put("old", firing(:abandoned)))
+  expect not is_allowed(master_role, state => state.firings.remove("old"))
 }
