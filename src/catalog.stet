@@ -8,7 +8,7 @@ import ./accounts { Crew, Master }
 import ./glaze { Glaze }
 import ./kiln { Kiln, LagMinutes }
 import ./lag { Measured }
-import ./state { database }
+import ./state { State, database }
 import ./units { Name }
 import ./ware { Ware }
 
@@ -36,6 +36,7 @@ fn list_wares(_: Crew, request: Request) -> Map<Text, Ware> {
 fn put_ware(master: Master, request: Request, name: Name, ware: Ware) -> Response {
   database.write(request, master, (state, _) => {
     state.wares.put(name, ware)
+    update_firings(edit state)
     http.json_of(200, ware)
   })
 }
@@ -47,8 +48,28 @@ fn list_glazes(_: Crew, request: Request) -> Map<Text, Glaze> {
 fn put_glaze(master: Master, request: Request, name: Name, glaze: Glaze) -> Response {
   database.write(request, master, (state, _) => {
     state.glazes.put(name, glaze)
+    update_firings(edit state)
     http.json_of(200, glaze)
   })
+}
+
+// Gives each firing that's under way the latest limits. A lower rate is always taken, even if the
+// dial is too coarse for it, since the firing then only stalls.
+fn update_firings(edit state: State) {
+  for id in state.firings.all_by(it => it.busy_kiln).keys() {
+    var firing = state.firing_under_way(id)
+    firing.setup.load =
+      firing.wares.map(name => state.wares.get(name) else panic("a ware is never removed"))
+    firing.setup.glaze = state.glazes.get(firing.glaze) else panic("a glaze is never removed")
+    if firing.setup.mismatch() == :peak_too_hot {
+      fail error.conflict(
+        "a firing that's under way would peak too hot for its load, so lower its glaze's peak first",
+        code: "peak_too_hot",
+      )
+    }
+
+    state.firings.put(id, firing)
+  }
 }
 
 data KilnView is Json { figures: format.Flat<Kiln>, measured_lags: List<LagMinutes> }

@@ -305,3 +305,23 @@ test "the next firing uses the lag that was learned, until the master enters the
     expect mara.get("/kilns").int_at("big.lag_minutes") == 10
   })
 }
+
+test "a firing obeys new limits at once, and keeps its own once it's over" {
+  with_server(() => {
+    mara = stock_workshop()
+    firing = start_firing(mara)
+    expect report(mara, firing, 20, 20).int_at("guidance.plan.legs.0.rate") == 60
+
+    expect mara.put("/wares/tile", tile.replace(":120", ":15")).status() == 200
+    expect mara.put("/glazes/white", majolica.replace(`"peak":1040`, `"peak":1020`)).status() == 200
+    told = mara.get("{firing}/guidance")
+    expect told.int_at("plan.legs.0.rate") == 15 and told.int_at("plan.legs.0.to") == 1020
+    expect told.text_at("reason") == "stalled"
+    expect mara.put("/wares/tile", tile.replace("1070", "1020")).text_at("error") == "peak_too_hot"
+
+    expect mara.post("{firing}/shut-off", "").status() == 201
+    expect mara.post("{firing}/abandon", "").status() == 204
+    expect mara.put("/wares/tile", tile).status() == 200
+    expect mara.get(firing).int_at("setup.load.0.max_rate") == 15
+  })
+}

@@ -97,6 +97,11 @@ pub fn State.append(edit self, tx: Tx, id: Str, event: Event) -> Int {
   size + 1
 }
 
+fn State.has_latest_limits(self, firing: Firing) -> Bool {
+  @glazes.get(firing.glaze) == firing.setup.glaze
+    and firing.wares.filter_map(name => @wares.get(name)) == firing.setup.load
+}
+
 fn is_struck_out(before: Entry, after: Entry) -> Bool {
   before.event is :reading(reading)
     and after.event is :struck(struck)
@@ -115,6 +120,10 @@ pub State is saved_state.Stored {
       and glazes.all_changes(before.glazes, (_, _, _) => is_master)
       and kilns.all_changes(before.kilns, (_, _, _) => is_master)
     tx.guard_rule("only a master changes the limits", only_master)
+
+    under_way = firings.all_by(it => it.busy_kiln).values()
+    is_current = under_way.all(firing => after.has_latest_limits(firing))
+    tx.guard_rule("a firing that's under way has the latest limits", is_current)
 
     log_stands = log.all_changes(before.log, (_, old_entry, new_entry) => {
       earlier = old_entry else return true

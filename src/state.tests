@@ -1,7 +1,7 @@
 // These tests break each rule in `State.rules` on purpose. The routes never do, so nothing else
 // would notice if a rule were weakened or removed.
 import ./logbook { Reading, Struck }
-import ./samples { electric, majolica, tile, tiles_and_bowls }
+import ./samples { bowl, electric, majolica, tile, tiles_and_bowls }
 
 const reading = Reading { top: 20, bottom: 21 }
 
@@ -23,6 +23,9 @@ fn firing(status: Status) -> Firing {
 fn is_allowed(role: Int, make_edit: fn(edit State)) -> Bool {
   var before = State {}
   before.wares.put("tile", tile)
+  before.wares.put("bowl", bowl)
+  before.wares.put("unused", bowl)
+  before.glazes.put("white", majolica)
   before.firings.put("old", firing(:opened))
   before.firings.put("first", firing(:under_way))
   before.log.put(("first", 1), entry(:reading(reading)))
@@ -35,15 +38,15 @@ fn is_allowed(role: Int, make_edit: fn(edit State)) -> Bool {
 test "only a master changes the limits" {
   role = each(0..=master_role)
   is_master = role == master_role
-  expect is_allowed(role, state => state.wares.put("bowl", tile)) == is_master
-  expect is_allowed(role, state => state.wares.remove("tile")) == is_master
-  expect is_allowed(role, state => state.glazes.put("white", majolica)) == is_master
+  expect is_allowed(role, state => state.wares.put("jug", tile)) == is_master
+  expect is_allowed(role, state => state.wares.remove("unused")) == is_master
+  expect is_allowed(role, state => state.glazes.put("blue", majolica)) == is_master
   expect is_allowed(role, state => state.kilns.put("big", electric)) == is_master
 }
 
 test "the catalog has a limited size" {
-  expect is_allowed(master_role, state => for i in 1..500 { state.wares.put("{i}", tile) })
-  expect not is_allowed(master_role, state => for i in 1..501 { state.wares.put("{i}", tile) })
+  expect is_allowed(master_role, state => for i in 3..500 { state.wares.put("{i}", tile) })
+  expect not is_allowed(master_role, state => for i in 3..501 { state.wares.put("{i}", tile) })
 }
 
 test "the log only grows, though a reading can be struck out" {
@@ -60,4 +63,14 @@ test "a firing is never removed, and ends only once" {
   expect is_allowed(master_role, state => state.firings.put("first", firing(:abandoned)))
   expect not is_allowed(master_role, state => state.firings.put("old", firing(:abandoned)))
   expect not is_allowed(master_role, state => state.firings.remove("old"))
+}
+
+test "a firing that's under way has the latest limits" {
+  cooler = Glaze { ..majolica, peak: 1000 }
+  expect not is_allowed(master_role, state => state.wares.put("bowl", tile))
+  expect not is_allowed(master_role, state => state.glazes.put("white", cooler))
+  expect is_allowed(master_role, state => {
+    state.glazes.put("white", cooler)
+    _ = state.firings.update("first", row => { row.setup.glaze = cooler })
+  })
 }
