@@ -49,6 +49,6 @@ fn learn_lag(edit state: State, id: Str) {
 
 fn end(edit state: State, id: Str, status: Status) {
   var firing = state.firing_under_way(id)
-  firing.status = status
+  (firing.status, firing.offer) = (status, none)
   state.firings.put(id, firing)
 }

@@ -5,6 +5,7 @@ import json { Json }
 import server/http { Created, Reply, Request, Response }
 import server/verbs { Verbs }
 import ./accounts { Crew }
+import ./logbook { Offer }
 import ./setup { Mismatch, Setup }
 import ./state { Firing, State, Status, WareNames, database }
 import ./units { Name }
@@ -22,12 +23,13 @@ data Summary is Json {
   glaze: Text,
   started_at: Moment,
   keeper: Text,
+  offer: Offer?,
   status: Status,
 }
 
 fn summary(id: Str, firing: Firing) -> Summary {
-  Firing { kiln, wares, glaze, started_at, keeper, status, .. } = firing
-  Summary { id, kiln, wares, glaze, started_at, keeper, status }
+  Firing { kiln, wares, glaze, started_at, keeper, offer, status, .. } = firing
+  Summary { id, kiln, wares, glaze, started_at, keeper, offer, status }
 }
 
 data NewFiring is Json { kiln: Name, wares: WareNames, glaze: Name }

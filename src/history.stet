@@ -23,7 +23,7 @@ pub fn replay(log: [Entry]) -> History {
       :reading(reading) => history.samples.push(Sample { second, reading })
       :dial(turn) => history.set_dial(second, turn.setting)
       :shut_off => history.set_dial(second, 0)
-      :struck(_) => {}
+      :struck(_) | :offered(_) | :withdrawn | :accepted => {}
     }
   }
 

@@ -12,7 +12,20 @@ pub data Turn { setting: Setting }
 // A reading that was reported by mistake. It stays in the log, and counts for nothing.
 pub data Struck { reading: Reading, struck_by: Text }
 
-pub type Event = reading(Reading) | struck(Struck) | dial(Turn) | shut_off
+pub type Note = Text where it.size <= 4_000
+
+// An offer of the firing to its next keeper.
+pub data Offer { to: Text, note: Note }
+
+pub type Event =
+  | reading(Reading)
+  | struck(Struck)
+  | dial(Turn)
+  | shut_off
+  | offered(Offer)
+  | withdrawn
+  | accepted
+
 pub Event is Json { tag = :member("type") }
 
 pub data Entry { at: Moment, by: Text, event: Event }

@@ -13,6 +13,7 @@ import ./accounts
 import ./catalog
 import ./endings
 import ./firings
+import ./handovers
 import ./reports
 import ./state { database }
 
@@ -21,6 +22,7 @@ fn add_routes(edit router: http.Router<Text>) {
   catalog.add_routes(edit router)
   firings.add_routes(edit router)
   reports.add_routes(edit router)
+  handovers.add_routes(edit router)
   endings.add_routes(edit router)
   router.health("/healthz", () => true)
 }

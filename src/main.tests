@@ -325,3 +325,59 @@ test "a firing obeys new limits at once, and keeps its own once it's over" {
     expect mara.get(firing).int_at("setup.load.0.max_rate") == 15
   })
 }
+
+test "the keeper stays responsible until the next one accepts" {
+  with_server(() => {
+    (_, ann, bo, cy) = (stock_workshop(), apprentice("ann"), apprentice("bo"), apprentice("cy"))
+    firing = start_firing(ann)
+    handover = "{firing}/handover"
+    _ = signed_in("/join", "eve")
+    for to in ["eve", "nobody", "ann"] {
+      expect ann.post(handover, json.object().put("to", to).finish()).status() == 400
+    }
+
+    expect bo.post(handover, `{"to":"bo"}`).text_at("error") == "not_keeper"
+    expect ann.post(handover, `{"to":"Bo","note":"The dial sticks at 7."}`).status() == 204
+    expect bo.get(firing).text_at("offer.note") == "The dial sticks at 7."
+    expect bo.get(firing).text_at("keeper") == "ann"
+    expect cy.post("{handover}/accept", "").text_at("error") == "not_offered"
+    expect cy.delete(handover).text_at("error") == "not_keeper"
+
+    expect bo.post("{handover}/accept", "").status() == 204
+    expect bo.get(firing).text_at("keeper") == "bo"
+    expect ann.post(handover, `{"to":"cy"}`).text_at("error") == "not_keeper"
+    expect bo.get("{firing}/log").text_at("entries.0.event.note") == "The dial sticks at 7."
+
+    expect bo.post(handover, `{"to":"cy"}`).status() == 204
+    expect cy.delete(handover).status() == 204
+    expect cy.post("{handover}/accept", "").text_at("error") == "not_offered"
+  })
+}
+
+test "a master can pass on the firing of a keeper who has gone" {
+  with_server(() => {
+    mara = stock_workshop()
+    firing = start_firing(apprentice("ann"))
+    expect mara.delete("/apprentices/ann").status() == 204
+    expect mara.post("{firing}/handover", `{"to":"mara"}`).status() == 204
+    expect mara.post("{firing}/handover/accept", "").status() == 204
+    expect mara.get(firing).text_at("keeper") == "mara"
+  })
+}
+
+test "an offer that's accepted as it's withdrawn goes just one way" {
+  with_server(() => {
+    (_, ann, bo) = (stock_workshop(), apprentice("ann"), apprentice("bo"))
+    firing = start_firing(ann)
+    expect ann.post("{firing}/handover", `{"to":"bo"}`).status() == 204
+    (withdrawn, accepted) = simulate(only: [], () => {
+      tasks.all(
+        () => ann.delete("{firing}/handover"),
+        () => bo.post("{firing}/handover/accept", ""),
+      )
+    })
+
+    outcome = (withdrawn.status(), accepted.status(), ann.get(firing).text_at("keeper"))
+    expect outcome == (204, 409, "ann") or outcome == (404, 204, "bo")
+  })
+}

@@ -7,7 +7,7 @@ import ./glaze { Glaze }
 import ./guidance { Guidance }
 import ./kiln { Kiln }
 import ./lag { Measured }
-import ./logbook { Entry, Event }
+import ./logbook { Entry, Event, Offer }
 import ./setup { Setup }
 import ./units { Name }
 import ./ware { Ware }
@@ -31,6 +31,7 @@ pub data Firing {
   setup: Setup,
   started_at: Moment,
   keeper: Text,
+  offer: Offer? = none,
   status: Status = :under_way,
 }
 
@@ -138,6 +139,15 @@ pub State is saved_state.Stored {
     })
 
     tx.guard_rule("a firing is never removed, and ends only once", ends_once)
+
+    caller = tx.members.get(tx.user_id)?.name
+    is_accepted = firings.all_changes(before.firings, (_, old_firing, new_firing) => {
+      (some(earlier), some(later)) = (old_firing, new_firing) else return true
+      later.keeper == earlier.keeper
+        or (earlier.offer?.to == later.keeper and caller == later.keeper)
+    })
+
+    tx.guard_rule("a firing only passes to the one who was offered it and accepts", is_accepted)
 
     tx.guard_rule(
       "the catalog has a limited size",

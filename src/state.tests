@@ -15,6 +15,7 @@ fn firing(status: Status) -> Firing {
     setup: tiles_and_bowls,
     started_at: Moment.epoch(),
     keeper: "ann",
+    offer: Offer { to: "bo", note: "" },
     status,
   }
 }
@@ -73,4 +74,9 @@ test "a firing that's under way has the latest limits" {
     state.glazes.put("white", cooler)
     _ = state.firings.update("first", row => { row.setup.glaze = cooler })
   })
+}
+
+test "nobody is made a firing's keeper without accepting it" {
+  expect not is_allowed(master_role, state => _ =
+    state.firings.update("first", row => { row.keeper = "bo" }))
 }
