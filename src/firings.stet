@@ -7,7 +7,7 @@ import server/verbs { Verbs }
 import ./accounts { Crew }
 import ./logbook { Offer }
 import ./setup { Mismatch, Setup }
-import ./state { Firing, State, Status, WareNames, database }
+import ./state { Firing, State, Status, Verdict, WareNames, database }
 import ./units { Name }
 
 pub fn add_routes(edit router: http.Router<Text>) {
@@ -25,11 +25,12 @@ data Summary is Json {
   keeper: Text,
   offer: Offer?,
   status: Status,
+  verdict: Verdict?,
 }
 
 fn summary(id: Str, firing: Firing) -> Summary {
-  Firing { kiln, wares, glaze, started_at, keeper, offer, status, .. } = firing
-  Summary { id, kiln, wares, glaze, started_at, keeper, offer, status }
+  Firing { kiln, wares, glaze, started_at, keeper, offer, status, verdict, .. } = firing
+  Summary { id, kiln, wares, glaze, started_at, keeper, offer, status, verdict }
 }
 
 data NewFiring is Json { kiln: Name, wares: WareNames, glaze: Name }

@@ -15,6 +15,7 @@ import ./endings
 import ./firings
 import ./handovers
 import ./reports
+import ./results
 import ./state { database }
 
 fn add_routes(edit router: http.Router<Text>) {
@@ -24,6 +25,7 @@ fn add_routes(edit router: http.Router<Text>) {
   reports.add_routes(edit router)
   handovers.add_routes(edit router)
   endings.add_routes(edit router)
+  results.add_routes(edit router)
   router.health("/healthz", () => true)
 }
 

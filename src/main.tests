@@ -381,3 +381,48 @@ test "an offer that's accepted as it's withdrawn goes just one way" {
     expect outcome == (204, 409, "ann") or outcome == (404, 204, "bo")
   })
 }
+
+// A firing that reaches `degrees` an hour after it's lit, and is opened an hour later.
+fn short_firing(keeper: TestClient, degrees: Int) -> Text {
+  firing = start_firing(keeper)
+  expect report(keeper, firing, 20, 20).status() == 201 and turn(keeper, firing, 2).status() == 201
+  move_clock(1h)
+  expect report(keeper, firing, degrees, degrees).status() == 201
+  expect keeper.post("{firing}/shut-off", "").status() == 201
+  move_clock(1h)
+  expect report(keeper, firing, 50, 50).status() == 201
+  expect keeper.post("{firing}/opened", "").status() == 204
+  firing
+}
+
+const success = `{"outcome":"success","note":"The blues came out bright."}`
+
+test "a firing is compared with the latest earlier successes of its kiln and glaze" {
+  with_server(() => {
+    (mara, ann) = (stock_workshop(), apprentice("ann"))
+    past = [61, 62, 63, 64, 65, 66, 67].map(degrees => short_firing(ann, degrees))
+    expect ann.put("{past[0]}/verdict", success).status() == 403
+    for firing in past { expect mara.put("{firing}/verdict", success).status() == 204 }
+    expect mara.put("{past[5]}/verdict", `{"outcome":"cracked"}`).status() == 204
+
+    firing = start_firing(ann)
+    expect mara.put("{firing}/verdict", success).text_at("error") == "not_opened"
+    expect turn(ann, firing, 2).status() == 201
+    move_clock(1h)
+    expect report(ann, firing, 70, 60).status() == 201
+
+    compared = ann.get("{firing}/comparison")
+    expect compared.int_at("successes.size") == 5
+    for i, hottest in [67, 65, 64, 63, 62] {
+      expect compared.int_at("successes.{i}.hottest") == hottest
+    }
+
+    expect compared.json_at("successes.0.degrees_ahead") == `{"top":3,"bottom":-7}`
+    expect compared.int_at("successes.0.heating_minutes") == 60
+    expect ann.get("{past[1]}/comparison").int_at("successes.size") == 1
+
+    expect mara.put("/kilns/small", electric).status() == 200
+    elsewhere = ann.post("/firings", tile_firing.replace("big", "small")).text_at("id")
+    expect ann.get("/firings/{elsewhere}/comparison").int_at("successes.size") == 0
+  })
+}

@@ -7,7 +7,7 @@ import ./glaze { Glaze }
 import ./guidance { Guidance }
 import ./kiln { Kiln }
 import ./lag { Measured }
-import ./logbook { Entry, Event, Offer }
+import ./logbook { Entry, Event, Note, Offer }
 import ./setup { Setup }
 import ./units { Name }
 import ./ware { Ware }
@@ -23,6 +23,10 @@ pub type WareNames = List<Name> where 1 <= it.size <= 20
 // A firing is under way from when it's loaded until the kiln is free again.
 pub type Status = under_way | opened | abandoned
 
+pub type Outcome = success | underfired | overfired | cracked
+
+pub data Verdict { outcome: Outcome, note: Note }
+
 // `setup` is a copy of what the names stand for, so an old firing keeps the limits that it had.
 pub data Firing {
   kiln: Name,
@@ -33,6 +37,7 @@ pub data Firing {
   keeper: Text,
   offer: Offer? = none,
   status: Status = :under_way,
+  verdict: Verdict? = none,
 }
 
 pub fn Firing.check_in_charge(self, tx: Tx) {
@@ -41,11 +46,13 @@ pub fn Firing.check_in_charge(self, tx: Tx) {
   }
 }
 
-pub data FiringIndexes { busy_kiln: store.Index<Text> }
+// `success` is by kiln and glaze.
+pub data FiringIndexes { busy_kiln: store.Index<Text>, success: store.Index<(Text, Text)> }
 
 pub FiringIndexes is store.Indexes<Text, Firing> {
   fn add_keys(edit self, _id: Text, firing: Firing) {
     if firing.status is :under_way { @busy_kiln.add_unique(firing.kiln) }
+    if firing.verdict?.outcome == :success { @success.add((firing.kiln, firing.glaze)) }
   }
 }
 
