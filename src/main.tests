@@ -1,6 +1,8 @@
 // These tests run the real server on a simulated network, disk and clock.
 import json
 import tasks
+import server/access_test { Customer }
+import server/request_search
 import server/scenarios { Reply, TestClient, anonymous, as_user, checkpoint, move_clock }
 import ./practice { ModelKiln }
 import ./samples
@@ -425,4 +427,55 @@ test "a firing is compared with the latest earlier successes of its kiln and gla
     elsewhere = ann.post("/firings", tile_firing.replace("big", "small")).text_at("id")
     expect ann.get("/firings/{elsewhere}/comparison").int_at("successes.size") == 0
   })
+}
+
+// Takes a firing through each route, and leaves another under way and on offer.
+fn set_up_crew(name: Str) -> Customer {
+  (mara, keeper) = (master(), apprentice(name))
+  (outsider, dismissed) = (signed_in("/join", "{name}-outsider"), apprentice("{name}-dismissed"))
+  expect mara.delete("/apprentices/{name}-dismissed").status() == 204
+  expect mara.put("/wares/{name}", tile).status() == 200
+  expect mara.put("/glazes/{name}", majolica).status() == 200
+  expect mara.put("/kilns/{name}", electric).status() == 200
+
+  new = json.object().put("kiln", name).put("wares", [name]).put("glaze", name).finish()
+  for ending in ["opened", "abandon", ""] {
+    firing = "/firings/{keeper.post("/firings", new).text_at("id")}"
+    for _ in 0..2 { expect report(keeper, firing, 20, 20).status() == 201 }
+    expect keeper.delete("{firing}/readings/1").status() == 204
+    expect turn(keeper, firing, 1).status() == 201
+    expect keeper.post("{firing}/handover", `{"to":"mara"}`).status() == 204
+    if ending == "" { break }
+
+    expect keeper.delete("{firing}/handover").status() == 204
+    expect keeper.post("{firing}/handover", `{"to":"mara"}`).status() == 204
+    expect mara.post("{firing}/handover/accept", "").status() == 204
+    expect keeper.post("{firing}/shut-off", "").status() == 201
+    move_clock(11m)
+    expect report(keeper, firing, 20, 20).status() == 201
+    expect mara.post("{firing}/{ending}", "").status() == 204
+    if ending == "opened" { expect mara.put("{firing}/verdict", success).status() == 204 }
+  }
+
+  workshop = "/* except /join /login /logout /healthz"
+  Customer {
+    people: [mara, keeper],
+    refused: [
+      (keeper, "PUT /*"),
+      (keeper, "DELETE /apprentices/*"),
+      (keeper, "POST /firings/:id/abandon"),
+      (outsider, workshop),
+      (dismissed, workshop),
+    ],
+  }
+}
+
+test "each route refuses those who may not use it" {
+  set_time_limit(5m)
+  access_test.run(with_server, set_up_crew, [:shared("/*")])
+}
+
+test "no sequence of requests breaks a rule or panics" (seed: request_search.Seed) {
+  set_time_limit(5m)
+  request_search.run(with_server, seed, set_up_crew)
 }
