@@ -43,6 +43,10 @@ fn Hold.speed(self) -> Int { mature.ceil_div(@minutes * 60) }
 // straight line between two rows, and stays at the last row's above it.
 pub fn Glaze.speed_at(self, temperature: Int) -> Int {
   row = @maturing.find_last_where(hold => hold.temperature <= temperature) else return 0
+  @speed_from_row(row, temperature)
+}
+
+fn Glaze.speed_from_row(self, row: Size, temperature: Int) -> Int {
   below = @maturing[row]
   above = @maturing.get(row + 1) else return below.speed()
   gain = (above.speed() - below.speed()) * (temperature - below.temperature)
@@ -60,7 +64,7 @@ pub fn Glaze.work(self, from: Int, to: Int, seconds: Int) -> Int {
     start = max(low, hold.temperature)
     end = min(high, @maturing.get(row + 1)?.temperature else max_celsius)
     if start < end {
-      twice_area += (@speed_at(start) + @speed_at(end)) * (end - start)
+      twice_area += (@speed_from_row(row, start) + @speed_from_row(row, end)) * (end - start)
     }
   }
 

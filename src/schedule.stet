@@ -57,18 +57,8 @@ fn end_of_leg(load: Load, from: Celsius, peak: Celsius, spread: Int) -> Celsius 
   claim from < result <= peak
 
   first_rate = safe_rate(load, from - spread, from + 1)
-  var end = peak
-  for ware in load {
-    for zone in ware.slow_zones {
-      // The hotter level enters a zone first, and the cooler one leaves it last.
-      for edge in [Int(zone.from), zone.to + spread] {
-        if from < edge < end and safe_rate(load, edge - spread, edge + 1) != first_rate {
-          end = edge
-        }
-      }
-    }
-  }
-
+  var end = Int(from) + 1
+  while end < peak and safe_rate(load, end - spread, end + 1) == first_rate { end += 1 }
   end
 }
 
