@@ -1,6 +1,6 @@
 // The advice for a kiln that has been shut off.
 import ./advice { Advice }
-import ./logbook { Entry, Observation, is_fresh, latest_reading }
+import ./logbook { Entry, Observation, is_fresh, is_last_reading, latest_reading }
 import ./setup { Setup }
 import ./ware { Ware, opening_limit }
 
@@ -10,13 +10,12 @@ const sudden_drop = 100
 // The entry is the log's last reading, is at most ten minutes old, and has both levels below every
 // piece's limit.
 pub spec fn shows_cool(log: [Entry], position: Int, load: [Ware], now: Moment) -> Bool {
-  0 <= position < log.size
+  is_last_reading(log, position)
     and log[position].event is :reading(reading)
     and 0s <= now - log[position].at <= 10m
     and (every ware in load {
       reading.top < ware.open_below and reading.bottom < ware.open_below
     })
-    and every later in (position + 1)..log.size { log[later].event is not :reading(_) }
 }
 
 // `shut_off` is the position in the log at which the kiln was shut off.

@@ -42,6 +42,8 @@ fn Hold.speed(self) -> Int { mature.ceil_div(@minutes * 60) }
 // The heat work that a second at this temperature adds. It's nothing below the table, follows a
 // straight line between two rows, and stays at the last row's above it.
 pub fn Glaze.speed_at(self, temperature: Int) -> Int {
+  claim result >= 0
+
   row = @maturing.find_last_where(hold => hold.temperature <= temperature) else return 0
   @speed_from_row(row, temperature)
 }

@@ -3,9 +3,9 @@ import json { Json }
 import ./advice { Action, Advice, Reason }
 import ./cooling { shows_cool }
 import ./heating { has_been_too_hot }
-import ./history { replay }
-import ./logbook { Entry, Reading, Setting, find_shut_off, latest_reading }
-import ./schedule { Leg, is_gentle }
+import ./history { no_work, replay }
+import ./logbook { Entry, Reading, Setting, find_shut_off, is_last_reading, latest_reading }
+import ./schedule { Leg, is_safe_climb }
 import ./setup { Setup }
 import ./units { Levels }
 import ./glaze
@@ -55,9 +55,17 @@ pub fn guide(setup: Setup, log: [Entry], now: Moment) -> Guidance {
     result.action is :shut_off or any off in 0..log.size { stays_off_from(log, off) }
   }
 
+  claim if result.maturity_percent.top >= 100 and result.maturity_percent.bottom >= 100 {
+    result.action is :shut_off or any off in 0..log.size { stays_off_from(log, off) }
+  }
+
+  // Whenever it's time to heat, there's a plan that starts from the last reading.
+  claim if result.action is :turn_up | :hold | :turn_down { result.plan is not none }
   claim if result.plan is some(plan) {
-    result.latest_reading is some(latest) and every leg in plan.legs {
-      is_gentle(leg, setup.load, (latest.top - latest.bottom).abs())
+    any position in 0..log.size {
+      is_last_reading(log, position)
+        and log[position].event is :reading(reading)
+        and is_safe_climb(plan.legs, setup.load, reading.top, reading.bottom, setup.glaze.peak)
     }
   }
 
@@ -67,9 +75,10 @@ pub fn guide(setup: Setup, log: [Entry], now: Moment) -> Guidance {
     none => heating.advise(setup, log, now)
   }
 
-  work = replay(log).work(setup.glaze)
+  var work = no_work
   var latest_shown: LatestReading? = none, plan: Plan? = none
   if latest_reading(log) is some(latest) {
+    work = replay(log).work(setup.glaze)
     Reading { top, bottom } = latest.reading
     latest_shown = LatestReading { at: latest.at, top, bottom }
     if shut_off is none and reason.action is not :shut_off {
@@ -107,7 +116,7 @@ fn plan_from(
 fn first_planned_end(setup: Setup, log: [Entry]) -> Moment {
   for entry in log {
     :reading(reading) = entry.event else continue
-    whole = schedule.plan(setup.load, setup.glaze, reading, Levels<Int> { top: 0, bottom: 0 })
+    whole = schedule.plan(setup.load, setup.glaze, reading, no_work)
     return entry.at + 1m * whole.minutes()
   }
 

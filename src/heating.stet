@@ -20,6 +20,9 @@ pub spec fn has_been_too_hot(log: [Entry], load: [Ware]) -> Bool {
 pub fn advise(setup: Setup, log: [Entry], now: Moment) -> Advice {
   claim result.reason.action is not :open
   claim if has_been_too_hot(log, setup.load) { result.reason.action is :shut_off }
+  claim if latest_reading(log) is not none and replay(log).work(setup.glaze).low() >= mature {
+    result.reason.action is :shut_off
+  }
 
   limit = max_temperature(setup.load)
   if log.any(entry => entry.event is :reading(reading) and reading.high() >= limit) {

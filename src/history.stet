@@ -4,6 +4,8 @@ import ./glaze { Glaze }
 import ./logbook { Entry, Reading, Setting }
 import ./units { Levels }
 
+pub const no_work = Levels<Int> { top: 0, bottom: 0 }
+
 pub data Sample { second: Int, reading: Reading }
 
 // `dial_seconds` is the setting added up over every second before this change.
@@ -57,7 +59,7 @@ fn History.dial_seconds(self, until: Int) -> Int {
 // The heat work at each level up to the latest reading, taking the temperature to move steadily
 // from each reading to the next.
 pub fn History.work(self, glaze: Glaze) -> Levels<Int> {
-  var work = Levels<Int> { top: 0, bottom: 0 }
+  var work = no_work
   for i in 1..@samples.size {
     (before, after) = (@samples[i - 1], @samples[i])
     seconds = after.second - before.second

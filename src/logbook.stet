@@ -37,6 +37,12 @@ pub fn is_fresh(taken_at: Moment, now: Moment) -> Bool { 0s <= now - taken_at <=
 
 pub data Observation { position: Size, at: Moment, reading: Reading }
 
+pub spec fn is_last_reading(log: [Entry], position: Int) -> Bool {
+  0 <= position < log.size
+    and log[position].event is :reading(_)
+    and every later in (position + 1)..log.size { log[later].event is not :reading(_) }
+}
+
 pub fn latest_reading(log: [Entry]) -> Observation? {
   position = try log.find_last_where(entry => entry.event is :reading(_))
   :reading(reading) = log[position].event else panic("that entry is a reading")

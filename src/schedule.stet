@@ -13,15 +13,29 @@ pub fn Schedule.minutes(self) -> Int { @legs.sum(leg => leg.minutes) + @soak_min
 
 // Whether the leg is slow enough for the hotter level, for one that's `spread` degrees cooler and
 // for everything in between, and is given the time that its rate needs.
-pub spec fn is_gentle(leg: Leg, load: Load, spread: Int) -> Bool {
+spec fn is_gentle(leg: Leg, load: Load, spread: Int) -> Bool {
   leg.from < leg.to
     and (leg.to - leg.from) * 60 <= leg.rate * leg.minutes
     and every temperature in (leg.from - spread)..leg.to { can_take(load, leg.rate, temperature) }
 }
 
+// The legs go from the start to the peak, and skip no degree.
+spec fn is_unbroken(legs: [Leg], start: Int, peak: Int) -> Bool {
+  if start >= peak { return legs.is_empty() }
+  not legs.is_empty()
+    and legs[0].from == start
+    and legs[legs.size - 1].to == peak
+    and every i in 1..legs.size { legs[i].from == legs[i - 1].to }
+}
+
+pub spec fn is_safe_climb(legs: [Leg], load: Load, top: Int, bottom: Int, peak: Int) -> Bool {
+  is_unbroken(legs, max(top, bottom), peak)
+    and every leg in legs { is_gentle(leg, load, (top - bottom).abs()) }
+}
+
 // `work` is the heat work so far at each level.
 pub fn plan(load: Load, glaze: Glaze, now: Levels<Celsius>, work: Levels<Int>) -> Schedule {
-  claim every leg in result.legs { is_gentle(leg, load, now.high() - now.low()) }
+  claim is_safe_climb(result.legs, load, now.top, now.bottom, glaze.peak)
 
   spread = now.high() - now.low()
   legs = climb(load, now.high(), glaze.peak, spread)
@@ -31,14 +45,7 @@ pub fn plan(load: Load, glaze: Glaze, now: Levels<Celsius>, work: Levels<Int>) -
 fn climb(load: Load, start: Celsius, peak: Celsius, spread: Int) -> List<Leg> {
   require spread >= 0
   claim every leg in result { is_gentle(leg, load, spread) }
-
-  // The legs go from the start to the peak, and skip no degree.
-  claim result.is_empty() == (start >= peak)
-  claim if start < peak {
-    result[0].from == start and result[result.size - 1].to == peak
-  }
-
-  claim every i in 1..result.size { result[i].from == result[i - 1].to }
+  claim is_unbroken(result, start, peak)
 
   var legs = List<Leg>(), from = start
   while from < peak {

@@ -1,6 +1,5 @@
+import ./history { no_work }
 import ./samples { bowl, majolica, tile }
-
-const no_work = Levels<Int> { top: 0, bottom: 0 }
 
 fn plan_from(load: Load, top: Celsius, bottom: Celsius) -> Schedule {
   plan(load, majolica, Levels { top, bottom }, no_work)
