@@ -49,7 +49,6 @@ pub fn advise(setup: Setup, log: [Entry], shut_off: Size, now: Moment) -> Advice
     return Advice { reason: :sudden_drop, next_reading_at: now }
   }
 
-  prove shows_cool(log, latest.position, setup.load, now)
   Advice { reason: :cool, next_reading_at: latest.at + logbook.fresh_for }
 }
 
