@@ -18,3 +18,30 @@
 5. Only a master changes the limits, and a firing that's under way obeys the latest ones.
 6. A firing always has one keeper, who stays responsible until the next has accepted it.
 7. What I've reported is never lost or rewritten.
+
+## Other rules
+- A load is refused if its glaze peaks at or above a piece's maximum, or if one step of the dial is
+  faster than its slowest limit on the way there.
+- New limits are refused if they'd leave a firing that's under way peaking too hot. A kiln's figures
+  can't be changed while it's in use. Wares, glazes and kilns are never removed.
+- A glaze doesn't mature below its table. Its speed follows a straight line between rows, and stays
+  at the last row's above them. The temperature is taken to move steadily between readings.
+- The kiln is shut off one lag before the cooler level is mature, or the hotter is overfired.
+- The dial is never turned up on a reading that isn't fresh. It stays a little under the planned rate,
+  so a firing usually ends later than its plan.
+- If the kiln cools when it shouldn't, the dial goes back to what that temperature needed on the way
+  up, so that it doesn't race when the power returns.
+- Readings are 10 to 30 minutes apart while heating, or less at the very end, and 15 minutes to 4
+  hours apart while cooling, after a first one at the kiln's lag.
+- A dial at 0 is a pause, and only a shut-off starts the cooling. Turning the dial up afterward starts
+  the heating again.
+- A reading counts toward opening only if it comes a full lag after the shut-off. If a level has
+  dropped by over 100 degrees since the reading before, it has to be read once more.
+- A repeated report gets 409 `already_done`, and not its first advice, which may be out of date.
+- A kiln's lag is the median of the last five that were measured. One is measured when a firing is
+  opened, if its dial explains its readings. Entering the kiln again forgets them.
+- A firing is compared with the five latest successes before it that had the same kiln and glaze.
+  Only a firing that was opened gets a verdict, which the master can change.
+- The sizes are 500 each of wares, glazes and kilns, 20 kinds of ware in a load, 20 slow zones, 40
+  rows in a glaze's table, 100 steps on a dial, a lag of 90 minutes and 4,000 bytes in a note. A log
+  has 5,000 entries, and its last is kept for shutting off.
