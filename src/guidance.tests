@@ -1,6 +1,6 @@
 import ./kiln { Kiln }
-import ./practice { Mishaps, ModelKiln, Stretch, fire }
-import ./samples { dial_at, electric, minute, off_at, read_at, tiles_and_bowls }
+import ./practice { Mishaps, ModelKiln, Response, Stretch, fire, fire_load, model_of }
+import ./samples { dial_at, electric, minute, off_at, read_at, setups, tiles_and_bowls, with_lag }
 
 fn guide_at(now: Int, log: [Entry]) -> Guidance { guide(tiles_and_bowls, log, minute(now)) }
 
@@ -75,4 +75,10 @@ test "the kiln doesn't race when its power comes back" {
   (from, minutes) = (each(60, 200, 400, 650, 930), each(30, 120, 250, 900))
   fire(electric, ModelKiln {}, Mishaps { outage: Stretch { from, to: from + minutes } })
     .expect_well_fired()
+}
+
+test "no load is harmed when the levels are far apart, whichever is hotter" {
+  setup = with_lag(each(setups), each(3, 30))
+  model = ModelKiln { ..model_of(setup.kiln, each(Response.all)), spread: each(50.0, -30.0) }
+  fire_load(setup, model).expect_unharmed()
 }

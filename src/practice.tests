@@ -1,13 +1,16 @@
 // Whole firings in a model kiln. It's unlike the program's own idea of one: its heat arrives
-// gradually instead of after a fixed lag, it loses heat faster and faster, and its bottom trails
-// its top.
-import ./glaze { percent }
+// gradually instead of after a fixed lag, it loses heat faster and faster, its levels drift apart,
+// and its readings may wander.
+import random
+import ./advice { Reason }
+import ./glaze { Glaze, percent }
 import ./guidance { guide }
 import ./kiln { Kiln }
 import ./logbook { Entry, Reading }
 import ./samples { dial_at, majolica, minute, off_at, read_at, tiles_and_bowls }
 import ./setup { Setup }
 import ./units { Celsius, Levels }
+import ./ware { Ware }
 
 const room = 20.0
 
@@ -15,24 +18,53 @@ pub data ModelKiln {
   rate_per_step: F64 = 20.0,
   lag_minutes: F64 = 10.0,
   element_minutes: F64 = 1.0,  // a second lag, before the first
+  silent_minutes: Size = 0,    // a third, in which nothing shows at all
+  spread: F64 = 10.0,          // how much cooler the bottom is, 1,000 degrees above the room
+  wander: Size = 0,            // the most that a reading is off by
+  rng: random.Rng = random.new(1),
   setting: Int = 0,
   has_power: Bool = true,
+  supplied: Deque<F64> = Deque(),
   element: F64 = 0.0,
   heat: F64 = 0.0,  // the degrees an hour that are reaching the ware
   top: F64 = room,
 }
 
-fn ModelKiln.bottom(self) -> F64 { room + (@top - room) * 0.99 }
+// How a turn of the dial gets through the lag.
+pub type Response = gradual | two_stage | half_silent
+
+// A model that the master's figures are right about. Each of its two gradual stages passes its heat
+// on within the same minute, and so needs a minute more.
+pub fn model_of(figures: Kiln, response: Response) -> ModelKiln {
+  (lag, model) = (figures.lag_minutes, ModelKiln { rate_per_step: F64(figures.rate_per_step) })
+  (half, rest) = (lag / 2, F64(lag - lag / 2 + 1))
+  match response {
+    :gradual => ModelKiln { ..model, lag_minutes: F64(lag + 1) }
+    :two_stage => ModelKiln { ..model, element_minutes: F64(half + 1), lag_minutes: rest }
+    :half_silent => ModelKiln { ..model, silent_minutes: half, lag_minutes: rest }
+  }
+}
+
+fn ModelKiln.bottom(self) -> F64 { @top - @spread * (@top - room) / 1000.0 }
 
 pub fn ModelKiln.pass_minute(edit self) {
-  supply = if @has_power { F64(@setting) * @rate_per_step } else { 0.0 }
+  @supplied.push_back(if @has_power { F64(@setting) * @rate_per_step } else { 0.0 })
+  var supply = 0.0
+  if @supplied.size > @silent_minutes {
+    supply = @supplied.pop_front() else panic("it isn't empty")
+  }
+
   @element += (supply - @element) / @element_minutes
   @heat += (@element - @heat) / @lag_minutes
   rise = (@top - room) / 1000.0
   @top += (@heat - 150.0 * rise - 70.0 * rise.powi(3)) / 60.0
 }
 
-pub fn ModelKiln.read(self) -> Reading { Reading { top: whole(@top), bottom: whole(@bottom()) } }
+pub fn ModelKiln.read(edit self) -> Reading {
+  Reading { top: whole(@top + @error()), bottom: whole(@bottom() + @error()) }
+}
+
+fn ModelKiln.error(edit self) -> F64 { (2.0 * @rng.float() - 1.0) * F64(@wander) }
 
 fn whole(degrees: F64) -> Celsius {
   Celsius(degrees.round().to_int() else panic("the model's temperature is a number"))
@@ -45,35 +77,48 @@ pub data Mishaps { absence: Stretch = Stretch {}, outage: Stretch = Stretch {} }
 
 // What happened to the ware, by the model's own temperatures.
 pub data Record {
+  setup: Setup,
   log: List<Entry> = [],
   hottest: F64 = 0.0,
   worst_share_of_limit: F64 = 0.0,
   work: Levels<Int> = Levels { top: 0, bottom: 0 },
   shut_off_minute: Int? = none,
+  shut_off_reason: Reason? = none,
   opened_at_degrees: F64 = 0.0,
 }
 
-// The limits of the tiles and the bowls, written out again.
-fn limit_at(temperature: F64) -> F64 {
-  if temperature < 200.0 { 60.0 } else if 540.0 <= temperature < 600.0 { 70.0 } else { 100.0 }
+// The load's lowest limit at this temperature, found without the program's help.
+fn limit_at(load: [Ware], temperature: F64) -> F64 {
+  var limit = F64.infinity()
+  for piece in load {
+    limit = min(limit, F64(piece.max_rate))
+    for zone in piece.slow_zones {
+      if F64(zone.from) <= temperature < F64(zone.to) { limit = min(limit, F64(zone.max_rate)) }
+    }
+  }
+
+  limit
 }
 
-// An apprentice fires the tiles and the bowls just as they're told, from a cold kiln to opening it.
-// `figures` is what the service believes of the model.
+// Fires the tiles and the bowls. `figures` is what the service believes of the model.
 pub fn fire(figures: Kiln, model: ModelKiln, mishaps: Mishaps = Mishaps {}) -> Record {
-  setup = Setup { ..tiles_and_bowls, kiln: figures }
-  var oven = copy model, record = Record {}, due = minute(0)
-  for now in 0..5_000 {
+  fire_load(Setup { ..tiles_and_bowls, kiln: figures }, model, mishaps)
+}
+
+// An apprentice does just as they're told, from a cold kiln to opening it.
+pub fn fire_load(setup: Setup, model: ModelKiln, mishaps: Mishaps = Mishaps {}) -> Record {
+  var oven = copy model, record = Record { setup }, due = minute(0)
+  for now in 0..10_000 {
     if minute(now) >= due and not (mishaps.absence.from <= now < mishaps.absence.to) {
       Reading { top, bottom } = oven.read()
       record.log.push(read_at(now, top, bottom))
       told = guide(setup, record.log, minute(now))
       match told.action {
-        :open => return Record { ..record, opened_at_degrees: oven.top }
+        :open => return Record { ..record, opened_at_degrees: max(oven.top, oven.bottom()) }
         :turn_up | :turn_down => record.log.push(dial_at(now, told.setting))
         :shut_off => {
           record.log.push(off_at(now))
-          record.shut_off_minute = now
+          (record.shut_off_minute, record.shut_off_reason) = (now, told.reason)
         }
         :hold | :look_again | :keep_shut => {}
       }
@@ -89,22 +134,25 @@ pub fn fire(figures: Kiln, model: ModelKiln, mishaps: Mishaps = Mishaps {}) -> R
 }
 
 fn Record.pass_minute(edit self, edit oven: ModelKiln) {
-  before = oven.top
+  (top, bottom) = (oven.top, oven.bottom())
   oven.pass_minute()
-  share = (oven.top - before) * 60.0 / min(limit_at(oven.top), limit_at(oven.bottom()))
-  @worst_share_of_limit = max(@worst_share_of_limit, share)
-  @hottest = max(@hottest, oven.top)
-  @work.top += majolica.speed_at(oven.read().top) * 60
-  @work.bottom += majolica.speed_at(oven.read().bottom) * 60
+  rate = max(oven.top - top, oven.bottom() - bottom) * 60.0
+  limit = min(limit_at(@setup.load, oven.top), limit_at(@setup.load, oven.bottom()))
+  @worst_share_of_limit = max(@worst_share_of_limit, rate / limit)
+  @hottest = max(@hottest, max(oven.top, oven.bottom()))
+  @work.top += @setup.glaze.speed_at(whole(oven.top)) * 60
+  @work.bottom += @setup.glaze.speed_at(whole(oven.bottom())) * 60
 }
 
 pub fn Record.expect_unharmed(self) {
   expect @worst_share_of_limit <= 1.0
-  expect @hottest < 1070.0
-  expect @opened_at_degrees < 100.0
+  for piece in @setup.load {
+    expect @hottest < F64(piece.max_temperature)
+    expect @opened_at_degrees < F64(piece.open_below)
+  }
 }
 
 pub fn Record.expect_well_fired(self) {
   @expect_unharmed()
-  expect percent(@work.bottom) >= 95 and percent(@work.top) < 150
+  expect percent(@work.low()) >= 95 and percent(@work.high()) < @setup.glaze.overfired_percent
 }

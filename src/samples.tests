@@ -1,6 +1,6 @@
 // What several modules' tests share.
 import ./glaze { Glaze, Hold }
-import ./kiln { Kiln }
+import ./kiln { Kiln, LagMinutes }
 import ./logbook { Entry, Reading, Turn }
 import ./setup { Setup }
 import ./units { Celsius }
@@ -31,6 +31,59 @@ pub const majolica = Glaze {
 pub const electric = Kiln { dial_steps: 20, rate_per_step: 20, lag_minutes: 10 }
 
 pub const tiles_and_bowls = Setup { load: [bowl, tile], glaze: majolica, kiln: electric }
+
+// The tiles and the glaze of README.md.
+pub const white_tiles = Setup {
+  load: [tile],
+  glaze: Glaze { ..majolica, maturing: copy majolica.maturing[1..] },
+  kiln: electric,
+}
+
+// Thick pieces that are slow throughout, under a glaze that takes hours.
+pub const sculpture = Setup {
+  load: [
+    Ware {
+      max_rate: 80,
+      slow_zones: [
+        SlowZone { from: 500, to: 650, max_rate: 50 },
+        SlowZone { from: 0, to: 250, max_rate: 40 },
+      ],
+      max_temperature: 1260,
+      open_below: 60,
+    },
+  ],
+  glaze: Glaze {
+    maturing: [
+      Hold { temperature: 1080, minutes: 900 },
+      Hold { temperature: 1200, minutes: 150 },
+      Hold { temperature: 1260, minutes: 90 },
+    ],
+    peak: 1200,
+    overfired_percent: 300,
+  },
+  kiln: electric,
+}
+
+// Thin pieces that climb quickly, under a glaze that's done in minutes.
+pub const enamels = Setup {
+  load: [Ware { max_rate: 200, max_temperature: 860, open_below: 150 }],
+  glaze: Glaze {
+    maturing: [
+      Hold { temperature: 680, minutes: 300 },
+      Hold { temperature: 740, minutes: 60 },
+      Hold { temperature: 800, minutes: 20 },
+    ],
+    peak: 800,
+    overfired_percent: 200,
+  },
+  kiln: electric,
+}
+
+pub const setups = [tiles_and_bowls, white_tiles, sculpture, enamels]
+
+pub fn with_lag(setup: Setup, lag_minutes: LagMinutes) -> Setup {
+  Setup { ..setup, kiln: Kiln { ..setup.kiln, lag_minutes } }
+}
 
 pub fn minute(count: Int) -> Moment { Moment.epoch() + 1m * count }
 
