@@ -8,6 +8,9 @@
   when it arrives.
 - **What if the kiln climbs too quickly?** The spec lists no "turn down", but holding wouldn't save
   the load, so the service advises that too.
+- **What if no moment suits both levels?** An underfired piece can be fired again, so the hotter level
+  wins, and the potter is told that the cooler may fall short. A long lag makes that likelier, since
+  less is known of how the kiln will cool.
 
 ## What must always hold
 1. The planned rate is never more than my most delicate piece can take, at the top or the bottom.
@@ -26,7 +29,8 @@
   can't be changed while it's in use. Wares, glazes and kilns are never removed.
 - A glaze doesn't mature below its table. Its speed follows a straight line between rows, and stays
   at the last row's above them. The temperature is taken to move steadily between readings.
-- The kiln is shut off one lag before the cooler level is mature, or the hotter is overfired.
+- The glaze goes on maturing after the shut-off. So the kiln is shut off as `mature` once the quickest
+  likely cooling would finish both levels, or as `overfiring` once the slowest would overfire one.
 - The dial is never turned up on a reading that isn't fresh. It stays a little under the planned rate,
   so a firing usually ends later than its plan.
 - If the kiln cools when it shouldn't, the dial goes back to what that temperature needed on the way

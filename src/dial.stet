@@ -32,8 +32,13 @@ pub fn trend(history: History, kiln: Kiln, latest: Sample) -> Trend {
   Trend { ..measured, at_zero }
 }
 
-fn measure(history: History, kiln: Kiln, latest: Sample) -> Trend? {
-  earlier = try history.sample_before(latest, shortest_measure)
+pub fn measure(
+  history: History,
+  kiln: Kiln,
+  latest: Sample,
+  least_seconds: Int = shortest_measure,
+) -> Trend? {
+  earlier = try history.sample_before(latest, least_seconds)
   seconds = latest.second - earlier.second
   rise =
     max(latest.reading.top - earlier.reading.top, latest.reading.bottom - earlier.reading.bottom)

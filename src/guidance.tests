@@ -1,6 +1,9 @@
 import ./kiln { Kiln }
 import ./practice { Mishaps, ModelKiln, Response, Stretch, fire, fire_load, model_of }
-import ./samples { dial_at, electric, minute, off_at, read_at, setups, tiles_and_bowls, with_lag }
+import ./samples {
+  dial_at, electric, minute, off_at, read_at, sculpture, setups, white_tiles, tiles_and_bowls,
+  with_lag,
+}
 
 fn guide_at(now: Int, log: [Entry]) -> Guidance { guide(tiles_and_bowls, log, minute(now)) }
 
@@ -80,5 +83,21 @@ test "the kiln doesn't race when its power comes back" {
 test "no load is harmed when the levels are far apart, whichever is hotter" {
   setup = with_lag(each(setups), each(3, 30))
   model = ModelKiln { ..model_of(setup.kiln, each(Response.all)), spread: each(50.0, -30.0) }
-  fire_load(setup, model).expect_unharmed()
+  record = fire_load(setup, model)
+  record.expect_unharmed()
+  record.expect_ended_as_told()
+}
+
+test "a sluggish kiln isn't called mature until it will be" {
+  setup = with_lag(each(white_tiles, tiles_and_bowls), each(30, 45))
+  model = ModelKiln { ..model_of(setup.kiln, :gradual), spread: each(0.0, 10.0) }
+  fire_load(setup, model).expect_ended_as_told()
+}
+
+test "both levels mature if the glaze has room for their difference" {
+  (load, spread) = each((white_tiles, 0.0), (tiles_and_bowls, 0.0), (sculpture, 50.0))
+  setup = with_lag(load, each(3, 20, 45))
+  record = fire_load(setup, ModelKiln { ..model_of(setup.kiln, each(Response.all)), spread })
+  expect record.shut_off_reason == :mature
+  record.expect_ended_as_told()
 }

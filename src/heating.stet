@@ -1,11 +1,12 @@
 // The advice for a kiln that hasn't been shut off.
 import ./advice { Advice, Reason }
 import ./glaze { mature }
-import ./history { History, replay }
+import ./history { History, Sample, replay }
 import ./logbook { Entry, Reading, is_fresh, latest_reading }
 import ./setup { Setup }
 import ./units { Levels, Rate }
 import ./ware { Ware, max_temperature }
+import ./coasting
 import ./dial
 
 // Some reading has had a level at or above what some piece can take.
@@ -32,18 +33,16 @@ pub fn advise(setup: Setup, log: [Entry], now: Moment) -> Advice {
   history = replay(log)
   look_now = Advice { reason: :needs_reading, setting: history.setting(), next_reading_at: now }
   latest = latest_reading(log) else return look_now
-  work = work_with_coasting(setup, history, latest.reading)
-  if work.low() >= mature { return Advice { reason: :mature, next_reading_at: now } }
-  if work.high() >= setup.glaze.overfired() {
-    return Advice { reason: :overfiring, next_reading_at: now }
-  }
-
   sample = history.samples.last() else panic("the log has a reading")
+  left = work_left(setup, history, sample)
+  if left.to_mature.high() <= 0 { return Advice { reason: :mature, next_reading_at: now } }
+  if left.to_overfire.low() <= 0 { return Advice { reason: :overfiring, next_reading_at: now } }
+
   planned = dial.planned_rate(setup, latest.reading, dial.reaction_minutes(setup.kiln))
   choice = dial.choose(setup, history, sample, dial.trend(history, setup.kiln, sample), planned)
   is_turning = choice.setting != history.setting()
     or history.changes.last() is some(change) and change.second >= sample.second
-  due = latest.at + 1m * minutes_to_wait(setup, latest.reading, work, planned, is_turning)
+  due = latest.at + 1m * minutes_to_wait(setup, latest.reading, left, planned, is_turning)
 
   // Old news may turn the heat down, but never up.
   match choice.reason.action {
@@ -55,14 +54,22 @@ pub fn advise(setup: Setup, log: [Entry], now: Moment) -> Advice {
   Advice { reason: choice.reason, setting: choice.setting, next_reading_at: max(due, now) }
 }
 
-// The heat work that each level would end with if the kiln were shut off at this reading, since it
-// stays as hot for about its lag.
-fn work_with_coasting(setup: Setup, history: History, now: Reading) -> Levels<Int> {
-  work = history.work(setup.glaze)
-  lag = setup.kiln.lag_minutes * 60
-  Levels {
-    top: work.top + setup.glaze.speed_at(now.top) * lag,
-    bottom: work.bottom + setup.glaze.speed_at(now.bottom) * lag,
+// The heat work that each level still needs, and that it can still take, before the shut-off.
+data WorkLeft { to_mature: Levels<Int>, to_overfire: Levels<Int> }
+
+fn work_left(setup: Setup, history: History, latest: Sample) -> WorkLeft {
+  (done, overfired) = (history.work(setup.glaze), setup.glaze.overfired())
+  least = coasting.least_work(setup, history, latest)
+  most = coasting.most_work(setup, history, latest)
+  WorkLeft {
+    to_mature: Levels {
+      top: mature - done.top - least.top,
+      bottom: mature - done.bottom - least.bottom,
+    },
+    to_overfire: Levels {
+      top: overfired - done.top - most.top,
+      bottom: overfired - done.bottom - most.bottom,
+    },
   }
 }
 
@@ -75,7 +82,7 @@ const degrees_between_readings = 30
 fn minutes_to_wait(
   setup: Setup,
   now: Reading,
-  work: Levels<Int>,
+  left: WorkLeft,
   planned: Rate,
   is_turning: Bool,
 ) -> Int {
@@ -86,11 +93,14 @@ fn minutes_to_wait(
     or now.high() + planned * outlook / 60 >= glaze.peak
   usual = (degrees_between_readings * 60 / planned).clamp(shortest_wait, longest_wait)
 
-  until_mature = glaze.minutes_for(mature - work.low(), now.low())
-  until_overfired = glaze.minutes_for(glaze.overfired() - work.high(), now.high())
   var minutes = if needs_watching { shortest_wait } else { usual }
-  for until in [until_mature, until_overfired] {
-    if until is some(left) { minutes = min(minutes, left) }
+  if glaze.minutes_for(left.to_mature.high(), now.low()) is some(until_mature) {
+    minutes = min(minutes, until_mature)
+  }
+
+  // A kiln that's still climbing gets there sooner, so this looks again halfway.
+  if glaze.minutes_for(left.to_overfire.low(), now.high()) is some(until_overfired) {
+    minutes = min(minutes, until_overfired.ceil_div(2))
   }
 
   minutes

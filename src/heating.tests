@@ -26,17 +26,26 @@ test "the next reading depends on the load's rate, and on what lies ahead" {
   expect advice_at(130 + wait, log).reason == :needs_reading
 }
 
-test "the kiln is shut off one lag before the cooler level is mature" {
+// An hour at 1040 matures the glaze. Cooling from there is worth 11 to 20 minutes of that.
+test "the kiln is shut off once its cooling is sure to mature the cooler level" {
   soak = [dial_at(0, 12), read_at(100, 1040, 1040)]
   expect advice_at(146, soak + [read_at(146, 1040, 1040)])
-    == Advice { reason: :soaking, setting: 12, next_reading_at: minute(150) }
-  expect advice_at(150, soak + [read_at(150, 1040, 1040)]).reason == :mature
+    == Advice { reason: :soaking, setting: 12, next_reading_at: minute(149) }
+  expect advice_at(148, soak + [read_at(148, 1040, 1040)]).reason == :soaking
+  expect advice_at(149, soak + [read_at(149, 1040, 1040)]).reason == :mature
 }
 
 test "the kiln is shut off before the hotter level is overfired" {
-  soak = [dial_at(0, 12), read_at(100, 1000, 1040)]
-  expect advice_at(179, soak + [read_at(179, 1000, 1040)]).reason == :soaking
-  expect advice_at(180, soak + [read_at(180, 1000, 1040)]).reason == :overfiring
+  (top, bottom) = each((1000, 1040), (1040, 1000))
+  soak = [dial_at(0, 12), read_at(100, top, bottom)]
+  expect advice_at(160, soak + [read_at(160, top, bottom)]).next_reading_at == minute(165)
+  expect advice_at(169, soak + [read_at(169, top, bottom)]).reason == :soaking
+  expect advice_at(170, soak + [read_at(170, top, bottom)]).reason == :overfiring
+}
+
+test "a kiln that's already cooling has less heat to count on" {
+  soak = [dial_at(0, 12), read_at(100, 1040, 1040), read_at(146, 1040, 1040)]
+  expect advice_at(156, soak + [read_at(156, 1020, 1020)]).reason.action != :shut_off
 }
 
 test "a kiln that has been too hot is shut off, even if it has cooled since" {

@@ -156,3 +156,11 @@ pub fn Record.expect_well_fired(self) {
   @expect_unharmed()
   expect percent(@work.low()) >= 95 and percent(@work.high()) < @setup.glaze.overfired_percent
 }
+
+// Where the levels are far apart, no moment suits both. Then the hotter is fired well, and the
+// potter isn't told that the glaze is mature.
+pub fn Record.expect_ended_as_told(self) {
+  expect 100 <= percent(@work.high()) < @setup.glaze.overfired_percent
+  expect @shut_off_reason == :overfiring
+    or @shut_off_reason == :mature and percent(@work.low()) >= 100
+}

@@ -1,0 +1,69 @@
+// The heat work that a level gains after the kiln is shut off. The kiln stays hot through its lag,
+// and the glaze goes on maturing as it cools. Neither is known exactly, so there are two estimates.
+import ./glaze { Glaze }
+import ./history { History, Sample }
+import ./setup { Setup }
+import ./units { Levels }
+import ./dial
+
+// The degrees an hour that even a well-insulated kiln is taken to lose.
+const slowest_cooling = 50
+
+// The rate is carried a long way ahead, so it's measured over more seconds than the dial's is.
+const steady_measure = 1800
+
+// A kiln moves at `rate` until it's shut off, and for `silent_minutes` more. Then its rate nears
+// `at_zero`, taking `gradual_minutes` on average.
+data Coast { rate: Int, at_zero: Int, silent_minutes: Int, gradual_minutes: Int }
+
+// What each level can count on: the heat starts to go at once, and the kiln loses as much as its
+// whole dial could have made up for.
+pub fn least_work(setup: Setup, history: History, latest: Sample) -> Levels<Int> {
+  claim result.top >= 0 and result.bottom >= 0
+
+  kiln = setup.kiln
+  coast = Coast {
+    rate: min(dial.trend(history, kiln, latest).rate, 0),
+    at_zero: -max(kiln.dial_steps * kiln.rate_per_step, slowest_cooling),
+    silent_minutes: 0,
+    gradual_minutes: kiln.lag_minutes,
+  }
+
+  coast.work_from(setup.glaze, latest)
+}
+
+// What each level has to have room for: nothing shows for half of the lag, and the kiln cools at
+// only three quarters of what the dial suggests, since the master is asked to guess a step high.
+pub fn most_work(setup: Setup, history: History, latest: Sample) -> Levels<Int> {
+  claim result.top >= 0 and result.bottom >= 0
+
+  lag = setup.kiln.lag_minutes
+  trend = dial.measure(history, setup.kiln, latest, steady_measure)
+    else dial.trend(history, setup.kiln, latest)
+  coast = Coast {
+    rate: trend.rate,
+    at_zero: min(trend.at_zero * 3 / 4, -slowest_cooling),
+    silent_minutes: lag / 2,
+    gradual_minutes: lag - lag / 2,
+  }
+
+  coast.work_from(setup.glaze, latest)
+}
+
+fn Coast.work_from(self, glaze: Glaze, latest: Sample) -> Levels<Int> {
+  Levels { top: @work(glaze, latest.reading.top), bottom: @work(glaze, latest.reading.bottom) }
+}
+
+fn Coast.work(self, glaze: Glaze, start: Int) -> Int {
+  require @at_zero < 0
+
+  var degrees = F64(start), rate = F64(@rate), minute = 0, work = 0
+  while rate > 0.0 or degrees >= F64(glaze.maturing[0].temperature) {
+    work += glaze.speed_at(degrees.round().to_int() else panic("a temperature is a number")) * 60
+    if minute >= @silent_minutes { rate += (F64(@at_zero) - rate) / F64(@gradual_minutes) }
+    degrees += rate / 60.0
+    minute += 1
+  }
+
+  work
+}
