@@ -92,8 +92,7 @@ fn usual_setting(history: History, kiln: Kiln, latest: Sample, planned: Rate) ->
   degrees = latest.reading.high()
 
   // A kiln that has kept its heat for an hour has power, and may simply need more than it did.
-  hour_ago = history.sample_before(latest, 3600)
-  if hour_ago is some(sample) and (sample.reading.high() - degrees).abs() <= 5 { return none }
+  if has_kept_its_heat(history, latest) { return none }
 
   cooler = history.samples.last_where(each => each.reading.high() <= degrees - 15)
   if cooler is some(sample) and measure(history, kiln, sample) is some(then) {
@@ -103,6 +102,15 @@ fn usual_setting(history: History, kiln: Kiln, latest: Sample, planned: Rate) ->
   // With nothing to compare with, a kiln that's cooling gets no more than it has had.
   if (try measure(history, kiln, latest)).rate >= 0 { return none }
   history.changes.map(change => Int(change.setting)).max()
+}
+
+// Whether the kiln has stayed where it is for an hour. Every reading counts, since one that climbed
+// and then lost its power is soon back where it was.
+fn has_kept_its_heat(history: History, latest: Sample) -> Bool {
+  hour_ago = history.sample_before(latest, 3600) else return false
+  history.samples.all(sample => {
+    sample.second < hour_ago.second or (sample.reading.high() - latest.reading.high()).abs() <= 5
+  })
 }
 
 // Whether the dial was turned up too recently for the latest reading to show all of it.

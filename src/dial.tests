@@ -55,3 +55,9 @@ test "a kiln that was paused is turned up again" {
   paused = [dial_at(0, 8), dial_at(60, 0), read_at(100, 480, 480), read_at(130, 450, 450)]
   expect choice_after(paused) == (:too_slow, 3)
 }
+
+test "a kiln that has fallen back to where it was an hour ago hasn't kept its heat" {
+  climb = [dial_at(0, 8), read_at(70, 300, 300), read_at(100, 345, 345), read_at(130, 390, 390)]
+  outage = [read_at(160, 435, 435), read_at(190, 390, 390)]
+  expect choice_after(climb[..] + outage) == (:losing_heat, 8)
+}

@@ -101,3 +101,8 @@ test "both levels mature if the glaze has room for their difference" {
   expect record.shut_off_reason == :mature
   record.expect_ended_as_told()
 }
+
+test "nor does it race after a short power cut at the end of a slow zone" {
+  outage = Stretch { from: 650, to: 680 }
+  fire_load(white_tiles, ModelKiln { spread: 30.0 }, Mishaps { outage }).expect_unharmed()
+}
