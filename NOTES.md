@@ -43,7 +43,8 @@
   dropped by over 100 degrees since the reading before, it has to be read once more.
 - A repeated report gets 409 `already_done`, and not its first advice, which may be out of date.
 - A kiln's lag is the median of the last five that were measured. One is measured when a firing is
-  opened, if its dial explains its readings. Entering the kiln again forgets them.
+  opened, if its dial explains its readings and they rule out a much longer lag. Entering the kiln
+  again forgets them.
 - A firing is compared with the five latest successes before it that had the same kiln and glaze.
   Only a firing that was opened gets a verdict, which the master can change.
 - The sizes are 500 each of wares, glazes and kilns, 20 kinds of ware in a load, 20 slow zones, 40

@@ -32,13 +32,15 @@ pub fn trend(history: History, kiln: Kiln, latest: Sample) -> Trend {
   Trend { ..measured, at_zero }
 }
 
+// A kiln's rate can't change much within its lag, so a shorter measure would only show how the
+// readings wander.
 pub fn measure(
   history: History,
   kiln: Kiln,
   latest: Sample,
   least_seconds: Int = shortest_measure,
 ) -> Trend? {
-  earlier = try history.sample_before(latest, least_seconds)
+  earlier = try history.sample_before(latest, max(least_seconds, kiln.lag_minutes * 60))
   seconds = latest.second - earlier.second
   rise =
     max(latest.reading.top - earlier.reading.top, latest.reading.bottom - earlier.reading.bottom)

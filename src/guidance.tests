@@ -1,3 +1,4 @@
+import random
 import ./kiln { Kiln }
 import ./practice { Mishaps, ModelKiln, Response, Stretch, fire, fire_load, model_of }
 import ./samples {
@@ -105,4 +106,35 @@ test "both levels mature if the glaze has room for their difference" {
 test "nor does it race after a short power cut at the end of a slow zone" {
   outage = Stretch { from: 650, to: 680 }
   fire_load(white_tiles, ModelKiln { spread: 30.0 }, Mishaps { outage }).expect_unharmed()
+}
+
+// The readings are up to 3 degrees off, which is 8% of the heat work of a minute at the peak.
+test "wandering readings overshoot by less than a step of the dial, and don't spoil the ending" {
+  setup = with_lag(each(setups), each(3, 10, 30))
+  (response, spread, seed) =
+    each((Response.gradual, 20.0, 1), (:two_stage, 50.0, 2), (:half_silent, -30.0, 3))
+  model = ModelKiln {
+    ..model_of(setup.kiln, response),
+    spread,
+    wander: 3,
+    rng: random.new(u64(seed)),
+  }
+
+  record = fire_load(setup, model)
+  expect record.worst_overshoot < F64(setup.kiln.rate_per_step)
+  record.expect_ended_as_told(leeway_percent: 8)
+}
+
+test "wandering readings don't hold a sluggish kiln below its glaze's table" {
+  setup = Setup { ..white_tiles, kiln: Kiln { dial_steps: 100, rate_per_step: 4, lag_minutes: 90 } }
+  model = ModelKiln { ..model_of(setup.kiln, :gradual), wander: 3, rng: random.new(each(1, 2, 3)) }
+  expect fire_load(setup, model).shut_off_minute is some(minutes) and minutes < 48 * 60
+}
+
+// A cool kiln loses so little heat that a power cut can look just like a need for one more step.
+test "whenever the power is cut, the kiln overshoots by less than a step of the dial" {
+  from = 30 + 47 * each(0..20)
+  outage = Stretch { from, to: from + each(20, 60) }
+  model = ModelKiln { spread: 30.0, wander: 3, rng: random.new(u64(from)) }
+  expect fire_load(each(white_tiles, sculpture), model, Mishaps { outage }).worst_overshoot < 20.0
 }

@@ -2,9 +2,15 @@
 import ./history { History, Sample }
 import ./kiln { LagMinutes, max_lag_minutes }
 
-// A rate over a shorter time is mostly rounding, and over a longer one hides when it changed.
-const shortest_span = 5 * 60
-const longest_span = 60 * 60
+// A rate over a shorter time is mostly the readings' wander, and since the dial answers each wrong
+// reading, that looks like no lag at all. A longer time hides when the rate changed.
+const shortest_span = 30 * 60
+const longest_span = 90 * 60
+
+const most_unexplained = 0.3
+
+// A lag is ruled out if it leaves this many times as much unexplained as the best one does.
+const clearly_worse = 1.3
 
 // Fewer turns than this could match the readings by chance.
 const fewest_turns = 4
@@ -13,20 +19,32 @@ const fewest_turns = 4
 data Span { from: Int, to: Int, degrees: F64, rate: F64 }
 
 // The lag at which the turns of the dial best explain the changes in the rate. It's none if they
-// explain less than half of them, as when the power failed or turns weren't reported.
+// explain too little of them, as when the power failed or turns weren't reported. It's also
+// none if a much longer lag can't be ruled out, since one that's too short overfires.
 pub fn measure(history: History) -> LagMinutes? {
   if history.changes.size < fewest_turns { return none }
   spans = spans_of(history.samples)
-  var best: LagMinutes? = none, best_share = 0.5
-  for lag in 1..=max_lag_minutes {
-    // In some kilns nothing shows at all for a part of the lag.
-    for silent in [0, lag * 15, lag * 30] {
-      share = share_explained(spans, felt_settings(history, spans, silent, lag * 60 - silent))
-      if share > best_share { (best, best_share) = (lag, share) }
-    }
+  fits = List.filled_by(max_lag_minutes, i => fit(history, spans, i + 1))
+  best = fits.min_by(each => each.unexplained) else panic("there's a fit for each lag")
+  is_in_doubt = fits.any(other => {
+    other.lag > 2 * best.lag + 3 and other.unexplained < best.unexplained * clearly_worse
+  })
+
+  if best.unexplained < most_unexplained and not is_in_doubt { best.lag } else { none }
+}
+
+// `unexplained` is the share of the changes in the rate that the dial doesn't explain at this lag.
+data Fit { lag: LagMinutes, unexplained: F64 }
+
+fn fit(history: History, spans: [Span], lag: LagMinutes) -> Fit {
+  // In some kilns nothing shows at all for a part of the lag.
+  var share = 0.0
+  for silent in [0, lag * 15, lag * 30] {
+    settings = felt_settings(history, spans, silent, lag * 60 - silent)
+    share = max(share, share_explained(spans, settings))
   }
 
-  best
+  Fit { lag, unexplained: 1.0 - share }
 }
 
 fn spans_of(samples: [Sample]) -> List<Span> {

@@ -1,6 +1,7 @@
+import random
 import ./history { replay }
 import ./kiln { Kiln }
-import ./practice { Mishaps, ModelKiln, Stretch, fire }
+import ./practice { Mishaps, ModelKiln, Stretch, fire, model_of }
 import ./samples { dial_at, electric, read_at }
 import ./glaze
 
@@ -13,6 +14,21 @@ test "one firing finds the lag to within a third, whatever the first guess was" 
   true_lag = lag + element - 2.0
   expect measure(replay(record.log)) is some(found)
     and (F64(found) - true_lag).abs() <= max(true_lag / 3.0, 2.0)
+}
+
+// A step of the dial takes nine minutes to add the 3 degrees that a reading may be off by, so the
+// readings can't show even a short lag much more closely than that.
+test "wandering readings don't make a kiln seem much quicker than it is" {
+  lag: LagMinutes = each(9, 19, 44)
+  exact = model_of(Kiln { ..electric, lag_minutes: lag }, :gradual)
+  var found = List<Int>()
+  for seed in 0..30 {
+    model = ModelKiln { ..exact, spread: 30.0, wander: 3, rng: random.new(u64(seed)) }
+    if measure(replay(fire(electric, model).log)) is some(minutes) { found.push(minutes) }
+  }
+
+  expect not found.is_empty()
+  expect found.filter(minutes => not (lag - max(lag / 3, 9) <= minutes <= lag * 2)) == []
 }
 
 test "a sluggish kiln overfires on a poor guess, and fires well once its lag is learned" {

@@ -81,6 +81,7 @@ pub data Record {
   log: List<Entry> = [],
   hottest: F64 = 0.0,
   worst_share_of_limit: F64 = 0.0,
+  worst_overshoot: F64 = 0.0,  // in degrees an hour
   work: Levels<Int> = Levels { top: 0, bottom: 0 },
   shut_off_minute: Int? = none,
   shut_off_reason: Reason? = none,
@@ -139,6 +140,7 @@ fn Record.pass_minute(edit self, edit oven: ModelKiln) {
   rate = max(oven.top - top, oven.bottom() - bottom) * 60.0
   limit = min(limit_at(@setup.load, oven.top), limit_at(@setup.load, oven.bottom()))
   @worst_share_of_limit = max(@worst_share_of_limit, rate / limit)
+  @worst_overshoot = max(@worst_overshoot, rate - limit)
   @hottest = max(@hottest, max(oven.top, oven.bottom()))
   @work.top += @setup.glaze.speed_at(whole(oven.top)) * 60
   @work.bottom += @setup.glaze.speed_at(whole(oven.bottom())) * 60
@@ -159,8 +161,10 @@ pub fn Record.expect_well_fired(self) {
 
 // Where the levels are far apart, no moment suits both. Then the hotter is fired well, and the
 // potter isn't told that the glaze is mature.
-pub fn Record.expect_ended_as_told(self) {
-  expect 100 <= percent(@work.high()) < @setup.glaze.overfired_percent
+pub fn Record.expect_ended_as_told(self, leeway_percent: Int = 0) {
+  expect 100
+    <= percent(@work.high())
+    < @setup.glaze.overfired_percent * (100 + leeway_percent) / 100
   expect @shut_off_reason == :overfiring
     or @shut_off_reason == :mature and percent(@work.low()) >= 100
 }
