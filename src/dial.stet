@@ -131,6 +131,17 @@ fn is_picking_up(history: History, kiln: Kiln, latest: Sample) -> Bool {
     and latest.reading.high() > earlier.reading.high()
 }
 
+// Whether every piece, at either level or between them, can take the climb that's expected of this
+// setting at the last reading.
+pub spec fn is_gentle_setting(setup: Setup, history: History, setting: Int) -> Bool {
+  latest = history.samples.last() else return false
+  (top, bottom) = (latest.reading.top, latest.reading.bottom)
+  expected = trend(history, setup.kiln, latest).at_zero + setup.kiln.rate_per_step * setting
+  every temperature in min(top, bottom)..=max(top, bottom) {
+    can_take(setup.load, expected, temperature)
+  }
+}
+
 pub data Choice { reason: Reason, setting: Setting }
 
 pub fn choose(

@@ -4,7 +4,10 @@ import ./advice { Action, Advice, Reason }
 import ./cooling { shows_cool }
 import ./heating { has_been_too_hot }
 import ./history { no_work, replay }
-import ./logbook { Entry, Reading, Setting, find_shut_off, is_last_reading, latest_reading }
+import ./logbook {
+  Entry, Reading, Setting, find_shut_off, is_last_reading, latest_reading, reported_setting,
+}
+import ./dial { is_gentle_setting }
 import ./schedule { Leg, is_safe_climb }
 import ./setup { Setup }
 import ./units { Levels }
@@ -57,6 +60,25 @@ pub fn guide(setup: Setup, log: [Entry], now: Moment) -> Guidance {
 
   claim if result.maturity_percent.top >= 100 and result.maturity_percent.bottom >= 100 {
     result.action is :shut_off or any off in 0..log.size { stays_off_from(log, off) }
+  }
+
+  // The setting says what the action does.
+  claim match result.action {
+    :turn_up => reported_setting(log) < result.setting <= setup.kiln.dial_steps
+    :turn_down => result.setting < reported_setting(log)
+    :hold | :look_again => result.setting == reported_setting(log)
+    :shut_off | :keep_shut | :open => result.setting == 0
+  }
+
+  claim if result.setting > reported_setting(log) {
+    any position in 0..log.size {
+      is_last_reading(log, position) and 0s <= now - log[position].at <= 10m
+    }
+  }
+
+  // Even while a reading is overdue, the dial isn't left where the last one showed it's too high.
+  claim if result.setting > 0 and log.any(entry => entry.event is :reading(_)) {
+    is_gentle_setting(setup, replay(log), result.setting)
   }
 
   // Whenever it's time to heat, there's a plan that starts from the last reading.

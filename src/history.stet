@@ -1,7 +1,7 @@
 // A log laid out on a timeline, for the sums over temperatures and settings. Its seconds count from
 // the log's first entry, and stand still where the clock was set back.
 import ./glaze { Glaze }
-import ./logbook { Entry, Reading, Setting }
+import ./logbook { Entry, Reading, Setting, is_last_reading, reported_setting }
 import ./units { Levels }
 
 pub const no_work = Levels<Int> { top: 0, bottom: 0 }
@@ -17,8 +17,14 @@ pub type History {
 }
 
 pub fn replay(log: [Entry]) -> History {
+  claim result.setting() == reported_setting(log)
+  claim result.ends_as(log)
+
   var history = History {}, elapsed = 0s
   for position, entry in log {
+    invariant history.setting() == reported_setting(log[..position])
+    invariant history.ends_as(log[..position])
+
     if position > 0 { elapsed += max(entry.at - log[position - 1].at, 0s) }
     second = elapsed.seconds()
     match entry.event {
@@ -30,6 +36,15 @@ pub fn replay(log: [Entry]) -> History {
   }
 
   history
+}
+
+// The last sample is the log's last reading.
+pub spec fn History.ends_as(self, log: [Entry]) -> Bool {
+  every position in 0..log.size {
+    if is_last_reading(log, position) and log[position].event is :reading(reading) {
+      @samples.last() is some(sample) and sample.reading == reading
+    }
+  }
 }
 
 fn History.set_dial(edit self, second: Int, setting: Setting) {

@@ -49,6 +49,16 @@ pub fn latest_reading(log: [Entry]) -> Observation? {
   Observation { position, at: log[position].at, reading }
 }
 
+// Where the last turn or shut-off left the dial. It starts at 0.
+pub spec fn reported_setting(log: [Entry]) -> Int {
+  last = log.last() else return 0
+  match last.event {
+    :dial(turn) => turn.setting
+    :shut_off => 0
+    else => reported_setting(log[..log.size - 1])
+  }
+}
+
 // The position of the entry that shut the kiln off, unless it has been lit again. A dial at 0 is
 // only a pause in the heating, and doesn't count as shutting off.
 pub fn find_shut_off(log: [Entry]) -> Size? {
