@@ -24,7 +24,7 @@ pub fn least_work(setup: Setup, history: History, latest: Sample) -> Levels<Int>
   kiln = setup.kiln
   coast = Coast {
     rate: min(dial.trend(history, kiln, latest).rate, 0),
-    at_zero: -max(kiln.dial_steps * kiln.rate_per_step, slowest_cooling),
+    at_zero: -max(kiln.full_rate(), slowest_cooling),
     silent_minutes: 0,
     gradual_minutes: kiln.lag_minutes,
   }
@@ -41,7 +41,7 @@ pub fn most_work(setup: Setup, history: History, latest: Sample) -> Levels<Int> 
   trend = dial.measure(history, setup.kiln, latest, steady_measure)
     else dial.trend(history, setup.kiln, latest)
   coast = Coast {
-    rate: trend.rate,
+    rate: min(trend.rate, setup.kiln.full_rate()),  // Any more is a mistaken reading.
     at_zero: min(trend.at_zero * 3 / 4, -slowest_cooling),
     silent_minutes: lag / 2,
     gradual_minutes: lag - lag / 2,

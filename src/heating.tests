@@ -52,3 +52,7 @@ test "a kiln that has been too hot is shut off, even if it has cooled since" {
   expect advice_at(0, [read_at(0, 900, 1069)]).reason != :too_hot
   expect advice_at(900, [read_at(0, 900, 1070), read_at(1, 900, 900)]).reason == :too_hot
 }
+
+test "a jump that no dial could give isn't expected to carry on and overfire the glaze" {
+  expect advice_at(10, [read_at(0, 0, 0), read_at(10, 0, 564)]).reason.action == :hold
+}

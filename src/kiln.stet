@@ -12,3 +12,6 @@ pub type LagMinutes = Int where 1 <= it <= max_lag_minutes
 // shows in the readings `lag_minutes` after the turn.
 pub data Kiln { dial_steps: DialSteps, rate_per_step: Rate, lag_minutes: LagMinutes }
 pub Kiln is Json
+
+// How fast the whole dial would heat a kiln that lost nothing.
+pub fn Kiln.full_rate(self) -> Int { @dial_steps * @rate_per_step }
