@@ -8,7 +8,7 @@ import ./logbook {
   Entry, Reading, Setting, find_shut_off, is_last_reading, latest_reading, reported_setting,
 }
 import ./dial { is_gentle_setting }
-import ./schedule { Leg, is_safe_climb }
+import ./schedule { Leg, is_safe_climb, is_time_enough }
 import ./setup { Setup }
 import ./units { Levels }
 import ./glaze
@@ -44,6 +44,15 @@ spec fn stays_off_from(log: [Entry], position: Int) -> Bool {
     and every later in (position + 1)..log.size {
       if log[later].event is :dial(turn) { turn.setting == 0 }
     }
+}
+
+spec fn Plan.climb_minutes(self) -> Int { @legs.sum(leg => leg.minutes) }
+
+// The plan's end leaves room for all of it, unless that's past the last Moment there is.
+spec fn Plan.adds_up(self) -> Bool {
+  @soak_minutes >= 0
+    and @ends_at.micros()
+      == min(@starts_at.micros() + (@climb_minutes() + @soak_minutes) * 60_000_000, 1 << 59)
 }
 
 pub fn guide(setup: Setup, log: [Entry], now: Moment) -> Guidance {
@@ -88,7 +97,18 @@ pub fn guide(setup: Setup, log: [Entry], now: Moment) -> Guidance {
       is_last_reading(log, position)
         and log[position].event is :reading(reading)
         and is_safe_climb(plan.legs, setup.load, reading.top, reading.bottom, setup.glaze.peak)
+        and is_time_enough(
+          plan.climb_minutes(),
+          setup.load,
+          max(reading.top, reading.bottom),
+          setup.glaze.peak,
+        )
+        and plan.starts_at == if result.action is :look_again { now } else { log[position].at }
     }
+  }
+
+  claim if result.plan is some(plan) {
+    plan.adds_up() and plan.delay_minutes == (plan.ends_at - first_planned_end(setup, log)) / 1m
   }
 
   shut_off = find_shut_off(log)
@@ -136,6 +156,10 @@ fn plan_from(
 }
 
 fn first_planned_end(setup: Setup, log: [Entry]) -> Moment {
+  claim log.first_where(entry => entry.event is :reading(_)) is some(first)
+    and first.event is :reading(start)
+    and result == first.at + 1m * schedule.plan(setup.load, setup.glaze, start, no_work).minutes()
+
   for entry in log {
     :reading(reading) = entry.event else continue
     whole = schedule.plan(setup.load, setup.glaze, reading, no_work)

@@ -21,6 +21,28 @@ test "a delay moves the end by as much, and changes no rate" {
   expect late.legs == on_time.legs
 }
 
+type Minutes = Int where 0 <= it <= 10_000
+type BelowTable = Int where 0 <= it < 960
+
+test "any delay below the glaze's table is shown in full" (
+  start: BelowTable,
+  top: BelowTable,
+  bottom: BelowTable,
+  at: Minutes,
+  delay: Minutes,
+) {
+  first = read_at(0, start, start)
+  on_time = plan_at(at, [first, read_at(at, top, bottom)])
+  late = plan_at(at + delay, [first, read_at(at + delay, top, bottom)])
+  expect on_time.ends_at == plan_at(0, [first]).ends_at + 1m * on_time.delay_minutes
+  expect late == Plan {
+    ..on_time,
+    starts_at: on_time.starts_at + 1m * delay,
+    ends_at: on_time.ends_at + 1m * delay,
+    delay_minutes: on_time.delay_minutes + delay,
+  }
+}
+
 test "while a reading is overdue, the plan waits for it" {
   log = [read_at(0, 20, 20), dial_at(0, 3)]
   expect plan_at(5, log).delay_minutes == 0

@@ -33,9 +33,16 @@ pub spec fn is_safe_climb(legs: [Leg], load: Load, top: Int, bottom: Int, peak: 
     and every leg in legs { is_gentle(leg, load, (top - bottom).abs()) }
 }
 
+// No piece could go from the start to the peak in fewer minutes, even without its slow zones.
+pub spec fn is_time_enough(minutes: Int, load: Load, start: Int, peak: Int) -> Bool {
+  minutes >= 0 and every ware in load { (peak - start) * 60 <= ware.max_rate * minutes }
+}
+
 // `work` is the heat work so far at each level.
 pub fn plan(load: Load, glaze: Glaze, now: Levels<Celsius>, work: Levels<Int>) -> Schedule {
   claim is_safe_climb(result.legs, load, now.top, now.bottom, glaze.peak)
+  claim result.soak_minutes >= 0
+  claim is_time_enough(result.legs.sum(leg => leg.minutes), load, now.high(), glaze.peak)
 
   spread = now.high() - now.low()
   legs = climb(load, now.high(), glaze.peak, spread)
@@ -46,9 +53,12 @@ fn climb(load: Load, start: Celsius, peak: Celsius, spread: Int) -> List<Leg> {
   require spread >= 0
   claim every leg in result { is_gentle(leg, load, spread) }
   claim is_unbroken(result, start, peak)
+  claim is_time_enough(result.sum(leg => leg.minutes), load, start, peak)
 
   var legs = List<Leg>(), from = start
   while from < peak {
+    invariant is_time_enough(legs.sum(leg => leg.minutes), load, start, from)
+
     to = end_of_leg(load, from, peak, spread)
     rate = safe_rate(load, from - spread, to)
     legs.push(Leg { from, to, rate, minutes: ((to - from) * 60).ceil_div(rate) })
