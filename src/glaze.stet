@@ -39,16 +39,71 @@ pub fn Glaze.overfired(self) -> Int { @overfired_percent * (mature / 100) }
 // Rounded up, so that the hold's minutes are enough.
 fn Hold.speed(self) -> Int { mature.ceil_div(@minutes * 60) }
 
+// What the master's table says of a second at this temperature, however its gaps are filled in.
+// It's worth at least as much as in the row below, and at most as much as in the row above.
+pub spec fn Glaze.least_speed(self, temperature: Int) -> Int {
+  claim result >= 0
+
+  row = @maturing.find_last_where(hold => hold.temperature <= temperature) else return 0
+  mature.ceil_div(@maturing[row].minutes * 60)
+}
+
+pub spec fn Glaze.most_speed(self, temperature: Int) -> Int {
+  claim result >= 0
+
+  if temperature < @maturing[0].temperature { return 0 }
+  row = @maturing.find_where(hold => hold.temperature >= temperature) else (@maturing.size - 1)
+  mature.ceil_div(@maturing[row].minutes * 60)
+}
+
+proof fn later_row_is_quicker(holds: MaturingTable, earlier: Int, later: Int) {
+  require 0 <= earlier < later < holds.size
+  decreases later
+  claim holds[earlier].temperature < holds[later].temperature
+  claim holds[earlier].minutes >= holds[later].minutes
+  claim holds[earlier].speed() <= holds[later].speed()
+
+  if earlier < later - 1 { later_row_is_quicker(holds, earlier, later - 1) }
+}
+
+proof fn rows_get_quicker(holds: MaturingTable) {
+  claim every later in 0..holds.size {
+    every earlier in 0..later {
+      holds[earlier].temperature < holds[later].temperature
+        and holds[earlier].speed() <= holds[later].speed()
+    }
+  }
+
+  prove every later in 0..holds.size {
+    every earlier in 0..later {
+      holds[earlier].temperature < holds[later].temperature
+        and holds[earlier].speed() <= holds[later].speed()
+    }
+  } by {
+    later_row_is_quicker(holds, earlier, later)
+  }
+}
+
 // The heat work that a second at this temperature adds. It's nothing below the table, follows a
 // straight line between two rows, and stays at the last row's above it.
 pub fn Glaze.speed_at(self, temperature: Int) -> Int {
   claim result >= 0
+  claim @least_speed(temperature) <= result <= @most_speed(temperature)
 
+  proof rows_get_quicker(@maturing)
   row = @maturing.find_last_where(hold => hold.temperature <= temperature) else return 0
   @speed_from_row(row, temperature)
 }
 
 fn Glaze.speed_from_row(self, row: Size, temperature: Int) -> Int {
+  require row < @maturing.size
+  claim if row == @maturing.size - 1 or temperature == @maturing[row].temperature {
+    result == @maturing[row].speed()
+  } else if @maturing[row].temperature <= temperature <= @maturing[row + 1].temperature {
+    @maturing[row].speed() <= result <= @maturing[row + 1].speed()
+  }
+
+  proof rows_get_quicker(@maturing)
   below = @maturing[row]
   above = @maturing.get(row + 1) else return below.speed()
   gain = (above.speed() - below.speed()) * (temperature - below.temperature)
@@ -57,20 +112,47 @@ fn Glaze.speed_from_row(self, row: Size, temperature: Int) -> Int {
 
 // The heat work of a steady climb or fall from one temperature to another.
 pub fn Glaze.work(self, from: Int, to: Int, seconds: Int) -> Int {
-  (low, high) = (min(from, to), max(from, to))
-  if low == high { return @speed_at(low) * seconds }
+  claim if seconds >= 0 {
+    @least_speed(min(from, to)) * seconds <= result <= @most_speed(max(from, to)) * seconds
+  }
+
+  @mean_speed(min(from, to), max(from, to)) * seconds
+}
+
+fn Glaze.mean_speed(self, low: Int, high: Int) -> Int {
+  require low <= high <= max_celsius
+  claim @least_speed(low) <= result <= @most_speed(high)
+
+  if low == high { return @speed_at(low) }
+  spec least = @least_speed(low)
+  spec most = @most_speed(high)
+  proof rows_get_quicker(@maturing)
 
   // The area under the speed, as a trapezoid for each row.
   var twice_area = 0
+  spec var covered = 0
   for row, hold in @maturing {
+    invariant covered == max(
+      min(high, @maturing.get(row)?.temperature else max_celsius)
+        - max(low, @maturing[0].temperature),
+      0,
+    )
+    invariant 2 * least * covered <= twice_area <= 2 * most * covered
+
     start = max(low, hold.temperature)
     end = min(high, @maturing.get(row + 1)?.temperature else max_celsius)
     if start < end {
-      twice_area += (@speed_from_row(row, start) + @speed_from_row(row, end)) * (end - start)
+      sides = @speed_from_row(row, start) + @speed_from_row(row, end)
+      prove 2 * least <= sides <= 2 * most
+      prove 2 * least * (end - start) <= sides * (end - start) <= 2 * most * (end - start)
+      twice_area += sides * (end - start)
+      spec covered += end - start
     }
   }
 
-  twice_area / (2 * (high - low)) * seconds
+  prove covered <= high - low and (least == 0 or covered == high - low)
+  prove least * (2 * (high - low)) <= twice_area <= most * (2 * (high - low))
+  twice_area / (2 * (high - low))
 }
 
 // How long it takes to add this much heat work, or none if the temperature is too low to add any.

@@ -8,6 +8,7 @@ import ./logbook {
   Entry, Reading, Setting, find_shut_off, is_last_reading, latest_reading, reported_setting,
 }
 import ./dial { is_gentle_setting }
+import ./maturity { Level, least_done, most_done, track }
 import ./schedule { Leg, is_safe_climb, is_time_enough }
 import ./setup { Setup }
 import ./units { Levels }
@@ -55,6 +56,15 @@ spec fn Plan.adds_up(self) -> Bool {
       == min(@starts_at.micros() + (@climb_minutes() + @soak_minutes) * 60_000_000, 1 << 59)
 }
 
+// The percent of maturity that the master's table gives this level's readings, at the least.
+spec fn least_percent(setup: Setup, log: [Entry], level: Level) -> Int {
+  least_done(setup.glaze, track(log, level)) * 100 / glaze.mature
+}
+
+spec fn most_percent(setup: Setup, log: [Entry], level: Level) -> Int {
+  most_done(setup.glaze, track(log, level)) * 100 / glaze.mature
+}
+
 pub fn guide(setup: Setup, log: [Entry], now: Moment) -> Guidance {
   claim if result.action is :open {
     any off in 0..log.size {
@@ -70,6 +80,18 @@ pub fn guide(setup: Setup, log: [Entry], now: Moment) -> Guidance {
   claim if result.maturity_percent.top >= 100 and result.maturity_percent.bottom >= 100 {
     result.action is :shut_off or any off in 0..log.size { stays_off_from(log, off) }
   }
+
+  claim if max(result.maturity_percent.top, result.maturity_percent.bottom)
+      >= setup.glaze.overfired_percent {
+    result.action is :shut_off or any off in 0..log.size { stays_off_from(log, off) }
+  }
+
+  claim least_percent(setup, log, :top)
+    <= result.maturity_percent.top
+    <= most_percent(setup, log, :top)
+  claim least_percent(setup, log, :bottom)
+    <= result.maturity_percent.bottom
+    <= most_percent(setup, log, :bottom)
 
   // The setting says what the action does.
   claim match result.action {

@@ -25,6 +25,11 @@ pub fn advise(setup: Setup, log: [Entry], now: Moment) -> Advice {
     result.reason.action is :shut_off
   }
 
+  claim if latest_reading(log) is not none
+      and replay(log).work(setup.glaze).high() >= setup.glaze.overfired() {
+    result.reason.action is :shut_off
+  }
+
   limit = max_temperature(setup.load)
   if log.any(entry => entry.event is :reading(reading) and reading.high() >= limit) {
     return Advice { reason: :too_hot, next_reading_at: now }

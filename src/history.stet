@@ -2,6 +2,7 @@
 // the log's first entry, and stand still where the clock was set back.
 import ./glaze { Glaze }
 import ./logbook { Entry, Reading, Setting, is_last_reading, reported_setting }
+import ./maturity { Level, Point, is_fair_sum, micros_spanned, track }
 import ./units { Levels }
 
 pub const no_work = Levels<Int> { top: 0, bottom: 0 }
@@ -15,18 +16,32 @@ pub type History {
   pub readonly samples: List<Sample> = [],
   pub readonly changes: List<DialChange> = [],
 }
+  claim every i in 1..@samples.size { @samples[i - 1].second <= @samples[i].second }
+
+pub spec fn History.points(self, level: Level) -> [Point] {
+  @samples.map(sample => Point {
+    second: sample.second,
+    degrees: level.pick(sample.reading.top, sample.reading.bottom),
+  })
+}
 
 pub fn replay(log: [Entry]) -> History {
   claim result.setting() == reported_setting(log)
   claim result.ends_as(log)
+  claim result.points(:top) == track(log, :top) and result.points(:bottom) == track(log, :bottom)
 
-  var history = History {}, elapsed = 0s
+  var history = History {}, micros = 0
   for position, entry in log {
     invariant history.setting() == reported_setting(log[..position])
     invariant history.ends_as(log[..position])
+    invariant micros == micros_spanned(log[..position])
+    invariant every sample in history.samples { sample.second <= micros / 1_000_000 }
+    invariant history.points(:top) == track(log[..position], :top)
+    invariant history.points(:bottom) == track(log[..position], :bottom)
 
-    if position > 0 { elapsed += max(entry.at - log[position - 1].at, 0s) }
-    second = elapsed.seconds()
+    if position > 0 { micros += max((entry.at - log[position - 1].at).micros(), 0) }
+    prove micros == micros_spanned(log[..position + 1])
+    second = micros / 1_000_000
     match entry.event {
       :reading(reading) => history.samples.push(Sample { second, reading })
       :dial(turn) => history.set_dial(second, turn.setting)
@@ -74,8 +89,14 @@ fn History.dial_seconds(self, until: Int) -> Int {
 // The heat work at each level up to the latest reading, taking the temperature to move steadily
 // from each reading to the next.
 pub fn History.work(self, glaze: Glaze) -> Levels<Int> {
+  claim is_fair_sum(result.top, glaze, @points(:top))
+  claim is_fair_sum(result.bottom, glaze, @points(:bottom))
+
   var work = no_work
   for i in 1..@samples.size {
+    invariant is_fair_sum(work.top, glaze, @points(:top)[..min(i, @samples.size)])
+    invariant is_fair_sum(work.bottom, glaze, @points(:bottom)[..min(i, @samples.size)])
+
     (before, after) = (@samples[i - 1], @samples[i])
     seconds = after.second - before.second
     work.top += glaze.work(before.reading.top, after.reading.top, seconds)
