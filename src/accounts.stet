@@ -23,6 +23,12 @@ pub fn name_in(tx: Tx) -> Text {
   tx.members.get(tx.user_id)?.name else panic("the change has a signed-in caller")
 }
 
+// A `Master` route has already refused anyone else, but the proofs of `State.rules` only see what's
+// tested inside a change.
+pub fn check_master(tx: Tx) {
+  if tx.role < master_role { fail error.forbidden() }
+}
+
 pub fn add_routes(edit router: http.Router<Text>) {
   router.write("POST /logout", log_out)
   router.write("PUT /apprentices/:name", take_on)

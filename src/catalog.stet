@@ -34,7 +34,8 @@ fn list_wares(_: Crew, request: Request) -> Map<Text, Ware> {
 }
 
 fn put_ware(master: Master, request: Request, name: Name, ware: Ware) -> Response {
-  database.write(request, master, (state, _) => {
+  database.write(request, master, (state, tx) => {
+    accounts.check_master(tx)
     state.wares.put(name, ware)
     update_firings(edit state)
     http.json_of(200, ware)
@@ -46,7 +47,8 @@ fn list_glazes(_: Crew, request: Request) -> Map<Text, Glaze> {
 }
 
 fn put_glaze(master: Master, request: Request, name: Name, glaze: Glaze) -> Response {
-  database.write(request, master, (state, _) => {
+  database.write(request, master, (state, tx) => {
+    accounts.check_master(tx)
     state.glazes.put(name, glaze)
     update_firings(edit state)
     http.json_of(200, glaze)
@@ -56,7 +58,10 @@ fn put_glaze(master: Master, request: Request, name: Name, glaze: Glaze) -> Resp
 // Gives each firing that's under way the latest limits. A lower rate is always taken, even if the
 // dial is too coarse for it, since the firing then only stalls.
 fn update_firings(edit state: State) {
-  for id in state.firings.all_by(it => it.busy_kiln).keys() {
+  ids = state.firings.all_by(it => it.busy_kiln).keys()
+  for done, id in ids {
+    invariant every other: Text { state.is_up_to_date(other) or ids[done..].has(other) }
+
     var firing = state.firing_under_way(id)
     firing.setup.load =
       firing.wares.map(name => state.wares.get(name) else panic("a ware is never removed"))
@@ -83,7 +88,9 @@ fn list_kilns(_: Crew, request: Request) -> Map<Text, KilnView> {
 }
 
 fn put_kiln(master: Master, request: Request, name: Name, kiln: Kiln) -> Response {
-  database.write(request, master, (state, _) => {
+  database.write(request, master, (state, tx) => {
+    accounts.check_master(tx)
+
     // A new dial would change the meaning of the settings that the firing has logged.
     if state.is_busy(name) {
       fail error.conflict("that kiln is in use", code: "kiln_busy")

@@ -28,7 +28,8 @@ fn record_opening(crew: Crew, request: Request, id: Str) -> Response {
 
 // For a firing that can't be seen through, as when a thermocouple has broken.
 fn abandon(master: Master, request: Request, id: Str) -> Response {
-  database.write(request, master, (state, _) => {
+  database.write(request, master, (state, tx) => {
+    accounts.check_master(tx)
     _ = state.firing_under_way(id)
     if logbook.find_shut_off(state.entries(id)) is none {
       fail error.conflict("shut the kiln off first", code: "still_on")

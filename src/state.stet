@@ -110,6 +110,21 @@ fn State.has_latest_limits(self, firing: Firing) -> Bool {
     and firing.wares.filter_map(name => @wares.get(name)) == firing.setup.load
 }
 
+// If this firing is under way, it has what the master last entered for its glaze and each ware.
+pub spec fn State.is_up_to_date(self, id: Str) -> Bool {
+  if @firings.row(id) is some(firing) and firing.status is :under_way {
+    @glazes.row(firing.glaze) == firing.setup.glaze
+      and firing.setup.load.size == firing.wares.size
+      and every i, name in firing.wares { @wares.row(name) == firing.setup.load[i] }
+  }
+}
+
+pub spec fn State.is_all_up_to_date(self) -> Bool {
+  every id: Text { @is_up_to_date(id) }
+}
+
+pub proof fn new_state_is_up_to_date() { claim State {}.is_all_up_to_date() }
+
 fn is_struck_out(before: Entry, after: Entry) -> Bool {
   before.event is :reading(reading)
     and after.event is :struck(struck)
@@ -127,25 +142,56 @@ pub State is saved_state.Stored {
     only_master = wares.all_changes(before.wares, (_, _, _) => is_master)
       and glazes.all_changes(before.glazes, (_, _, _) => is_master)
       and kilns.all_changes(before.kilns, (_, _, _) => is_master)
-    tx.guard_rule("only a master changes the limits", only_master)
+    kept_only_master = tx.keeps_rule("only a master changes the limits", only_master)
+    proved require kept_only_master
 
     under_way = firings.all_by(it => it.busy_kiln).values()
     is_current = under_way.all(firing => after.has_latest_limits(firing))
     tx.guard_rule("a firing that's under way has the latest limits", is_current)
+    if not tx.skips_proof {
+      proved require if before.is_all_up_to_date() { after.is_all_up_to_date() }
+    }
 
     log_stands = log.all_changes(before.log, (_, old_entry, new_entry) => {
       earlier = old_entry else return true
       new_entry is some(later) and is_struck_out(earlier, later)
     })
 
-    tx.guard_rule("the log only grows, though a reading can be struck out", log_stands)
+    kept_log_stands =
+      tx.keeps_rule("the log only grows, though a reading can be struck out", log_stands)
+    proved require kept_log_stands
+
+    is_dated = log.all_changes(before.log, (_, old_entry, new_entry) => {
+      (none, some(added)) = (old_entry, new_entry) else return true
+      added.at == tx.now
+    })
+
+    kept_is_dated = tx.keeps_rule("a report is dated when it arrives", is_dated)
+    proved require kept_is_dated
 
     ends_once = firings.all_changes(before.firings, (_, old_firing, new_firing) => {
       earlier = old_firing else return true
       new_firing is some(later) and (earlier.status is :under_way or later.status == earlier.status)
     })
 
-    tx.guard_rule("a firing is never removed, and ends only once", ends_once)
+    kept_ends_once = tx.keeps_rule("a firing is never removed, and ends only once", ends_once)
+    proved require kept_ends_once
+
+    ends_safely = firings.all_changes(before.firings, (id, old_firing, new_firing) => {
+      later = new_firing else return true
+      if old_firing?.status == later.status { return true }
+      match later.status {
+        :under_way => true
+        :opened => guidance.guide(later.setup, after.entries(id), tx.now).action is :open
+        :abandoned => is_master and logbook.find_shut_off(after.entries(id)) is not none
+      }
+    })
+
+    kept_ends_safely = tx.keeps_rule(
+      "a firing is opened only on advice, and abandoned only once it's off",
+      ends_safely,
+    )
+    proved require kept_ends_safely
 
     caller = tx.members.get(tx.user_id)?.name
     is_accepted = firings.all_changes(before.firings, (_, old_firing, new_firing) => {
@@ -154,7 +200,9 @@ pub State is saved_state.Stored {
         or (earlier.offer?.to == later.keeper and caller == later.keeper)
     })
 
-    tx.guard_rule("a firing only passes to the one who was offered it and accepts", is_accepted)
+    kept_is_accepted =
+      tx.keeps_rule("a firing only passes to the one who was offered it and accepts", is_accepted)
+    proved require kept_is_accepted
 
     tx.guard_rule(
       "the catalog has a limited size",

@@ -1,7 +1,8 @@
 // These tests break each rule in `State.rules` on purpose. The routes never do, so nothing else
 // would notice if a rule were weakened or removed.
+import ./accounts { apprentice_role }
 import ./logbook { Reading, Struck }
-import ./samples { bowl, electric, majolica, tile, tiles_and_bowls }
+import ./samples { bowl, dial_at, electric, majolica, off_at, read_at, tile, tiles_and_bowls }
 
 const reading = Reading { top: 20, bottom: 21 }
 
@@ -20,8 +21,8 @@ fn firing(status: Status) -> Firing {
   }
 }
 
-// Returns whether the rules let someone with this role make the edit.
-fn is_allowed(role: Int, make_edit: fn(edit State)) -> Bool {
+// Returns whether the rules let someone with this role make the edit, at minute 0.
+fn is_allowed(role: Int, make_edit: fn(edit State), later_entries: List<Entry> = []) -> Bool {
   var before = State {}
   before.wares.put("tile", tile)
   before.wares.put("bowl", bowl)
@@ -30,6 +31,8 @@ fn is_allowed(role: Int, make_edit: fn(edit State)) -> Bool {
   before.firings.put("old", firing(:opened))
   before.firings.put("first", firing(:under_way))
   before.log.put(("first", 1), entry(:reading(reading)))
+  for i, logged in later_entries { before.log.put(("first", i + 2), logged) }
+  before.log.put(("old", 1), entry(:shut_off))
   var after = copy before, tx = saved_state.fake_tx("ann", Moment.epoch(), role)
   make_edit(edit after)
   saved_state.run_rules(before, after, edit tx)
@@ -61,7 +64,9 @@ test "the log only grows, though a reading can be struck out" {
 }
 
 test "a firing is never removed, and ends only once" {
-  expect is_allowed(master_role, state => state.firings.put("first", firing(:abandoned)))
+  expect is_allowed(master_role, state => state.firings.put("first", firing(:abandoned)), [
+    off_at(0),
+  ])
   expect not is_allowed(master_role, state => state.firings.put("old", firing(:abandoned)))
   expect not is_allowed(master_role, state => state.firings.remove("old"))
 }
@@ -79,4 +84,31 @@ test "a firing that's under way has the latest limits" {
 test "nobody is made a firing's keeper without accepting it" {
   expect not is_allowed(master_role, state => _ =
     state.firings.update("first", row => { row.keeper = "bo" }))
+}
+
+test "a report is dated when it arrives" {
+  at = each(-1, 0, 1)
+  expect is_allowed(master_role, state => state.log.put(("first", 2), read_at(at, 20, 20)))
+    == (at == 0)
+}
+
+fn may_end(role: Int, status: Status, later_entries: List<Entry>) -> Bool {
+  is_allowed(role, state => state.firings.put("first", firing(status)), later_entries)
+}
+
+test "a firing is recorded as opened only while that's advised" {
+  (off, cool) = (off_at(-60), read_at(-10, 99, 99))
+  expect may_end(apprentice_role, :opened, [off, cool])
+  expect not may_end(master_role, :opened, [cool])
+  expect not may_end(master_role, :opened, [off, read_at(-11, 99, 99)])
+  expect not may_end(master_role, :opened, [off, read_at(-10, 99, 100)])
+  expect not may_end(master_role, :opened, [off, cool, dial_at(-5, 1)])
+  expect not is_allowed(master_role, state => state.firings.put("new", firing(:opened)))
+}
+
+test "only a master abandons a firing, and only once it's off" {
+  expect may_end(master_role, :abandoned, [off_at(0)])
+  expect not may_end(apprentice_role, :abandoned, [off_at(0)])
+  expect not may_end(master_role, :abandoned, [])
+  expect not may_end(master_role, :abandoned, [off_at(0), dial_at(0, 1)])
 }
