@@ -17,10 +17,14 @@
 2. A delay makes the firing longer. I'm never told to hurry to make up for it.
 3. I'm never told to open the kiln until it's off, and fresh readings from both levels are below the
    master's limit.
-4. Once the kiln is too hot, or the glaze is done, I'm told to shut it off and nothing else.
+4. Once the kiln is too hot, the glaze is done or either level is overfired, I'm told to shut it off
+   and nothing else.
 5. Only a master changes the limits, and a firing that's under way obeys the latest ones.
 6. A firing always has one keeper, who stays responsible until the next has accepted it.
 7. What I've reported is never lost or rewritten.
+8. I'm never given a setting that's expected to be too fast for any piece, or a higher one on a
+   reading that isn't fresh.
+9. A firing is recorded as opened only while opening is advised.
 
 ## Other rules
 - A load is refused if its glaze peaks at or above a piece's maximum, or if one step of the dial is
@@ -31,8 +35,7 @@
   at the last row's above them. The temperature is taken to move steadily between readings.
 - The glaze goes on maturing after the shut-off. So the kiln is shut off as `mature` once the quickest
   likely cooling would finish both levels, or as `overfiring` once the slowest would overfire one.
-- The dial is never turned up on a reading that isn't fresh. It stays a little under the planned rate,
-  so a firing usually ends later than its plan.
+- The dial stays a little under the planned rate, so a firing usually ends later than its plan.
 - If the kiln cools when it shouldn't, the dial goes back to what that temperature needed on the way
   up, so that it doesn't race when the power returns.
 - Readings are 10 to 30 minutes apart while heating, or less at the very end, and 15 minutes to 4

@@ -44,7 +44,25 @@ Each report is answered with its `number` in the log, and with `guidance`:
 | `setting` | Where the dial should be. Report each turn, since the service can't see it |
 | `next_reading_at` | When to read again. Advice to open runs out then |
 | `latest_reading`, `maturity_percent` | Where each level stands |
-| `plan` | The rest of the climb at the load's limits, the soak, the earliest end, and the delay so far |
+| `plan` | The rest of the climb at the load's limits, the soak, when those would end, and the delay so far |
+
+## What to expect of a firing
+The advice to shut off has one of three reasons: `too_hot`, `mature` or `overfiring`. **Only `mature`
+means that both levels should end mature.** `overfiring` saves the hotter level, and the cooler may
+fall short. These figures are from model kilns, with the tiles and the glaze above:
+
+| The bottom is cooler by | Lag in minutes | Reason | The bottom ends at |
+|-|-|-|-|
+| 0 degrees | 3 to 45 | `mature` | 105 to 135% |
+| 10 | 3 to 10 | `mature` | 105 to 110% |
+| 10 | 30 | `overfiring` | 85 to 105% |
+| 10 | 45 | `overfiring` | 75 to 95% |
+| 30 | 3 to 45 | `overfiring` | Under 60% |
+
+So an uneven or sluggish kiln needs a glaze with a higher `overfired_percent`. A lag of up to 90
+minutes is accepted, but don't rely on the advice above 45, or above 30 for a glaze that matures in
+20 minutes. There it can underfire or overfire either level, or stall below the glaze's table. A lag
+that's entered too short, or a power cut just before the end, can also overfire.
 
 ## Routes
 | Route | Who | What |
@@ -70,25 +88,52 @@ Send an `idempotency-key` header to retry a write safely.
 
 ## What's proved, and what isn't
 **Proved** of the guidance, for any limits, log and time that it's given:
-- Advice to turn or hold the dial always comes with a plan. The plan runs from the last reading to
-  the peak and skips no degree. No leg is faster than any piece allows, at either level or between
-  them, supposing that they stay as far apart as they are. Each leg has the minutes that its rate
-  needs, so no delay can make a plan steeper.
-- Opening is advised only if the kiln was shut off and not turned on again, and its last reading came
-  after that, is at most ten minutes old, and has both levels below every piece's opening limit.
-- If any reading that isn't struck out has reached a piece's maximum temperature, or both levels are
-  shown as mature, a kiln that hasn't been shut off is told to shut off.
+- **The plan.** Advice to turn or hold the dial always comes with a plan. It runs from the last
+  reading to the peak and skips no degree. No leg is faster than any piece allows, at either level or
+  between them, supposing that they stay as far apart as they are. Each leg has the minutes that its
+  rate needs, so no delay can make a plan steeper.
+- **Its end.** A plan starts at the last reading, or now if another is needed, and ends after all of
+  its legs and its soak. Its delay is how much later that is than a plan from the first reading. The
+  soak's length is only tested.
+- **The setting.** It's 0 with advice to shut off, keep shut or open. Otherwise it's above, at or below
+  the last one reported, as the action says. It's raised only on a reading that's at most ten minutes
+  old, and never past the end of the dial. Once there's a reading, any setting but 0 is expected to
+  give a rate that every piece can take at that reading's temperatures. That expectation is the
+  program's own estimate of the kiln, which is only tested.
+- **Maturity.** Each level's percent is within what the master's table gives its readings: at least
+  the row at or below the cooler end of each interval, and at most the row at or above the hotter.
+  Where it falls between those is only tested.
+- **Shutting off.** A kiln that's on is told to shut off if any reading that isn't struck out has
+  reached a piece's maximum, if both levels are shown as mature, or if either is shown as overfired.
+  Shutting off sooner, to allow for the heat that's still in the kiln, is only tested.
+- **Opening** is advised only if the kiln was shut off and not turned on again, and its last reading
+  came after that, is at most ten minutes old, and has both levels below every piece's opening limit.
 
-**Checked on every change,** which is refused otherwise: only a master changes the limits; a firing
-that's under way has the latest ones; a kiln has one firing at a time; a firing passes only to someone
-who accepts it; and the log only grows, apart from striking out a reading.
+**Proved** of every route, and checked again on every change:
+- Only a master changes the limits, and a firing that's under way has the latest for its wares and
+  its glaze.
+- A firing is recorded as opened only if its stored log advises that at the time. Only a master
+  abandons one, and only once it's shut off. None is removed or ends twice.
+- A firing passes only to the one who was offered it, by their own request.
+- An entry in the log is dated when it arrives, and is never changed or removed, apart from striking
+  out a reading.
+
+The proofs cover calls that return, and don't rule out a panic, which fails just its own request.
+
+**Only checked on every change,** which is refused otherwise: a kiln has one firing at a time, and the
+master's lists have a limited size.
 
 **Only tested:**
-- That the routes give the guidance the right log and time, and refuse the wrong callers, and that
-  reports survive crashes.
-- The sums for maturity, the plan's end and delay, the reading times, the lag and the comparison, and
-  that opening is ever advised.
-- That following the dial advice keeps a kiln within the limits and matures the glaze. That was tried
-  on model kilns, with absences and power cuts, and never on a real one.
+- That replies give the guidance the right log and time, that routes accept good requests and refuse
+  the other wrong callers, and that reports survive crashes.
+- The reading times, the comparison, and that opening is ever advised.
+- Learning the lag, to within a third, or nine minutes if the readings wander. With wandering
+  readings, about half of the firings teach it nothing.
+- What following the advice does to the ware. That was tried on model kilns and never on a real one,
+  with four loads, lags of 3 to 30 minutes (and 45 for three of the loads), and levels up to 50 degrees
+  apart. With exact readings, they kept to the limits, the hotter level matured without overfiring,
+  and `mature` was true of both. With readings up to 3 degrees off, the hotter level may get up to 8%
+  more than it should. Those readings, or a power cut, can also take the climb over a limit, by less
+  than one step of the dial, until the readings show it.
 
 The service trusts the readings and the machine's clock. It's no substitute for a kiln's own cut-out.
