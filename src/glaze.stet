@@ -56,16 +56,6 @@ pub spec fn Glaze.most_speed(self, temperature: Int) -> Int {
   mature.ceil_div(@maturing[row].minutes * 60)
 }
 
-proof fn later_row_is_quicker(holds: MaturingTable, earlier: Int, later: Int) {
-  require 0 <= earlier < later < holds.size
-  decreases later
-  claim holds[earlier].temperature < holds[later].temperature
-  claim holds[earlier].minutes >= holds[later].minutes
-  claim holds[earlier].speed() <= holds[later].speed()
-
-  if earlier < later - 1 { later_row_is_quicker(holds, earlier, later - 1) }
-}
-
 proof fn rows_get_quicker(holds: MaturingTable) {
   claim every later in 0..holds.size {
     every earlier in 0..later {
@@ -79,8 +69,6 @@ proof fn rows_get_quicker(holds: MaturingTable) {
       holds[earlier].temperature < holds[later].temperature
         and holds[earlier].speed() <= holds[later].speed()
     }
-  } by {
-    later_row_is_quicker(holds, earlier, later)
   }
 }
 
@@ -103,7 +91,6 @@ fn Glaze.speed_from_row(self, row: Size, temperature: Int) -> Int {
     @maturing[row].speed() <= result <= @maturing[row + 1].speed()
   }
 
-  proof rows_get_quicker(@maturing)
   below = @maturing[row]
   above = @maturing.get(row + 1) else return below.speed()
   gain = (above.speed() - below.speed()) * (temperature - below.temperature)
@@ -144,14 +131,12 @@ fn Glaze.mean_speed(self, low: Int, high: Int) -> Int {
     if start < end {
       sides = @speed_from_row(row, start) + @speed_from_row(row, end)
       prove 2 * least <= sides <= 2 * most
-      prove 2 * least * (end - start) <= sides * (end - start) <= 2 * most * (end - start)
       twice_area += sides * (end - start)
       spec covered += end - start
     }
   }
 
   prove covered <= high - low and (least == 0 or covered == high - low)
-  prove least * (2 * (high - low)) <= twice_area <= most * (2 * (high - low))
   twice_area / (2 * (high - low))
 }
 

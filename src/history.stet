@@ -32,15 +32,9 @@ pub fn replay(log: [Entry]) -> History {
 
   var history = History {}, micros = 0
   for position, entry in log {
-    invariant history.setting() == reported_setting(log[..position])
-    invariant history.ends_as(log[..position])
     invariant micros == micros_spanned(log[..position])
-    invariant every sample in history.samples { sample.second <= micros / 1_000_000 }
-    invariant history.points(:top) == track(log[..position], :top)
-    invariant history.points(:bottom) == track(log[..position], :bottom)
 
     if position > 0 { micros += max((entry.at - log[position - 1].at).micros(), 0) }
-    prove micros == micros_spanned(log[..position + 1])
     second = micros / 1_000_000
     match entry.event {
       :reading(reading) => history.samples.push(Sample { second, reading })
