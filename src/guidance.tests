@@ -54,6 +54,13 @@ test "a kiln that has cooled goes through its slow zones again" {
   expect plan_at(120, log).legs.map(leg => Int(leg.rate)) == [100, 70, 100]
 }
 
+test "a turn that was advised isn't undone when it's reported" {
+  climb = [dial_at(0, 8), read_at(100, 300, 300), read_at(130, 360, 360), dial_at(130, 6)]
+  log = climb[..] + [read_at(140, 377, 377)]
+  expect guide_at(140, log).setting == 7
+  expect guide_at(140, log + [dial_at(140, 7)]).setting == 7
+}
+
 test "a cool kiln may be opened only while it's shut off" {
   cool = read_at(60, 50, 50)
   expect guide_at(60, [off_at(0), cool]).action == :open
