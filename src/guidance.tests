@@ -61,6 +61,37 @@ test "a turn that was advised isn't undone when it's reported" {
   expect guide_at(140, log + [dial_at(140, 7)]).setting == 7
 }
 
+type Gap = Int where 0 <= it <= 40
+type Rise = Int where -30 <= it <= 60
+type Degrees = Int where 0 <= it <= 1_050
+type SampleSetting = Int where 0 <= it <= 20
+type SampleLag = Int where 1 <= it <= 45
+
+// A reading, and perhaps a turn that nobody advised.
+data Visit { gap: Gap, rise: Rise, turn: SampleSetting? }
+type Visits = List<Visit> where it.size <= 20
+
+test "once an advised turn is reported, the dial stays there until the next reading" (
+  lag: SampleLag,
+  start: Degrees,
+  visits: Visits,
+  wait: Gap,
+) {
+  setup = with_lag(tiles_and_bowls, lag)
+  var log = List<Entry>(), now = 0, degrees = Int(start)
+  for visit in visits {
+    (now, degrees) = (now + visit.gap, (degrees + visit.rise).clamp(0, 1_100))
+    log.push(read_at(now, degrees, degrees))
+    if visit.turn is some(setting) { log.push(dial_at(now, setting)) }
+
+    told = guide(setup, log, minute(now))
+    if told.action is :turn_up | :turn_down {
+      reply = guide(setup, log + [dial_at(now + wait, told.setting)], minute(now + wait))
+      expect reply.action is :hold | :look_again
+    }
+  }
+}
+
 test "a cool kiln may be opened only while it's shut off" {
   cool = read_at(60, 50, 50)
   expect guide_at(60, [off_at(0), cool]).action == :open

@@ -116,7 +116,10 @@ pub fn fire_load(setup: Setup, model: ModelKiln, mishaps: Mishaps = Mishaps {}) 
       told = guide(setup, record.log, minute(now))
       match told.action {
         :open => return Record { ..record, opened_at_degrees: max(oven.top, oven.bottom()) }
-        :turn_up | :turn_down => record.log.push(dial_at(now, told.setting))
+        :turn_up | :turn_down => {
+          record.log.push(dial_at(now, told.setting))
+          expect guide(setup, record.log, minute(now)).action == :hold
+        }
         :shut_off => {
           record.log.push(off_at(now))
           (record.shut_off_minute, record.shut_off_reason) = (now, told.reason)
