@@ -1,6 +1,6 @@
 // Chooses the dial's setting while the kiln heats.
 import ./advice { Reason }
-import ./history { History, Sample }
+import ./history { DialChange, History, Sample }
 import ./kiln { Kiln }
 import ./logbook { Reading, Setting }
 import ./setup { Setup }
@@ -21,11 +21,15 @@ pub data Trend { rate: Int = 0, at_zero: Int = 0, error: Int = 0 }
 // cautious guess.
 pub fn trend(history: History, kiln: Kiln, latest: Sample) -> Trend {
   measured = measure(history, kiln, latest) else return Trend {}
-  if not is_settling(history, kiln, latest) { return measured }
+
+  // A turn since the reading says nothing new of the kiln. If it counted, following the advice
+  // would change the advice.
+  changes = history.changes_before(latest)
+  if not is_settling(changes, kiln, latest) { return measured }
 
   // Part of the last turn already shows, and would be counted twice. So go by the reading before
   // it, unless the kiln is already climbing faster than that foretold.
-  turn = history.changes[history.changes.size - 1]
+  turn = changes[changes.size - 1]
   before_turn = history.samples.last_where(each => each.second <= turn.second) else return measured
   foretold = measure(history, kiln, before_turn) else Trend {}
   at_zero = max(foretold.at_zero, measured.rate - kiln.rate_per_step * turn.setting)
@@ -116,9 +120,9 @@ fn has_kept_its_heat(history: History, latest: Sample) -> Bool {
 }
 
 // Whether the dial was turned up too recently for the latest reading to show all of it.
-fn is_settling(history: History, kiln: Kiln, latest: Sample) -> Bool {
-  last = history.changes.last() else return false
-  previous = history.changes.get(history.changes.size - 2)?.setting else 0
+fn is_settling(changes: [DialChange], kiln: Kiln, latest: Sample) -> Bool {
+  last = changes.last() else return false
+  previous = changes.get(changes.size - 2)?.setting else 0
   wait = max(2 * kiln.lag_minutes * 60, shortest_measure)
   last.setting > previous and latest.second < last.second + wait
 }
@@ -177,7 +181,8 @@ pub fn choose(
     }
   }
 
-  if is_settling(history, setup.kiln, latest) or is_picking_up(history, setup.kiln, latest) {
+  if is_settling(history.changes, setup.kiln, latest)
+      or is_picking_up(history, setup.kiln, latest) {
     return Choice { reason: :settling, setting: current }
   }
 

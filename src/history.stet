@@ -66,6 +66,11 @@ pub fn History.sample_before(self, later: Sample, seconds: Int) -> Sample? {
   @samples.last_where(sample => sample.second <= later.second - seconds)
 }
 
+// The changes of the dial that could have had an effect on this sample.
+pub fn History.changes_before(self, sample: Sample) -> [DialChange] {
+  @changes[..@changes.partition_point(change => change.second < sample.second)]
+}
+
 // Where the dial is now. It starts at 0.
 pub fn History.setting(self) -> Setting { @changes.last()?.setting else 0 }
 
