@@ -2,8 +2,8 @@ import random
 import ./kiln { Kiln }
 import ./practice { Mishaps, ModelKiln, Response, Stretch, fire, fire_load, model_of }
 import ./samples {
-  dial_at, electric, minute, off_at, read_at, sculpture, setups, white_tiles, tiles_and_bowls,
-  with_lag,
+  dial_at, electric, enamels, minute, off_at, read_at, sculpture, setups, white_tiles,
+  tiles_and_bowls, with_lag,
 }
 
 fn guide_at(now: Int, log: [Entry]) -> Guidance { guide(tiles_and_bowls, log, minute(now)) }
@@ -161,6 +161,12 @@ test "both levels mature if the glaze has room for their difference" {
   record = fire_load(setup, ModelKiln { ..model_of(setup.kiln, each(Response.all)), spread })
   expect record.shut_off_reason == :mature
   record.expect_ended_as_told()
+}
+
+test "a well-insulated kiln that's still climbing is read in time to shut it off" {
+  setup = with_lag(enamels, 3)
+  model = ModelKiln { ..model_of(setup.kiln, :gradual), heat_loss: 0.5 }
+  expect glaze.percent(fire_load(setup, model).work.high()) < setup.glaze.overfired_percent
 }
 
 test "nor does it race after a short power cut at the end of a slow zone" {

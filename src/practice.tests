@@ -20,6 +20,7 @@ pub data ModelKiln {
   element_minutes: F64 = 1.0,  // a second lag, before the first
   silent_minutes: Size = 0,    // a third, in which nothing shows at all
   spread: F64 = 10.0,          // how much cooler the bottom is, 1,000 degrees above the room
+  heat_loss: F64 = 1.0,        // as a share of 220 degrees an hour, 1,000 degrees above the room
   wander: Size = 0,            // the most that a reading is off by
   rng: random.Rng = random.new(1),
   setting: Int = 0,
@@ -57,7 +58,7 @@ pub fn ModelKiln.pass_minute(edit self) {
   @element += (supply - @element) / @element_minutes
   @heat += (@element - @heat) / @lag_minutes
   rise = (@top - room) / 1000.0
-  @top += (@heat - 150.0 * rise - 70.0 * rise.powi(3)) / 60.0
+  @top += (@heat - @heat_loss * (150.0 * rise + 70.0 * rise.powi(3))) / 60.0
 }
 
 pub fn ModelKiln.read(edit self) -> Reading {
