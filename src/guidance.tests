@@ -169,6 +169,23 @@ test "a well-insulated kiln that's still climbing is read in time to shut it off
   expect glaze.percent(fire_load(setup, model).work.high()) < setup.glaze.overfired_percent
 }
 
+type SetupNumber = Int where 0 <= it < 4
+type QuickLag = Int where 1 <= it <= 30
+
+// From half of the usual model's loss, to about the most that the dial can make up for.
+type LossTenths = Int where 5 <= it <= 11
+
+test "however well the kiln holds its heat, the advice comes in time for the hotter level" (
+  number: SetupNumber,
+  lag: QuickLag,
+  response: Response,
+  loss: LossTenths,
+) {
+  setup = with_lag(setups[number], lag)
+  model = ModelKiln { ..model_of(setup.kiln, response), heat_loss: F64(loss) / 10.0 }
+  fire_load(setup, model).expect_ended_as_told()
+}
+
 test "nor does it race after a short power cut at the end of a slow zone" {
   outage = Stretch { from: 650, to: 680 }
   fire_load(white_tiles, ModelKiln { spread: 30.0 }, Mishaps { outage }).expect_unharmed()
