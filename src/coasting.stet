@@ -12,8 +12,8 @@ const slowest_cooling = 50
 // The rate is carried a long way ahead, so it's measured over more seconds than the dial's is.
 const steady_measure = 1800
 
-// A kiln moves at `rate` until it's shut off, and for `silent_minutes` more. Then its rate nears
-// `at_zero`, taking `gradual_minutes` on average.
+// A kiln moves at `rate` for `silent_minutes`, until the shut-off starts to show. Then its rate
+// nears `at_zero`, taking `gradual_minutes` on average.
 data Coast { rate: Int, at_zero: Int, silent_minutes: Int, gradual_minutes: Int }
 
 // What each level can count on: the heat starts to go at once, and the kiln loses as much as its
@@ -32,9 +32,10 @@ pub fn least_work(setup: Setup, history: History, latest: Sample) -> Levels<Int>
   coast.work_from(setup.glaze, latest)
 }
 
-// What each level has to have room for: nothing shows for half of the lag, and the kiln cools at
-// only three quarters of what the dial suggests, since the master is asked to guess a step high.
-pub fn most_work(setup: Setup, history: History, latest: Sample) -> Levels<Int> {
+// What each level has to have room for, if the shut-off comes `minutes` after the reading: nothing
+// shows for half of the lag, and the kiln cools at only three quarters of what the dial suggests,
+// since the master is asked to guess a step high.
+pub fn most_work(setup: Setup, history: History, latest: Sample, minutes: Size) -> Levels<Int> {
   claim result.top >= 0 and result.bottom >= 0
 
   lag = setup.kiln.lag_minutes
@@ -43,7 +44,7 @@ pub fn most_work(setup: Setup, history: History, latest: Sample) -> Levels<Int> 
   coast = Coast {
     rate: min(trend.rate, setup.kiln.full_rate()),  // Any more is a mistaken reading.
     at_zero: min(trend.at_zero * 3 / 4, -slowest_cooling),
-    silent_minutes: lag / 2,
+    silent_minutes: minutes + lag / 2,
     gradual_minutes: lag - lag / 2,
   }
 

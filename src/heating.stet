@@ -39,15 +39,22 @@ pub fn advise(setup: Setup, log: [Entry], now: Moment) -> Advice {
   look_now = Advice { reason: :needs_reading, setting: history.setting(), next_reading_at: now }
   latest = latest_reading(log) else return look_now
   sample = history.samples.last() else panic("the log has a reading")
-  left = work_left(setup, history, sample)
-  if left.to_mature.high() <= 0 { return Advice { reason: :mature, next_reading_at: now } }
-  if left.to_overfire.low() <= 0 { return Advice { reason: :overfiring, next_reading_at: now } }
+  done = history.work(setup.glaze)
+  to_mature = work_to_mature(setup, history, sample, done)
+  if to_mature <= 0 { return Advice { reason: :mature, next_reading_at: now } }
+  if could_overfire(setup, history, sample, done, 0) {
+    return Advice { reason: :overfiring, next_reading_at: now }
+  }
 
   planned = dial.planned_rate(setup, latest.reading, dial.reaction_minutes(setup.kiln))
   choice = dial.choose(setup, history, sample, dial.trend(history, setup.kiln, sample), planned)
   is_turning = choice.setting != history.setting()
     or history.changes.last() is some(change) and change.second >= sample.second
-  due = latest.at + 1m * minutes_to_wait(setup, latest.reading, left, planned, is_turning)
+  var wait = minutes_to_wait(setup, latest.reading, to_mature, planned, is_turning)
+
+  // The climb may quicken, so this looks again halfway to when a shut-off would be too late.
+  while wait > 1 and could_overfire(setup, history, sample, done, 2 * (wait - 1)) { wait -= 1 }
+  due = latest.at + 1m * wait
 
   // Old news may turn the heat down, but never up.
   match choice.reason.action {
@@ -59,23 +66,22 @@ pub fn advise(setup: Setup, log: [Entry], now: Moment) -> Advice {
   Advice { reason: choice.reason, setting: choice.setting, next_reading_at: max(due, now) }
 }
 
-// The heat work that each level still needs, and that it can still take, before the shut-off.
-data WorkLeft { to_mature: Levels<Int>, to_overfire: Levels<Int> }
-
-fn work_left(setup: Setup, history: History, latest: Sample) -> WorkLeft {
-  (done, overfired) = (history.work(setup.glaze), setup.glaze.overfired())
+// The heat work that the level that's further behind still needs before the shut-off.
+fn work_to_mature(setup: Setup, history: History, latest: Sample, done: Levels<Int>) -> Int {
   least = coasting.least_work(setup, history, latest)
-  most = coasting.most_work(setup, history, latest)
-  WorkLeft {
-    to_mature: Levels {
-      top: mature - done.top - least.top,
-      bottom: mature - done.bottom - least.bottom,
-    },
-    to_overfire: Levels {
-      top: overfired - done.top - most.top,
-      bottom: overfired - done.bottom - most.bottom,
-    },
-  }
+  mature - min(done.top + least.top, done.bottom + least.bottom)
+}
+
+// Whether a level could overfire if the kiln went on as it is, and was shut off after `minutes`.
+fn could_overfire(
+  setup: Setup,
+  history: History,
+  latest: Sample,
+  done: Levels<Int>,
+  minutes: Size,
+) -> Bool {
+  most = coasting.most_work(setup, history, latest, minutes)
+  max(done.top + most.top, done.bottom + most.bottom) >= setup.glaze.overfired()
 }
 
 const shortest_wait = 10
@@ -87,7 +93,7 @@ const degrees_between_readings = 30
 fn minutes_to_wait(
   setup: Setup,
   now: Reading,
-  left: WorkLeft,
+  to_mature: Int,
   planned: Rate,
   is_turning: Bool,
 ) -> Int {
@@ -98,15 +104,6 @@ fn minutes_to_wait(
     or now.high() + planned * outlook / 60 >= glaze.peak
   usual = (degrees_between_readings * 60 / planned).clamp(shortest_wait, longest_wait)
 
-  var minutes = if needs_watching { shortest_wait } else { usual }
-  if glaze.minutes_for(left.to_mature.high(), now.low()) is some(until_mature) {
-    minutes = min(minutes, until_mature)
-  }
-
-  // A kiln that's still climbing gets there sooner, so this looks again halfway.
-  if glaze.minutes_for(left.to_overfire.low(), now.high()) is some(until_overfired) {
-    minutes = min(minutes, until_overfired.ceil_div(2))
-  }
-
-  minutes
+  minutes = if needs_watching { shortest_wait } else { usual }
+  min(minutes, glaze.minutes_for(to_mature, now.low()) else minutes)
 }
