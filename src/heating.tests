@@ -43,6 +43,12 @@ test "the kiln is shut off before the hotter level is overfired" {
   expect advice_at(170, soak + [read_at(170, top, bottom)]).reason == :overfiring
 }
 
+test "a glaze that has had twice its heat isn't called mature" {
+  soak = [dial_at(0, 12), read_at(100, 1040, 1040), read_at(220, 1040, 1040)]
+  expect advice_at(220, soak).reason.action == :shut_off
+  expect advice_at(220, soak).reason != :mature
+}
+
 test "a kiln that's already cooling has less heat to count on" {
   soak = [dial_at(0, 12), read_at(100, 1040, 1040), read_at(146, 1040, 1040)]
   expect advice_at(156, soak + [read_at(156, 1020, 1020)]).reason.action != :shut_off
