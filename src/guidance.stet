@@ -86,6 +86,12 @@ pub fn guide(setup: Setup, log: [Entry], now: Moment) -> Guidance {
     result.action is :shut_off or any off in 0..log.size { stays_off_from(log, off) }
   }
 
+  // Nobody is told that all is well once either level is shown as spoiled.
+  claim if result.reason is :mature {
+    max(result.maturity_percent.top, result.maturity_percent.bottom) < setup.glaze.overfired_percent
+      and not has_been_too_hot(log, setup.load)
+  }
+
   claim least_percent(setup, log, :top)
     <= result.maturity_percent.top
     <= most_percent(setup, log, :top)
