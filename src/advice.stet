@@ -15,6 +15,7 @@ pub table Reason | action: Action | sentence: Str {
   losing_heat    | :hold          | "The kiln is cooling when it shouldn't. Check its power or fuel."
   mature         | :shut_off      | "Shut the kiln off. The heat that's in it will finish the glaze."
   overfiring     | :shut_off      | "Shut the kiln off, or the hotter level may overfire. The cooler may fall short."
+  overfired      | :shut_off      | "Shut the kiln off now. The hotter level's glaze has had too much heat."
   too_hot        | :shut_off      | "Shut the kiln off now. It's too hot for the load."
   needs_reading  | :look_again    | "Read the top and the bottom now."
   sudden_drop    | :look_again    | "That's a big drop. Read both levels once more before opening."

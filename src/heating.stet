@@ -40,6 +40,10 @@ pub fn advise(setup: Setup, log: [Entry], now: Moment) -> Advice {
   latest = latest_reading(log) else return look_now
   sample = history.samples.last() else panic("the log has a reading")
   done = history.work(setup.glaze)
+  if done.high() >= setup.glaze.overfired() {
+    return Advice { reason: :overfired, next_reading_at: now }
+  }
+
   to_mature = work_to_mature(setup, history, sample, done)
   if to_mature <= 0 { return Advice { reason: :mature, next_reading_at: now } }
   if could_overfire(setup, history, sample, done, 0) {

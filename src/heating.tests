@@ -45,8 +45,7 @@ test "the kiln is shut off before the hotter level is overfired" {
 
 test "a glaze that has had twice its heat isn't called mature" {
   soak = [dial_at(0, 12), read_at(100, 1040, 1040), read_at(220, 1040, 1040)]
-  expect advice_at(220, soak).reason.action == :shut_off
-  expect advice_at(220, soak).reason != :mature
+  expect advice_at(220, soak).reason == :overfired
 }
 
 test "a kiln that's already cooling has less heat to count on" {
