@@ -49,6 +49,13 @@ test "while a reading is overdue, the plan waits for it" {
   expect plan_at(300, log).delay_minutes == 300
 }
 
+test "the plan also waits for an overdue reading while the dial should be turned down" {
+  fast = [dial_at(0, 8), read_at(100, 300, 300), read_at(130, 365, 365)]
+  expect guide_at(700, fast).action == :turn_down
+  expect plan_at(700, fast).starts_at == minute(700)
+  expect plan_at(700, fast).delay_minutes == plan_at(130, fast).delay_minutes + 570
+}
+
 test "a kiln that has cooled goes through its slow zones again" {
   log = [read_at(0, 620, 620), read_at(120, 500, 500)]
   expect plan_at(120, log).legs.map(leg => Int(leg.rate)) == [100, 70, 100]
