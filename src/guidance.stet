@@ -131,10 +131,12 @@ pub fn guide(setup: Setup, log: [Entry], now: Moment) -> Guidance {
           max(reading.top, reading.bottom),
           setup.glaze.peak,
         )
-        and plan.starts_at == if result.action is :look_again { now } else { log[position].at }
+        and plan.starts_at == if result.next_reading_at <= now { now } else { log[position].at }
     }
   }
 
+  // A plan never counts on more than half an hour in which nobody looked.
+  claim if result.plan is some(plan) { now - plan.starts_at <= 30m }
   claim if result.plan is some(plan) {
     plan.adds_up() and plan.delay_minutes == (plan.ends_at - first_planned_end(setup, log)) / 1m
   }
