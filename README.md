@@ -93,9 +93,9 @@ Send an `idempotency-key` header to retry a write safely.
   reading to the peak and skips no degree. No leg is faster than any piece allows, at either level or
   between them, supposing that they stay as far apart as they are. Each leg has the minutes that its
   rate needs, so no delay can make a plan steeper.
-- **Its end.** A plan starts at the last reading, or now if another is needed, and ends after all of
-  its legs and its soak. Its delay is how much later that is than a plan from the first reading. The
-  soak's length is only tested.
+- **Its end.** A plan starts at the last reading, or now if another is due, and never over half an
+  hour ago. It ends after all of its legs and its soak. Its delay is how much later that is than a
+  plan from the first reading. The soak's length is only tested.
 - **The setting.** It's 0 with advice to shut off, keep shut or open. Otherwise it's above, at or below
   the last one reported, as the action says. It's raised only on a reading that's at most ten minutes
   old, and never past the end of the dial. Once there's a reading, any setting but 0 is expected to

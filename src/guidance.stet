@@ -155,7 +155,7 @@ pub fn guide(setup: Setup, log: [Entry], now: Moment) -> Guidance {
     latest_shown = LatestReading { at: latest.at, top, bottom }
     if shut_off is none and reason.action is not :shut_off {
       // Time in which nobody looked isn't counted as progress.
-      starts_at = if reason is :needs_reading { now } else { latest.at }
+      starts_at = if next_reading_at <= now { now } else { latest.at }
       plan = plan_from(setup, log, latest.reading, work, starts_at)
     }
   }
