@@ -3,8 +3,9 @@ import ./kiln { Kiln }
 import ./practice { Mishaps, ModelKiln, Response, Stretch, fire, fire_load, model_of }
 import ./samples {
   dial_at, electric, enamels, minute, off_at, read_at, sculpture, setups, white_tiles,
-  tiles_and_bowls, with_lag,
+  tile, tiles_and_bowls, with_lag,
 }
+import ./ware { SlowZone, Ware }
 
 fn guide_at(now: Int, log: [Entry]) -> Guidance { guide(tiles_and_bowls, log, minute(now)) }
 
@@ -191,6 +192,18 @@ test "however well the kiln holds its heat, the advice comes in time for the hot
   setup = with_lag(setups[number], lag)
   model = ModelKiln { ..model_of(setup.kiln, response), heat_loss: F64(loss) / 10.0 }
   fire_load(setup, model).expect_ended_as_told()
+}
+
+// The white tiles, and a piece that could go much hotter and has this slow zone.
+fn with_stoneware(zone: SlowZone, lag: QuickLag) -> Setup {
+  stoneware = Ware { max_rate: 150, slow_zones: [zone], max_temperature: 1300, open_below: 150 }
+  with_lag(Setup { ..white_tiles, load: [tile, stoneware] }, lag)
+}
+
+test "a slow zone above the peak doesn't keep the kiln from getting there" {
+  setup = with_stoneware(SlowZone { from: 1060, to: 1200, max_rate: 15 }, 30)
+  expect setup.mismatch() is none
+  fire_load(setup, ModelKiln { ..model_of(setup.kiln, :gradual), spread: 0.0 }).expect_well_fired()
 }
 
 test "nor does it race after a short power cut at the end of a slow zone" {
