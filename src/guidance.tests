@@ -2,8 +2,8 @@ import random
 import ./kiln { Kiln }
 import ./practice { Mishaps, ModelKiln, Response, Stretch, fire, fire_load, model_of }
 import ./samples {
-  dial_at, electric, enamels, minute, off_at, read_at, sculpture, setups, white_tiles,
-  tile, tiles_and_bowls, with_lag,
+  dial_at, electric, enamels, minute, off_at, read_at, sculpture, setups, white_tiles, tile,
+  tiles_and_bowls, with_lag,
 }
 import ./ware { SlowZone, Ware }
 
@@ -204,6 +204,26 @@ test "a slow zone above the peak doesn't keep the kiln from getting there" {
   setup = with_stoneware(SlowZone { from: 1060, to: 1200, max_rate: 15 }, 30)
   expect setup.mismatch() is none
   fire_load(setup, ModelKiln { ..model_of(setup.kiln, :gradual), spread: 0.0 }).expect_well_fired()
+}
+
+type NearPeak = Int where 900 <= it <= 1_200
+type ZoneRate = Int where 1 <= it <= 60
+
+test "wherever its slow zone is, a load that's accepted gets fired" (
+  from: NearPeak,
+  max_rate: ZoneRate,
+  lag: QuickLag,
+) {
+  setup = with_stoneware(SlowZone { from, to: from + 50, max_rate }, lag)
+  if setup.mismatch() is not none {
+    // A load is only refused for a zone that the dial can't obey, and that the soak could reach.
+    expect max_rate < setup.kiln.rate_per_step and from < setup.glaze.peak + 15
+    return
+  }
+
+  record = fire_load(setup, ModelKiln { ..model_of(setup.kiln, :gradual), spread: 0.0 })
+  record.expect_ended_as_told()
+  if max_rate < setup.kiln.rate_per_step { record.expect_unharmed() }
 }
 
 test "nor does it race after a short power cut at the end of a slow zone" {
