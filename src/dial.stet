@@ -60,12 +60,19 @@ pub fn measure(
 // The minutes that it takes to see a need for a turn, and for the turn to have its full effect.
 pub fn reaction_minutes(kiln: Kiln) -> Int { 2 * kiln.lag_minutes + 10 }
 
+// The temperature that the dial never aims to reach. It moves in steps, so the soak may settle half
+// of a step above the peak.
+pub fn ceiling(setup: Setup) -> Int {
+  setup.glaze.peak + setup.kiln.rate_per_step * reaction_minutes(setup.kiln) / 120 + 1
+}
+
 // The safe rate for both levels, and for any slow zone that they could reach within these minutes.
 pub fn planned_rate(setup: Setup, now: Reading, minutes: Size) -> Rate {
   claim every temperature in now.low()..=now.high() { can_take(setup.load, result, temperature) }
 
   ahead = safe_rate(setup.load, now.low(), now.high() + 1) * minutes / 60
-  safe_rate(setup.load, now.low(), now.high() + 1 + ahead)
+  furthest = min(now.high() + 1 + ahead, ceiling(setup))
+  safe_rate(setup.load, now.low(), max(furthest, now.high() + 1))
 }
 
 // The most that the kiln should climb: the planned rate, easing off so as to level out at the peak.

@@ -3,6 +3,7 @@ import json { Json }
 import ./glaze { Glaze }
 import ./kiln { Kiln }
 import ./ware { Load }
+import ./dial
 
 pub data Setup { load: Load, glaze: Glaze, kiln: Kiln }
 pub Setup is Json
@@ -12,6 +13,9 @@ pub type Mismatch = peak_too_hot | dial_too_coarse
 
 pub fn Setup.mismatch(self) -> Mismatch? {
   if @glaze.peak >= ware.max_temperature(@load) { return :peak_too_hot }
-  if @kiln.rate_per_step > ware.safe_rate(@load, 0, max(@glaze.peak, 1)) { return :dial_too_coarse }
+  if @kiln.rate_per_step > ware.safe_rate(@load, 0, max(dial.ceiling(self), 1)) {
+    return :dial_too_coarse
+  }
+
   none
 }
