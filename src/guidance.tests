@@ -206,6 +206,11 @@ test "a slow zone above the peak doesn't keep the kiln from getting there" {
   fire_load(setup, ModelKiln { ..model_of(setup.kiln, :gradual), spread: 0.0 }).expect_well_fired()
 }
 
+test "a reading that rounds up to the end of a slow zone doesn't end it" {
+  setup = with_stoneware(SlowZone { from: 943, to: 993, max_rate: 22 }, 1)
+  fire_load(setup, ModelKiln { ..model_of(setup.kiln, :gradual), spread: 0.0 }).expect_unharmed()
+}
+
 type NearPeak = Int where 900 <= it <= 1_200
 type ZoneRate = Int where 1 <= it <= 60
 
