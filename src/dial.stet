@@ -68,7 +68,10 @@ pub fn ceiling(setup: Setup) -> Int {
 
 // The safe rate for both levels, and for any slow zone that they could reach within these minutes.
 pub fn planned_rate(setup: Setup, now: Reading, minutes: Size) -> Rate {
-  claim every temperature in now.low()..=now.high() { can_take(setup.load, result, temperature) }
+  // A reading is rounded, so the level may still be in the degree below it.
+  claim every temperature in (now.low() - 1)..=now.high() {
+    can_take(setup.load, result, temperature)
+  }
 
   ahead = safe_rate(setup.load, now.low(), now.high() + 1) * minutes / 60
   furthest = min(now.high() + 1 + ahead, ceiling(setup))
@@ -143,12 +146,12 @@ fn is_picking_up(history: History, kiln: Kiln, latest: Sample) -> Bool {
 }
 
 // Whether every piece, at either level or between them, can take the climb that's expected of this
-// setting at the last reading.
+// setting at the last reading, however that was rounded.
 pub spec fn is_gentle_setting(setup: Setup, history: History, setting: Int) -> Bool {
   latest = history.samples.last() else return false
   (top, bottom) = (latest.reading.top, latest.reading.bottom)
   expected = trend(history, setup.kiln, latest).at_zero + setup.kiln.rate_per_step * setting
-  every temperature in min(top, bottom)..=max(top, bottom) {
+  every temperature in (min(top, bottom) - 1)..=max(top, bottom) {
     can_take(setup.load, expected, temperature)
   }
 }

@@ -228,7 +228,12 @@ test "wherever its slow zone is, a load that's accepted gets fired" (
 
   record = fire_load(setup, ModelKiln { ..model_of(setup.kiln, :gradual), spread: 0.0 })
   record.expect_ended_as_told()
-  if max_rate < setup.kiln.rate_per_step { record.expect_unharmed() }
+  if max_rate == setup.kiln.rate_per_step {
+    // That leaves no room for a climb that's too slow to show in whole degrees.
+    expect record.worst_overshoot < 1.0
+  } else {
+    record.expect_unharmed()
+  }
 }
 
 test "nor does it race after a short power cut at the end of a slow zone" {
