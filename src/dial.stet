@@ -75,7 +75,7 @@ pub fn planned_rate(setup: Setup, now: Reading, minutes: Size) -> Rate {
 
   ahead = safe_rate(setup.load, now.low(), now.high() + 1) * minutes / 60
   furthest = min(now.high() + 1 + ahead, ceiling(setup))
-  safe_rate(setup.load, now.low(), max(furthest, now.high() + 1))
+  safe_rate(setup.load, now.low() - 1, max(furthest, now.high() + 1))
 }
 
 // The most that the kiln should climb: the planned rate, easing off so as to level out at the peak.
