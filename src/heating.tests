@@ -58,6 +58,13 @@ test "a kiln that has been too hot is shut off, even if it has cooled since" {
   expect advice_at(900, [read_at(0, 900, 1070), read_at(1, 900, 900)]).reason == :too_hot
 }
 
+test "a kiln is shut off once its log has no room for another reading" {
+  // A thermometer that reports a steady climb every ten seconds.
+  log = List.filled_by(4_999, i => read_at(i / 6, 20 + i / 6, 20 + i / 6))
+  expect advice_at(833, log[..4_998]).reason.action != :shut_off
+  expect advice_at(833, log).reason.action == :shut_off
+}
+
 test "a jump that no dial could give isn't expected to carry on and overfire the glaze" {
   expect advice_at(10, [read_at(0, 0, 0), read_at(10, 0, 564)]).reason.action == :hold
 }
