@@ -5,7 +5,8 @@ import ./cooling { shows_cool }
 import ./heating { has_been_too_hot }
 import ./history { no_work, replay }
 import ./logbook {
-  Entry, Reading, Setting, find_shut_off, is_last_reading, latest_reading, reported_setting,
+  Entry, Reading, Setting, find_shut_off, is_last_reading, latest_reading, max_log_size,
+  reported_setting,
 }
 import ./dial { is_gentle_setting }
 import ./maturity { Level, least_done, most_done, track }
@@ -83,6 +84,11 @@ pub fn guide(setup: Setup, log: [Entry], now: Moment) -> Guidance {
 
   claim if max(result.maturity_percent.top, result.maturity_percent.bottom)
       >= setup.glaze.overfired_percent {
+    result.action is :shut_off or any off in 0..log.size { stays_off_from(log, off) }
+  }
+
+  // A kiln is only kept on while the log has room for another report, and then for the shut-off.
+  claim if log.size + 2 > max_log_size {
     result.action is :shut_off or any off in 0..log.size { stays_off_from(log, off) }
   }
 

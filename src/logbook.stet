@@ -30,6 +30,9 @@ pub Event is Json { tag = :member("type") }
 
 pub data Entry { at: Moment, by: Text, event: Event }
 
+// That's a reading every minute for over three days.
+pub const max_log_size = 5_000
+
 pub const fresh_for = 10m
 
 // A reading from the future isn't fresh, since the clock has been set back and its age is unknown.

@@ -7,16 +7,13 @@ import ./glaze { Glaze }
 import ./guidance { Guidance }
 import ./kiln { Kiln }
 import ./lag { Measured }
-import ./logbook { Entry, Event, Note, Offer }
+import ./logbook { Entry, Event, Note, Offer, max_log_size }
 import ./setup { Setup }
 import ./units { Name }
 import ./ware { Ware }
 
 // A generous size for each of the master's lists.
 const max_catalog_size = 500
-
-// That's a reading every minute for over three days.
-pub const max_log_size = 5_000
 
 pub type WareNames = List<Name> where 1 <= it.size <= 20
 
