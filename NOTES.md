@@ -53,4 +53,5 @@
   Only a firing that was opened gets a verdict, which the master can change.
 - The sizes are 500 each of wares, glazes and kilns, 20 kinds of ware in a load, 20 slow zones, 40
   rows in a glaze's table, 100 steps on a dial, a lag of 90 minutes and 4,000 bytes in a note. A log
-  has 5,000 entries, and its last is kept for shutting off.
+  has 5,000 entries, and its last is kept for shutting off, which is advised once the others are
+  used. No reading fits after that, so a master has to abandon the firing.

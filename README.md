@@ -49,8 +49,8 @@ Each report is answered with its `number` in the log, and with `guidance`:
 ## What to expect of a firing
 The advice to shut off comes with a reason. **Only `mature` means that both levels should end
 mature.** `overfiring` is meant to save the hotter level, and the cooler may fall short. `overfired`
-and `too_hot` mean that the harm is done. These figures are from model kilns, with the tiles and the
-glaze above:
+and `too_hot` mean that the harm is done, and `log_full` that no more can be reported. These figures
+are from model kilns, with the tiles and the glaze above:
 
 | The bottom is cooler by | Lag in minutes | Reason | The bottom ends at |
 |-|-|-|-|
@@ -105,9 +105,10 @@ Send an `idempotency-key` header to retry a write safely.
   the row at or below the cooler end of each interval, and at most the row at or above the hotter.
   Where it falls between those is only tested.
 - **Shutting off.** A kiln that's on is told to shut off if any reading that isn't struck out has
-  reached a piece's maximum, if both levels are shown as mature, or if either is shown as overfired.
-  The reason is never `mature` once a level has been too hot or is shown as overfired. Shutting off
-  sooner, to allow for the heat that's still in the kiln, is only tested.
+  reached a piece's maximum, if both levels are shown as mature, if either is shown as overfired, or
+  if the log has no room for another reading. The reason is never `mature` once a level has been too
+  hot or is shown as overfired. Shutting off sooner, to allow for the heat that's still in the kiln,
+  is only tested.
 - **Opening** is advised only if the kiln was shut off and not turned on again, and its last reading
   came after that, is at most ten minutes old, and has both levels below every piece's opening limit.
 

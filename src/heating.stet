@@ -2,7 +2,7 @@
 import ./advice { Advice, Reason }
 import ./glaze { mature }
 import ./history { History, Sample, replay }
-import ./logbook { Entry, Reading, is_fresh, latest_reading }
+import ./logbook { Entry, Reading, has_room_to_report, is_fresh, latest_reading }
 import ./setup { Setup }
 import ./units { Levels, Rate }
 import ./ware { Ware, max_temperature }
@@ -34,6 +34,8 @@ pub fn advise(setup: Setup, log: [Entry], now: Moment) -> Advice {
   if log.any(entry => entry.event is :reading(reading) and reading.high() >= limit) {
     return Advice { reason: :too_hot, next_reading_at: now }
   }
+
+  if not has_room_to_report(log.size) { return Advice { reason: :log_full, next_reading_at: now } }
 
   history = replay(log)
   look_now = Advice { reason: :needs_reading, setting: history.setting(), next_reading_at: now }

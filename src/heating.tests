@@ -62,7 +62,7 @@ test "a kiln is shut off once its log has no room for another reading" {
   // A thermometer that reports a steady climb every ten seconds.
   log = List.filled_by(4_999, i => read_at(i / 6, 20 + i / 6, 20 + i / 6))
   expect advice_at(833, log[..4_998]).reason.action != :shut_off
-  expect advice_at(833, log).reason.action == :shut_off
+  expect advice_at(833, log).reason == :log_full
 }
 
 test "a jump that no dial could give isn't expected to carry on and overfire the glaze" {

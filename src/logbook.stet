@@ -33,6 +33,9 @@ pub data Entry { at: Moment, by: Text, event: Event }
 // That's a reading every minute for over three days.
 pub const max_log_size = 5_000
 
+// The last place is kept for shutting off.
+pub fn has_room_to_report(log_size: Int) -> Bool { log_size < max_log_size - 1 }
+
 pub const fresh_for = 10m
 
 // A reading from the future isn't fresh, since the clock has been set back and its age is unknown.

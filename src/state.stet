@@ -7,7 +7,7 @@ import ./glaze { Glaze }
 import ./guidance { Guidance }
 import ./kiln { Kiln }
 import ./lag { Measured }
-import ./logbook { Entry, Event, Note, Offer, max_log_size }
+import ./logbook { Entry, Event, Note, Offer, has_room_to_report, max_log_size }
 import ./setup { Setup }
 import ./units { Name }
 import ./ware { Ware }
@@ -91,11 +91,12 @@ pub fn State.guide(self, id: Str, now: Moment) -> Guidance {
 pub fn State.append(edit self, tx: Tx, id: Str, event: Event) -> Int {
   _ = @firing_under_way(id)
   size = @log.count_under(id)
-
-  // The last place is kept for shutting off.
-  room = if event is :shut_off { max_log_size } else { max_log_size - 1 }
-  if size >= room {
-    fail error.conflict("this firing's log is full", code: "log_full")
+  has_room = if event is :shut_off { size < max_log_size } else { has_room_to_report(size) }
+  if not has_room {
+    fail error.conflict(
+      "this firing's log is full, so shut the kiln off and ask a master to abandon the firing",
+      code: "log_full",
+    )
   }
 
   @log.insert((id, size + 1), Entry { at: tx.now, by: accounts.name_in(tx), event })

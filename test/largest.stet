@@ -79,6 +79,8 @@ fn main() {
   server = start()
   refused = api.send("/firings/{id}/dial", request("POST", `{"setting":1}`))
   check(refused is :response(response) and response.status == 409, "the log is full")
+  told = json.parse(api.get("/firings/{id}/guidance").body)
+  check(told.at("reason").text() == "log_full", "a full log is a reason to shut off")
   last = send(api, "POST", "/firings/{id}/shut-off")
   check(last.at("number").int() == log_size, "a full log still takes the shut-off")
   log = json.parse(api.get("/firings/{id}/log").body)
