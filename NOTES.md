@@ -11,6 +11,21 @@
 - **What if no moment suits both levels?** An underfired piece can be fired again, so the hotter level
   wins, and the potter is told that the cooler may fall short. A long lag makes that likelier, since
   less is known of how the kiln will cool.
+- **What if a kiln keeps climbing after its shut-off is reported?** The report is believed. Even above
+  a piece's maximum, the advice is only to keep it shut. It could ask whether the kiln is really off,
+  given a rule for telling that from the heat that's still in it.
+- **How did the kiln cool while nobody read it?** Steadily, as between any two readings. A kiln that's
+  shut off at the peak and next read after a weekend gains about 160% of maturity on paper. That shows
+  in comparisons, and a relit kiln is told `overfired`. It could follow a cooling curve instead.
+- **How slowly can a kiln cool?** It's taken to lose at least 50 degrees an hour at the peak, whatever
+  its readings suggest, so a heavier one overfires. The master could enter this for each kiln.
+- **Should a lag above 45 minutes be used?** It is, whether it was entered or learned, though the
+  advice is then unreliable. It could be refused, or a learned one could wait for the master.
+- **May one step of the dial equal a load's slowest limit?** Yes, though the climb can then pass that
+  limit by a degree or two an hour. Such a load could be refused instead.
+- **Should the dial leave room for bad readings and power cuts?** It leaves none beyond rounding, so
+  they can take the climb over a limit, by less than a step. Keeping a step in hand would slow every
+  firing, and need a finer dial.
 
 ## What must always hold
 1. The planned rate is never more than my most delicate piece can take, at the top or the bottom.
@@ -36,6 +51,7 @@
   at the last row's above them. The temperature is taken to move steadily between readings.
 - The glaze goes on maturing after the shut-off. So the kiln is shut off as `mature` once the quickest
   likely cooling would finish both levels, or as `overfiring` once the slowest would overfire one.
+- Once an advised turn is reported, no other is advised until there's a new reading or new limits.
 - The dial stays a little under the planned rate, so a firing usually ends later than its plan.
 - If the kiln cools when it shouldn't, the dial goes back to what that temperature needed on the way
   up, so that it doesn't race when the power returns.

@@ -63,7 +63,10 @@ are from model kilns, with the tiles and the glaze above:
 So an uneven or sluggish kiln needs a glaze with a higher `overfired_percent`. A lag of up to 90
 minutes is accepted, but don't rely on the advice above 45, or above 30 for a glaze that matures in
 20 minutes. There it can underfire or overfire either level, or stall below the glaze's table. A lag
-that's entered too short, or a power cut just before the end, can also overfire.
+that's entered too short can overfire, and can take the climb well over a limit, and one that's too
+long can underfire. A power cut just before the end can also overfire, and so can a kiln that loses
+less than about 70 degrees an hour at the peak. The dial stays where it's left, so a late reading can
+miss a slow zone or the end.
 
 ## Routes
 | Route | Who | What |
@@ -88,7 +91,8 @@ that's entered too short, or a power cut just before the end, can also overfire.
 Send an `idempotency-key` header to retry a write safely.
 
 ## What's proved, and what isn't
-**Proved** of the guidance, for any limits, log and time that it's given:
+**Proved** of the guidance, for any limits, log and time that it's given. A kiln counts as on or off
+by what was reported, whatever its readings do.
 - **The plan.** Advice to turn or hold the dial always comes with a plan. It runs from the last
   reading to the peak and skips no degree. No leg is faster than any piece allows, at either level or
   between them, supposing that they stay as far apart as they are. Each leg has the minutes that its
@@ -99,8 +103,9 @@ Send an `idempotency-key` header to retry a write safely.
 - **The setting.** It's 0 with advice to shut off, keep shut or open. Otherwise it's above, at or below
   the last one reported, as the action says. It's raised only on a reading that's at most ten minutes
   old, and never past the end of the dial. Once there's a reading, any setting but 0 is expected to
-  give a rate that every piece can take at that reading's temperatures. That expectation is the
-  program's own estimate of the kiln, which is only tested.
+  give a rate that every piece can take at that reading's temperatures, and a degree below. That
+  expectation is the program's own estimate of the kiln, which is only tested, as is slowing down
+  ahead of a zone.
 - **Maturity.** Each level's percent is within what the master's table gives its readings: at least
   the row at or below the cooler end of each interval, and at most the row at or above the hotter.
   Where it falls between those is only tested.
@@ -127,16 +132,21 @@ The proofs cover calls that return, and don't rule out a panic, which fails just
 master's lists have a limited size.
 
 **Only tested:**
-- That replies give the guidance the right log and time, that routes accept good requests and refuse
-  the other wrong callers, and that reports survive crashes.
-- The reading times, the comparison, and that opening is ever advised.
-- Learning the lag, to within a third, or nine minutes if the readings wander. With wandering
-  readings, about half of the firings teach it nothing.
+- That replies give the guidance the right log and time, that the rule on opening reads the whole
+  log, that routes accept good requests and refuse the other wrong callers, and that reports survive
+  crashes. No rule stops a route from changing which wares a firing has, or from logging a report
+  out of order or under another name, though none does.
+- The reading times, the comparison, that opening is ever advised, and that an advised turn stands
+  until the next reading.
+- Learning the lag. It's usually within a third, or nine minutes if the readings wander, but a short
+  firing in a sluggish kiln has given twice the true lag, and a brief power cut 1 minute for 5. With
+  wandering readings, about half of the firings teach it nothing.
 - What following the advice does to the ware. That was tried on model kilns and never on a real one,
   with four loads, lags of 3 to 30 minutes (and 45 for three of the loads), and levels up to 50 degrees
   apart. With exact readings, they kept to the limits, the hotter level matured without overfiring,
   and `mature` was true of both. With readings up to 3 degrees off, the hotter level may get up to 8%
   more than it should. Those readings, or a power cut, can also take the climb over a limit, by less
-  than one step of the dial, until the readings show it.
+  than one step of the dial, until the readings show it. The endings were also tried in kilns that
+  lose heat half as fast, and the climb with slow zones around the peak.
 
 The service trusts the readings and the machine's clock. It's no substitute for a kiln's own cut-out.
