@@ -235,6 +235,67 @@ test "advice to open isn't repeated once its reading is old" {
   })
 }
 
+// Enters README.md's tile, white and big, and returns the master.
+fn stock_as_in_readme() -> TestClient {
+  mara = stock_workshop()
+  expect mara.put("/glazes/white", json.encode(samples.white_tiles.glaze)).status() == 200
+  mara
+}
+
+// A firing that has just been read at 1040, and shut off.
+fn shut_off_at_peak(keeper: TestClient) -> Text {
+  firing = start_firing(keeper)
+  expect report(keeper, firing, 1040, 1040).status() == 201
+  expect keeper.post("{firing}/shut-off", "").status() == 201
+  firing
+}
+
+// The action, the reason and the setting that a report was answered with.
+fn advice_in(reply: Reply) -> (Text, Text, Int) {
+  (
+    reply.text_at("guidance.action"),
+    reply.text_at("guidance.reason"),
+    reply.int_at("guidance.setting"),
+  )
+}
+
+// How long after a report the next reading is due.
+fn wait_after(client: TestClient, firing: Str, reply: Reply) -> Duration {
+  at = client.get("{firing}/log").json_at("entries.{reply.int_at("number") - 1}.at")
+  json.decode<Moment>(reply.json_at("guidance.next_reading_at")) - json.decode<Moment>(at)
+}
+
+test "a kiln that hasn't cooled since its shut-off has to be checked" {
+  with_server(() => {
+    mara = stock_as_in_readme()
+    firing = shut_off_at_peak(mara)
+    move_clock(10m)
+    settled = report(mara, firing, 1039, 1036)
+    expect advice_in(settled) == ("keep_shut", "still_hot", 0)
+    expect wait_after(mara, firing, settled) == 30m
+
+    move_clock(30m)
+    expect advice_in(report(mara, firing, 1035, 1030)) == ("shut_off", "check_off", 0)
+    expect mara.delete("{firing}/readings/4").status() == 204
+    expect advice_in(report(mara, firing, 1034, 1031)) == ("keep_shut", "still_hot", 0)
+  })
+}
+
+test "a kiln that's too hot after its shut-off has to be checked, until that's reported again" {
+  with_server(() => {
+    mara = stock_as_in_readme()
+    firing = shut_off_at_peak(mara)
+    move_clock(5m)
+    expect advice_in(report(mara, firing, 1069, 1060)) == ("keep_shut", "coasting", 0)
+    expect advice_in(report(mara, firing, 1070, 1060)) == ("shut_off", "check_off", 0)
+
+    move_clock(1m)
+    again = mara.post("{firing}/shut-off", "")
+    expect advice_in(again) == ("keep_shut", "coasting", 0)
+    expect wait_after(mara, firing, again) == 10m
+  })
+}
+
 test "the keeper can record the opening only while it's advised, and that frees the kiln" {
   with_server(() => {
     (_, ann, bo) = (stock_workshop(), apprentice("ann"), apprentice("bo"))
