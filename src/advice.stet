@@ -18,6 +18,7 @@ pub table Reason | action: Action | sentence: Str {
   overfired      | :shut_off      | "Shut the kiln off now. The hotter level's glaze has had too much heat."
   too_hot        | :shut_off      | "Shut the kiln off now. It's too hot for the load."
   log_full       | :shut_off      | "Shut the kiln off, and fetch the master. The log can take no more readings."
+  check_off      | :shut_off      | "The kiln may still be on. Check that it's really off, and cut its power or fuel."
   needs_reading  | :look_again    | "Read the top and the bottom now."
   sudden_drop    | :look_again    | "That's a big drop. Read both levels once more before opening."
   coasting       | :keep_shut     | "Keep the kiln shut. It may still be getting hotter."

@@ -2,7 +2,7 @@
 import ./advice { Advice }
 import ./logbook { Entry, Observation, is_fresh, is_last_reading, latest_reading }
 import ./setup { Setup }
-import ./ware { Ware, opening_limit }
+import ./ware { Ware, is_too_hot, opening_limit }
 
 // A missed digit makes a hot kiln look cool, so a drop of more than this has to be confirmed.
 const sudden_drop = 100
@@ -16,6 +16,34 @@ pub spec fn shows_cool(log: [Entry], position: Int, load: [Ware], now: Moment) -
     and (every ware in load {
       reading.top < ware.open_below and reading.bottom < ware.open_below
     })
+}
+
+// The entry is a reading that came a full lag or more after the shut-off at `off`.
+pub spec fn is_settled(setup: Setup, log: [Entry], off: Int, position: Int) -> Bool {
+  0 <= off < position < log.size
+    and log[position].event is :reading(_)
+    and log[position].at >= log[off].at + 1m * setup.kiln.lag_minutes
+}
+
+pub spec fn is_first_settled(setup: Setup, log: [Entry], off: Int, position: Int) -> Bool {
+  is_settled(setup, log, off, position)
+    and every earlier in 0..position { not is_settled(setup, log, off, earlier) }
+}
+
+// The log's last reading came after the shut-off at `off`, and is too hot or hasn't cooled.
+pub spec fn seems_on(setup: Setup, log: [Entry], off: Int) -> Bool {
+  any last in 0..log.size {
+    last > off
+      and is_last_reading(log, last)
+      and log[last].event is :reading(reading)
+      and (is_too_hot(reading, setup.load) or any first in 0..log.size {
+        is_first_settled(setup, log, off, first)
+          and log[first].event is :reading(settled)
+          and log[last].at - log[first].at >= 20m
+          and max(reading.top, reading.bottom) > max(settled.top, settled.bottom) - 5
+          and any ware in setup.load { max(reading.top, reading.bottom) >= ware.open_below }
+      })
+  }
 }
 
 // `shut_off` is the position in the log at which the kiln was shut off.

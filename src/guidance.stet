@@ -1,7 +1,7 @@
 // All that a potter is told about a firing that's under way.
 import json { Json }
 import ./advice { Action, Advice, Reason }
-import ./cooling { shows_cool }
+import ./cooling { is_first_settled, is_settled, seems_on, shows_cool }
 import ./heating { has_been_too_hot }
 import ./history { no_work, replay }
 import ./logbook {
@@ -13,6 +13,7 @@ import ./maturity { Level, least_done, most_done, track }
 import ./schedule { Leg, is_safe_climb, is_time_enough }
 import ./setup { Setup }
 import ./units { Levels }
+import ./ware { is_too_hot }
 import ./glaze
 
 pub data LatestReading { at: Moment, top: Int, bottom: Int }
@@ -48,6 +49,11 @@ spec fn stays_off_from(log: [Entry], position: Int) -> Bool {
     }
 }
 
+spec fn is_latest_shut_off(log: [Entry], position: Int) -> Bool {
+  stays_off_from(log, position)
+    and every later in (position + 1)..log.size { log[later].event is not :shut_off }
+}
+
 spec fn Plan.climb_minutes(self) -> Int { @legs.sum(leg => leg.minutes) }
 
 // The plan's end leaves room for all of it, unless that's past the last Moment there is.
@@ -76,6 +82,29 @@ pub fn guide(setup: Setup, log: [Entry], now: Moment) -> Guidance {
 
   claim if has_been_too_hot(log, setup.load) {
     result.action is :shut_off or any off in 0..log.size { stays_off_from(log, off) }
+  }
+
+  // Whatever was reported before it, a last reading that's too hot is never left unanswered.
+  claim every last in 0..log.size {
+    if is_last_reading(log, last)
+        and log[last].event is :reading(reading)
+        and is_too_hot(reading, setup.load) {
+      result.action is :shut_off or any off in (last + 1)..log.size { stays_off_from(log, off) }
+    }
+  }
+
+  claim (result.reason is :check_off)
+    == any off in 0..log.size { is_latest_shut_off(log, off) and seems_on(setup, log, off) }
+
+  // Until the readings can show whether the kiln is cooling, they're at most half an hour apart.
+  claim every off in 0..log.size, first in 0..log.size, last in 0..log.size {
+    if is_latest_shut_off(log, off)
+        and is_first_settled(setup, log, off, first)
+        and is_last_reading(log, last)
+        and is_settled(setup, log, off, last)
+        and log[last].at - log[first].at < 20m {
+      result.next_reading_at <= max(log[last].at + 30m, now)
+    }
   }
 
   claim if result.maturity_percent.top >= 100 and result.maturity_percent.bottom >= 100 {

@@ -194,6 +194,29 @@ test "however well the kiln holds its heat, the advice comes in time for the hot
   fire_load(setup, model).expect_ended_as_told()
 }
 
+fn hotter_level_at(log: [Entry], at: Int) -> Int {
+  for entry in log {
+    if entry.at == minute(at) and entry.event is :reading(reading) { return reading.high() }
+  }
+
+  panic("a reading was due then")
+}
+
+test "a kiln that stays on is found out within half an hour of its lag, unless it's sinking" (
+  number: SetupNumber,
+  lag: QuickLag,
+  response: Response,
+) {
+  setup = with_lag(setups[number], lag)
+  record = fire_load(setup, model_of(setup.kiln, response), Mishaps { stuck_minutes: 120 })
+  settled = (record.shut_off_minute else panic("the kiln was shut off")) + lag
+  if record.check_off_minute is some(checked) {
+    expect checked <= settled + 30
+  } else {
+    expect hotter_level_at(record.log, settled + 30) <= hotter_level_at(record.log, settled) - 5
+  }
+}
+
 // The white tiles, and a piece that could go much hotter and has this slow zone.
 fn with_stoneware(zone: SlowZone, lag: QuickLag) -> Setup {
   stoneware = Ware { max_rate: 150, slow_zones: [zone], max_temperature: 1300, open_below: 150 }

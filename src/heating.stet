@@ -5,16 +5,13 @@ import ./history { History, Sample, replay }
 import ./logbook { Entry, Reading, has_room_to_report, is_fresh, latest_reading }
 import ./setup { Setup }
 import ./units { Levels, Rate }
-import ./ware { Ware, max_temperature }
+import ./ware { Ware, is_too_hot, max_temperature }
 import ./coasting
 import ./dial
 
-// Some reading has had a level at or above what some piece can take.
 pub spec fn has_been_too_hot(log: [Entry], load: [Ware]) -> Bool {
   any entry in log {
-    entry.event is :reading(reading) and any piece in load {
-      reading.top >= piece.max_temperature or reading.bottom >= piece.max_temperature
-    }
+    entry.event is :reading(reading) and is_too_hot(reading, load)
   }
 }
 

@@ -74,7 +74,13 @@ fn whole(degrees: F64) -> Celsius {
 // The minutes from..to of a firing.
 pub data Stretch { from: Int = 0, to: Int = 0 }
 
-pub data Mishaps { absence: Stretch = Stretch {}, outage: Stretch = Stretch {} }
+// After the shut-off, the kiln stays at its last setting for `stuck_minutes`, or until it's
+// checked.
+pub data Mishaps {
+  absence: Stretch = Stretch {},
+  outage: Stretch = Stretch {},
+  stuck_minutes: Int = 0,
+}
 
 // What happened to the ware, by the model's own temperatures.
 pub data Record {
@@ -86,6 +92,7 @@ pub data Record {
   work: Levels<Int> = Levels { top: 0, bottom: 0 },
   shut_off_minute: Int? = none,
   shut_off_reason: Reason? = none,
+  check_off_minute: Int? = none,
   opened_at_degrees: F64 = 0.0,
 }
 
@@ -109,7 +116,7 @@ pub fn fire(figures: Kiln, model: ModelKiln, mishaps: Mishaps = Mishaps {}) -> R
 
 // An apprentice does just as they're told, from a cold kiln to opening it.
 pub fn fire_load(setup: Setup, model: ModelKiln, mishaps: Mishaps = Mishaps {}) -> Record {
-  var oven = copy model, record = Record { setup }, due = minute(0)
+  var oven = copy model, record = Record { setup }, due = minute(0), dial = model.setting
   for now in 0..10_000 {
     if minute(now) >= due and not (mishaps.absence.from <= now < mishaps.absence.to) {
       Reading { top, bottom } = oven.read()
@@ -123,14 +130,23 @@ pub fn fire_load(setup: Setup, model: ModelKiln, mishaps: Mishaps = Mishaps {}) 
         }
         :shut_off => {
           record.log.push(off_at(now))
-          (record.shut_off_minute, record.shut_off_reason) = (now, told.reason)
+          if told.reason is :check_off {
+            expect mishaps.stuck_minutes > 0  // A kiln that went off raises no alarm.
+            record.check_off_minute = record.check_off_minute else now
+          } else {
+            (record.shut_off_minute, record.shut_off_reason) = (now, told.reason)
+          }
         }
         :hold | :look_again | :keep_shut => {}
       }
 
-      (oven.setting, due) = (told.setting, told.next_reading_at)
+      (dial, due) = (told.setting, told.next_reading_at)
     }
 
+    is_stuck = record.shut_off_minute is some(off)
+      and now < off + mishaps.stuck_minutes
+      and record.check_off_minute is none
+    if not is_stuck { oven.setting = dial }
     oven.has_power = not (mishaps.outage.from <= now < mishaps.outage.to)
     record.pass_minute(edit oven)
   }

@@ -1,6 +1,6 @@
 // What each kind of ware can take.
 import json { Json }
-import ./units { Celsius, Rate }
+import ./units { Celsius, Levels, Rate }
 
 // A stretch where the ware has to be heated more gently, as when it's drying or its quartz inverts.
 pub data SlowZone { from: Celsius, to: Celsius, max_rate: Rate }
@@ -51,6 +51,13 @@ fn Ware.rate_limit(self, low: Int, high: Int) -> Rate {
   }
 
   rate
+}
+
+// A level is at or above what some piece can take.
+pub spec fn is_too_hot(reading: Levels<Celsius>, load: [Ware]) -> Bool {
+  any piece in load {
+    reading.top >= piece.max_temperature or reading.bottom >= piece.max_temperature
+  }
 }
 
 // The temperature at which the first piece is spoiled.
