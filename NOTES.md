@@ -1,6 +1,10 @@
 # Notes
 
 ## Open questions about the spec
+- **Should a kiln that stops cooling be checked too?** Each reading is held against the first settled
+  one, so rule 10 misses a kiln that loses 5 degrees and then levels off. A model kiln that stuck just
+  after a turn down did that, and stayed at 1173 for good. A later reading could be used as well, at
+  the risk of false alarms as the cooling slows.
 - **How many workshops?** One server is one workshop, with any number of kilns.
 - **Whose is the opening limit?** The master gives one for each kind of ware, and a load goes by its
   lowest.
@@ -11,9 +15,6 @@
 - **What if no moment suits both levels?** An underfired piece can be fired again, so the hotter level
   wins, and the potter is told that the cooler may fall short. A long lag makes that likelier, since
   less is known of how the kiln will cool.
-- **What if a kiln keeps climbing after its shut-off is reported?** The report is believed. Even above
-  a piece's maximum, the advice is only to keep it shut. It could ask whether the kiln is really off,
-  given a rule for telling that from the heat that's still in it.
 - **How did the kiln cool while nobody read it?** Steadily, as between any two readings. A kiln that's
   shut off at the peak and next read after a weekend gains about 160% of maturity on paper. That shows
   in comparisons, and a relit kiln is told `overfired`. It could follow a cooling curve instead.
@@ -40,6 +41,8 @@
 8. I'm never given a setting that's expected to be too fast for any piece, or a higher one on a
    reading that isn't fresh.
 9. A firing is recorded as opened only while opening is advised.
+10. If my readings show that a kiln I shut off is too hot or isn't cooling, I'm told to check that it's
+    off. README.md says which readings show that.
 
 ## Other rules
 - A load is refused if its glaze peaks at or above a piece's maximum, or if one step of the dial is
@@ -56,9 +59,11 @@
 - If the kiln cools when it shouldn't, the dial goes back to what that temperature needed on the way
   up, so that it doesn't race when the power returns.
 - Readings are 10 to 30 minutes apart while heating, or less at the very end, and 15 minutes to 4
-  hours apart while cooling, after a first one at the kiln's lag.
+  hours apart while cooling, after a first one at the kiln's lag. They're at most 30 minutes apart
+  until one has come 20 minutes after the first settled one.
 - A dial at 0 is a pause, and only a shut-off starts the cooling. Turning the dial up afterward starts
   the heating again.
+- A kiln that's told `check_off` still counts as shut off, so it has no plan and can be abandoned.
 - A reading counts toward opening only if it comes a full lag after the shut-off. If a level has
   dropped by over 100 degrees since the reading before, it has to be read once more.
 - A repeated report gets 409 `already_done`, and not its first advice, which may be out of date.

@@ -68,6 +68,22 @@ long can underfire. A power cut just before the end can also overfire, and so ca
 less than about 70 degrees an hour at the peak. The dial stays where it's left, so a late reading can
 miss a slow zone or the end.
 
+### After the shut-off
+A reading is *settled* if it came a full lag or more after the latest shut-off. You're told `shut_off`
+again, with the reason `check_off`, if the latest reading came after that shut-off and either:
+- has a level at or above a piece's maximum, or
+- came at least 20 minutes after the first settled reading, and its hotter level is at or above the
+  opening limit, and isn't at least 5 degrees below that reading's hotter level.
+
+Check that the kiln is really off, cut its power or fuel, and report the shut-off again, which starts
+afresh. Struck readings don't count. The rule has its limits:
+- It's slow. Read as advised, a kiln that stays on below the maximum is noticed a lag and half an hour
+  after its shut-off, which can be too late for the glaze. Each repeated shut-off restarts that wait.
+- It misses a kiln that's still on, but has lost 5 degrees since the first settled reading, even if it
+  then levels off or climbs part of the way back. The next reading may be four hours away.
+- It can raise a false alarm, if a kiln that's off coasts up to the maximum, has a longer lag than is
+  thought, or loses under 15 degrees an hour, as one that's nearly cool may. So can a wrong reading.
+
 ## Routes
 | Route | Who | What |
 |-|-|-|
@@ -92,7 +108,7 @@ Send an `idempotency-key` header to retry a write safely.
 
 ## What's proved, and what isn't
 **Proved** of the guidance, for any limits, log and time that it's given. A kiln counts as on or off
-by what was reported, whatever its readings do.
+by what was reported.
 - **The plan.** Advice to turn or hold the dial always comes with a plan. It runs from the last
   reading to the peak and skips no degree. No leg is faster than any piece allows, at either level or
   between them, supposing that they stay as far apart as they are. Each leg has the minutes that its
@@ -114,6 +130,9 @@ by what was reported, whatever its readings do.
   if the log has no room for another reading. The reason is never `mature` once a level has been too
   hot or is shown as overfired. Shutting off sooner, to allow for the heat that's still in the kiln,
   is only tested.
+- **Checking that it's off.** The reason is `check_off` exactly when the rule above says so. A last
+  reading that's too hot always gets `shut_off`, unless a shut-off was reported after it. If the last
+  reading is settled, and under 20 minutes after the first such, the next is due within 30 minutes of it.
 - **Opening** is advised only if the kiln was shut off and not turned on again, and its last reading
   came after that, is at most ten minutes old, and has both levels below every piece's opening limit.
 
@@ -136,7 +155,7 @@ master's lists have a limited size.
   log, that routes accept good requests and refuse the other wrong callers, and that reports survive
   crashes. No rule stops a route from changing which wares a firing has, or from logging a report
   out of order or under another name, though none does.
-- The reading times, the comparison, that opening is ever advised, and that an advised turn stands
+- The other reading times, the comparison, that opening is ever advised, and that an advised turn stands
   until the next reading.
 - Learning the lag. It's usually within a third, or nine minutes if the readings wander, but a short
   firing in a sluggish kiln has given twice the true lag, and a brief power cut 1 minute for 5. With
@@ -147,6 +166,7 @@ master's lists have a limited size.
   and `mature` was true of both. With readings up to 3 degrees off, the hotter level may get up to 8%
   more than it should. Those readings, or a power cut, can also take the climb over a limit, by less
   than one step of the dial, until the readings show it. The endings were also tried in kilns that
-  lose heat half as fast, and the climb with slow zones around the peak.
+  lose heat half as fast, and the climb with slow zones around the peak. None that went off was told
+  `check_off`.
 
 The service trusts the readings and the machine's clock. It's no substitute for a kiln's own cut-out.

@@ -2,10 +2,14 @@
 import ./advice { Advice }
 import ./logbook { Entry, Observation, is_fresh, is_last_reading, latest_reading }
 import ./setup { Setup }
-import ./ware { Ware, is_too_hot, opening_limit }
+import ./ware { Load, Ware, is_too_hot, max_temperature, opening_limit }
 
 // A missed digit makes a hot kiln look cool, so a drop of more than this has to be confirmed.
 const sudden_drop = 100
+
+// Once its lag has passed, a kiln that's really off loses this many degrees in this time.
+const least_drop = 5
+const time_to_drop = 20m
 
 // The entry is the log's last reading, is at most ten minutes old, and has both levels below every
 // piece's limit.
@@ -49,15 +53,21 @@ pub spec fn seems_on(setup: Setup, log: [Entry], off: Int) -> Bool {
 // `shut_off` is the position in the log at which the kiln was shut off.
 pub fn advise(setup: Setup, log: [Entry], shut_off: Size, now: Moment) -> Advice {
   require shut_off < log.size
-  claim result.reason.action is :look_again | :keep_shut | :open
+  claim result.reason is :check_off or result.reason.action is :look_again | :keep_shut | :open
+  claim (result.reason is :check_off) == seems_on(setup, log, shut_off)
   claim if result.reason.action is :open {
     any position in (shut_off + 1)..log.size { shows_cool(log, position, setup.load, now) }
   }
 
   look_now = Advice { reason: :needs_reading, next_reading_at: now }
 
-  // The temperature goes on rising for about the kiln's lag, so earlier readings say nothing.
+  // The temperature goes on rising for about the kiln's lag, so earlier readings can't show that
+  // it's cooling.
   settled_at = log[shut_off].at + 1m * setup.kiln.lag_minutes
+  if needs_checking(setup.load, log, shut_off, settled_at) {
+    return Advice { reason: :check_off, next_reading_at: now }
+  }
+
   if now < settled_at {
     return Advice { reason: :coasting, next_reading_at: settled_at }
   }
@@ -68,7 +78,10 @@ pub fn advise(setup: Setup, log: [Entry], shut_off: Size, now: Moment) -> Advice
   previous = latest_reading(log[..latest.position])
   limit = opening_limit(setup.load)
   if latest.reading.high() >= limit {
-    due = latest.at + time_to_wait(previous, latest, limit)
+    first = first_settled(log, shut_off, settled_at) else panic("the latest reading is settled")
+    var wait = time_to_wait(previous, latest, limit)
+    if latest.at - first.at < time_to_drop { wait = min(wait, 30m) }
+    due = latest.at + wait
     return if now < due { Advice { reason: :still_hot, next_reading_at: due } } else { look_now }
   }
 
@@ -78,6 +91,30 @@ pub fn advise(setup: Setup, log: [Entry], shut_off: Size, now: Moment) -> Advice
   }
 
   Advice { reason: :cool, next_reading_at: latest.at + logbook.fresh_for }
+}
+
+// Whether the latest reading since the shut-off is too hot, or shows that the kiln isn't cooling.
+fn needs_checking(load: Load, log: [Entry], shut_off: Size, settled_at: Moment) -> Bool {
+  latest = latest_reading(log) else return false
+  if latest.position <= shut_off { return false }
+  degrees = latest.reading.high()
+  if degrees >= max_temperature(load) { return true }
+
+  first = first_settled(log, shut_off, settled_at) else return false
+  latest.at - first.at >= time_to_drop
+    and degrees >= opening_limit(load)
+    and first.reading.high() - degrees < least_drop
+}
+
+fn first_settled(log: [Entry], shut_off: Size, settled_at: Moment) -> Observation? {
+  for position in (shut_off + 1)..log.size {
+    Entry { at, event, .. } = log[position]
+    if at >= settled_at and event is :reading(reading) {
+      return Observation { position, at, reading }
+    }
+  }
+
+  none
 }
 
 fn is_sudden_drop(before: Observation, after: Observation) -> Bool {

@@ -47,3 +47,37 @@ test "the next reading is when the kiln could first be cool" {
   expect reason_at(620, falling) == :needs_reading
   expect advice_at(30, [read_at(30, 1000, 990)]).next_reading_at == minute(60)
 }
+
+test "a reading at a piece's maximum needs checking, at either level and however early or old" {
+  (top, bottom) = each((1070, 1060), (1060, 1070))
+  expect advice_at(5, [read_at(5, top, bottom)])
+    == Advice { reason: :check_off, next_reading_at: minute(5) }
+  expect reason_at(each(-5, 900), [read_at(5, top, bottom)]) == :check_off
+  expect reason_at(6, [read_at(5, top, bottom), read_at(6, 1069, 1060)]) == :coasting
+}
+
+test "the hotter level has to lose 5 degrees in the 20 minutes after the first settled reading" {
+  start = [read_at(9, 1030, 1030), read_at(10, 1039, 1036)]
+  expect reason_at(29, start + [read_at(29, 1045, 1045)]) == :still_hot
+  expect reason_at(30, start + [read_at(30, 1035, 1030)]) == :check_off
+  expect reason_at(30, start + [read_at(30, 1000, 1035)]) == :check_off
+  expect reason_at(30, start + [read_at(30, 1034, 1034)]) == :still_hot
+  expect reason_at(90, start + [read_at(30, 1000, 1000), read_at(90, 1035, 1000)]) == :check_off
+}
+
+test "a kiln that's cool enough to open needn't cool any further" {
+  expect reason_at(40, [read_at(10, 100, 90), read_at(40, 100, 90)]) == :check_off
+  expect reason_at(40, [read_at(10, 99, 90), read_at(40, 99, 90)]) == :cool
+}
+
+test "settled readings are at most half an hour apart until they span 20 minutes" {
+  first = read_at(10, 1039, 1036)
+  expect advice_at(29, [first, read_at(29, 1030, 1030)]).next_reading_at == minute(59)
+  expect advice_at(30, [first, read_at(30, 1030, 1030)]).next_reading_at == minute(270)
+}
+
+// This is a limit of the rule, which README.md gives.
+test "a kiln that loses 5 degrees and then levels off isn't noticed" {
+  sinking = [read_at(10, 1039, 1036), read_at(40, 1034, 1031), read_at(280, 1034, 1031)]
+  expect reason_at(280, sinking) == :still_hot
+}
