@@ -296,6 +296,35 @@ test "a kiln that's too hot after its shut-off has to be checked, until that's r
   })
 }
 
+test "a kiln that's left after its shut-off has cooled by at least 50 degrees an hour" {
+  cases: List<(Duration, Int, Text)> = [
+    (62h, 20, `{"top":53,"bottom":53}`),
+    (12h, 300, `{"top":43,"bottom":43}`),
+  ]
+  (absence, degrees, maturity) = each(cases)
+  with_server(() => {
+    mara = stock_as_in_readme()
+    firing = shut_off_at_peak(mara)
+    move_clock(absence)
+    expect report(mara, firing, degrees, degrees).json_at("guidance.maturity_percent") == maturity
+    expect mara.get("{firing}/comparison").json_at("firing.maturity_percent") == maturity
+  })
+}
+
+test "an earlier success that was left over a weekend is compared in the same way" {
+  with_server(() => {
+    mara = stock_as_in_readme()
+    earlier = shut_off_at_peak(mara)
+    move_clock(62h)
+    for _ in 0..2 { expect report(mara, earlier, 20, 20).status() == 201 }
+    expect mara.post("{earlier}/opened", "").status() == 204
+    expect mara.put("{earlier}/verdict", success).status() == 204
+
+    compared = mara.get("{start_firing(mara)}/comparison")
+    expect compared.json_at("successes.0.maturity_percent") == `{"top":53,"bottom":53}`
+  })
+}
+
 test "the keeper can record the opening only while it's advised, and that frees the kiln" {
   with_server(() => {
     (_, ann, bo) = (stock_workshop(), apprentice("ann"), apprentice("bo"))
