@@ -1,6 +1,6 @@
 import ./history { replay }
 import ./logbook { Entry }
-import ./samples { majolica, read_at }
+import ./samples { dial_at, majolica, minute, off_at, read_at }
 
 test "each row's hold just matures the glaze" {
   for Hold { temperature, minutes } in majolica.maturing {
@@ -93,4 +93,81 @@ test "a log's heat work agrees with adding up each degree, for any table" (
   work = replay(log).work(glaze)
   expect (F64(work.top) / F64(mature) - top_share).abs() < 0.0001
   expect (F64(work.bottom) / F64(mature) - bottom_share).abs() < 0.0001
+}
+
+type Gap = Int where 0 <= it <= 600
+type Report = hot(Hot, Hot) | cold | shut_off | pause | light
+type Reports = List<(Gap, Report)> where it.size <= 10
+
+fn log_of(reports: Reports) -> List<Entry> {
+  var log = List<Entry>(), now = 0
+  for (gap, report) in reports {
+    now += gap
+    log.push(match report {
+      :hot(top, bottom) => read_at(now, top, bottom)
+      :cold => read_at(now, 20, 20)
+      :shut_off => off_at(now)
+      :pause => dial_at(now, 0)
+      :light => dial_at(now, 1)
+    })
+  }
+
+  log
+}
+
+// A level stays at `from` for `kept_minutes`, and then falls 50 degrees an hour. This goes by
+// sixths of a degree, which are fifths of a minute.
+fn share_of_cooling(holds: [Hold], from: Int, kept_minutes: Int, minutes: Int) -> F64 {
+  var share = share_per_minute(holds, F64(from)) * F64(kept_minutes)
+  for step in 0..((minutes - kept_minutes) * 5) {
+    share += share_per_minute(holds, F64(from) - (F64(step) + 0.5) / 6.0) / 5.0
+  }
+
+  share
+}
+
+fn share_of_log(holds: [Hold], log: [Entry], level: fn(logbook.Reading) -> Int) -> F64 {
+  var share = 0.0
+  for position, entry in log {
+    :reading(reading) = entry.event else continue
+    earlier = logbook.latest_reading(log[..position]) else continue
+    (from, to, minutes) = (level(earlier.reading), level(reading), (entry.at - earlier.at) / 1m)
+    var gain = share_of_climb(holds, from, to, minutes)
+
+    was_off = logbook.find_shut_off(log[..earlier.position]) is not none
+    later_off = log[earlier.position..position].last_where(each => each.event is :shut_off)
+    if (was_off or later_off is not none) and to < holds[0].temperature {
+      kept_minutes = ((later_off?.at else earlier.at) - earlier.at) / 1m
+      gain = min(gain, share_of_cooling(holds, from, kept_minutes, minutes))
+    }
+
+    share += gain
+  }
+
+  share
+}
+
+test "so does the heat work of a kiln that's shut off, relit and left alone in any order" (
+  steps: Few,
+  reports: Reports,
+) {
+  (glaze, log) = (glaze_of(steps), log_of(reports))
+  work = replay(log).work(glaze)
+  top_share = share_of_log(glaze.maturing, log, reading => reading.top)
+  bottom_share = share_of_log(glaze.maturing, log, reading => reading.bottom)
+  expect (F64(work.top) / F64(mature) - top_share).abs() < 0.001
+  expect (F64(work.bottom) / F64(mature) - bottom_share).abs() < 0.001
+}
+
+type Days = Int where 1 <= it <= 365
+
+test "once a kiln is cold, leaving it for longer adds no heat work" (
+  steps: Few,
+  top: Hot,
+  bottom: Hot,
+  days: Days,
+) {
+  (glaze, log) = (glaze_of(steps), [read_at(0, top, bottom), off_at(0)])
+  next_day = replay(log + [read_at(24 * 60, 20, 20)]).work(glaze)
+  expect replay(log + [read_at(days * 24 * 60, 20, 20)]).work(glaze) == next_day
 }
