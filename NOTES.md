@@ -5,6 +5,9 @@
   one, so rule 10 misses a kiln that loses 5 degrees and then levels off. A model kiln that stuck just
   after a turn down did that, and stayed at 1173 for good. A later reading could be used as well, at
   the risk of false alarms as the cooling slows.
+- **Which shut-off does the cooling count from, if there are two between readings?** The latest, since
+  the first may not have worked, and counting too little could overfire a relit kiln. So a shut-off
+  that's needlessly repeated after a weekend, before any reading, adds maturity on paper.
 - **How many workshops?** One server is one workshop, with any number of kilns.
 - **Whose is the opening limit?** The master gives one for each kind of ware, and a load goes by its
   lowest.
@@ -15,9 +18,6 @@
 - **What if no moment suits both levels?** An underfired piece can be fired again, so the hotter level
   wins, and the potter is told that the cooler may fall short. A long lag makes that likelier, since
   less is known of how the kiln will cool.
-- **How did the kiln cool while nobody read it?** Steadily, as between any two readings. A kiln that's
-  shut off at the peak and next read after a weekend gains about 160% of maturity on paper. That shows
-  in comparisons, and a relit kiln is told `overfired`. It could follow a cooling curve instead.
 - **How slowly can a kiln cool?** It's taken to lose at least 50 degrees an hour at the peak, whatever
   its readings suggest, so a heavier one overfires. The master could enter this for each kiln.
 - **Should a lag above 45 minutes be used?** It is, whether it was entered or learned, though the
@@ -51,7 +51,7 @@
 - New limits are refused if they'd leave a firing that's under way peaking too hot. A kiln's figures
   can't be changed while it's in use. Wares, glazes and kilns are never removed.
 - A glaze doesn't mature below its table. Its speed follows a straight line between rows, and stays
-  at the last row's above them. The temperature is taken to move steadily between readings.
+  at the last row's above them.
 - The glaze goes on maturing after the shut-off. So the kiln is shut off as `mature` once the quickest
   likely cooling would finish both levels, or as `overfiring` once the slowest would overfire one.
 - Once an advised turn is reported, no other is advised until there's a new reading or new limits.

@@ -84,6 +84,16 @@ afresh. Struck readings don't count. The rule has its limits:
 - It can raise a false alarm, if a kiln that's off coasts up to the maximum, has a longer lag than is
   thought, or loses under 15 degrees an hour, as one that's nearly cool may. So can a wrong reading.
 
+### Maturity between readings
+A level is taken to move steadily from one reading to the next. But if the kiln was shut off at any
+time between them, and the level is below the glaze's table at the later one, it counts for no more
+than this: it kept its earlier reading until the latest shut-off, if that came later, and then fell 50
+degrees an hour. That goes for old firings' comparisons too. It's an estimate, with these limits:
+- Most kilns cool faster, and gain less than is shown. One that cools more slowly, climbed on after
+  its last reading, wasn't really off or was relit in between can gain more.
+- It doesn't apply to a level that's still in the table, or to a pause or a power cut. A long gap
+  there can still add maturity on paper, and so can a shut-off that's reported or repeated late.
+
 ## Routes
 | Route | Who | What |
 |-|-|-|
@@ -124,7 +134,7 @@ by what was reported.
   ahead of a zone.
 - **Maturity.** Each level's percent is within what the master's table gives its readings: at least
   the row at or below the cooler end of each interval, and at most the row at or above the hotter.
-  Where it falls between those is only tested.
+  Where it falls between those is only tested, and so is the cooling after a shut-off.
 - **Shutting off.** A kiln that's on is told to shut off if any reading that isn't struck out has
   reached a piece's maximum, if both levels are shown as mature, if either is shown as overfired, or
   if the log has no room for another reading. The reason is never `mature` once a level has been too

@@ -2,12 +2,10 @@
 // and the glaze goes on maturing as it cools. Neither is known exactly, so there are two estimates.
 import ./glaze { Glaze }
 import ./history { History, Sample }
+import ./kiln { slowest_cooling }
 import ./setup { Setup }
 import ./units { Levels }
 import ./dial
-
-// The degrees an hour that even a well-insulated kiln is taken to lose.
-const slowest_cooling = 50
 
 // The rate is carried a long way ahead, so it's measured over more seconds than the dial's is.
 const steady_measure = 1800

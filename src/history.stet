@@ -1,13 +1,16 @@
 // A log laid out on a timeline, for the sums over temperatures and settings. Its seconds count from
 // the log's first entry, and stand still where the clock was set back.
 import ./glaze { Glaze }
+import ./kiln { slowest_cooling }
 import ./logbook { Entry, Reading, Setting, is_last_reading, reported_setting }
 import ./maturity { Level, Point, is_fair_sum, micros_spanned, track }
 import ./units { Levels }
 
 pub const no_work = Levels<Int> { top: 0, bottom: 0 }
 
-pub data Sample { second: Int, reading: Reading }
+// If the kiln was shut off at any time since the sample before, `shut_off` is the second of the
+// latest shut-off, which may be earlier than that sample.
+pub data Sample { second: Int, reading: Reading, shut_off: Int? }
 
 // `dial_seconds` is the setting added up over every second before this change.
 pub data DialChange { second: Int, setting: Setting, dial_seconds: Int }
@@ -30,16 +33,26 @@ pub fn replay(log: [Entry]) -> History {
   claim result.ends_as(log)
   claim result.points(:top) == track(log, :top) and result.points(:bottom) == track(log, :bottom)
 
-  var history = History {}, micros = 0
+  var history = History {}, micros = 0, is_off = false
+  var shut_off: Int? = none
   for position, entry in log {
     invariant micros == micros_spanned(log[..position])
 
     if position > 0 { micros += max((entry.at - log[position - 1].at).micros(), 0) }
     second = micros / 1_000_000
     match entry.event {
-      :reading(reading) => history.samples.push(Sample { second, reading })
-      :dial(turn) => history.set_dial(second, turn.setting)
-      :shut_off => history.set_dial(second, 0)
+      :reading(reading) => {
+        history.samples.push(Sample { second, reading, shut_off })
+        if not is_off { shut_off = none }
+      }
+      :dial(turn) => {
+        history.set_dial(second, turn.setting)
+        if turn.setting > 0 { is_off = false }
+      }
+      :shut_off => {
+        history.set_dial(second, 0)
+        (is_off, shut_off) = (true, second)
+      }
       :struck(_) | :offered(_) | :withdrawn | :accepted => {}
     }
   }
@@ -85,8 +98,7 @@ fn History.dial_seconds(self, until: Int) -> Int {
   last.dial_seconds + last.setting * (until - last.second)
 }
 
-// The heat work at each level up to the latest reading, taking the temperature to move steadily
-// from each reading to the next.
+// The heat work at each level up to the latest reading.
 pub fn History.work(self, glaze: Glaze) -> Levels<Int> {
   claim is_fair_sum(result.top, glaze, @points(:top))
   claim is_fair_sum(result.bottom, glaze, @points(:bottom))
@@ -98,9 +110,26 @@ pub fn History.work(self, glaze: Glaze) -> Levels<Int> {
 
     (before, after) = (@samples[i - 1], @samples[i])
     seconds = after.second - before.second
-    work.top += glaze.work(before.reading.top, after.reading.top, seconds)
-    work.bottom += glaze.work(before.reading.bottom, after.reading.bottom, seconds)
+    until_off = after.shut_off.map(second => max(second - before.second, 0))
+    work.top += work_between(glaze, before.reading.top, after.reading.top, seconds, until_off)
+    work.bottom += work_between(
+      glaze, before.reading.bottom, after.reading.bottom, seconds, until_off,
+    )
   }
 
   work
+}
+
+// A level is taken to move steadily from one reading to the next. But if the kiln was shut off and
+// the level has left the glaze's table, it may have done so long ago. Then it gains at most what
+// it would by keeping its heat for the seconds `until_off`, and then cooling as slowly as any kiln.
+fn work_between(glaze: Glaze, from: Int, to: Int, seconds: Int, until_off: Int?) -> Int {
+  steady = glaze.work(from, to, seconds)
+  coolest = glaze.maturing[0].temperature
+  if until_off is some(kept) and to < coolest <= from {
+    cooling = glaze.work(from, coolest, (from - coolest) * 3600 / slowest_cooling)
+    return min(steady, glaze.work(from, from, kept) + cooling)
+  }
+
+  steady
 }

@@ -5,6 +5,9 @@ import ./units { Rate }
 pub const max_dial_steps = 100
 pub const max_lag_minutes = 90
 
+// The degrees an hour that even a well-insulated kiln is taken to lose.
+pub const slowest_cooling = 50
+
 pub type DialSteps = Int where 1 <= it <= max_dial_steps
 pub type LagMinutes = Int where 1 <= it <= max_lag_minutes
 
