@@ -220,6 +220,20 @@ test "each report is answered with advice, and a struck reading no longer counts
   })
 }
 
+test "before the first reading, the dial is kept within the load's slowest limit" {
+  with_server(() => {
+    mara = stock_as_in_readme()
+    firing = start_firing(mara)
+    for setting in [20, 4] {
+      told = turn(mara, firing, setting)
+      expect advice_in(told) == ("turn_down", "too_fast", 3)
+      expect told.json_at("guidance.plan") == "null" and wait_after(mara, firing, told) == 0s
+    }
+
+    expect advice_in(turn(mara, firing, 3)) == ("look_again", "needs_reading", 3)
+  })
+}
+
 test "advice to open isn't repeated once its reading is old" {
   with_server(() => {
     mara = stock_workshop()
