@@ -12,8 +12,8 @@ import ./dial { is_gentle_setting }
 import ./maturity { Level, least_done, most_done, track }
 import ./schedule { Leg, is_safe_climb, is_time_enough }
 import ./setup { Setup }
-import ./units { Levels }
-import ./ware { is_too_hot }
+import ./units { Celsius, Levels }
+import ./ware { can_take, is_too_hot }
 import ./glaze
 
 pub data LatestReading { at: Moment, top: Int, bottom: Int }
@@ -151,6 +151,15 @@ pub fn guide(setup: Setup, log: [Entry], now: Moment) -> Guidance {
   // Even while a reading is overdue, the dial isn't left where the last one showed it's too high.
   claim if result.setting > 0 and log.any(entry => entry.event is :reading(_)) {
     is_gentle_setting(setup, replay(log), result.setting)
+  }
+
+  // With no reading, the kiln could be at any temperature, and may be losing no heat.
+  claim if not log.any(entry => entry.event is :reading(_)) {
+    every temperature: Celsius {
+      if temperature <= setup.glaze.peak {
+        can_take(setup.load, result.setting * setup.kiln.rate_per_step, temperature)
+      }
+    }
   }
 
   // Whenever it's time to heat, there's a plan that starts from the last reading.
