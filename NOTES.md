@@ -38,8 +38,8 @@
 5. Only a master changes the limits, and a firing that's under way obeys the latest ones.
 6. A firing always has one keeper, who stays responsible until the next has accepted it.
 7. What I've reported is never lost or rewritten.
-8. I'm never given a setting that's expected to be too fast for any piece, or a higher one on a
-   reading that isn't fresh.
+8. I'm never given a setting that's expected to be too fast for any piece, even before the first
+   reading, or a higher one on a reading that isn't fresh.
 9. A firing is recorded as opened only while opening is advised.
 10. If my readings show that a kiln I shut off is too hot or isn't cooling, I'm told to check that it's
     off. README.md says which readings show that.
@@ -54,6 +54,9 @@
   at the last row's above them.
 - The glaze goes on maturing after the shut-off. So the kiln is shut off as `mature` once the quickest
   likely cooling would finish both levels, or as `overfiring` once the slowest would overfire one.
+- With no reading, or only struck ones, the dial's steps times `rate_per_step` have to be within the
+  load's slowest limit on the way to the peak, from however cold. Above that, the advice is
+  `turn_down` and `too_fast`, with the highest setting that is, no plan, and a reading due now.
 - Once an advised turn is reported, no other is advised until there's a new reading or new limits.
 - The dial stays a little under the planned rate, so a firing usually ends later than its plan.
 - If the kiln cools when it shouldn't, the dial goes back to what that temperature needed on the way

@@ -119,10 +119,10 @@ Send an `idempotency-key` header to retry a write safely.
 ## What's proved, and what isn't
 **Proved** of the guidance, for any limits, log and time that it's given. A kiln counts as on or off
 by what was reported.
-- **The plan.** Advice to turn or hold the dial always comes with a plan. It runs from the last
-  reading to the peak and skips no degree. No leg is faster than any piece allows, at either level or
-  between them, supposing that they stay as far apart as they are. Each leg has the minutes that its
-  rate needs, so no delay can make a plan steeper.
+- **The plan.** Once there's a reading, advice to turn or hold the dial always comes with a plan. It
+  runs from the last reading to the peak and skips no degree. No leg is faster than any piece allows,
+  at either level or between them, supposing that they stay as far apart as they are. Each leg has the
+  minutes that its rate needs, so no delay can make a plan steeper.
 - **Its end.** A plan starts at the last reading, or now if another is due, and never over half an
   hour ago. It ends after all of its legs and its soak. Its delay is how much later that is than a
   plan from the first reading. The soak's length is only tested.
@@ -131,7 +131,8 @@ by what was reported.
   old, and never past the end of the dial. Once there's a reading, any setting but 0 is expected to
   give a rate that every piece can take at that reading's temperatures, and a degree below. That
   expectation is the program's own estimate of the kiln, which is only tested, as is slowing down
-  ahead of a zone.
+  ahead of a zone. With no reading, the setting times `rate_per_step` is a rate that every piece can
+  take at any temperature up to the peak. That it's turned down no further is only tested.
 - **Maturity.** Each level's percent is within what the master's table gives its readings: at least
   the row at or below the cooler end of each interval, and at most the row at or above the hotter.
   Where it falls between those is only tested, and so is the cooling after a shut-off.

@@ -66,6 +66,12 @@ pub fn ceiling(setup: Setup) -> Int {
   setup.glaze.peak + setup.kiln.rate_per_step * reaction_minutes(setup.kiln) / 120 + 1
 }
 
+// The highest setting that's safe with no reading. The kiln could be anywhere on its way to the
+// peak, however cold, and may be losing no heat.
+pub fn highest_unread(setup: Setup) -> Int {
+  safe_rate(setup.load, Int.min_value(), ceiling(setup)) / setup.kiln.rate_per_step
+}
+
 // The safe rate for both levels, and for any slow zone that they could reach within these minutes.
 pub fn planned_rate(setup: Setup, now: Reading, minutes: Size) -> Rate {
   // A reading is rounded, so the level may still be in the degree below it.

@@ -162,8 +162,12 @@ pub fn guide(setup: Setup, log: [Entry], now: Moment) -> Guidance {
     }
   }
 
-  // Whenever it's time to heat, there's a plan that starts from the last reading.
-  claim if result.action is :turn_up | :hold | :turn_down { result.plan is not none }
+  // Whenever it's time to heat, there's a plan that starts from the last reading. Without one, the
+  // dial can only be turned down.
+  claim if result.action is :turn_up | :hold | :turn_down and result.plan is none {
+    result.action is :turn_down and not log.any(entry => entry.event is :reading(_))
+  }
+
   claim if result.plan is some(plan) {
     any position in 0..log.size {
       is_last_reading(log, position)

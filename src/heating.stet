@@ -36,7 +36,12 @@ pub fn advise(setup: Setup, log: [Entry], now: Moment) -> Advice {
 
   history = replay(log)
   look_now = Advice { reason: :needs_reading, setting: history.setting(), next_reading_at: now }
-  latest = latest_reading(log) else return look_now
+  latest = latest_reading(log) else {
+    allowed = dial.highest_unread(setup)
+    if history.setting() <= allowed { return look_now }
+    return Advice { reason: :too_fast, setting: allowed, next_reading_at: now }
+  }
+
   sample = history.samples.last() else panic("the log has a reading")
   done = history.work(setup.glaze)
   if done.high() >= setup.glaze.overfired() {

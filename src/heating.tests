@@ -1,10 +1,28 @@
-import ./samples { dial_at, minute, read_at, tiles_and_bowls }
+import ./samples { bowl, dial_at, minute, read_at, tile, tiles_and_bowls }
 import ./units { Celsius }
+import ./ware { SlowZone }
 
 fn advice_at(now: Int, log: [Entry]) -> Advice { advise(tiles_and_bowls, log, minute(now)) }
 
-test "nothing is advised before the first reading" {
-  expect advice_at(0, []).reason == :needs_reading
+test "a new firing starts with a reading" { expect advice_at(0, []).reason == :needs_reading }
+
+test "with no reading, the dial is held to any slow zone that the kiln could meet" {
+  // The soak may settle up to 1046, and the tiles alone allow 3.
+  cases: List<(Celsius, Rate, Int)> = [
+    (-50, 59, 2),
+    (900, 40, 2),
+    (900, 39, 1),
+    (900, 19, 0),
+    (1045, 20, 1),
+    (1046, 20, 3),
+  ]
+  (from, max_rate, setting) = each(cases)
+  fragile = Ware { ..bowl, slow_zones: [SlowZone { from, to: from + 10, max_rate }] }
+  setup = Setup { ..tiles_and_bowls, load: [tile, fragile] }
+  expect advise(setup, [dial_at(0, setting + 1)], minute(5))
+    == Advice { reason: :too_fast, setting, next_reading_at: minute(5) }
+  expect advise(setup, [dial_at(0, setting)], minute(5))
+    == Advice { reason: :needs_reading, setting, next_reading_at: minute(5) }
 }
 
 test "an old reading can turn the heat down, but not up" {
