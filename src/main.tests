@@ -412,6 +412,42 @@ test "the next firing uses the lag that was learned, until the master enters the
   })
 }
 
+// Turns a sluggish kiln's dial up and down for eight hours, from which a lag of 62 is measured.
+fn fire_sluggishly(keeper: TestClient) {
+  firing = start_firing(keeper)
+  var oven = ModelKiln { lag_minutes: 63.0 }
+  for half_hour in 0..16 {
+    reading = oven.read()
+    expect report(keeper, firing, reading.top, reading.bottom).status() == 201
+    if half_hour % 4 == 0 {
+      oven.setting = if oven.setting == 1 { 3 } else { 1 }
+      expect turn(keeper, firing, oven.setting).status() == 201
+    }
+
+    for _ in 0..30 { oven.pass_minute() }
+    move_clock(30m)
+  }
+
+  expect keeper.post("{firing}/shut-off", "").status() == 201
+  move_clock(2h)
+  for _ in 0..2 { expect report(keeper, firing, 20, 20).status() == 201 }
+  expect keeper.post("{firing}/opened", "").status() == 204
+}
+
+test "a learned lag is used up to 45 minutes or the master's figure, and is listed as measured" {
+  (entered, used) = each((10, 45), (50, 50), (70, 62))
+  with_server(() => {
+    mara = stock_as_in_readme()
+    expect mara.put("/kilns/big", electric.replace(":10", ":{entered}")).status() == 200
+    fire_sluggishly(mara)
+
+    listed = mara.get("/kilns")
+    expect listed.json_at("big.measured_lags") == "[62]"
+    expect listed.int_at("big.lag_minutes") == used
+    expect mara.get(start_firing(mara)).int_at("setup.kiln.lag_minutes") == used
+  })
+}
+
 test "a firing obeys new limits at once, and keeps its own once it's over" {
   with_server(() => {
     mara = stock_workshop()
