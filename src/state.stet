@@ -150,6 +150,18 @@ pub State is saved_state.Stored {
       proved require if before.is_all_up_to_date() { after.is_all_up_to_date() }
     }
 
+    lag_is_reliable = firings.all_changes(before.firings, (_, old_firing, new_firing) => {
+      (none, some(added)) = (old_firing, new_firing) else return true
+      kilns.get(added.kiln) is some(entered)
+        and added.setup.kiln.lag_minutes <= max(45, entered.lag_minutes)
+    })
+
+    kept_lag_is_reliable = tx.keeps_rule(
+      "a firing starts with a lag of at most 45 minutes, or what the master entered",
+      lag_is_reliable,
+    )
+    proved require kept_lag_is_reliable
+
     log_stands = log.all_changes(before.log, (_, old_entry, new_entry) => {
       earlier = old_entry else return true
       new_entry is some(later) and is_struck_out(earlier, later)

@@ -1,6 +1,7 @@
 // These tests break each rule in `State.rules` on purpose. The routes never do, so nothing else
 // would notice if a rule were weakened or removed.
 import ./accounts { apprentice_role }
+import ./kiln { LagMinutes }
 import ./logbook { Reading, Struck }
 import ./samples { bowl, dial_at, electric, majolica, off_at, read_at, tile, tiles_and_bowls }
 
@@ -28,6 +29,8 @@ fn is_allowed(role: Int, make_edit: fn(edit State), later_entries: List<Entry> =
   before.wares.put("bowl", bowl)
   before.wares.put("unused", bowl)
   before.glazes.put("white", majolica)
+  before.kilns.put("big", electric)
+  before.kilns.put("small", electric)
   before.firings.put("old", firing(:opened))
   before.firings.put("first", firing(:under_way))
   before.log.put(("first", 1), entry(:reading(reading)))
@@ -45,7 +48,7 @@ test "only a master changes the limits" {
   expect is_allowed(role, state => state.wares.put("jug", tile)) == is_master
   expect is_allowed(role, state => state.wares.remove("unused")) == is_master
   expect is_allowed(role, state => state.glazes.put("blue", majolica)) == is_master
-  expect is_allowed(role, state => state.kilns.put("big", electric)) == is_master
+  expect is_allowed(role, state => state.kilns.put("new", electric)) == is_master
 }
 
 test "the catalog has a limited size" {
@@ -79,6 +82,24 @@ test "a firing that's under way has the latest limits" {
     state.glazes.put("white", cooler)
     _ = state.firings.update("first", row => { row.setup.glaze = cooler })
   })
+}
+
+// Starts a firing with these figures in the small kiln, which has `entered` and has shown `lags`.
+fn may_start(figures: Kiln, entered: Kiln, lags: List<LagMinutes> = []) -> Bool {
+  is_allowed(master_role, state => {
+    state.kilns.put("small", entered)
+    state.lags.put("small", Measured { lags })
+    setup = Setup { ..tiles_and_bowls, kiln: figures }
+    state.firings.put("new", Firing { ..firing(:under_way), kiln: "small", setup })
+  })
+}
+
+fn lagging(lag_minutes: LagMinutes) -> Kiln { Kiln { ..electric, lag_minutes } }
+
+test "a firing starts with a lag of at most 45 minutes, or what the master entered" {
+  (entered, longest) = each((10, 45), (50, 50))
+  expect may_start(lagging(longest), lagging(entered), [longest])
+  expect not may_start(lagging(longest + 1), lagging(entered), [longest + 1])
 }
 
 test "nobody is made a firing's keeper without accepting it" {
