@@ -20,8 +20,6 @@
   less is known of how the kiln will cool.
 - **How slowly can a kiln cool?** It's taken to lose at least 50 degrees an hour at the peak, whatever
   its readings suggest, so a heavier one overfires. The master could enter this for each kiln.
-- **Should a lag above 45 minutes be used?** It is, whether it was entered or learned, though the
-  advice is then unreliable. It could be refused, or a learned one could wait for the master.
 - **May one step of the dial equal a load's slowest limit?** Yes, though the climb can then pass that
   limit by a degree or two an hour. Such a load could be refused instead.
 - **Should the dial leave room for bad readings and power cuts?** It leaves none beyond rounding, so
@@ -70,9 +68,10 @@
 - A reading counts toward opening only if it comes a full lag after the shut-off. If a level has
   dropped by over 100 degrees since the reading before, it has to be read once more.
 - A repeated report gets 409 `already_done`, and not its first advice, which may be out of date.
-- A kiln's lag is the median of the last five that were measured. One is measured when a firing is
-  opened, if its dial explains its readings and they rule out a much longer lag. Entering the kiln
-  again forgets them.
+- A kiln's lag is the median of the last five that were measured, but at most 45 minutes or the
+  master's figure, whichever is greater. Each is still listed as measured. One is measured when a
+  firing is opened, if its dial explains its readings and they rule out a much longer lag. Entering
+  the kiln again forgets them.
 - A firing is compared with the five latest successes before it that had the same kiln and glaze.
   Only a firing that was opened gets a verdict, which the master can change.
 - The sizes are 500 each of wares, glazes and kilns, 20 kinds of ware in a load, 20 slow zones, 40

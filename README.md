@@ -33,7 +33,8 @@ Temperatures are whole degrees Celsius, and rates are degrees an hour.
 Each row of `maturing` says how long the glaze takes if it's held at that temperature.
 `rate_per_step` is how much one step of the dial adds to the climb. If you're unsure of it, guess
 high, since a step that does more than you said can overshoot a limit until the next reading.
-`lag_minutes` is only a first guess.
+`lag_minutes` is only a first guess, though a learned lag is cut to 45 or to that guess, whichever is
+greater.
 
 Each report is answered with its `number` in the log, and with `guidance`:
 
@@ -100,7 +101,7 @@ degrees an hour. That goes for old firings' comparisons too. It's an estimate, w
 | `POST /join`, `/login` | Anyone | Takes `name` and `password`, and gives a `token`, which `POST /logout` ends |
 | `PUT`, `DELETE /apprentices/:name` | Master | Takes an account into the crew, or dismisses it |
 | `PUT /wares/:name`, `/glazes/:name`, `/kilns/:name` | Master | As above |
-| `GET /wares`, `/glazes`, `/kilns` | Crew | Lists them, with each kiln's learned lag |
+| `GET /wares`, `/glazes`, `/kilns` | Crew | Lists them, with the lag that each kiln's next firing gets, and its `measured_lags` |
 | `POST /firings` | Crew | Starts a firing, with the caller as its keeper |
 | `GET /firings?from=&limit=` | Crew | Lists them, newest first. Pass a page's `next` as `from` |
 | `GET /firings/:id` | Crew | Its keeper, any offer, its limits and its verdict |
@@ -150,6 +151,7 @@ by what was reported.
 **Proved** of every route, and checked again on every change:
 - Only a master changes the limits, and a firing that's under way has the latest for its wares and
   its glaze.
+- A firing starts with a lag of at most 45 minutes or the master's figure, whichever is greater.
 - A firing is recorded as opened only if its stored log advises that at the time. Only a master
   abandons one, and only once it's shut off. None is removed or ends twice.
 - A firing passes only to the one who was offered it, by their own request.

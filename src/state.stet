@@ -66,11 +66,15 @@ pub State is store.Tables
 
 pub const database = saved_state.Database<State>.new()
 
-// A kiln's figures, with the lag that it has shown in place of the master's guess.
+// The advice is unreliable with a longer lag, and one firing can show twice the true one.
+const longest_reliable_lag = 45
+
+// A kiln's figures, with the lag that it has shown in place of the master's guess. Only the master
+// can vouch for a long one.
 pub fn State.kiln_as_learned(self, name: Str) -> Kiln? {
   entered = try @kilns.get(name)
-  learned = @lags.get(name) else return entered
-  Kiln { ..entered, lag_minutes: learned.typical() else entered.lag_minutes }
+  learned = @lags.get(name)?.typical() else return entered
+  Kiln { ..entered, lag_minutes: min(learned, max(longest_reliable_lag, entered.lag_minutes)) }
 }
 
 pub fn State.is_busy(self, kiln: Str) -> Bool { @firings.count_by(it => it.busy_kiln, kiln) > 0 }

@@ -102,6 +102,20 @@ test "a firing starts with a lag of at most 45 minutes, or what the master enter
   expect not may_start(lagging(longest + 1), lagging(entered), [longest + 1])
 }
 
+test "any lag that's learned is used as far as it's reliable" (entered: Kiln, lag: LagMinutes) {
+  var state = State {}
+  state.kilns.put("big", entered)
+  expect state.kiln_as_learned("big") == entered
+
+  state.lags.put("big", Measured { lags: [lag] })
+  used = state.kiln_as_learned("big") else panic("that kiln was entered")
+  if lag <= 45 or lag <= entered.lag_minutes {
+    expect used == Kiln { ..entered, lag_minutes: lag }
+  } else {
+    expect used == Kiln { ..entered, lag_minutes: max(45, entered.lag_minutes) }
+  }
+}
+
 test "nobody is made a firing's keeper without accepting it" {
   expect not is_allowed(master_role, state => _ =
     state.firings.update("first", row => { row.keeper = "bo" }))
