@@ -151,6 +151,7 @@ by what was reported.
 **Proved** of every route, and checked again on every change:
 - Only a master changes the limits, and a firing that's under way has the latest for its wares and
   its glaze.
+- A firing keeps the wares and the glaze that it started with, and its limits once it ends.
 - A firing starts with a lag of at most 45 minutes or the master's figure, whichever is greater.
 - A firing is recorded as opened only if its stored log advises that at the time. Only a master
   abandons one, and only once it's shut off. None is removed or ends twice.
@@ -165,9 +166,9 @@ master's lists have a limited size.
 
 **Only tested:**
 - That replies give the guidance the right log and time, that the rule on opening reads the whole
-  log, that routes accept good requests and refuse the other wrong callers, and that reports survive
-  crashes. No rule stops a route from changing which wares a firing has, or from logging a report
-  out of order or under another name, though none does.
+  log, that routes accept good requests and refuse the other wrong callers, and that a firing starts
+  with the wares, glaze and kiln that were asked for, and that reports survive crashes. No rule stops
+  a route from logging a report out of order or under another name, though none does.
 - The other reading times, the comparison, that opening is ever advised, and that an advised turn stands
   until the next reading.
 - Learning the lag. It's usually within a third, or nine minutes if the readings wander, but a short

@@ -496,6 +496,30 @@ test "the keeper stays responsible until the next one accepts" {
   })
 }
 
+// The master offers the firing to a new apprentice, who accepts it and is returned.
+fn hand_over(mara: TestClient, firing: Str) -> TestClient {
+  bo = apprentice("bo")
+  expect mara.post("{firing}/handover", `{"to":"bo"}`).status() == 204
+  expect bo.post("{firing}/handover/accept", "").status() == 204
+  bo
+}
+
+test "a firing that's handed over still obeys every ware that was loaded" {
+  with_server(() => {
+    mara = stock_as_in_readme()
+    bowl = `{"max_rate":40,"max_temperature":1070,"open_below":100}`
+    expect mara.put("/wares/bowl", bowl).status() == 200
+    started = mara.post("/firings", `{"kiln":"big","wares":["tile","bowl"],"glaze":"white"}`)
+    firing = "/firings/{started.text_at("id")}"
+    bo = hand_over(mara, firing)
+
+    expect bo.get(firing).json_at("wares") == `["tile","bowl"]`
+    told = report(bo, firing, 21, 19)
+    expect told.int_at("guidance.plan.legs.size") == 1
+    expect told.int_at("guidance.plan.legs.0.rate") == 40
+  })
+}
+
 test "a master can pass on the firing of a keeper who has gone" {
   with_server(() => {
     mara = stock_workshop()

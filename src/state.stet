@@ -154,6 +154,19 @@ pub State is saved_state.Stored {
       proved require if before.is_all_up_to_date() { after.is_all_up_to_date() }
     }
 
+    // While it's under way, the rule above ties its limits to these names.
+    load_stays = firings.all_changes(before.firings, (_, old_firing, new_firing) => {
+      (some(earlier), some(later)) = (old_firing, new_firing) else return true
+      later.wares == earlier.wares
+        and later.glaze == earlier.glaze
+        and (later.status is :under_way
+          or later.setup.load == earlier.setup.load and later.setup.glaze == earlier.setup.glaze)
+    })
+
+    kept_load_stays =
+      tx.keeps_rule("a firing keeps its wares and glaze, and its limits once it ends", load_stays)
+    proved require kept_load_stays
+
     lag_is_reliable = firings.all_changes(before.firings, (_, old_firing, new_firing) => {
       (none, some(added)) = (old_firing, new_firing) else return true
       kilns.get(added.kiln) is some(entered)

@@ -29,6 +29,7 @@ fn is_allowed(role: Int, make_edit: fn(edit State), later_entries: List<Entry> =
   before.wares.put("bowl", bowl)
   before.wares.put("unused", bowl)
   before.glazes.put("white", majolica)
+  before.glazes.put("cream", majolica)
   before.kilns.put("big", electric)
   before.kilns.put("small", electric)
   before.firings.put("old", firing(:opened))
@@ -82,6 +83,34 @@ test "a firing that's under way has the latest limits" {
     state.glazes.put("white", cooler)
     _ = state.firings.update("first", row => { row.setup.glaze = cooler })
   })
+}
+
+fn may_edit(id: Str, make_edit: fn(edit Firing)) -> Bool {
+  is_allowed(
+    master_role,
+    state => {
+      var row = state.firings.get(id) else panic("that firing exists")
+      make_edit(edit row)
+      state.firings.put(id, row)
+    },
+    [off_at(0)],
+  )
+}
+
+test "a firing keeps its wares and glaze" {
+  id = each("first", "old")
+  expect may_edit(id, row => row.offer = none)
+  expect not may_edit(id, row => (row.wares, row.setup.load) = (["bowl"], [bowl]))
+  expect not may_edit(id, row => row.wares = ["unused", "tile"])
+  expect not may_edit(id, row => row.glaze = "cream")
+}
+
+test "a firing's limits don't change as it ends, or afterward" {
+  cooler = Glaze { ..majolica, peak: 1000 }
+  expect may_edit("first", row => row.status = :abandoned)
+  expect not may_edit("first", row => (row.status, row.setup.load) = (:abandoned, [bowl]))
+  expect not may_edit("old", row => row.setup.load = [bowl])
+  expect not may_edit("old", row => row.setup.glaze = cooler)
 }
 
 // Starts a firing with these figures in the small kiln, which has `entered` and has shown `lags`.
