@@ -41,7 +41,7 @@
 9. A firing is recorded as opened only while opening is advised.
 10. If my readings show that a kiln I shut off is too hot or isn't cooling, I'm told to check that it's
     off. README.md says which readings show that.
-11. A firing keeps the wares and glaze that it started with.
+11. A firing keeps the wares, glaze and kiln that it started with, and that kiln's figures.
 
 ## Other rules
 - A load is refused if its glaze peaks at or above a piece's maximum, or if one step of the dial is

@@ -151,7 +151,8 @@ by what was reported.
 **Proved** of every route, and checked again on every change:
 - Only a master changes the limits, and a firing that's under way has the latest for its wares and
   its glaze.
-- A firing keeps the wares and the glaze that it started with, and its limits once it ends.
+- A firing keeps the wares, glaze and kiln that it started with, and that kiln's figures. Its limits
+  don't change as it ends, or afterward.
 - A firing starts with a lag of at most 45 minutes or the master's figure, whichever is greater.
 - A firing is recorded as opened only if its stored log advises that at the time. Only a master
   abandons one, and only once it's shut off. None is removed or ends twice.

@@ -520,6 +520,19 @@ test "a firing that's handed over still obeys every ware that was loaded" {
   })
 }
 
+test "a firing that's handed over keeps its kiln's figures" {
+  with_server(() => {
+    mara = stock_as_in_readme()
+    firing = start_firing(mara)
+    bo = hand_over(mara, firing)
+
+    expect bo.get(firing).json_at("setup.kiln")
+      == `{"dial_steps":20,"rate_per_step":20,"lag_minutes":10}`
+    expect report(bo, firing, 21, 19).status() == 201
+    expect advice_in(turn(bo, firing, 20)) == ("turn_down", "too_fast", 3)
+  })
+}
+
 test "a master can pass on the firing of a keeper who has gone" {
   with_server(() => {
     mara = stock_workshop()

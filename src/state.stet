@@ -167,6 +167,16 @@ pub State is saved_state.Stored {
       tx.keeps_rule("a firing keeps its wares and glaze, and its limits once it ends", load_stays)
     proved require kept_load_stays
 
+    kiln_stays = firings.all_changes(before.firings, (_, old_firing, new_firing) => {
+      later = new_firing else return true
+      earlier = old_firing else return after.kiln_as_learned(later.kiln) == later.setup.kiln
+      later.kiln == earlier.kiln and later.setup.kiln == earlier.setup.kiln
+    })
+
+    kept_kiln_stays =
+      tx.keeps_rule("a firing starts with its kiln's figures, and keeps both", kiln_stays)
+    proved require kept_kiln_stays
+
     lag_is_reliable = firings.all_changes(before.firings, (_, old_firing, new_firing) => {
       (none, some(added)) = (old_firing, new_firing) else return true
       kilns.get(added.kiln) is some(entered)

@@ -125,6 +125,22 @@ fn may_start(figures: Kiln, entered: Kiln, lags: List<LagMinutes> = []) -> Bool 
 
 fn lagging(lag_minutes: LagMinutes) -> Kiln { Kiln { ..electric, lag_minutes } }
 
+test "a firing starts with its kiln's figures" {
+  expect may_start(electric, electric)
+  expect may_start(lagging(20), electric, [20])
+  expect not may_start(electric, electric, [20])
+  expect not may_start(Kiln { ..electric, rate_per_step: 1 }, electric)
+  expect not may_start(Kiln { ..electric, dial_steps: 100 }, electric)
+}
+
+test "a firing keeps its kiln, and that kiln's figures" {
+  id = each("first", "old")
+  expect not may_edit(id, row => row.kiln = "small")
+  expect not may_edit(id, row => row.setup.kiln.rate_per_step = 1)
+  expect not may_edit(id, row => row.setup.kiln.dial_steps = 100)
+  expect not may_edit(id, row => row.setup.kiln.lag_minutes = 11)
+}
+
 test "a firing starts with a lag of at most 45 minutes, or what the master entered" {
   (entered, longest) = each((10, 45), (50, 50))
   expect may_start(lagging(longest), lagging(entered), [longest])
