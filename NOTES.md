@@ -8,6 +8,8 @@
 - **Which shut-off does the cooling count from, if there are two between readings?** The latest, since
   the first may not have worked, and counting too little could overfire a relit kiln. So a shut-off
   that's needlessly repeated after a weekend, before any reading, adds maturity on paper.
+- **Should `overfiring` say that both levels may fall short?** They may, as README.md shows, but its
+  `say` still only warns of the cooler.
 - **How many workshops?** One server is one workshop, with any number of kilns.
 - **Whose is the opening limit?** The master gives one for each kind of ware, and a load goes by its
   lowest.

@@ -49,9 +49,10 @@ Each report is answered with its `number` in the log, and with `guidance`:
 
 ## What to expect of a firing
 The advice to shut off comes with a reason. **Only `mature` means that both levels should end
-mature.** `overfiring` is meant to save the hotter level, and the cooler may fall short. `overfired`
-and `too_hot` mean that the harm is done, and `log_full` that no more can be reported. These figures
-are from model kilns, with the tiles and the glaze above:
+mature.** `overfiring` is meant to keep the hotter level from overfiring, and **both levels may fall
+short.** `overfired` and `too_hot` mean that the harm is done, and `log_full` that no more can be
+reported. These figures are from model kilns that lose about 230 degrees an hour at the peak, with the
+tiles and the glaze above:
 
 | The bottom is cooler by | Lag in minutes | Reason | The bottom ends at |
 |-|-|-|-|
@@ -61,13 +62,26 @@ are from model kilns, with the tiles and the glaze above:
 | 10 | 45 | `overfiring` | 75 to 95% |
 | 30 | 3 to 45 | `overfiring` | Under 60% |
 
-So an uneven or sluggish kiln needs a glaze with a higher `overfired_percent`. A lag of up to 90
-minutes is accepted, but don't rely on the advice above 45, or above 30 for a glaze that matures in
-20 minutes. There it can underfire or overfire either level, or stall below the glaze's table. A lag
-that's entered too short can overfire, and can take the climb well over a limit, and one that's too
-long can underfire. A power cut just before the end can also overfire, and so can a kiln that loses
-less than about 70 degrees an hour at the peak. The dial stays where it's left, so a late reading can
-miss a slow zone or the end.
+`overfiring` allows for the slowest likely cooling, and a kiln usually gains less than that. So even
+the hotter level can fall short if much of the glaze's heat comes after the shut-off, or there's little
+room between mature and overfired. That's likeliest with a glaze that matures in about the kiln's lag
+or less, a kiln that holds its heat well, or a low `overfired_percent`. In an even model kiln that
+loses 120 degrees an hour at the peak, each of these is shut off as `overfiring`:
+
+| Glaze | `overfired_percent` | Lag in minutes | Both levels end at about |
+|-|-|-|-|
+| 60 minutes at 1000, 20 at 1040 and 8 at 1080 | 150 | 20 | 80% |
+| The same | 150 | 30 | 60% |
+| The same | 150 | 45 | 10% |
+| The white glaze above | 110 | 30 | 75% |
+
+So an uneven, sluggish or well-insulated kiln needs a slower glaze, or one with a higher
+`overfired_percent`. A lag of up to 90 minutes is accepted, but don't rely on the advice above 45.
+There it can underfire or overfire either level, or stall below the glaze's table, as it can above 30
+for a glaze that matures in 20 minutes. A lag that's entered too short can overfire, and can take the
+climb well over a limit, and one that's too long can underfire. A power cut just before the end can
+also overfire, and so can a kiln that loses less than about 70 degrees an hour at the peak. The dial
+stays where it's left, so a late reading can miss a slow zone or the end.
 
 ### After the shut-off
 A reading is *settled* if it came a full lag or more after the latest shut-off. You're told `shut_off`
@@ -178,10 +192,10 @@ master's lists have a limited size.
 - What following the advice does to the ware. That was tried on model kilns and never on a real one,
   with four loads, lags of 3 to 30 minutes (and 45 for three of the loads), and levels up to 50 degrees
   apart. With exact readings, they kept to the limits, the hotter level matured without overfiring,
-  and `mature` was true of both. With readings up to 3 degrees off, the hotter level may get up to 8%
-  more than it should. Those readings, or a power cut, can also take the climb over a limit, by less
-  than one step of the dial, until the readings show it. The endings were also tried in kilns that
-  lose heat half as fast, and the climb with slow zones around the peak. None that went off was told
-  `check_off`.
+  and `mature` was true of both. Other glazes can leave both levels short, as shown above. With
+  readings up to 3 degrees off, the hotter level may get up to 8% more than it should. Those readings,
+  or a power cut, can also take the climb over a limit, by less than one step of the dial, until the
+  readings show it. The endings were also tried in kilns that lose heat half as fast, with lags of up
+  to 30, and the climb with slow zones around the peak. None that went off was told `check_off`.
 
 The service trusts the readings and the machine's clock. It's no substitute for a kiln's own cut-out.

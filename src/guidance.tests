@@ -1,5 +1,6 @@
 import random
-import ./kiln { Kiln }
+import ./glaze { Glaze, Hold }
+import ./kiln { Kiln, LagMinutes }
 import ./practice { Mishaps, ModelKiln, Response, Stretch, fire, fire_load, model_of }
 import ./samples {
   dial_at, electric, enamels, minute, off_at, read_at, sculpture, setups, white_tiles, tile,
@@ -175,6 +176,33 @@ test "a well-insulated kiln that's still climbing is read in time to shut it off
   setup = with_lag(enamels, 3)
   model = ModelKiln { ..model_of(setup.kiln, :gradual), heat_loss: 0.5 }
   expect glaze.percent(fire_load(setup, model).work.high()) < setup.glaze.overfired_percent
+}
+
+const quick_glaze = Glaze {
+  maturing: [
+    Hold { temperature: 1000, minutes: 60 },
+    Hold { temperature: 1040, minutes: 20 },
+    Hold { temperature: 1080, minutes: 8 },
+  ],
+  peak: 1040,
+}
+
+// These are README.md's figures. At the peak, the model loses 227 degrees an hour times
+// `heat_loss`.
+test "both levels of an even kiln may fall short when it's shut off as overfiring" {
+  tight_glaze = Glaze { ..white_tiles.glaze, overfired_percent: 110 }
+  cases: List<(Glaze, LagMinutes, Int)> = [
+    (quick_glaze, 20, 80),
+    (quick_glaze, 30, 60),
+    (quick_glaze, 45, 10),
+    (tight_glaze, 30, 75),
+  ]
+  (fired, lag, about) = each(cases)
+  setup = with_lag(Setup { ..white_tiles, glaze: fired }, lag)
+  record = fire_load(setup, ModelKiln { lag_minutes: F64(lag), spread: 0.0, heat_loss: 0.53 })
+  expect record.shut_off_reason == :overfiring
+  expect record.work.top == record.work.bottom
+  expect (glaze.percent(record.work.top) - about).abs() < 5
 }
 
 type SetupNumber = Int where 0 <= it < 4
