@@ -17,16 +17,6 @@
   when it arrives.
 - **What if the kiln climbs too quickly?** The spec lists no "turn down", but holding wouldn't save
   the load, so the service advises that too.
-- **What if no moment suits both levels?** An underfired piece can be fired again, so the hotter level
-  wins, and the potter is told that the cooler may fall short. A long lag makes that likelier, since
-  less is known of how the kiln will cool.
-- **How slowly can a kiln cool?** It's taken to lose at least 50 degrees an hour at the peak, whatever
-  its readings suggest, so a heavier one overfires. The master could enter this for each kiln.
-- **May one step of the dial equal a load's slowest limit?** Yes, though the climb can then pass that
-  limit by a degree or two an hour. Such a load could be refused instead.
-- **Should the dial leave room for bad readings and power cuts?** It leaves none beyond rounding, so
-  they can take the climb over a limit, by less than a step. Keeping a step in hand would slow every
-  firing, and need a finer dial.
 
 ## What must always hold
 1. The planned rate is never more than my most delicate piece can take, at the top or the bottom.
@@ -46,6 +36,16 @@
 11. A firing keeps the wares, glaze and kiln that it started with, and that kiln's figures.
 
 ## Other rules
+The owner has decided these four:
+- If no moment suits both levels, the hotter wins, since an underfired piece can be fired again.
+- A kiln is taken to lose at least 50 degrees an hour, whatever its readings suggest, so a heavier
+  one overfires.
+- One step of the dial may equal a load's slowest limit, though the climb can then pass that limit by
+  a degree or two an hour.
+- The dial keeps no step in hand, so bad readings and power cuts can take the climb over a limit, by
+  less than a step.
+
+And the rest:
 - A load is refused if its glaze peaks at or above a piece's maximum, or if one step of the dial is
   faster than its slowest limit on the way there. That includes the few degrees above the peak where
   the soak may settle. A slow zone that's hotter still counts only if the kiln gets there.
