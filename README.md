@@ -158,7 +158,8 @@ by what was reported.
   is only tested.
 - **Checking that it's off.** The reason is `check_off` exactly when the rule above says so. A last
   reading that's too hot always gets `shut_off`, unless a shut-off was reported after it. If the last
-  reading is settled, and under 20 minutes after the first such, the next is due within 30 minutes of it.
+  reading is settled, and under 20 minutes after the first such, the next is due within 30 minutes of
+  it, or now if that's later.
 - **Opening** is advised only if the kiln was shut off and not turned on again, and its last reading
   came after that, is at most ten minutes old, and has both levels below every piece's opening limit.
 
@@ -167,7 +168,8 @@ by what was reported.
   its glaze.
 - A firing keeps the wares, glaze and kiln that it started with, and that kiln's figures. Its limits
   don't change as it ends, or afterward.
-- A firing starts with a lag of at most 45 minutes or the master's figure, whichever is greater.
+- A firing starts with a lag of at most 45 minutes or the master's figure, whichever is greater, and
+  with the figures that the program has for its kiln. Working those out is only tested.
 - A firing is recorded as opened only if its stored log advises that at the time. Only a master
   abandons one, and only once it's shut off. None is removed or ends twice.
 - A firing passes only to the one who was offered it, by their own request.
