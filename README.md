@@ -183,11 +183,11 @@ master's lists have a limited size.
 
 **Only tested:**
 - That replies give the guidance the right log and time, that the rule on opening reads the whole
-  log, that routes accept good requests and refuse the other wrong callers, and that a firing starts
-  with the wares, glaze and kiln that were asked for, and that reports survive crashes. No rule stops
+  log, that routes accept good requests and refuse the other wrong callers, that a firing starts with
+  the wares, glaze and kiln that were asked for, and that reports survive crashes. No rule stops
   a route from logging a report out of order or under another name, though none does.
-- The other reading times, the comparison, that opening is ever advised, and that an advised turn stands
-  until the next reading.
+- The other reading times, the comparison, that opening is ever advised, and that an advised turn
+  stands until the next reading.
 - Learning the lag. It's usually within a third, or nine minutes if the readings wander, but a short
   firing in a sluggish kiln has given twice the true lag, and a brief power cut 1 minute for 5. With
   wandering readings, about half of the firings teach it nothing.
