@@ -1,22 +1,14 @@
 # Notes
 
 ## Open questions about the spec
-- **Should a kiln that stops cooling be checked too?** Each reading is held against the first settled
-  one, so rule 10 misses a kiln that loses 5 degrees and then levels off. A model kiln that stuck just
-  after a turn down did that, and stayed at 1173 for good. A later reading could be used as well, at
-  the risk of false alarms as the cooling slows.
-- **Which shut-off does the cooling count from, if there are two between readings?** The latest, since
-  the first may not have worked, and counting too little could overfire a relit kiln. So a shut-off
-  that's needlessly repeated after a weekend, before any reading, adds maturity on paper.
-- **Should `overfiring` say that both levels may fall short?** They may, as README.md shows, but its
-  `say` still only warns of the cooler.
-- **How many workshops?** One server is one workshop, with any number of kilns.
-- **Whose is the opening limit?** The master gives one for each kind of ware, and a load goes by its
-  lowest.
-- **How fresh is fresh?** At most ten minutes old. A report has both levels, and counts as taken
-  when it arrives.
-- **What if the kiln climbs too quickly?** The spec lists no "turn down", but holding wouldn't save
-  the load, so the service advises that too.
+- **Does a waiver change the first plan?** Only if it came before the first reading. A later one
+  brings the end forward, so the delay can be negative.
+- **Should a power cut during a hold be named?** The reason is `holding` until the hotter level has
+  fallen below the hold, as the ticket says, so the warning comes later than it would elsewhere.
+
+Decided, but left as separate work: **a kiln that stops cooling should be checked too.** Each reading
+is held against the first settled one, so rule 10 still misses a kiln that loses 5 degrees and then
+levels off. A model kiln that stuck just after a turn down did that, and stayed at 1173 for good.
 
 ## What must always hold
 1. The planned rate is never more than my most delicate piece can take, at the top or the bottom.
@@ -34,9 +26,13 @@
 10. If my readings show that a kiln I shut off is too hot or isn't cooling, I'm told to check that it's
     off. README.md says which readings show that.
 11. A firing keeps the wares, glaze and kiln that it started with, and that kiln's figures.
+12. I'm never told to keep heating a kiln that has reached the top of a hold, until both levels have
+    had their time or a master has waived it.
+13. Only a master can waive a hold, and the log shows who did.
+14. Time spent in a hold is never made up by climbing faster.
 
 ## Other rules
-The owner has decided these four:
+The owner has decided these:
 - If no moment suits both levels, the hotter wins, since an underfired piece can be fired again.
 - A kiln is taken to lose at least 50 degrees an hour, whatever its readings suggest, so a heavier
   one overfires.
@@ -44,6 +40,27 @@ The owner has decided these four:
   a degree or two an hour.
 - The dial keeps no step in hand, so bad readings and power cuts can take the climb over a limit, by
   less than a step.
+- With two shut-offs between readings, the cooling counts from the latest, since the first may not
+  have worked, and counting too little could overfire a relit kiln. So a shut-off that's needlessly
+  repeated after a weekend, before any reading, adds maturity on paper.
+- One server is one workshop, with any number of kilns.
+- The master gives an opening limit for each kind of ware, and a load goes by its lowest.
+- A fresh reading is at most ten minutes old. A report has both levels, and counts as taken when it
+  arrives.
+- A kiln that climbs too quickly is told to turn down, though the spec doesn't list that, since
+  holding wouldn't save the load.
+- The `say` for `overfiring` warns that both levels may fall short.
+
+Holds:
+- A ware has up to five, each of 1 to 1,440 minutes, with `to` at least 10 above `from`.
+- A firing has those of all its wares, by the master's latest figures, except any whose `to` is above
+  the glaze's peak. Those with the same range become one, with the most minutes.
+- The time between two successive readings counts, up to 30 minutes of it, if both have both levels at
+  or above `from`. A hold is finished when it has its minutes, or is waived for that firing.
+- The plan's end, and the first plan's, include what's left of every hold.
+- The dial aims to keep both levels within the first unfinished hold, in order of `to` and then
+  `from`. It's 0 while the latest reading has a level at or above `to`. Shutting off comes first.
+- Cooling that a hold asked for isn't blamed on the power.
 
 And the rest:
 - A load is refused if its glaze peaks at or above a piece's maximum, or if one step of the dial is
@@ -58,13 +75,14 @@ And the rest:
 - With no reading, or only struck ones, the dial's steps times `rate_per_step` have to be within the
   load's slowest limit on the way to the peak, from however cold. Above that, the advice is
   `turn_down` and `too_fast`, with the highest setting that is, no plan, and a reading due now.
-- Once an advised turn is reported, no other is advised until there's a new reading or new limits.
+- Once an advised turn is reported, no other is advised until there's a new reading, new limits or a
+  waiver.
 - The dial stays a little under the planned rate, so a firing usually ends later than its plan.
 - If the kiln cools when it shouldn't, the dial goes back to what that temperature needed on the way
   up, so that it doesn't race when the power returns.
-- Readings are 10 to 30 minutes apart while heating, or less at the very end, and 15 minutes to 4
-  hours apart while cooling, after a first one at the kiln's lag. They're at most 30 minutes apart
-  until one has come 20 minutes after the first settled one.
+- Readings are 10 to 30 minutes apart while heating, or less at the end of a hold or of the firing,
+  and 15 minutes to 4 hours apart while cooling, after a first one at the kiln's lag. They're at most
+  30 minutes apart until one has come 20 minutes after the first settled one.
 - A dial at 0 is a pause, and only a shut-off starts the cooling. Turning the dial up afterward starts
   the heating again.
 - A kiln that's told `check_off` still counts as shut off, so it has no plan and can be abandoned.
