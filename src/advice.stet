@@ -14,7 +14,7 @@ pub table Reason | action: Action | sentence: Str {
   stalled        | :hold          | "The kiln isn't climbing, and can't safely be turned up. Fetch the master."
   losing_heat    | :hold          | "The kiln is cooling when it shouldn't. Check its power or fuel."
   mature         | :shut_off      | "Shut the kiln off. The heat that's in it will finish the glaze."
-  overfiring     | :shut_off      | "Shut the kiln off, or the hotter level may overfire. The cooler may fall short."
+  overfiring     | :shut_off      | "Shut the kiln off, or the hotter level may overfire. Both levels may fall short."
   overfired      | :shut_off      | "Shut the kiln off now. The hotter level's glaze has had too much heat."
   too_hot        | :shut_off      | "Shut the kiln off now. It's too hot for the load."
   log_full       | :shut_off      | "Shut the kiln off, and fetch the master. The log can take no more readings."

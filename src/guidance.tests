@@ -205,6 +205,11 @@ test "both levels of an even kiln may fall short when it's shut off as overfirin
   expect (glaze.percent(record.work.top) - about).abs() < 5
 }
 
+test "the advice for overfiring warns of that" {
+  told = guide_at(170, [dial_at(0, 12), read_at(100, 1040, 1000), read_at(170, 1040, 1000)])
+  expect told.reason == :overfiring and told.say.contains("Both levels may fall short")
+}
+
 type SetupNumber = Int where 0 <= it < 4
 type QuickLag = Int where 1 <= it <= 30
 
