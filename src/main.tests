@@ -26,6 +26,7 @@ fn apprentice(name: Str) -> TestClient {
 }
 
 const tile = json.encode(samples.tile)
+const green = json.encode(samples.green)
 const majolica = json.encode(samples.majolica)
 const electric = json.encode(samples.electric)
 const tile_firing = `{"kiln":"big","wares":["tile"],"glaze":"white"}`
@@ -67,6 +68,30 @@ test "limits that make no sense are refused" {
     for (good, bad) in [(":120", ":0"), (":540", ":600"), (":100", ":1070"), (":1070", ":10700")] {
       expect mara.put("/wares/tile", tile.replace(good, bad)).status() == 400
     }
+  })
+}
+
+test "a ware has up to five holds, each at least 10 degrees wide and from a minute to a day" {
+  with_server(() => {
+    mara = master()
+    hold = `{"from":80,"to":100,"minutes":120}`
+    for bad in [
+      `{"from":80,"to":89,"minutes":120}`,
+      `{"from":100,"to":80,"minutes":120}`,
+      `{"from":80,"to":100,"minutes":0}`,
+      `{"from":80,"to":100,"minutes":1441}`,
+      `{"from":80,"to":100}`,
+      "{hold},".repeat(5) + hold,
+    ] {
+      expect mara.put("/wares/green", green.replace(hold, bad)).status() == 400
+    }
+
+    longest = `{"from":80,"to":90,"minutes":1440}`
+    expect mara.put("/wares/five", green.replace(hold, "{hold},".repeat(4) + hold)).status() == 200
+    expect mara.put("/wares/green", green.replace(hold, longest)).status() == 200
+    expect mara.put("/wares/tile", tile.replace(`,"holds":[]`, "")).status() == 200
+    expect mara.get("/wares").json_at("green.holds") == "[{longest}]"
+    expect mara.get("/wares").json_at("tile.holds") == "[]"
   })
 }
 

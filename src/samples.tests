@@ -4,7 +4,7 @@ import ./kiln { Kiln, LagMinutes }
 import ./logbook { Entry, Reading, Turn }
 import ./setup { Setup }
 import ./units { Celsius }
-import ./ware { SlowZone, Ware }
+import ./ware { SlowZone, Ware, WareHold }
 
 pub const tile = Ware {
   max_rate: 120,
@@ -15,6 +15,11 @@ pub const tile = Ware {
   max_temperature: 1070,
   open_below: 100,
 }
+
+pub const drying = WareHold { from: 80, to: 100, minutes: 120 }
+
+// A tile that's still raw.
+pub const green = Ware { ..tile, holds: [drying] }
 
 pub const bowl = Ware { max_rate: 100, max_temperature: 1100, open_below: 150 }
 
