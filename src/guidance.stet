@@ -4,6 +4,7 @@ import ./advice { Action, Advice, Reason }
 import ./cooling { is_first_settled, is_settled, seems_on, shows_cool }
 import ./heating { has_been_too_hot }
 import ./history { no_work, replay }
+import ./holds { Progress }
 import ./logbook {
   Entry, Reading, Setting, find_shut_off, is_last_reading, latest_reading, max_log_size,
   reported_setting,
@@ -35,6 +36,7 @@ pub data Guidance {
   next_reading_at: Moment,
   latest_reading: LatestReading?,
   maturity_percent: Levels<Int>,
+  holds: List<Progress>,
   plan: Plan?,
 }
 
@@ -195,6 +197,7 @@ pub fn guide(setup: Setup, log: [Entry], now: Moment) -> Guidance {
     none => heating.advise(setup, log, now)
   }
 
+  progress = holds.progress(setup, log)
   var work = no_work
   var latest_shown: LatestReading? = none, plan: Plan? = none
   if latest_reading(log) is some(latest) {
@@ -216,6 +219,7 @@ pub fn guide(setup: Setup, log: [Entry], now: Moment) -> Guidance {
     next_reading_at,
     latest_reading: latest_shown,
     maturity_percent: Levels { top: glaze.percent(work.top), bottom: glaze.percent(work.bottom) },
+    holds: progress,
     plan,
   }
 }

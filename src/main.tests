@@ -6,6 +6,7 @@ import server/request_search
 import server/scenarios { Reply, TestClient, anonymous, as_user, checkpoint, move_clock }
 import ./practice { ModelKiln }
 import ./samples
+import ./ware { Ware, WareHold }
 
 with scenarios
 
@@ -279,6 +280,80 @@ fn stock_as_in_readme() -> TestClient {
   mara = stock_workshop()
   expect mara.put("/glazes/white", json.encode(samples.white_tiles.glaze)).status() == 200
   mara
+}
+
+// Enters those and the green tiles, and returns the master.
+fn stock_with_green() -> TestClient {
+  mara = stock_as_in_readme()
+  expect mara.put("/wares/green", green).status() == 200
+  mara
+}
+
+// Starts a firing of these wares in the big kiln, and returns its path.
+fn start_load(keeper: TestClient, wares: List<Text>) -> Text {
+  new = json.object().put("kiln", "big").put("wares", wares).put("glaze", "white").finish()
+  "/firings/{keeper.post("/firings", new).text_at("id")}"
+}
+
+fn abandon_firing(mara: TestClient, firing: Str) {
+  expect mara.post("{firing}/shut-off", "").status() == 201
+  expect mara.post("{firing}/abandon", "").status() == 204
+}
+
+// What's left of each hold, in the answer to a report.
+fn minutes_left(reply: Reply) -> List<Int> {
+  count = Size(reply.int_at("guidance.holds.size"))
+  List.filled_by(count, i => reply.int_at("guidance.holds.{i}.minutes_left"))
+}
+
+test "a hold counts up to half an hour between readings that are both warm enough" {
+  with_server(() => {
+    mara = stock_with_green()
+    firing = start_load(mara, ["green"])
+    expect mara.get("{firing}/guidance").int_at("holds.0.minutes_left") == 120
+    for (wait, top, bottom, left) in [
+      (0m, 85, 79, 120),
+      (20m, 88, 80, 120),
+      (20m, 90, 84, 100),
+      (60m, 91, 85, 70),
+    ] {
+      move_clock(wait)
+      expect minutes_left(report(mara, firing, top, bottom)) == [left]
+    }
+
+    expect mara.delete("{firing}/readings/3").status() == 204
+    expect mara.get("{firing}/guidance").int_at("holds.0.minutes_left") == 90
+  })
+}
+
+const thick = json.encode(Ware {
+  ..samples.tile,
+  holds: [
+    WareHold { from: 780, to: 820, minutes: 30 },
+    WareHold { from: 1030, to: 1060, minutes: 20 },
+    WareHold { from: 80, to: 100, minutes: 180 },
+    WareHold { from: 70, to: 100, minutes: 60 },
+  ],
+})
+
+test "a firing has the holds of all its wares, in order, and counts them at once" {
+  with_server(() => {
+    mara = stock_with_green()
+    expect mara.put("/wares/thick", thick).status() == 200
+    firing = start_load(mara, ["green", "thick"])
+    told = report(mara, firing, 21, 19)
+    listed = List.filled_by(Size(told.int_at("guidance.holds.size")), i => {
+      ["from", "to", "minutes"].map(field => told.int_at("guidance.holds.{i}.{field}"))
+    })
+
+    expect listed == [[70, 100, 60], [80, 100, 180], [780, 820, 30]]
+    abandon_firing(mara, firing)
+
+    another = start_load(mara, ["green", "thick"])
+    expect report(mara, another, 90, 75).status() == 201
+    move_clock(30m)
+    expect minutes_left(report(mara, another, 90, 75)) == [30, 180, 30]
+  })
 }
 
 // A firing that has just been read at 1040, and shut off.

@@ -4,7 +4,7 @@ import ./kiln { Kiln, LagMinutes }
 import ./logbook { Entry, Reading, Turn }
 import ./setup { Setup }
 import ./units { Celsius }
-import ./ware { SlowZone, Ware, WareHold }
+import ./ware { SlowZone, Ware, WareHold, WareHolds }
 
 pub const tile = Ware {
   max_rate: 120,
@@ -88,6 +88,11 @@ pub const setups = [tiles_and_bowls, white_tiles, sculpture, enamels]
 
 pub fn with_lag(setup: Setup, lag_minutes: LagMinutes) -> Setup {
   Setup { ..setup, kiln: Kiln { ..setup.kiln, lag_minutes } }
+}
+
+// The tiles and the glaze of README.md, with these holds.
+pub fn with_holds(holds: WareHolds) -> Setup {
+  Setup { ..white_tiles, load: [Ware { ..tile, holds }] }
 }
 
 pub fn minute(count: Int) -> Moment { Moment.epoch() + 1m * count }
