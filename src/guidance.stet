@@ -19,11 +19,13 @@ import ./glaze
 
 pub data LatestReading { at: Moment, top: Int, bottom: Int }
 
-// `delay_minutes` is how much later it ends than the plan from the first reading did.
+// `hold_minutes` is what's left of the holds. `delay_minutes` is how much later it ends than the
+// plan from the first reading did.
 pub data Plan {
   starts_at: Moment,
   legs: List<Leg>,
   soak_minutes: Int,
+  hold_minutes: Int,
   ends_at: Moment,
   delay_minutes: Int,
 }
@@ -60,9 +62,10 @@ spec fn Plan.climb_minutes(self) -> Int { @legs.sum(leg => leg.minutes) }
 
 // The plan's end leaves room for all of it, unless that's past the last Moment there is.
 spec fn Plan.adds_up(self) -> Bool {
+  minutes = @climb_minutes() + @soak_minutes + @hold_minutes
   @soak_minutes >= 0
-    and @ends_at.micros()
-      == min(@starts_at.micros() + (@climb_minutes() + @soak_minutes) * 60_000_000, 1 << 59)
+    and @hold_minutes >= 0
+    and @ends_at.micros() == min(@starts_at.micros() + minutes * 60_000_000, 1 << 59)
 }
 
 // The percent of maturity that the master's table gives this level's readings, at the least.
@@ -207,7 +210,7 @@ pub fn guide(setup: Setup, log: [Entry], now: Moment) -> Guidance {
     if shut_off is none and reason.action is not :shut_off {
       // Time in which nobody looked isn't counted as progress.
       starts_at = if next_reading_at <= now { now } else { latest.at }
-      plan = plan_from(setup, log, latest.reading, work, starts_at)
+      plan = plan_from(setup, log, latest.reading, work, holds.total_left(progress), starts_at)
     }
   }
 
@@ -229,23 +232,36 @@ fn plan_from(
   log: [Entry],
   reading: Reading,
   work: Levels<Int>,
+  hold_minutes: Int,
   starts_at: Moment,
 ) -> Plan {
   rest = schedule.plan(setup.load, setup.glaze, reading, work)
-  ends_at = starts_at + 1m * rest.minutes()
+  ends_at = starts_at + 1m * (rest.minutes() + hold_minutes)
   delay_minutes = (ends_at - first_planned_end(setup, log)) / 1m
-  Plan { starts_at, legs: rest.legs, soak_minutes: rest.soak_minutes, ends_at, delay_minutes }
+  Plan {
+    starts_at,
+    legs: rest.legs,
+    soak_minutes: rest.soak_minutes,
+    hold_minutes,
+    ends_at,
+    delay_minutes,
+  }
 }
 
 fn first_planned_end(setup: Setup, log: [Entry]) -> Moment {
-  claim log.first_where(entry => entry.event is :reading(_)) is some(first)
-    and first.event is :reading(start)
-    and result == first.at + 1m * schedule.plan(setup.load, setup.glaze, start, no_work).minutes()
+  claim log.find_where(entry => entry.event is :reading(_)) is some(first)
+    and log[first].event is :reading(start)
+    and result
+      == log[first].at + 1m * (
+        schedule.plan(setup.load, setup.glaze, start, no_work).minutes()
+          + holds.total_left(holds.progress(setup, log[..first]))
+      )
 
-  for entry in log {
+  for position, entry in log {
     :reading(reading) = entry.event else continue
     whole = schedule.plan(setup.load, setup.glaze, reading, no_work)
-    return entry.at + 1m * whole.minutes()
+    hold_minutes = holds.total_left(holds.progress(setup, log[..position]))
+    return entry.at + 1m * (whole.minutes() + hold_minutes)
   }
 
   panic("a plan is only made once there's a reading")

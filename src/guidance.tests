@@ -3,8 +3,8 @@ import ./glaze { Glaze, Hold }
 import ./kiln { Kiln, LagMinutes }
 import ./practice { Mishaps, ModelKiln, Response, Stretch, fire, fire_load, model_of }
 import ./samples {
-  dial_at, electric, enamels, minute, off_at, read_at, sculpture, setups, white_tiles, tile,
-  tiles_and_bowls, with_lag,
+  dial_at, drying, electric, enamels, minute, off_at, read_at, sculpture, setups, white_tiles, tile,
+  tiles_and_bowls, with_holds, with_lag,
 }
 import ./ware { SlowZone, Ware }
 
@@ -43,6 +43,14 @@ test "any delay below the glaze's table is shown in full" (
     ends_at: on_time.ends_at + 1m * delay,
     delay_minutes: on_time.delay_minutes + delay,
   }
+}
+
+test "time in a hold is no delay while it counts, and changes no rate" {
+  (bottom, left, delay) = each((80, 90, 0), (79, 120, 30))
+  log = [read_at(0, 90, bottom), read_at(30, 90, bottom)]
+  plan = guide(with_holds([drying]), log, minute(30)).plan else panic("the firing has a plan")
+  expect (plan.hold_minutes, plan.delay_minutes) == (left, delay)
+  expect plan.legs == guide(white_tiles, log, minute(30)).plan?.legs
 }
 
 test "while a reading is overdue, the plan waits for it" {

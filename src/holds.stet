@@ -40,6 +40,9 @@ pub fn progress(setup: Setup, log: [Entry]) -> List<Progress> {
   of_firing(setup).map(hold => progress_of(hold, log))
 }
 
+// Holds that overlap count at once, so they may take less time than this.
+pub fn total_left(holds: [Progress]) -> Int { holds.sum(hold => hold.minutes_left) }
+
 fn progress_of(hold: WareHold, log: [Entry]) -> Progress {
   WareHold { from, to, minutes } = hold
 

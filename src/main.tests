@@ -306,6 +306,32 @@ fn minutes_left(reply: Reply) -> List<Int> {
   List.filled_by(count, i => reply.int_at("guidance.holds.{i}.minutes_left"))
 }
 
+// How long after a report its plan ends.
+fn planned_time(reply: Reply) -> Duration {
+  json.decode<Moment>(reply.json_at("guidance.plan.ends_at"))
+    - json.decode<Moment>(reply.json_at("guidance.latest_reading.at"))
+}
+
+test "a hold makes the plan longer, and changes neither its legs nor its soak" {
+  with_server(() => {
+    mara = stock_with_green()
+    firing = start_firing(mara)
+    plain = report(mara, firing, 21, 19)
+    expect plain.json_at("guidance.holds") == "[]"
+    expect plain.int_at("guidance.plan.hold_minutes") == 0 and planned_time(plain) == 673m
+    abandon_firing(mara, firing)
+
+    held = report(mara, start_load(mara, ["green"]), 21, 19)
+    expect held.json_at("guidance.holds")
+      == `[{"from":80,"to":100,"minutes":120,"minutes_left":120}]`
+    expect held.int_at("guidance.plan.hold_minutes") == 120 and planned_time(held) == 793m
+    expect held.int_at("guidance.plan.delay_minutes") == 0
+    for part in ["guidance.plan.legs", "guidance.plan.soak_minutes"] {
+      expect held.json_at(part) == plain.json_at(part)
+    }
+  })
+}
+
 test "a hold counts up to half an hour between readings that are both warm enough" {
   with_server(() => {
     mara = stock_with_green()
@@ -347,6 +373,7 @@ test "a firing has the holds of all its wares, in order, and counts them at once
     })
 
     expect listed == [[70, 100, 60], [80, 100, 180], [780, 820, 30]]
+    expect told.int_at("guidance.plan.hold_minutes") == 270
     abandon_firing(mara, firing)
 
     another = start_load(mara, ["green", "thick"])
