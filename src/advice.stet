@@ -7,10 +7,13 @@ pub table Reason | action: Action | sentence: Str {
   too_slow       | :turn_up       | "Turn the dial up."
   too_fast       | :turn_down     | "Turn the dial down. The load can't take this much heat."
   near_peak      | :turn_down     | "Turn the dial down, to level out at the peak."
+  for_hold       | :turn_down     | "Turn the dial down. The ware has to wait in a hold before it gets any hotter."
   has_cooled     | :turn_down     | "The kiln has cooled. Turn the dial down, and check its power or fuel."
   on_course      | :hold          | "Leave the dial as it is."
   settling       | :hold          | "Leave the dial as it is. The last change has yet to show in full."
   soaking        | :hold          | "Leave the dial as it is. The glaze is maturing."
+  holding        | :hold          | "Leave the dial as it is. The ware is waiting in a hold."
+  uneven         | :hold          | "The levels are too far apart to both be in the hold. Fetch the master."
   stalled        | :hold          | "The kiln isn't climbing, and can't safely be turned up. Fetch the master."
   losing_heat    | :hold          | "The kiln is cooling when it shouldn't. Check its power or fuel."
   mature         | :shut_off      | "Shut the kiln off. The heat that's in it will finish the glaze."

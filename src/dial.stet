@@ -1,6 +1,7 @@
 // Chooses the dial's setting while the kiln heats.
 import ./advice { Reason }
 import ./history { DialChange, History, Sample }
+import ./holds { Progress }
 import ./kiln { Kiln }
 import ./logbook { Reading, Setting }
 import ./setup { Setup }
@@ -170,6 +171,7 @@ pub fn choose(
   latest: Sample,
   trend: Trend,
   planned: Rate,
+  hold: Progress?,
 ) -> Choice {
   // Unless the dial is at 0, what's advised is never expected to heat faster than planned.
   claim result.setting == 0 or trend.at_zero + setup.kiln.rate_per_step * result.setting <= planned
@@ -181,6 +183,10 @@ pub fn choose(
   }
 
   (now, step, current) = (latest.reading, setup.kiln.rate_per_step, history.setting())
+  if hold is some(held) and now.high() >= held.to {
+    return Choice { reason: if current > 0 { :for_hold } else { :holding }, setting: 0 }
+  }
+
   wanted = wanted_rate(setup, now, planned)
   highest = highest_needed(setup, now, planned)
 

@@ -8,7 +8,7 @@ fn choice_after(log: [Entry]) -> (Reason, Int) {
   (setup, history) = (tiles_and_bowls, replay(log))
   latest = history.samples.last() else panic("the test has a reading")
   planned = planned_rate(setup, latest.reading, reaction_minutes(setup.kiln))
-  choice = choose(setup, history, latest, trend(history, setup.kiln, latest), planned)
+  choice = choose(setup, history, latest, trend(history, setup.kiln, latest), planned, none)
   (choice.reason, choice.setting)
 }
 

@@ -8,6 +8,7 @@ import ./units { Levels, Rate }
 import ./ware { Ware, is_too_hot, max_temperature }
 import ./coasting
 import ./dial
+import ./holds
 
 pub spec fn has_been_too_hot(log: [Entry], load: [Ware]) -> Bool {
   any entry in log {
@@ -55,10 +56,16 @@ pub fn advise(setup: Setup, log: [Entry], now: Moment) -> Advice {
   }
 
   planned = dial.planned_rate(setup, latest.reading, dial.reaction_minutes(setup.kiln))
-  choice = dial.choose(setup, history, sample, dial.trend(history, setup.kiln, sample), planned)
+  hold = holds.current(setup, log)
+  choice =
+    dial.choose(setup, history, sample, dial.trend(history, setup.kiln, sample), planned, hold)
   is_turning = choice.setting != history.setting()
     or history.changes.last() is some(change) and change.second >= sample.second
   var wait = minutes_to_wait(setup, latest.reading, to_mature, planned, is_turning)
+
+  if hold is some(held) and latest.reading.low() >= held.from {
+    wait = min(wait, held.minutes_left)
+  }
 
   // The climb may quicken, so this looks again halfway to when a shut-off would be too late.
   while wait > 1 and could_overfire(setup, history, sample, done, 2 * (wait - 1)) { wait -= 1 }
@@ -71,7 +78,12 @@ pub fn advise(setup: Setup, log: [Entry], now: Moment) -> Advice {
     else => if not (latest.at <= now < due) { return look_now }
   }
 
-  Advice { reason: choice.reason, setting: choice.setting, next_reading_at: max(due, now) }
+  var reason = choice.reason
+  if reason.action is :hold and hold is some(held) and latest.reading.high() >= held.from {
+    reason = if held.is_uneven(latest.reading) { :uneven } else { :holding }
+  }
+
+  Advice { reason, setting: choice.setting, next_reading_at: max(due, now) }
 }
 
 // The heat work that the level that's further behind still needs before the shut-off.

@@ -1,6 +1,6 @@
-import ./samples { bowl, dial_at, minute, read_at, tile, tiles_and_bowls }
+import ./samples { bowl, dial_at, drying, minute, read_at, tile, tiles_and_bowls, with_holds }
 import ./units { Celsius }
-import ./ware { SlowZone }
+import ./ware { SlowZone, WareHold }
 
 fn advice_at(now: Int, log: [Entry]) -> Advice { advise(tiles_and_bowls, log, minute(now)) }
 
@@ -85,4 +85,48 @@ test "a kiln is shut off once its log has no room for another reading" {
 
 test "a jump that no dial could give isn't expected to carry on and overfire the glaze" {
   expect advice_at(10, [read_at(0, 0, 0), read_at(10, 0, 564)]).reason.action == :hold
+}
+
+fn drying_at(now: Int, log: [Entry]) -> Advice { advise(with_holds([drying]), log, minute(now)) }
+
+test "a kiln at the top of a hold gets no heat, however old the reading is" {
+  (top, bottom, now) = each((100, 90, 10), (90, 100, 10), (600, 600, 10), (100, 90, 500))
+  log = [dial_at(0, 1), read_at(10, top, bottom)]
+  expect (drying_at(now, log).reason, drying_at(now, log).setting) == (:for_hold, 0)
+  expect drying_at(now, log + [dial_at(now, 0)]).setting == 0
+}
+
+test "levels are uneven if the hotter is in the hold, and the cooler can't be as well" {
+  cases: List<(Celsius, Celsius, Reason)> = [
+    (100, 80, :holding),
+    (100, 79, :uneven),
+    (79, 100, :uneven),
+    (99, 79, :uneven),
+    (98, 79, :holding),
+    (80, 60, :uneven),
+    (79, 50, :settling),
+  ]
+  (top, bottom, reason) = each(cases)
+  log = [read_at(0, top, bottom)]
+  expect drying_at(0, log + [dial_at(0, drying_at(0, log).setting)]).reason == reason
+}
+
+test "the next reading is due as a hold ends, if its time is counting" {
+  setup = with_holds([WareHold { ..drying, minutes: 3 }])
+  log = [read_at(0, 100, 80)]
+  expect advise(setup, log, minute(0)).next_reading_at == minute(3)
+  expect advise(setup, log, minute(4))
+    == Advice { reason: :needs_reading, next_reading_at: minute(4) }
+  expect advise(setup, [read_at(0, 100, 79)], minute(0)).next_reading_at >= minute(10)
+}
+
+test "a glaze that's done is shut off in the middle of a hold" {
+  setup = with_holds([WareHold { from: 1020, to: 1040, minutes: 600 }])
+  soak = [dial_at(0, 12), read_at(100, 1040, 1040), read_at(160, 1040, 1040)]
+  expect advise(setup, soak, minute(160)).reason == :mature
+}
+
+test "a hold changes nothing until there's a reading" {
+  log = [dial_at(0, each(0, 3, 4))]
+  expect drying_at(5, log) == advise(with_holds([]), log, minute(5))
 }

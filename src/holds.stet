@@ -1,5 +1,5 @@
 // The holds that a firing has to wait in, and how far it has got with each.
-import ./logbook { Entry }
+import ./logbook { Entry, Reading }
 import ./setup { Setup }
 import ./units { Celsius }
 import ./ware { WareHold, WareHoldMinutes }
@@ -38,6 +38,21 @@ fn comes_before(first: WareHold, second: WareHold) -> Bool {
 
 pub fn progress(setup: Setup, log: [Entry]) -> List<Progress> {
   of_firing(setup).map(hold => progress_of(hold, log))
+}
+
+// The first hold that's unfinished, which is the one that the advice goes by.
+pub fn current(setup: Setup, log: [Entry]) -> Progress? {
+  for hold in of_firing(setup) {
+    so_far = progress_of(hold, log)
+    if so_far.minutes_left > 0 { return so_far }
+  }
+
+  none
+}
+
+// Whether the cooler level can't get into this hold without the hotter passing its top.
+pub fn Progress.is_uneven(self, now: Reading) -> Bool {
+  now.low() < @from and now.high() - now.low() >= @to - @from
 }
 
 // Holds that overlap count at once, so they may take less time than this.

@@ -352,6 +352,56 @@ test "a hold counts up to half an hour between readings that are both warm enoug
   })
 }
 
+test "a kiln that reaches the top of a hold is turned down to 0, unless it has to be shut off" {
+  with_server(() => {
+    mara = stock_with_green()
+    firing = start_load(mara, ["green"])
+    expect report(mara, firing, 90, 85).status() == 201 and turn(mara, firing, 1).status() == 201
+    move_clock(10m)
+    expect advice_in(report(mara, firing, 1070, 1060)) == ("shut_off", "too_hot", 0)
+    expect mara.delete("{firing}/readings/3").status() == 204
+
+    told = report(mara, firing, 100, 90)
+    expect advice_in(told) == ("turn_down", "for_hold", 0) and minutes_left(told) == [110]
+    expect advice_in(turn(mara, firing, 0)) == ("hold", "holding", 0)
+  })
+}
+
+test "a reading is due as the hold ends, and then the kiln is turned up with no delay" {
+  with_server(() => {
+    mara = stock_with_green()
+    firing = start_load(mara, ["green"])
+    for wait in [30m, 30m, 30m, 25m] {
+      expect report(mara, firing, 90, 85).status() == 201
+      move_clock(wait)
+    }
+
+    nearly = report(mara, firing, 90, 85)
+    expect minutes_left(nearly) == [5] and wait_after(mara, firing, nearly) == 5m
+
+    move_clock(5m)
+    done = report(mara, firing, 90, 85)
+    expect done.text_at("guidance.action") == "turn_up" and minutes_left(done) == [0]
+    expect done.int_at("guidance.plan.hold_minutes") == 0
+    expect planned_time(done) == 731m - 120m and done.int_at("guidance.plan.delay_minutes") == 0
+  })
+}
+
+test "a firing obeys a new hold at once, and its time so far counts" {
+  with_server(() => {
+    mara = stock_as_in_readme()
+    firing = start_firing(mara)
+    expect report(mara, firing, 90, 85).status() == 201 and turn(mara, firing, 2).status() == 201
+    move_clock(30m)
+    expect advice_in(report(mara, firing, 110, 104)) == ("hold", "on_course", 2)
+
+    expect mara.put("/wares/tile", green).status() == 200
+    told = mara.get("{firing}/guidance")
+    expect told.text_at("action") == "turn_down" and told.text_at("reason") == "for_hold"
+    expect told.int_at("setting") == 0 and told.int_at("holds.0.minutes_left") == 90
+  })
+}
+
 const thick = json.encode(Ware {
   ..samples.tile,
   holds: [
