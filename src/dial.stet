@@ -100,6 +100,22 @@ fn wanted_rate(setup: Setup, now: Reading, planned: Rate) -> Int {
   min(planned, min(to_peak, to_spoiling))
 }
 
+// The most that the kiln should climb so as to level out with both levels in this hold.
+fn rate_for_hold(kiln: Kiln, hold: Progress, now: Reading) -> Int {
+  minutes = reaction_minutes(kiln)
+  (below, above) = (now.low() - hold.from, hold.to - 1 - now.high())
+
+  // This leaves as much room below the levels as above. The dial moves in steps, so it's given some
+  // slack, but less than for the soak, since a cool kiln loses too little heat to stop quickly.
+  to_middle = (above - below) * 30 / minutes + kiln.rate_per_step / 4
+  if below >= 0 { return min(to_middle, above * 60 / minutes) }
+
+  // No time counts yet, so a kiln that has leveled out has to be allowed one more step, if there's
+  // room for that to go on until the next reading and through the lag.
+  one_step = kiln.rate_per_step + 3600 / shortest_measure
+  min(max(to_middle, one_step), above * 60 / (kiln.lag_minutes + 10))
+}
+
 // A kiln that can reach the peak never needs more than this, since it loses less heat when it's
 // cooler. If it seems to, its power has failed, and it would race when that came back.
 fn highest_needed(setup: Setup, now: Reading, planned: Rate) -> Int {
@@ -187,7 +203,13 @@ pub fn choose(
     return Choice { reason: if current > 0 { :for_hold } else { :holding }, setting: 0 }
   }
 
-  wanted = wanted_rate(setup, now, planned)
+  unheld = wanted_rate(setup, now, planned)
+  wanted = if hold is some(held) {
+    min(unheld, rate_for_hold(setup.kiln, held, now))
+  } else {
+    unheld
+  }
+
   highest = highest_needed(setup, now, planned)
 
   allowed = max(min((wanted - trend.at_zero).floor_div(step), highest), 0)
@@ -197,10 +219,15 @@ pub fn choose(
   }
 
   if allowed < current {
-    return Choice {
-      reason: if wanted < planned { :near_peak } else { :too_fast },
-      setting: allowed,
+    reason: Reason = if wanted < unheld {
+      :for_hold
+    } else if wanted < planned {
+      :near_peak
+    } else {
+      :too_fast
     }
+
+    return Choice { reason, setting: allowed }
   }
 
   if is_settling(history.changes, setup.kiln, latest)
@@ -219,7 +246,7 @@ pub fn choose(
     return Choice { reason: :too_slow, setting: current + max((target - current) / 2, 1) }
   }
 
-  reason: Reason = if wanted < planned and setup.glaze.speed_at(now.high()) > 0 {
+  reason: Reason = if unheld < planned and setup.glaze.speed_at(now.high()) > 0 {
     :soaking
   } else if trend.rate > 0 {
     :on_course

@@ -4,11 +4,11 @@ import ./samples { dial_at, read_at, tiles_and_bowls }
 
 // A step adds 20 degrees an hour, ten minutes after the turn. The load takes 100 an hour, but 60
 // below 200 and 70 from 540 to 600.
-fn choice_after(log: [Entry]) -> (Reason, Int) {
+fn choice_after(log: [Entry], hold: Progress? = none) -> (Reason, Int) {
   (setup, history) = (tiles_and_bowls, replay(log))
   latest = history.samples.last() else panic("the test has a reading")
   planned = planned_rate(setup, latest.reading, reaction_minutes(setup.kiln))
-  choice = choose(setup, history, latest, trend(history, setup.kiln, latest), planned, none)
+  choice = choose(setup, history, latest, trend(history, setup.kiln, latest), planned, hold)
   (choice.reason, choice.setting)
 }
 
@@ -38,6 +38,25 @@ test "the kiln slows before it reaches a slow zone or the peak" {
   expect choice_after(steady(8, 455, 500)) == (:too_fast, 7)
   expect choice_after(steady(16, 980, 1025)) == (:near_peak, 13)
   expect choice_after(steady(12, 1040, 1040)) == (:soaking, 12)
+}
+
+const burning_out = Progress { from: 780, to: 820, minutes: 30, minutes_left: 30 }
+
+test "the kiln slows before it reaches a hold, and is kept near its middle" {
+  expect choice_after(steady(12, 650, 695), burning_out) == (:on_course, 12)
+  expect choice_after(steady(12, 725, 770), burning_out) == (:for_hold, 10)
+  expect choice_after(steady(8, 805, 812), burning_out) == (:for_hold, 6)
+  expect choice_after(steady(7, 800, 800), burning_out).1 == 7
+
+  sinking = steady(12, 700, 745) + [dial_at(160, 7), read_at(200, 790, 790), read_at(230, 785, 785)]
+  expect choice_after(sinking, burning_out) == (:too_slow, 8)
+}
+
+test "a kiln that levels out just below a hold is turned up, unless a step could pass its top" {
+  narrow = Progress { ..burning_out, to: 790 }
+  expect choice_after(steady(7, 779, 779), narrow) == (:too_slow, 8)
+  uneven = [dial_at(0, 7), read_at(100, 786, 779), read_at(130, 786, 779)]
+  expect choice_after(uneven, narrow).1 == 7
 }
 
 test "a kiln that has lost its power isn't turned up" {

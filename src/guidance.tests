@@ -3,10 +3,10 @@ import ./glaze { Glaze, Hold }
 import ./kiln { Kiln, LagMinutes }
 import ./practice { Mishaps, ModelKiln, Response, Stretch, fire, fire_load, model_of }
 import ./samples {
-  dial_at, drying, electric, enamels, minute, off_at, read_at, sculpture, setups, white_tiles, tile,
-  tiles_and_bowls, with_holds, with_lag,
+  burning_out, dial_at, drying, electric, enamels, minute, off_at, read_at, sculpture, setups,
+  white_tiles, tile, tiles_and_bowls, with_holds, with_lag,
 }
-import ./ware { SlowZone, Ware }
+import ./ware { SlowZone, Ware, WareHold }
 
 fn guide_at(now: Int, log: [Entry]) -> Guidance { guide(tiles_and_bowls, log, minute(now)) }
 
@@ -102,6 +102,40 @@ test "once an advised turn is reported, the dial stays there until the next read
     if visit.turn is some(setting) { log.push(dial_at(now, setting)) }
 
     told = guide(setup, log, minute(now))
+    if told.action is :turn_up | :turn_down {
+      reply = guide(setup, log + [dial_at(now + wait, told.setting)], minute(now + wait))
+      expect reply.action is :hold | :look_again
+    }
+  }
+}
+
+type HoldOffset = Int where -60 <= it <= 150
+type HoldWidth = Int where 10 <= it <= 60
+type ShortHold = Int where 1 <= it <= 120
+data NearbyHold { above_start: HoldOffset, width: HoldWidth, minutes: ShortHold }
+type NearbyHolds = List<NearbyHold> where it.size <= 3
+
+test "holds never raise the dial, and don't undo an advised turn either" (
+  lag: SampleLag,
+  start: Degrees,
+  nearby: NearbyHolds,
+  visits: Visits,
+  wait: Gap,
+) {
+  held = nearby.map(hold => {
+    from = max(start + hold.above_start, 0)
+    WareHold { from, to: from + hold.width, minutes: hold.minutes }
+  })
+
+  (setup, unheld) = (with_lag(with_holds(held), lag), with_lag(white_tiles, lag))
+  var log = List<Entry>(), now = 0, degrees = Int(start)
+  for visit in visits {
+    (now, degrees) = (now + visit.gap, (degrees + visit.rise).clamp(0, 1_100))
+    log.push(read_at(now, degrees, degrees))
+    if visit.turn is some(setting) { log.push(dial_at(now, setting)) }
+
+    told = guide(setup, log, minute(now))
+    expect told.setting <= guide(unheld, log, minute(now)).setting
     if told.action is :turn_up | :turn_down {
       reply = guide(setup, log + [dial_at(now + wait, told.setting)], minute(now + wait))
       expect reply.action is :hold | :look_again
@@ -334,4 +368,55 @@ test "whenever the power is cut, the kiln overshoots by less than a step of the 
   outage = Stretch { from, to: from + each(20, 60) }
   model = ModelKiln { spread: 30.0, wander: 3, rng: random.new(u64(from)) }
   expect fire_load(each(white_tiles, sculpture), model, Mishaps { outage }).worst_overshoot < 20.0
+}
+
+test "following the advice finishes both holds below their tops, and keeps every limit" {
+  set_time_limit(120s)
+  setup = with_lag(with_holds([drying, burning_out]), each(1, 3, 5, 10, 15, 20))
+  model = ModelKiln {
+    ..model_of(setup.kiln, each(Response.all)),
+    spread: each(-10.0, 0.0, 10.0),
+    heat_loss: each(0.5, 1.0),
+  }
+
+  record = fire_load(setup, model)
+  record.expect_held()
+  record.expect_unharmed()
+  record.expect_ended_as_told()
+}
+
+type LagForHolds = Int where 1 <= it <= 20
+type Spread = Int where -10 <= it <= 10
+type LoadRate = Int where 40 <= it <= 300
+type LongHold = Int where 1 <= it <= 400
+
+test "holds of any length are finished below their tops, however fast the load may climb" (
+  max_rate: LoadRate,
+  minutes: (LongHold, LongHold),
+  lag: LagForHolds,
+  response: Response,
+  spread: Spread,
+  loss: LossTenths,
+) {
+  both = [WareHold { ..drying, minutes: minutes.0 }, WareHold { ..burning_out, minutes: minutes.1 }]
+  piece = Ware { ..tile, max_rate, slow_zones: [], holds: both }
+  setup = with_lag(Setup { ..white_tiles, load: [piece] }, lag)
+  model = ModelKiln {
+    ..model_of(setup.kiln, response),
+    spread: F64(spread),
+    heat_loss: F64(loss) / 10.0,
+  }
+
+  record = fire_load(setup, model)
+  record.expect_held()
+  record.expect_unharmed()
+}
+
+test "a power cut in a hold takes the kiln over a limit by less than a step of the dial" {
+  from = each(130, 180, 230, 930, 980, 1_030)
+  setup = with_holds([drying, WareHold { ..burning_out, minutes: 120 }])
+  outage = Stretch { from, to: from + each(15, 40, 120) }
+  record = fire_load(setup, model_of(setup.kiln, :gradual), Mishaps { outage })
+  record.expect_held()
+  expect record.worst_overshoot < 20.0
 }

@@ -8,7 +8,7 @@ import ./units { Levels, Rate }
 import ./ware { Ware, is_too_hot, max_temperature }
 import ./coasting
 import ./dial
-import ./holds
+import ./holds { Progress }
 
 pub spec fn has_been_too_hot(log: [Entry], load: [Ware]) -> Bool {
   any entry in log {
@@ -61,7 +61,7 @@ pub fn advise(setup: Setup, log: [Entry], now: Moment) -> Advice {
     dial.choose(setup, history, sample, dial.trend(history, setup.kiln, sample), planned, hold)
   is_turning = choice.setting != history.setting()
     or history.changes.last() is some(change) and change.second >= sample.second
-  var wait = minutes_to_wait(setup, latest.reading, to_mature, planned, is_turning)
+  var wait = minutes_to_wait(setup, latest.reading, to_mature, planned, hold, is_turning)
 
   if hold is some(held) and latest.reading.low() >= held.from {
     wait = min(wait, held.minutes_left)
@@ -108,13 +108,14 @@ const shortest_wait = 10
 const longest_wait = 30
 const degrees_between_readings = 30
 
-// Readings come more often for a faster load, after a turn, and before a slow zone or the peak. The
-// last one is timed for when the glaze should be done.
+// Readings come more often for a faster load, after a turn, and before a slow zone, a hold or the
+// peak. The last one is timed for when the glaze should be done.
 fn minutes_to_wait(
   setup: Setup,
   now: Reading,
   to_mature: Int,
   planned: Rate,
+  hold: Progress?,
   is_turning: Bool,
 ) -> Int {
   glaze = setup.glaze
@@ -122,6 +123,7 @@ fn minutes_to_wait(
   needs_watching = is_turning
     or dial.planned_rate(setup, now, outlook) < planned
     or now.high() + planned * outlook / 60 >= glaze.peak
+    or hold is some(held) and now.high() + planned * outlook / 60 >= held.from
   usual = (degrees_between_readings * 60 / planned).clamp(shortest_wait, longest_wait)
 
   minutes = if needs_watching { shortest_wait } else { usual }

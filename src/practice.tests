@@ -5,6 +5,7 @@ import random
 import ./advice { Reason }
 import ./glaze { Glaze, percent }
 import ./guidance { guide }
+import ./holds { Progress }
 import ./kiln { Kiln }
 import ./logbook { Entry, Reading }
 import ./samples { dial_at, majolica, minute, off_at, read_at, tiles_and_bowls }
@@ -94,6 +95,8 @@ pub data Record {
   shut_off_reason: Reason? = none,
   check_off_minute: Int? = none,
   opened_at_degrees: F64 = 0.0,
+  unfinished: List<Progress> = [],      // the holds, as last told
+  room_in_holds: F64 = F64.infinity(),  // how near a level came to the top of one of those
 }
 
 // The load's lowest limit at this temperature, found without the program's help.
@@ -122,6 +125,7 @@ pub fn fire_load(setup: Setup, model: ModelKiln, mishaps: Mishaps = Mishaps {}) 
       Reading { top, bottom } = oven.read()
       record.log.push(read_at(now, top, bottom))
       told = guide(setup, record.log, minute(now))
+      record.unfinished = told.holds.filter(hold => hold.minutes_left > 0)
       match told.action {
         :open => return Record { ..record, opened_at_degrees: max(oven.top, oven.bottom()) }
         :turn_up | :turn_down => {
@@ -162,6 +166,10 @@ fn Record.pass_minute(edit self, edit oven: ModelKiln) {
   @worst_share_of_limit = max(@worst_share_of_limit, rate / limit)
   @worst_overshoot = max(@worst_overshoot, rate - limit)
   @hottest = max(@hottest, max(oven.top, oven.bottom()))
+  for hold in @unfinished {
+    @room_in_holds = min(@room_in_holds, F64(hold.to) - max(oven.top, oven.bottom()))
+  }
+
   @work.top += @setup.glaze.speed_at(whole(oven.top)) * 60
   @work.bottom += @setup.glaze.speed_at(whole(oven.bottom())) * 60
 }
@@ -173,6 +181,9 @@ pub fn Record.expect_unharmed(self) {
     expect @opened_at_degrees < F64(piece.open_below)
   }
 }
+
+// No reading that rounds to a hold's top could have been taken before that hold was finished.
+pub fn Record.expect_held(self) { expect @unfinished.is_empty() and @room_in_holds > 0.5 }
 
 pub fn Record.expect_well_fired(self) {
   @expect_unharmed()

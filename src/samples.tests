@@ -18,6 +18,8 @@ pub const tile = Ware {
 
 pub const drying = WareHold { from: 80, to: 100, minutes: 120 }
 
+pub const burning_out = WareHold { from: 780, to: 820, minutes: 30 }
+
 // A tile that's still raw.
 pub const green = Ware { ..tile, holds: [drying] }
 
