@@ -58,6 +58,14 @@ pub fn measure(
   Trend { rate, at_zero: rate - from_dial / seconds, error: 3600 / seconds }
 }
 
+// How many seconds before a sample the dial could still have had a say in the rate that's measured
+// there.
+pub fn seconds_felt(history: History, kiln: Kiln, latest: Sample) -> Int {
+  lag = kiln.lag_minutes * 60
+  earlier = history.sample_before(latest, max(shortest_measure, lag)) else latest
+  latest.second - earlier.second + 2 * lag
+}
+
 // The minutes that it takes to see a need for a turn, and for the turn to have its full effect.
 pub fn reaction_minutes(kiln: Kiln) -> Int { 2 * kiln.lag_minutes + 10 }
 
@@ -101,7 +109,7 @@ fn wanted_rate(setup: Setup, now: Reading, planned: Rate) -> Int {
 }
 
 // The most that the kiln should climb so as to level out with both levels in this hold.
-fn rate_for_hold(kiln: Kiln, hold: Progress, now: Reading) -> Int {
+pub fn rate_for_hold(kiln: Kiln, hold: Progress, now: Reading) -> Int {
   minutes = reaction_minutes(kiln)
   (below, above) = (now.low() - hold.from, hold.to - 1 - now.high())
 

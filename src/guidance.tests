@@ -383,6 +383,7 @@ test "following the advice finishes both holds below their tops, and keeps every
   record.expect_held()
   record.expect_unharmed()
   record.expect_ended_as_told()
+  expect not record.has_blamed_power()
 }
 
 type LagForHolds = Int where 1 <= it <= 20
@@ -410,6 +411,22 @@ test "holds of any length are finished below their tops, however fast the load m
   record = fire_load(setup, model)
   record.expect_held()
   record.expect_unharmed()
+}
+
+// A coarse dial has few settings between one that cools the kiln and one that's as fast as planned.
+test "a coarse dial's swings in a hold aren't blamed on the power" {
+  kiln = Kiln { dial_steps: 10, rate_per_step: 40, lag_minutes: each(2, 5, 10, 20) }
+  setup = Setup { ..with_holds([drying, burning_out]), kiln }
+  record = fire_load(setup, model_of(kiln, each(Response.all)))
+  record.expect_held()
+  record.expect_unharmed()
+  expect not record.has_blamed_power()
+}
+
+test "a long power cut in a hold is still blamed on the power" {
+  setup = with_holds([WareHold { ..burning_out, minutes: 300 }])
+  outage = Stretch { from: 900, to: 1_020 }
+  expect fire_load(setup, model_of(setup.kiln, :gradual), Mishaps { outage }).has_blamed_power()
 }
 
 test "a power cut in a hold takes the kiln over a limit by less than a step of the dial" {

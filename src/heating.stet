@@ -2,7 +2,7 @@
 import ./advice { Advice, Reason }
 import ./glaze { mature }
 import ./history { History, Sample, replay }
-import ./logbook { Entry, Reading, has_room_to_report, is_fresh, latest_reading }
+import ./logbook { Entry, Reading, Setting, has_room_to_report, is_fresh, latest_reading }
 import ./setup { Setup }
 import ./units { Levels, Rate }
 import ./ware { Ware, is_too_hot, max_temperature }
@@ -79,11 +79,39 @@ pub fn advise(setup: Setup, log: [Entry], now: Moment) -> Advice {
   }
 
   var reason = choice.reason
+  if reason is :has_cooled | :losing_heat
+      and has_cooled_for_hold(setup, log, history, sample, planned, choice.setting) {
+    reason = if reason is :has_cooled { :too_fast } else { :settling }
+  }
+
   if reason.action is :hold and hold is some(held) and latest.reading.high() >= held.from {
     reason = if held.is_uneven(latest.reading) { :uneven } else { :holding }
   }
 
   Advice { reason, setting: choice.setting, next_reading_at: max(due, now) }
+}
+
+// Whether a hold has lately kept the dial below `usual`, the setting at which the kiln should
+// climb, so that cooling is no sign of failing power. That hold may be finished by now.
+fn has_cooled_for_hold(
+  setup: Setup,
+  log: [Entry],
+  history: History,
+  latest: Sample,
+  planned: Rate,
+  usual: Setting,
+) -> Bool {
+  seconds = dial.seconds_felt(history, setup.kiln, latest)
+  if history.dial_seconds_in(latest.second - seconds, latest.second) >= max(usual, 1) * seconds {
+    return false
+  }
+
+  since = (latest_reading(log) else panic("the log has a reading")).at - 1s * seconds
+  start = log.find_last_where(entry => entry.event is :reading(_) and entry.at <= since) else 0
+  hold = holds.current(setup, log[..start]) else return false
+  log[start..].any(entry => {
+    entry.event is :reading(reading) and dial.rate_for_hold(setup.kiln, hold, reading) < planned
+  })
 }
 
 // The heat work that the level that's further behind still needs before the shut-off.

@@ -1,4 +1,6 @@
-import ./samples { bowl, dial_at, drying, minute, read_at, tile, tiles_and_bowls, with_holds }
+import ./samples {
+  bowl, burning_out, dial_at, drying, minute, read_at, tile, tiles_and_bowls, with_holds,
+}
 import ./units { Celsius }
 import ./ware { SlowZone, WareHold }
 
@@ -129,4 +131,36 @@ test "a glaze that's done is shut off in the middle of a hold" {
 test "a hold changes nothing until there's a reading" {
   log = [dial_at(0, each(0, 3, 4))]
   expect drying_at(5, log) == advise(with_holds([]), log, minute(5))
+}
+
+// The kiln is turned down at the top of the hold, and up again as it sinks to the bottom.
+const sinking: List<Entry> = [
+  read_at(0, 90, 85),
+  dial_at(0, 1),
+  read_at(10, 100, 90),
+  dial_at(10, 0),
+  read_at(40, 94, 88),
+  read_at(70, 87, 83),
+  read_at(100, 81, 80),
+  dial_at(100, 1),
+]
+
+test "cooling that a hold asked for isn't blamed on the power, even once that hold is finished" {
+  setup = with_holds([WareHold { ..drying, minutes: each(100, 120) }])
+  log = sinking + [read_at(110, 79, 78)]
+  expect advise(setup, log, minute(110)).reason == :settling
+  expect advise(with_holds([]), log, minute(110)).reason == :losing_heat
+}
+
+test "cooling that goes on long after the dial was turned up again is" {
+  log = sinking + [read_at(110, 79, 78), read_at(120, 78, 77), read_at(130, 76, 75)]
+  expect drying_at(130, log).reason == :losing_heat
+}
+
+test "nor does a hold excuse cooling if it's far ahead, or was finished long ago" {
+  setup = with_holds([each(burning_out, WareHold { ..drying, minutes: 30 })])
+  climb = [dial_at(0, 6), read_at(100, 300, 300), read_at(130, 345, 345), read_at(160, 390, 390)]
+  log = climb[..] + [read_at(190, 435, 435), dial_at(210, 8), read_at(220, 400, 400)]
+  expect advise(setup, log, minute(220)).reason is :has_cooled | :losing_heat
+  expect advise(setup, log, minute(220)) == advise(with_holds([]), log, minute(220))
 }

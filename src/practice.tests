@@ -95,6 +95,7 @@ pub data Record {
   shut_off_reason: Reason? = none,
   check_off_minute: Int? = none,
   opened_at_degrees: F64 = 0.0,
+  reasons: Set<Reason> = Set(),
   unfinished: List<Progress> = [],      // the holds, as last told
   room_in_holds: F64 = F64.infinity(),  // how near a level came to the top of one of those
 }
@@ -125,12 +126,15 @@ pub fn fire_load(setup: Setup, model: ModelKiln, mishaps: Mishaps = Mishaps {}) 
       Reading { top, bottom } = oven.read()
       record.log.push(read_at(now, top, bottom))
       told = guide(setup, record.log, minute(now))
+      record.reasons.add(told.reason)
       record.unfinished = told.holds.filter(hold => hold.minutes_left > 0)
       match told.action {
         :open => return Record { ..record, opened_at_degrees: max(oven.top, oven.bottom()) }
         :turn_up | :turn_down => {
           record.log.push(dial_at(now, told.setting))
-          expect guide(setup, record.log, minute(now)).action == :hold
+          reply = guide(setup, record.log, minute(now))
+          expect reply.action == :hold
+          record.reasons.add(reply.reason)
         }
         :shut_off => {
           record.log.push(off_at(now))
@@ -184,6 +188,10 @@ pub fn Record.expect_unharmed(self) {
 
 // No reading that rounds to a hold's top could have been taken before that hold was finished.
 pub fn Record.expect_held(self) { expect @unfinished.is_empty() and @room_in_holds > 0.5 }
+
+pub fn Record.has_blamed_power(self) -> Bool {
+  @reasons.has(:has_cooled) or @reasons.has(:losing_heat)
+}
 
 pub fn Record.expect_well_fired(self) {
   @expect_unharmed()
