@@ -40,7 +40,7 @@ test "the kiln slows before it reaches a slow zone or the peak" {
   expect choice_after(steady(12, 1040, 1040)) == (:soaking, 12)
 }
 
-const burning_out = Progress { from: 780, to: 820, minutes: 30, minutes_left: 30 }
+const burning_out = Progress { from: 780, to: 820, minutes: 30, minutes_left: 30, waived: false }
 
 test "the kiln slows before it reaches a hold, and is kept near its middle" {
   expect choice_after(steady(12, 650, 695), burning_out) == (:on_course, 12)

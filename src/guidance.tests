@@ -4,7 +4,7 @@ import ./kiln { Kiln, LagMinutes }
 import ./practice { Mishaps, ModelKiln, Response, Stretch, fire, fire_load, model_of }
 import ./samples {
   burning_out, dial_at, drying, electric, enamels, minute, off_at, read_at, sculpture, setups,
-  white_tiles, tile, tiles_and_bowls, with_holds, with_lag,
+  white_tiles, tile, tiles_and_bowls, waive_at, with_holds, with_lag,
 }
 import ./ware { SlowZone, Ware, WareHold }
 
@@ -51,6 +51,12 @@ test "time in a hold is no delay while it counts, and changes no rate" {
   plan = guide(with_holds([drying]), log, minute(30)).plan else panic("the firing has a plan")
   expect (plan.hold_minutes, plan.delay_minutes) == (left, delay)
   expect plan.legs == guide(white_tiles, log, minute(30)).plan?.legs
+}
+
+test "a waiver brings the end forward, unless the first plan already left that hold out" {
+  (first, waiver) = (read_at(0, 21, 19), waive_at(0, 80, 100))
+  expect guide(with_holds([drying]), [first, waiver], minute(0)).plan?.delay_minutes == -120
+  expect guide(with_holds([drying]), [waiver, first], minute(0)).plan?.delay_minutes == 0
 }
 
 test "while a reading is overdue, the plan waits for it" {

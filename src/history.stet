@@ -53,7 +53,7 @@ pub fn replay(log: [Entry]) -> History {
         history.set_dial(second, 0)
         (is_off, shut_off) = (true, second)
       }
-      :struck(_) | :offered(_) | :withdrawn | :accepted => {}
+      :struck(_) | :offered(_) | :withdrawn | :accepted | :waived(_) => {}
     }
   }
 

@@ -8,7 +8,13 @@ import ./ware { WareHold, WareHoldMinutes }
 const most_counted = 30m
 
 // A hold is finished once `minutes_left` is 0.
-pub data Progress { from: Celsius, to: Celsius, minutes: WareHoldMinutes, minutes_left: Int }
+pub data Progress {
+  from: Celsius,
+  to: Celsius,
+  minutes: WareHoldMinutes,
+  minutes_left: Int,
+  waived: Bool,
+}
 
 // The holds of all the wares that end by the peak, in order of `to` and then `from`. Of those with
 // the same range, only the longest is kept.
@@ -60,10 +66,12 @@ pub fn total_left(holds: [Progress]) -> Int { holds.sum(hold => hold.minutes_lef
 
 fn progress_of(hold: WareHold, log: [Entry]) -> Progress {
   WareHold { from, to, minutes } = hold
+  waived =
+    log.any(entry => entry.event is :waived(waiver) and waiver.from == from and waiver.to == to)
 
   // Only whole minutes are counted, which rounds up what's left.
-  minutes_left = max(minutes - time_at_or_above(from, log) / 1m, 0)
-  Progress { from, to, minutes, minutes_left }
+  minutes_left = if waived { 0 } else { max(minutes - time_at_or_above(from, log) / 1m, 0) }
+  Progress { from, to, minutes, minutes_left, waived }
 }
 
 // The time between successive readings that both have both levels at or above `from`.

@@ -1,5 +1,5 @@
 import ./logbook { Reading, Struck }
-import ./samples { dial_at, drying, green, minute, off_at, read_at, tile, with_holds }
+import ./samples { dial_at, drying, green, minute, off_at, read_at, tile, waive_at, with_holds }
 import ./ware { Ware }
 
 fn left_after(log: [Entry]) -> Int { progress(with_holds([drying]), log)[0].minutes_left }
@@ -33,6 +33,11 @@ test "what's left is rounded up, but parts of a minute add up" {
 
 test "setting the clock back takes no time from a hold, and adds none" {
   expect left_after([100, 120, 40, 50].map(at => read_at(at, 90, 90))) == 90
+}
+
+test "a waiver finishes only the hold with just its range" {
+  (from, to, left) = each((80, 100, 0), (70, 100, 120), (80, 110, 120))
+  expect left_after([waive_at(0, from, to)]) == left
 }
 
 type Gap = Int where 0 <= it <= 45

@@ -17,6 +17,9 @@ pub type Note = Text where it.size <= 4_000
 // An offer of the firing to its next keeper.
 pub data Offer { to: Text, note: Note }
 
+// A master's word that the firing's hold with this range is finished.
+pub data Waiver { from: Celsius, to: Celsius }
+
 pub type Event =
   | reading(Reading)
   | struck(Struck)
@@ -25,6 +28,7 @@ pub type Event =
   | offered(Offer)
   | withdrawn
   | accepted
+  | waived(Waiver)
 
 pub Event is Json { tag = :member("type") }
 

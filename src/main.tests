@@ -3,7 +3,9 @@ import json
 import tasks
 import server/access_test { Customer }
 import server/request_search
-import server/scenarios { Reply, TestClient, anonymous, as_user, checkpoint, move_clock }
+import server/scenarios {
+  Reply, TestClient, anonymous, as_user, checkpoint, kill, move_clock, start,
+}
 import ./practice { ModelKiln }
 import ./samples
 import ./ware { Ware, WareHold }
@@ -323,7 +325,7 @@ test "a hold makes the plan longer, and changes neither its legs nor its soak" {
 
     held = report(mara, start_load(mara, ["green"]), 21, 19)
     expect held.json_at("guidance.holds")
-      == `[{"from":80,"to":100,"minutes":120,"minutes_left":120}]`
+      == `[{"from":80,"to":100,"minutes":120,"minutes_left":120,"waived":false}]`
     expect held.int_at("guidance.plan.hold_minutes") == 120 and planned_time(held) == 793m
     expect held.int_at("guidance.plan.delay_minutes") == 0
     for part in ["guidance.plan.legs", "guidance.plan.soak_minutes"] {
@@ -402,6 +404,69 @@ test "a firing obeys a new hold at once, and its time so far counts" {
   })
 }
 
+const drying_waiver = `{"from":80,"to":100}`
+
+test "only a master waives a hold, for one firing, and the log says who" {
+  with_server(() => {
+    (mara, ann) = (stock_with_green(), apprentice("ann"))
+    firing = start_load(ann, ["green"])
+    expect advice_in(report(ann, firing, 100, 78)) == ("hold", "uneven", 0)
+    expect ann.post("{firing}/waivers", drying_waiver).status() == 403
+    expect mara.post("{firing}/waivers", `{"from":80,"to":110}`).status() == 404
+
+    told = mara.post("{firing}/waivers", drying_waiver)
+    expect told.status() == 201 and told.text_at("guidance.action") == "turn_up"
+    expect minutes_left(told) == [0] and told.json_at("guidance.holds.0.waived") == "true"
+
+    kill()
+    start([])
+    log = ann.get("{firing}/log")
+    expect log.int_at("entries.size") == 2 and log.text_at("entries.1.by") == "mara"
+    expect log.json_at("entries.1.event") == `{"type":"waived","from":80,"to":100}`
+
+    expect mara.put("/wares/green", green.replace(`"minutes":120`, `"minutes":200`)).status() == 200
+    expect ann.get("{firing}/guidance").json_at("holds")
+      == `[{"from":80,"to":100,"minutes":200,"minutes_left":0,"waived":true}]`
+
+    abandon_firing(mara, firing)
+    expect ann.get("{start_load(ann, ["green"])}/guidance").json_at("holds")
+      == `[{"from":80,"to":100,"minutes":200,"minutes_left":200,"waived":false}]`
+  })
+}
+
+test "a waiver is handled like a report" {
+  with_server(() => {
+    mara = stock_with_green()
+    firing = start_load(mara, ["green"])
+    keyed = mara.with_header("idempotency-key", "waiver")
+    expect keyed.post("{firing}/waivers", drying_waiver).int_at("number") == 1
+    expect keyed.post("{firing}/waivers", drying_waiver).text_at("error") == "already_done"
+    expect mara.post("{firing}/waivers", `{"from":80}`).status() == 400
+    expect mara.post("/firings/other/waivers", drying_waiver).status() == 404
+    expect mara.delete("{firing}/readings/1").status() == 404
+
+    abandon_firing(mara, firing)
+    expect mara.post("{firing}/waivers", drying_waiver).text_at("error") == "over"
+  })
+}
+
+test "a reading that comes with a waiver is answered by the order of the log" {
+  with_server(() => {
+    (mara, ann) = (stock_with_green(), apprentice("ann"))
+    firing = start_load(ann, ["green"])
+    (waived, reported) = simulate(only: [], () => {
+      tasks.all(
+        () => mara.post("{firing}/waivers", drying_waiver),
+        () => report(ann, firing, 100, 90),
+      )
+    })
+
+    outcome =
+      (waived.int_at("number"), reported.int_at("number"), reported.text_at("guidance.action"))
+    expect outcome == (1, 2, "turn_up") or outcome == (2, 1, "hold")
+  })
+}
+
 const thick = json.encode(Ware {
   ..samples.tile,
   holds: [
@@ -424,6 +489,7 @@ test "a firing has the holds of all its wares, in order, and counts them at once
 
     expect listed == [[70, 100, 60], [80, 100, 180], [780, 820, 30]]
     expect told.int_at("guidance.plan.hold_minutes") == 270
+    expect mara.post("{firing}/waivers", `{"from":1030,"to":1060}`).status() == 404
     abandon_firing(mara, firing)
 
     another = start_load(mara, ["green", "thick"])
@@ -788,7 +854,7 @@ fn set_up_crew(name: Str) -> Customer {
   (mara, keeper) = (master(), apprentice(name))
   (outsider, dismissed) = (signed_in("/join", "{name}-outsider"), apprentice("{name}-dismissed"))
   expect mara.delete("/apprentices/{name}-dismissed").status() == 204
-  expect mara.put("/wares/{name}", tile).status() == 200
+  expect mara.put("/wares/{name}", green).status() == 200
   expect mara.put("/glazes/{name}", majolica).status() == 200
   expect mara.put("/kilns/{name}", electric).status() == 200
 
@@ -798,6 +864,7 @@ fn set_up_crew(name: Str) -> Customer {
     for _ in 0..2 { expect report(keeper, firing, 20, 20).status() == 201 }
     expect keeper.delete("{firing}/readings/1").status() == 204
     expect turn(keeper, firing, 1).status() == 201
+    expect mara.post("{firing}/waivers", drying_waiver).status() == 201
     expect keeper.post("{firing}/handover", `{"to":"mara"}`).status() == 204
     if ending == "" { break }
 
@@ -818,6 +885,7 @@ fn set_up_crew(name: Str) -> Customer {
       (keeper, "PUT /*"),
       (keeper, "DELETE /apprentices/*"),
       (keeper, "POST /firings/:id/abandon"),
+      (keeper, "POST /firings/:id/waivers"),
       (outsider, workshop),
       (dismissed, workshop),
     ],

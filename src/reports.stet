@@ -5,9 +5,10 @@ import json { Json }
 import server/http { Created, Reply, Request, Response }
 import server/saved_state { Tx }
 import server/verbs { Verbs }
-import ./accounts { Crew }
+import ./accounts { Crew, Master }
 import ./guidance { Guidance }
-import ./logbook { Event, Setting, Struck, Turn }
+import ./holds
+import ./logbook { Event, Setting, Struck, Turn, Waiver }
 import ./state { State, database }
 import ./units { Celsius, Levels }
 
@@ -16,6 +17,7 @@ pub fn add_routes(edit router: http.Router<Text>) {
   router.write("DELETE /firings/:id/readings/:number", strike_reading)
   router.write("POST /firings/:id/dial", report_dial)
   router.write("POST /firings/:id/shut-off", report_shut_off)
+  router.write("POST /firings/:id/waivers", waive_hold)
   router.read("GET /firings/:id/log", show_log)
   router.read("GET /firings/:id/guidance", show_guidance)
 }
@@ -50,6 +52,17 @@ fn report_dial(crew: Crew, request: Request, id: Str, new: NewSetting) -> Respon
 
 fn report_shut_off(crew: Crew, request: Request, id: Str) -> Response {
   database.write(request, crew.caller, (state, tx) => record(edit state, edit tx, id, :shut_off))
+}
+
+data NewWaiver is Json { from: Celsius, to: Celsius }
+
+fn waive_hold(master: Master, request: Request, id: Str, new: NewWaiver) -> Response {
+  database.write(request, master, (state, tx) => {
+    accounts.check_master(tx)
+    held = holds.of_firing(state.firing_under_way(id).setup)
+    if not held.any(hold => hold.from == new.from and hold.to == new.to) { fail error.not_found() }
+    record(edit state, edit tx, id, :waived(Waiver { from: new.from, to: new.to }))
+  })
 }
 
 fn strike_reading(crew: Crew, request: Request, id: Str, number: Int) -> Response {

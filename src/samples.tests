@@ -1,7 +1,7 @@
 // What several modules' tests share.
 import ./glaze { Glaze, Hold }
 import ./kiln { Kiln, LagMinutes }
-import ./logbook { Entry, Reading, Turn }
+import ./logbook { Entry, Reading, Turn, Waiver }
 import ./setup { Setup }
 import ./units { Celsius }
 import ./ware { SlowZone, Ware, WareHold, WareHolds }
@@ -108,3 +108,7 @@ pub fn dial_at(at: Int, setting: logbook.Setting) -> Entry {
 }
 
 pub fn off_at(at: Int) -> Entry { Entry { at: minute(at), by: "ann", event: :shut_off } }
+
+pub fn waive_at(at: Int, from: Celsius, to: Celsius) -> Entry {
+  Entry { at: minute(at), by: "mara", event: :waived(Waiver { from, to }) }
+}

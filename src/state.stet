@@ -241,6 +241,15 @@ pub State is saved_state.Stored {
       tx.keeps_rule("a firing only passes to the one who was offered it and accepts", is_accepted)
     proved require kept_is_accepted
 
+    master_waives = log.all_changes(before.log, (_, _, new_entry) => {
+      added = new_entry else return true
+      added.event is not :waived(_) or (is_master and caller == added.by)
+    })
+
+    kept_master_waives =
+      tx.keeps_rule("only a master waives a hold, under their own name", master_waives)
+    proved require kept_master_waives
+
     tx.guard_rule(
       "the catalog has a limited size",
       [wares.size(), glazes.size(), kilns.size()].all(size => size <= max_catalog_size),

@@ -1,9 +1,12 @@
 // These tests break each rule in `State.rules` on purpose. The routes never do, so nothing else
 // would notice if a rule were weakened or removed.
+import server/members
 import ./accounts { apprentice_role }
 import ./kiln { LagMinutes }
 import ./logbook { Reading, Struck }
-import ./samples { bowl, dial_at, electric, majolica, off_at, read_at, tile, tiles_and_bowls }
+import ./samples {
+  bowl, dial_at, electric, majolica, off_at, read_at, tile, tiles_and_bowls, waive_at,
+}
 
 const reading = Reading { top: 20, bottom: 21 }
 
@@ -191,4 +194,21 @@ test "only a master abandons a firing, and only once it's off" {
   expect not may_end(apprentice_role, :abandoned, [off_at(0)])
   expect not may_end(master_role, :abandoned, [])
   expect not may_end(master_role, :abandoned, [off_at(0), dial_at(0, 1)])
+}
+
+// Whether the rules let the member called mara, with this role, log a waiver under this name.
+fn may_waive(role: Int, name: Str) -> Bool {
+  var sign_up = saved_state.fake_tx("", Moment.epoch())
+  mara = members.add_account(edit sign_up, "mara", members.no_password(), database)
+  var after = State {}, tx = saved_state.fake_tx(mara.id, Moment.epoch(), role)
+  tx.members = sign_up.members
+  after.log.put(("first", 1), Entry { ..waive_at(0, 80, 100), by: name })
+  saved_state.run_rules(State {}, after, edit tx)
+  tx.broken_rule is none
+}
+
+test "only a master waives a hold, under their own name" {
+  expect may_waive(master_role, "mara")
+  expect not may_waive(apprentice_role, "mara")
+  expect not may_waive(master_role, "ann")
 }
