@@ -8,7 +8,16 @@ import web
 const log_size = 5_000
 
 data Zone is Json { from: Int, to: Int, max_rate: Int }
-data Ware is Json { max_rate: Int, slow_zones: List<Zone>, max_temperature: Int, open_below: Int }
+data WareHold is Json { from: Int, to: Int, minutes: Int }
+
+data Ware is Json {
+  max_rate: Int,
+  slow_zones: List<Zone>,
+  holds: List<WareHold>,
+  max_temperature: Int,
+  open_below: Int,
+}
+
 data Hold is Json { temperature: Int, minutes: Int }
 data Glaze is Json { maturing: List<Hold>, peak: Int }
 data NewFiring is Json { kiln: Text, wares: List<Text>, glaze: Text }
@@ -43,7 +52,9 @@ fn stock(api: web.Client) -> NewFiring {
       Zone { from, to: from + 2, max_rate: 50 + j }
     })
 
-    ware = Ware { max_rate: 200, slow_zones, max_temperature: 2_000, open_below: 100 }
+    // No two holds are the same, and every reading counts toward them all.
+    holds = List.filled_by(5, j => WareHold { from: 0, to: 1_800 - (i * 5 + j), minutes: 1_440 })
+    ware = Ware { max_rate: 200, slow_zones, holds, max_temperature: 2_000, open_below: 100 }
     _ = send(api, "PUT", "/wares/{name}", json.encode(ware))
   }
 
@@ -66,10 +77,16 @@ fn main() {
 
   first = send(api, "POST", "/firings/{id}/readings", `{"top":20,"bottom":20}`)
   check(first.at("guidance").at("plan").at("legs").items().count() == 801, "each zone has a leg")
+  check(first.at("guidance").at("holds").items().count() == 100, "each hold is listed")
+  waived = send(api, "POST", "/firings/{id}/waivers", `{"from":0,"to":1800}`)
+  check(
+    waived.at("guidance").at("plan").at("hold_minutes").int() == 99 * 1_440,
+    "a waiver ends its hold",
+  )
 
   // Readings that swing across the whole table are the most work to add up, and every later
   // reply pays for them, so they come last.
-  for number in 2..log_size {
+  for number in 3..log_size {
     degrees = if number > log_size - 500 and number % 2 == 1 { 20 } else { 1_999 }
     reading = json.object().put("top", degrees).put("bottom", degrees).finish()
     _ = send(api, "POST", "/firings/{id}/readings", reading)
