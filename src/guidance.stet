@@ -2,9 +2,9 @@
 import json { Json }
 import ./advice { Action, Advice, Reason }
 import ./cooling { is_first_settled, is_settled, seems_on, shows_cool }
-import ./heating { has_been_too_hot }
+import ./heating { has_been_too_hot, heeds }
 import ./history { no_work, replay }
-import ./holds { Progress }
+import ./holds { Progress, is_full_list }
 import ./logbook {
   Entry, Reading, Setting, find_shut_off, is_last_reading, latest_reading, max_log_size,
   reported_setting,
@@ -14,6 +14,7 @@ import ./maturity { Level, least_done, most_done, track }
 import ./schedule { Leg, is_safe_climb, is_time_enough }
 import ./setup { Setup }
 import ./units { Celsius, Levels }
+import ./waiting { is_unfinished }
 import ./ware { can_take, is_too_hot }
 import ./glaze
 
@@ -164,6 +165,42 @@ pub fn guide(setup: Setup, log: [Entry], now: Moment) -> Guidance {
       if temperature <= setup.glaze.peak {
         can_take(setup.load, result.setting * setup.kiln.rate_per_step, temperature)
       }
+    }
+  }
+
+  // No piece is heated at the top of one of its holds, until that's had its time or been waived.
+  claim every last in 0..log.size {
+    if is_last_reading(log, last) and log[last].event is :reading(reading) {
+      every ware in setup.load {
+        every hold in ware.holds {
+          if hold.to <= min(max(reading.top, reading.bottom), setup.glaze.peak)
+              and is_unfinished(hold, log) {
+            result.setting == 0
+          }
+        }
+      }
+    }
+  }
+
+  claim is_full_list(result.holds, setup)
+  claim every hold in result.holds { hold.is_true_to(log) }
+  claim if result.plan is some(plan) {
+    plan.hold_minutes == result.holds.sum(hold => hold.minutes_left)
+  }
+
+  // What's said of the first unfinished hold, while the kiln is on.
+  claim every last in 0..log.size {
+    if is_last_reading(log, last)
+        and log[last].event is :reading(reading)
+        and result.holds.first_where(each => each.minutes_left > 0) is some(hold)
+        and not (any off in 0..log.size { stays_off_from(log, off) }) {
+      told = Advice {
+        reason: result.reason,
+        setting: result.setting,
+        next_reading_at: result.next_reading_at,
+      }
+
+      heeds(told, hold, reading, log[last].at, reported_setting(log), now)
     }
   }
 

@@ -2,7 +2,9 @@
 import ./advice { Advice, Reason }
 import ./glaze { mature }
 import ./history { History, Sample, replay }
-import ./logbook { Entry, Reading, Setting, has_room_to_report, is_fresh, latest_reading }
+import ./logbook {
+  Entry, Reading, Setting, has_room_to_report, is_fresh, latest_reading, reported_setting,
+}
 import ./setup { Setup }
 import ./units { Levels, Rate }
 import ./ware { Ware, is_too_hot, max_temperature }
@@ -16,6 +18,27 @@ pub spec fn has_been_too_hot(log: [Entry], load: [Ware]) -> Bool {
   }
 }
 
+// The advice does all that an unfinished hold asks, after this reading and with the dial at
+// `setting`.
+pub spec fn heeds(
+  advice: Advice,
+  hold: Progress,
+  reading: Reading,
+  read_at: Moment,
+  setting: Int,
+  now: Moment,
+) -> Bool {
+  (low, high) = (min(reading.top, reading.bottom), max(reading.top, reading.bottom))
+  is_turned_down = setting == 0 or advice.reason is :for_hold or advice.reason.action is :shut_off
+  stops_at_top = high < hold.to or advice.setting == 0 and is_turned_down
+  is_uneven = low < hold.from and high - low >= hold.to - hold.from
+  is_named = if is_uneven { advice.reason is :uneven } else { advice.reason is :holding }
+  says_why = high < hold.from or advice.reason.action is not :hold or is_named
+  looks_in_time =
+    low < hold.from or advice.next_reading_at <= max(read_at + 1m * hold.minutes_left, now)
+  stops_at_top and says_why and looks_in_time
+}
+
 pub fn advise(setup: Setup, log: [Entry], now: Moment) -> Advice {
   claim result.reason.action is not :open
   claim if has_been_too_hot(log, setup.load) { result.reason.action is :shut_off }
@@ -26,6 +49,10 @@ pub fn advise(setup: Setup, log: [Entry], now: Moment) -> Advice {
   claim if latest_reading(log) is not none
       and replay(log).work(setup.glaze).high() >= setup.glaze.overfired() {
     result.reason.action is :shut_off
+  }
+
+  claim if latest_reading(log) is some(last) and holds.current(setup, log) is some(first) {
+    heeds(result, first, last.reading, last.at, reported_setting(log), now)
   }
 
   limit = max_temperature(setup.load)

@@ -2,6 +2,7 @@
 import ./logbook { Entry, Reading }
 import ./setup { Setup }
 import ./units { Celsius }
+import ./waiting { is_unfinished, is_waived, last_warm_at, micros_counted }
 import ./ware { WareHold, WareHoldMinutes }
 
 // Nobody knows what the kiln did in a longer gap between readings.
@@ -16,9 +17,65 @@ pub data Progress {
   waived: Bool,
 }
 
+// It says what the log does of its hold.
+pub spec fn Progress.is_true_to(self, log: [Entry]) -> Bool {
+  micros_left = max(@minutes * 60_000_000 - micros_counted(log, @from), 0)
+  @waived == is_waived(log, @from, @to)
+    and @minutes_left == if @waived { 0 } else { micros_left.ceil_div(60_000_000) }
+}
+
+// These are the load's holds that end by the peak, in order, with each range once and at its
+// longest.
+pub spec fn is_full_list(shown: [Progress], setup: Setup) -> Bool {
+  is_ordered = every later in 0..shown.size, earlier in 0..later {
+    (shown[earlier].to, shown[earlier].from) < (shown[later].to, shown[later].from)
+  }
+
+  adds_none = every each in shown {
+    each.to <= setup.glaze.peak and any ware in setup.load {
+      any hold in ware.holds {
+        hold.from == each.from and hold.to == each.to and hold.minutes == each.minutes
+      }
+    }
+  }
+
+  misses_none = every ware in setup.load {
+    every hold in ware.holds {
+      if hold.to <= setup.glaze.peak {
+        any each in shown {
+          each.from == hold.from and each.to == hold.to and each.minutes >= hold.minutes
+        }
+      }
+    }
+  }
+
+  is_ordered and adds_none and misses_none
+}
+
+spec fn is_in_order(holds: [WareHold]) -> Bool {
+  every later in 0..holds.size, earlier in 0..later { comes_before(holds[earlier], holds[later]) }
+}
+
+spec fn covers(holds: [WareHold], hold: WareHold) -> Bool {
+  any other in holds {
+    other.from == hold.from and other.to == hold.to and other.minutes >= hold.minutes
+  }
+}
+
 // The holds of all the wares that end by the peak, in order of `to` and then `from`. Of those with
 // the same range, only the longest is kept.
 pub fn of_firing(setup: Setup) -> List<WareHold> {
+  claim is_in_order(result)
+  claim every hold in result {
+    hold.to <= setup.glaze.peak and any ware in setup.load { ware.holds.has(hold) }
+  }
+
+  claim every ware in setup.load {
+    every hold in ware.holds {
+      if hold.to <= setup.glaze.peak { covers(result, hold) }
+    }
+  }
+
   var holds = List<WareHold>()
   for ware in setup.load {
     for hold in ware.holds {
@@ -30,6 +87,14 @@ pub fn of_firing(setup: Setup) -> List<WareHold> {
 }
 
 fn merge(edit holds: List<WareHold>, hold: WareHold) {
+  claim if is_in_order(old holds) { is_in_order(holds) }
+  claim covers(holds, hold)
+  claim every other: WareHold {
+    if covers(old holds, other) { covers(holds, other) }
+  }
+
+  claim every kept in holds { kept == hold or (old holds).has(kept) }
+
   place = holds.find_where(other => not comes_before(other, hold)) else holds.size
   if place == holds.size or comes_before(hold, holds[place]) {
     holds.insert(place, hold)
@@ -43,17 +108,24 @@ fn comes_before(first: WareHold, second: WareHold) -> Bool {
 }
 
 pub fn progress(setup: Setup, log: [Entry]) -> List<Progress> {
+  claim is_full_list(result, setup)
+  claim every each in result { each.minutes_left >= 0 and each.is_true_to(log) }
+
   of_firing(setup).map(hold => progress_of(hold, log))
 }
 
 // The first hold that's unfinished, which is the one that the advice goes by.
 pub fn current(setup: Setup, log: [Entry]) -> Progress? {
-  for hold in of_firing(setup) {
-    so_far = progress_of(hold, log)
-    if so_far.minutes_left > 0 { return so_far }
+  // No unfinished hold ends below it.
+  claim every ware in setup.load {
+    every hold in ware.holds {
+      if hold.to <= setup.glaze.peak and is_unfinished(hold, log) {
+        result is some(first) and first.to <= hold.to
+      }
+    }
   }
 
-  none
+  progress(setup, log).first_where(hold => hold.minutes_left > 0)
 }
 
 // Whether the cooler level can't get into this hold without the hotter passing its top.
@@ -65,6 +137,9 @@ pub fn Progress.is_uneven(self, now: Reading) -> Bool {
 pub fn total_left(holds: [Progress]) -> Int { holds.sum(hold => hold.minutes_left) }
 
 fn progress_of(hold: WareHold, log: [Entry]) -> Progress {
+  claim (result.from, result.to, result.minutes) == (hold.from, hold.to, hold.minutes)
+  claim result.is_true_to(log)
+
   WareHold { from, to, minutes } = hold
   waived =
     log.any(entry => entry.event is :waived(waiver) and waiver.from == from and waiver.to == to)
@@ -76,9 +151,14 @@ fn progress_of(hold: WareHold, log: [Entry]) -> Progress {
 
 // The time between successive readings that both have both levels at or above `from`.
 fn time_at_or_above(from: Celsius, log: [Entry]) -> Duration {
+  claim result.micros() == min(micros_counted(log, from), 1 << 60)
+
   var total = 0s
   var since: Moment? = none
-  for entry in log {
+  for position, entry in log {
+    invariant since == last_warm_at(log[..position], from)
+    invariant total.micros() == min(micros_counted(log[..position], from), 1 << 60)
+
     :reading(reading) = entry.event else continue
     if reading.low() < from {
       since = none
