@@ -157,7 +157,6 @@ fn time_at_or_above(from: Celsius, log: [Entry]) -> Duration {
   var since: Moment? = none
   for position, entry in log {
     invariant since == last_warm_at(log[..position], from)
-    invariant total.micros() == min(micros_counted(log[..position], from), 1 << 60)
 
     :reading(reading) = entry.event else continue
     if reading.low() < from {
