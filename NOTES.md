@@ -5,6 +5,11 @@
   brings the end forward, so the delay can be negative.
 - **Should a power cut during a hold be named?** The reason is `holding` until the hotter level has
   fallen below the hold, as the ticket says, so the warning comes later than it would elsewhere.
+- **Should the dial allow for rounding as it slows for a zone?** With a lag under 5, about one model
+  firing in 2,000 enters a slow zone up to 2 degrees an hour too fast, with holds or without. Mending
+  that would change the advice for firings with no holds, which the ticket says to keep.
+- **Should a hold that makes no progress fetch the master?** Levels that are nearly as far apart as its
+  range is wide aren't `uneven`, but may never both be in it. The reason then stays `holding`.
 
 Decided, but left as separate work: **a kiln that stops cooling should be checked too.** Each reading
 is held against the first settled one, so rule 10 still misses a kiln that loses 5 degrees and then
@@ -60,7 +65,9 @@ Holds:
 - The plan's end, and the first plan's, include what's left of every hold.
 - The dial aims to keep both levels within the first unfinished hold, in order of `to` and then
   `from`. It's 0 while the latest reading has a level at or above `to`. Shutting off comes first.
-- Cooling that a hold asked for isn't blamed on the power.
+- Cooling that a hold asked for isn't blamed on the power, even just after that hold. The reason is
+  `settling` in place of `losing_heat`, or `too_fast` in place of `has_cooled`.
+- A hold that's finished or waived can be waived again. A waiver can't be withdrawn.
 
 And the rest:
 - A load is refused if its glaze peaks at or above a piece's maximum, or if one step of the dial is

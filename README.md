@@ -45,7 +45,56 @@ Each report is answered with its `number` in the log, and with `guidance`:
 | `setting` | Where the dial should be. Report each turn, since the service can't see it |
 | `next_reading_at` | When to read again. Advice to open runs out then |
 | `latest_reading`, `maturity_percent` | Where each level stands |
-| `plan` | The rest of the climb at the load's limits, the soak, when those would end, and the delay so far |
+| `holds` | The firing's holds, and what's left of each |
+| `plan` | The rest of the climb at the load's limits, the soak, the `hold_minutes` that are left, when those would end, and the delay so far |
+
+## Holds
+Raw ware has to wait while it dries, and thick ware while it burns out. A ware may have five `holds`,
+each at least 10 degrees wide and of 1 to 1,440 minutes:
+
+    api PUT /wares/green '{"max_rate": 120, "max_temperature": 1070, "open_below": 100,
+      "slow_zones": [{"from": 0, "to": 200, "max_rate": 60}, {"from": 540, "to": 600, "max_rate": 70}],
+      "holds": [{"from": 80, "to": 100, "minutes": 120}]}'
+
+A firing has the holds of all its wares, apart from any whose `to` is above the glaze's peak. Those
+with the same range become the longest of them. The time between two readings counts if both have both
+levels at or above `from`, but at most 30 minutes of it. Guidance lists them by `to` and then `from`:
+
+    "holds": [{"from": 80, "to": 100, "minutes": 120, "minutes_left": 110, "waived": false}]
+
+The advice goes by the first that's unfinished. In a model of the `big` kiln, part of it runs:
+
+| Minute | Top, bottom | Advice | Setting | `minutes_left` |
+|-|-|-|-|-|
+| 80 | 67, 66 | `turn_down`, `for_hold` | 2 | 120 |
+| 100 | 80, 80 | `turn_down`, `for_hold` | 1 | 120 |
+| 120 | 87, 86 | `turn_down`, `for_hold` | 0 | 100 |
+| 140 | 87, 86 | `hold`, `holding` | 0 | 80 |
+| 160 | 84, 83 | `turn_up`, `too_slow` | 1 | 60 |
+| 250 | 92, 92 | `turn_up`, `too_slow` | 2 | 0 |
+
+The setting is 0 whenever a level is at or above `to`. If the hotter level has reached `from`, and the
+cooler is too far behind to join it below `to`, the reason is `uneven`. A master can then finish the
+hold for this firing alone:
+
+    api POST /firings/$id/waivers '{"from": 80, "to": 100}'
+
+Model kilns like `big`, with lags of up to 20 and levels up to 1% apart, finished holds at 80 to 100
+and 780 to 820 at least 5 degrees below their tops. Outside that, there are limits:
+- **Narrow ranges.** Leave about 7 degrees more than the gap between the levels. Holds at 80 to 90 and
+  790 to 805 were finished, with under a degree to spare at worst. One at 790 to 800, with levels 8
+  degrees apart, often never was. The reason may then stay `holding` while `minutes_left` stands still,
+  and a master has to widen or waive the hold.
+- **Coarse dials.** A step isn't advised if it's expected to pass `to` within the lag and ten minutes,
+  so the kiln may have to cool first, and be called `stalled`. Steps of 40 or 55 degrees an hour
+  finished the two wide holds. In the two narrow ones, steps of 55 sometimes passed the top by about 2
+  degrees, and either size sometimes never finished.
+- **Sluggish kilns.** A cool kiln loses too little heat to stop quickly, so the dial eases off early and
+  the firing takes longer. The wide holds were finished with lags of 30 and 45, but 80 to 90 came within
+  half a degree of its top with a lag of 30. A lag that's entered too short can overshoot.
+- **Mishaps.** A late reading, or a power cut, can take the kiln past `to`. A power cut isn't named while
+  the hotter level is in the hold, and may not be until about three lags after the dial is turned up.
+- **Holds near the peak.** The glaze goes on maturing, and any reason to shut off comes first.
 
 ## What to expect of a firing
 The advice to shut off comes with a reason. **Only `mature` means that both levels should end
@@ -121,6 +170,7 @@ degrees an hour. That goes for old firings' comparisons too. It's an estimate, w
 | `GET /firings/:id` | Crew | Its keeper, any offer, its limits and its verdict |
 | `GET …/guidance`, `…/log`, `…/comparison` | Crew | The advice now, all that was reported, and earlier successes |
 | `POST …/readings`, `…/dial`, `…/shut-off` | Crew | Reports what was seen or done |
+| `POST …/waivers` | Master | Finishes the hold with that `from` and `to`, and is logged and answered like a report |
 | `DELETE …/readings/:number` | Its author, keeper, master | Strikes out a mistaken reading |
 | `POST …/handover` | Keeper, master | Offers the firing `to` someone, with a `note` |
 | `POST …/handover/accept` | Whom it's offered to | Makes them the keeper |
@@ -139,8 +189,8 @@ by what was reported.
   at either level or between them, supposing that they stay as far apart as they are. Each leg has the
   minutes that its rate needs, so no delay can make a plan steeper.
 - **Its end.** A plan starts at the last reading, or now if another is due, and never over half an
-  hour ago. It ends after all of its legs and its soak. Its delay is how much later that is than a
-  plan from the first reading. The soak's length is only tested.
+  hour ago. It ends after all of its legs, its soak and what's left of its holds. Its delay is how
+  much later that is than a plan from the first reading. The soak's length is only tested.
 - **The setting.** It's 0 with advice to shut off, keep shut or open. Otherwise it's above, at or below
   the last one reported, as the action says. It's raised only on a reading that's at most ten minutes
   old, and never past the end of the dial. Once there's a reading, any setting but 0 is expected to
@@ -148,6 +198,14 @@ by what was reported.
   expectation is the program's own estimate of the kiln, which is only tested, as is slowing down
   ahead of a zone. With no reading, the setting times `rate_per_step` is a rate that every piece can
   take at any temperature up to the peak. That it's turned down no further is only tested.
+- **Holds.** The list has just the load's holds that end by the peak, in order, and each has the minutes
+  left that the readings and waivers give it. If the last reading has a level at or above the top of
+  any unfinished one, the setting is 0. While the kiln is on, a higher dial is then told `for_hold` or
+  to shut off. Advice to leave the dial, once the hotter level is in the first unfinished hold, is
+  `holding` or `uneven` as above. While both levels are at or above its `from`, the next reading is due
+  within its minutes left of the last, or now. What's proved above of the plan and the setting holds
+  during and after a hold, so neither makes up its time. Easing off in time, staying in the range,
+  ever finishing and not blaming the power are only tested.
 - **Maturity.** Each level's percent is within what the master's table gives its readings: at least
   the row at or below the cooler end of each interval, and at most the row at or above the hotter.
   Where it falls between those is only tested, and so is the cooling after a shut-off.
@@ -172,6 +230,7 @@ by what was reported.
   with the figures that the program has for its kiln. Working those out is only tested.
 - A firing is recorded as opened only if its stored log advises that at the time. Only a master
   abandons one, and only once it's shut off. None is removed or ends twice.
+- Only a master logs a waiver, and it's under their own name.
 - A firing passes only to the one who was offered it, by their own request.
 - An entry in the log is dated when it arrives, and is never changed or removed, apart from striking
   out a reading.
@@ -185,7 +244,7 @@ master's lists have a limited size.
 - That replies give the guidance the right log and time, that the rule on opening reads the whole
   log, that routes accept good requests and refuse the other wrong callers, that a firing starts with
   the wares, glaze and kiln that were asked for, and that reports survive crashes. No rule stops
-  a route from logging a report out of order or under another name, though none does.
+  a route from logging a report out of order, or any but a waiver under another name, though none does.
 - The other reading times, the comparison, that opening is ever advised, and that an advised turn
   stands until the next reading.
 - Learning the lag. It's usually within a third, or nine minutes if the readings wander, but a short
@@ -199,5 +258,7 @@ master's lists have a limited size.
   or a power cut, can also take the climb over a limit, by less than one step of the dial, until the
   readings show it. The endings were also tried in kilns that lose heat half as fast, with lags of up
   to 30, and the climb with slow zones around the peak. None that went off was told `check_off`.
+- With a lag under 5, about one model firing in 2,000 entered a slow zone up to 2 degrees an hour too
+  fast, since readings are whole degrees. That happens with holds or without.
 
 The service trusts the readings and the machine's clock. It's no substitute for a kiln's own cut-out.

@@ -429,6 +429,29 @@ test "a coarse dial's swings in a hold aren't blamed on the power" {
   expect not record.has_blamed_power()
 }
 
+// These are the cases that README.md says are finished.
+test "a narrow hold, or one in a sluggish kiln, is still finished below its top" {
+  narrow = [
+    WareHold { from: 80, to: 90, minutes: 60 },
+    WareHold { from: 790, to: 805, minutes: 60 },
+  ]
+  cases: List<(List<WareHold>, LagMinutes)> = [
+    (narrow, 3),
+    (narrow, 10),
+    (narrow, 20),
+    ([drying, burning_out], 45),
+  ]
+  (held, lag) = each(cases)
+  setup = with_lag(with_holds(held), lag)
+  record = fire_load(setup, ModelKiln {
+    ..model_of(setup.kiln, each(Response.all)),
+    spread: each(0.0, 10.0),
+  })
+
+  record.expect_held()
+  record.expect_unharmed()
+}
+
 test "a long power cut in a hold is still blamed on the power" {
   setup = with_holds([WareHold { ..burning_out, minutes: 300 }])
   outage = Stretch { from: 900, to: 1_020 }
