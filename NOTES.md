@@ -1,19 +1,20 @@
 # Notes
 
 ## Open questions about the spec
-- **Does a waiver change the first plan?** Only if it came before the first reading. A later one
-  brings the end forward, so the delay can be negative.
-- **Should a power cut during a hold be named?** The reason is `holding` until the hotter level has
-  fallen below the hold, as the ticket says, so the warning comes later than it would elsewhere.
-- **Should the dial allow for rounding as it slows for a zone?** With a lag under 5, about one model
-  firing in 2,000 enters a slow zone up to 2 degrees an hour too fast, with holds or without. Mending
-  that would change the advice for firings with no holds, which the ticket says to keep.
-- **Should a hold that makes no progress fetch the master?** Levels that are nearly as far apart as its
-  range is wide aren't `uneven`, but may never both be in it. The reason then stays `holding`.
+- **May a reading of one level lead to opening?** No, since rule 3 asks for readings from both levels,
+  and an estimate isn't one. Where it would, the advice is `look_again`. That's so even if the other
+  level was read under ten minutes before, which rule 3 would allow.
+- **Should a level that's too hot be logged even with no recent base?** It gets 409 `needs_both`, as the
+  ticket says, so the guidance never hears of it. The refusal's message says to shut the kiln off.
+- **Should a hold's time count on an estimate?** It does, since the plan and the dial go by it. So rule
+  12's "both levels have had their time" may rest on an estimate of one of them.
 
-Decided, but left as separate work: **a kiln that stops cooling should be checked too.** Each reading
-is held against the first settled one, so rule 10 still misses a kiln that loses 5 degrees and then
-levels off. A model kiln that stuck just after a turn down did that, and stayed at 1173 for good.
+Decided, but left as separate work:
+- **A kiln that stops cooling should be checked too.** Each reading is held against the first settled
+  one, so rule 10 still misses a kiln that loses 5 degrees and then levels off. A model kiln that stuck
+  just after a turn down did that, and stayed at 1173 for good.
+- **A hold that makes no progress should fetch the master.** Levels that are nearly as far apart as its
+  range is wide aren't `uneven`, but may never both be in it. The reason then stays `holding`.
 
 ## What must always hold
 1. The planned rate is never more than my most delicate piece can take, at the top or the bottom.
@@ -35,6 +36,8 @@ levels off. A model kiln that stuck just after a turn down did that, and stayed 
     had their time or a master has waived it.
 13. Only a master can waive a hold, and the log shows who did.
 14. Time spent in a hold is never made up by climbing faster.
+15. The log never shows an estimate as if I had reported it.
+16. If all of a firing's readings have both levels, no estimate has a say in its advice.
 
 ## Other rules
 The owner has decided these:
@@ -50,11 +53,26 @@ The owner has decided these:
   repeated after a weekend, before any reading, adds maturity on paper.
 - One server is one workshop, with any number of kilns.
 - The master gives an opening limit for each kind of ware, and a load goes by its lowest.
-- A fresh reading is at most ten minutes old. A report has both levels, and counts as taken when it
-  arrives.
+- A fresh reading is at most ten minutes old. A report counts as taken when it arrives.
 - A kiln that climbs too quickly is told to turn down, though the spec doesn't list that, since
   holding wouldn't save the load.
 - The `say` for `overfiring` warns that both levels may fall short.
+- A waiver changes the first plan only if it came before the first reading. A later one brings the end
+  forward, so the delay can be negative.
+- A power cut during a hold isn't named until the hotter level has fallen below the hold. Until then
+  the reason is `holding`.
+- The dial doesn't allow for rounding as it slows for a zone. With a lag under 5, about one model firing
+  in 2,000 enters a slow zone up to 2 degrees an hour too fast.
+
+Readings of one level:
+- A reading may leave out `top` or `bottom`, but not both. A null still gets 400.
+- Its base is the last earlier reading that has both levels and isn't struck out. With none, or one
+  that's over 60 minutes old, it gets 409 `needs_both` and isn't logged. A base that's dated later,
+  since the clock was set back, isn't too old.
+- The missing level is as far from the reported one as it was in the base, within -50 to 2000. If the
+  base is struck out, the one before it takes over, however old. With none left, the levels are equal.
+- All but the log and opening go by the estimate: the dial, the plan, the maturity, the holds, shutting
+  off, `check_off`, the comparison and the learned lag.
 
 Holds:
 - A ware has up to five, each of 1 to 1,440 minutes, with `to` at least 10 above `from`.
@@ -93,8 +111,9 @@ And the rest:
 - A dial at 0 is a pause, and only a shut-off starts the cooling. Turning the dial up afterward starts
   the heating again.
 - A kiln that's told `check_off` still counts as shut off, so it has no plan and can be abandoned.
-- A reading counts toward opening only if it comes a full lag after the shut-off. If a level has
-  dropped by over 100 degrees since the reading before, it has to be read once more.
+- A reading counts toward opening only if it comes a full lag after the shut-off, and has both
+  levels. If a level has dropped by over 100 degrees since it was last reported, it has to be read once
+  more.
 - A repeated report gets 409 `already_done`, and not its first advice, which may be out of date.
 - A kiln's lag is the median of the last five that were measured, but at most 45 minutes or the
   master's figure, whichever is greater. Each is still listed as measured. One is measured when a
