@@ -10,10 +10,10 @@ import ./logbook {
   reported_setting,
 }
 import ./dial { is_gentle_setting }
-import ./maturity { Level, least_done, most_done, track }
+import ./maturity { least_done, most_done, track }
 import ./schedule { Leg, is_safe_climb, is_time_enough }
 import ./setup { Setup }
-import ./units { Celsius, Levels }
+import ./units { Celsius, Level, Levels }
 import ./waiting { is_unfinished }
 import ./ware { can_take, is_too_hot }
 import ./glaze

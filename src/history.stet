@@ -3,8 +3,8 @@
 import ./glaze { Glaze }
 import ./kiln { slowest_cooling }
 import ./logbook { Entry, Reading, Setting, is_last_reading, reported_setting }
-import ./maturity { Level, Point, is_fair_sum, micros_spanned, track }
-import ./units { Levels }
+import ./maturity { Point, is_fair_sum, micros_spanned, track }
+import ./units { Level, Levels }
 
 pub const no_work = Levels<Int> { top: 0, bottom: 0 }
 

@@ -1,5 +1,5 @@
 import ./glaze { percent }
-import ./logbook { Struck }
+import ./logbook { Report, Struck }
 import ./samples { dial_at, majolica, minute, off_at, read_at }
 
 fn percent_done(log: [Entry]) -> (Int, Int) {
@@ -13,7 +13,7 @@ test "each level gathers its own heat work" {
 }
 
 test "a reading that's struck out adds no heat work" {
-  struck = Struck { reading: Reading { top: 1400, bottom: 1400 }, struck_by: "ann" }
+  struck = Struck { reading: Report { top: 1400, bottom: 1400 }, struck_by: "ann" }
   slip = Entry { at: minute(10), by: "ann", event: :struck(struck) }
   expect percent_done([read_at(0, 1040, 1040), slip, read_at(30, 1040, 1040)]) == (50, 50)
 }

@@ -1,4 +1,4 @@
-import ./logbook { Reading, Struck }
+import ./logbook { Reading, Report, Struck }
 import ./samples { dial_at, drying, green, minute, off_at, read_at, tile, waive_at, with_holds }
 import ./ware { Ware }
 
@@ -49,7 +49,7 @@ test "a hold has the minutes that a slow count gives it" (visits: List<Visit>) {
   for Visit { gap, top, bottom, is_struck } in visits {
     now += gap
     if is_struck {
-      struck = Struck { reading: Reading { top, bottom }, struck_by: "ann" }
+      struck = Struck { reading: Report { top, bottom }, struck_by: "ann" }
       log.push(Entry { at: minute(now), by: "ann", event: :struck(struck) })
     } else {
       log.push(read_at(now, top, bottom))

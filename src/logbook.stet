@@ -2,15 +2,20 @@
 // "earlier" and "later" mean, since the clock can be set back.
 import json { Json }
 import ./kiln { max_dial_steps }
-import ./units { Celsius, Levels }
+import ./units { Celsius, Level, Levels }
 
+// The levels that someone read, which may be just one.
+pub data Report { top: Celsius?, bottom: Celsius? } where top is not none or bottom is not none
+
+// Both levels, of which one may be an estimate.
 pub type Reading = Levels<Celsius>
+
 pub type Setting = Int where 0 <= it <= max_dial_steps
 
 pub data Turn { setting: Setting }
 
 // A reading that was reported by mistake. It stays in the log, and counts for nothing.
-pub data Struck { reading: Reading, struck_by: Text }
+pub data Struck { reading: Report, struck_by: Text }
 
 pub type Note = Text where it.size <= 4_000
 
@@ -20,8 +25,8 @@ pub data Offer { to: Text, note: Note }
 // A master's word that the firing's hold with this range is finished.
 pub data Waiver { from: Celsius, to: Celsius }
 
-pub type Event =
-  | reading(Reading)
+pub type Event<R> =
+  | reading(R)
   | struck(Struck)
   | dial(Turn)
   | shut_off
@@ -30,9 +35,13 @@ pub type Event =
   | accepted
   | waived(Waiver)
 
-pub Event is Json { tag = :member("type") }
+pub Event<R: Json> is Json { tag = :member("type") }
 
-pub data Entry { at: Moment, by: Text, event: Event }
+// An entry as it was reported, which is all that's stored or shown as the log.
+pub data Logged { at: Moment, by: Text, event: Event<Report> }
+
+// An entry as the advice sees it. If it's a reading of one level, `estimated` is the other.
+pub data Entry { at: Moment, by: Text, event: Event<Reading>, estimated: Level? = none }
 
 // That's a reading every minute for over three days.
 pub const max_log_size = 5_000

@@ -2,12 +2,7 @@
 // own sum against. So nothing here may call the code that does that sum.
 import ./glaze { Glaze }
 import ./logbook { Entry }
-
-pub type Level = top | bottom
-
-pub spec fn Level.pick(self, top: Int, bottom: Int) -> Int {
-  if self is :top { top } else { bottom }
-}
+import ./units { Level }
 
 pub spec data Point { second: Int, degrees: Int }
 

@@ -8,9 +8,9 @@ import server/verbs { Verbs }
 import ./accounts { Crew, Master }
 import ./guidance { Guidance }
 import ./holds
-import ./logbook { Event, Setting, Struck, Turn, Waiver }
+import ./logbook { Event, Report, Setting, Struck, Turn, Waiver }
 import ./state { State, database }
-import ./units { Celsius, Levels }
+import ./units { Celsius }
 
 pub fn add_routes(edit router: http.Router<Text>) {
   router.write("POST /firings/:id/readings", report_reading)
@@ -24,7 +24,7 @@ pub fn add_routes(edit router: http.Router<Text>) {
 
 data Recorded is Json { number: Int, guidance: Guidance }
 
-fn record(edit state: State, edit tx: Tx, id: Str, event: Event) -> Response {
+fn record(edit state: State, edit tx: Tx, id: Str, event: Event<Report>) -> Response {
   number = state.append(tx, id, event)
 
   // A repeat of the request mustn't be sent this advice again, since it may be out of date by then.
@@ -36,7 +36,7 @@ data NewReading is Json { top: Celsius, bottom: Celsius }
 
 fn report_reading(crew: Crew, request: Request, id: Str, new: NewReading) -> Response {
   database.write(request, crew.caller, (state, tx) => {
-    record(edit state, edit tx, id, :reading(Levels { top: new.top, bottom: new.bottom }))
+    record(edit state, edit tx, id, :reading(Report { top: new.top, bottom: new.bottom }))
   })
 }
 
@@ -79,7 +79,7 @@ fn strike_reading(crew: Crew, request: Request, id: Str, number: Int) -> Respons
   })
 }
 
-data Numbered is Json { number: Int, at: Moment, by: Text, event: Event }
+data Numbered is Json { number: Int, at: Moment, by: Text, event: Event<Report> }
 data Entries is Json { entries: List<Numbered> }
 
 fn show_log(_: Crew, request: Request, id: Str) -> Entries {

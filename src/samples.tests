@@ -1,7 +1,7 @@
 // What several modules' tests share.
 import ./glaze { Glaze, Hold }
 import ./kiln { Kiln, LagMinutes }
-import ./logbook { Entry, Reading, Turn, Waiver }
+import ./logbook { Entry, Logged, Reading, Report, Turn, Waiver }
 import ./setup { Setup }
 import ./units { Celsius }
 import ./ware { SlowZone, Ware, WareHold, WareHolds }
@@ -101,6 +101,29 @@ pub fn minute(count: Int) -> Moment { Moment.epoch() + 1m * count }
 
 pub fn read_at(at: Int, top: Celsius, bottom: Celsius) -> Entry {
   Entry { at: minute(at), by: "ann", event: :reading(Reading { top, bottom }) }
+}
+
+pub fn report_at(at: Int, top: Celsius?, bottom: Celsius?) -> Logged {
+  Logged { at: minute(at), by: "ann", event: :reading(Report { top, bottom }) }
+}
+
+// What was reported for this entry.
+pub fn as_logged(entry: Entry) -> Logged {
+  event: logbook.Event<Report> = match entry.event {
+    :reading(reading) => :reading(Report {
+      top: if entry.estimated == :top { none } else { reading.top },
+      bottom: if entry.estimated == :bottom { none } else { reading.bottom },
+    })
+    :struck(struck) => :struck(struck)
+    :dial(turn) => :dial(turn)
+    :shut_off => :shut_off
+    :offered(offer) => :offered(offer)
+    :withdrawn => :withdrawn
+    :accepted => :accepted
+    :waived(waiver) => :waived(waiver)
+  }
+
+  Logged { at: entry.at, by: entry.by, event }
 }
 
 pub fn dial_at(at: Int, setting: logbook.Setting) -> Entry {

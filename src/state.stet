@@ -3,11 +3,12 @@ import error
 import server/saved_state { Tx }
 import server/store
 import ./accounts { master_role }
+import ./estimates
 import ./glaze { Glaze }
 import ./guidance { Guidance }
 import ./kiln { Kiln }
 import ./lag { Measured }
-import ./logbook { Entry, Event, Note, Offer, has_room_to_report, max_log_size }
+import ./logbook { Entry, Event, Logged, Note, Offer, Report, has_room_to_report, max_log_size }
 import ./setup { Setup }
 import ./units { Name }
 import ./ware { Ware }
@@ -59,7 +60,7 @@ pub type State {
   pub kilns: store.Table<Text, Kiln> = store.Table(),
   pub lags: store.Table<Text, Measured> = store.Table(),  // by kiln
   pub firings: store.Table<Text, Firing, store.InMemory, FiringIndexes> = store.Table(),
-  pub log: store.Table<(Text, Int), Entry> = store.Table(),  // by firing, and numbered from 1
+  pub log: store.Table<(Text, Int), Logged> = store.Table(),  // by firing, and numbered from 1
 }
 
 pub State is store.Tables
@@ -85,14 +86,16 @@ pub fn State.firing_under_way(self, id: Str) -> Firing {
   firing
 }
 
-pub fn State.entries(self, id: Str) -> List<Entry> { @log.all().under(id).values() }
+pub fn State.entries(self, id: Str) -> List<Entry> {
+  estimates.fill_in(@log.all().under(id).values())
+}
 
 pub fn State.guide(self, id: Str, now: Moment) -> Guidance {
   guidance.guide(@firing_under_way(id).setup, @entries(id), now)
 }
 
 // Adds an entry to a firing's log, and returns its number.
-pub fn State.append(edit self, tx: Tx, id: Str, event: Event) -> Int {
+pub fn State.append(edit self, tx: Tx, id: Str, event: Event<Report>) -> Int {
   _ = @firing_under_way(id)
   size = @log.count_under(id)
   has_room = if event is :shut_off { size < max_log_size } else { has_room_to_report(size) }
@@ -103,7 +106,7 @@ pub fn State.append(edit self, tx: Tx, id: Str, event: Event) -> Int {
     )
   }
 
-  @log.insert((id, size + 1), Entry { at: tx.now, by: accounts.name_in(tx), event })
+  @log.insert((id, size + 1), Logged { at: tx.now, by: accounts.name_in(tx), event })
   size + 1
 }
 
@@ -127,7 +130,7 @@ pub spec fn State.is_all_up_to_date(self) -> Bool {
 
 pub proof fn new_state_is_up_to_date() { claim State {}.is_all_up_to_date() }
 
-fn is_struck_out(before: Entry, after: Entry) -> Bool {
+fn is_struck_out(before: Logged, after: Logged) -> Bool {
   before.event is :reading(reading)
     and after.event is :struck(struck)
     and (after.at, after.by, struck.reading) == (before.at, before.by, reading)

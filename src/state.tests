@@ -3,14 +3,15 @@
 import server/members
 import ./accounts { apprentice_role }
 import ./kiln { LagMinutes }
-import ./logbook { Reading, Struck }
+import ./logbook { Struck }
 import ./samples {
-  bowl, dial_at, electric, majolica, off_at, read_at, tile, tiles_and_bowls, waive_at,
+  as_logged, bowl, dial_at, electric, majolica, off_at, read_at, report_at, tile, tiles_and_bowls,
+  waive_at,
 }
 
-const reading = Reading { top: 20, bottom: 21 }
+const reading = Report { top: 20, bottom: 21 }
 
-fn entry(event: Event) -> Entry { Entry { at: Moment.epoch(), by: "ann", event } }
+fn entry(event: Event<Report>) -> Logged { Logged { at: Moment.epoch(), by: "ann", event } }
 
 fn firing(status: Status) -> Firing {
   Firing {
@@ -38,7 +39,7 @@ fn is_allowed(role: Int, make_edit: fn(edit State), later_entries: List<Entry> =
   before.firings.put("old", firing(:opened))
   before.firings.put("first", firing(:under_way))
   before.log.put(("first", 1), entry(:reading(reading)))
-  for i, logged in later_entries { before.log.put(("first", i + 2), logged) }
+  for i, later in later_entries { before.log.put(("first", i + 2), as_logged(later)) }
   before.log.put(("old", 1), entry(:shut_off))
   var after = copy before, tx = saved_state.fake_tx("ann", Moment.epoch(), role)
   make_edit(edit after)
@@ -62,12 +63,25 @@ test "the catalog has a limited size" {
 
 test "the log only grows, though a reading can be struck out" {
   struck = Struck { reading, struck_by: "bo" }
-  altered = Struck { ..struck, reading: Reading { top: 0, bottom: 0 } }
+  altered = Struck { ..struck, reading: Report { top: 0, bottom: 0 } }
   expect is_allowed(master_role, state => state.log.put(("first", 2), entry(:shut_off)))
   expect is_allowed(master_role, state => state.log.put(("first", 1), entry(:struck(struck))))
   expect not is_allowed(master_role, state => state.log.put(("first", 1), entry(:struck(altered))))
   expect not is_allowed(master_role, state => state.log.put(("first", 1), entry(:shut_off)))
   expect not is_allowed(master_role, state => state.log.remove(("first", 1)))
+}
+
+test "a reading of one level never gains the other, even as it's struck out" {
+  (reported, filled) = (Report { top: 25, bottom: none }, Report { top: 25, bottom: 26 })
+  may_become: List<(Event<Report>, Bool)> = [
+    (:struck(Struck { reading: reported, struck_by: "bo" }), true),
+    (:struck(Struck { reading: filled, struck_by: "bo" }), false),
+    (:reading(filled), false),
+  ]
+  (event, is_fine) = each(may_become)
+  earlier = Entry { ..read_at(0, 25, 26), estimated: :bottom }
+  expect is_allowed(master_role, state => state.log.put(("first", 2), entry(event)), [earlier])
+    == is_fine
 }
 
 test "a firing is never removed, and ends only once" {
@@ -171,7 +185,7 @@ test "nobody is made a firing's keeper without accepting it" {
 
 test "a report is dated when it arrives" {
   at = each(-1, 0, 1)
-  expect is_allowed(master_role, state => state.log.put(("first", 2), read_at(at, 20, 20)))
+  expect is_allowed(master_role, state => state.log.put(("first", 2), report_at(at, 20, 20)))
     == (at == 0)
 }
 
@@ -202,7 +216,7 @@ fn may_waive(role: Int, name: Str) -> Bool {
   mara = members.add_account(edit sign_up, "mara", members.no_password(), database)
   var after = State {}, tx = saved_state.fake_tx(mara.id, Moment.epoch(), role)
   tx.members = sign_up.members
-  after.log.put(("first", 1), Entry { ..waive_at(0, 80, 100), by: name })
+  after.log.put(("first", 1), Logged { ..as_logged(waive_at(0, 80, 100)), by: name })
   saved_state.run_rules(State {}, after, edit tx)
   tx.broken_rule is none
 }

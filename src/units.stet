@@ -2,11 +2,18 @@
 
 // No pottery kiln gets this hot, so a higher number is a slip of the hand.
 pub const max_celsius = 2_000
+pub const min_celsius = -50
 
-pub type Celsius = Int where -50 <= it <= max_celsius
+pub type Celsius = Int where min_celsius <= it <= max_celsius
 
 // Degrees Celsius an hour.
 pub type Rate = Int where 1 <= it <= 2_000
+
+pub type Level = top | bottom
+
+pub spec fn Level.pick(self, top: Int, bottom: Int) -> Int {
+  if self is :top { top } else { bottom }
+}
 
 // Something that's known for the top of the kiln and for the bottom.
 pub data Levels<T> { top: T, bottom: T }
