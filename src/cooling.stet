@@ -1,7 +1,8 @@
 // The advice for a kiln that has been shut off.
 import ./advice { Advice }
-import ./logbook { Entry, Observation, is_fresh, is_last_reading, latest_reading }
+import ./logbook { Entry, Observation, Reading, is_fresh, is_last_reading, latest_reading }
 import ./setup { Setup }
+import ./units { Level }
 import ./ware { Load, Ware, is_too_hot, max_temperature, opening_limit }
 
 // A missed digit makes a hot kiln look cool, so a drop of more than this has to be confirmed.
@@ -12,10 +13,11 @@ const least_drop = 5
 const time_to_drop = 20m
 
 // The entry is the log's last reading, is at most ten minutes old, and has both levels below every
-// piece's limit.
+// piece's limit, with neither of them an estimate.
 pub spec fn shows_cool(log: [Entry], position: Int, load: [Ware], now: Moment) -> Bool {
   is_last_reading(log, position)
     and log[position].event is :reading(reading)
+    and log[position].estimated is none
     and 0s <= now - log[position].at <= 10m
     and (every ware in load {
       reading.top < ware.open_below and reading.bottom < ware.open_below
@@ -85,8 +87,9 @@ pub fn advise(setup: Setup, log: [Entry], shut_off: Size, now: Moment) -> Advice
     return if now < due { Advice { reason: :still_hot, next_reading_at: due } } else { look_now }
   }
 
-  if not is_fresh(latest.at, now) { return look_now }
-  if previous is some(before) and is_sudden_drop(before, latest) {
+  // Opening takes a fresh reading from each level, and an estimate isn't one.
+  if not is_fresh(latest.at, now) or latest.estimated is not none { return look_now }
+  if is_sudden_drop(log[..latest.position], latest.reading) {
     return Advice { reason: :sudden_drop, next_reading_at: now }
   }
 
@@ -108,18 +111,27 @@ fn needs_checking(load: Load, log: [Entry], shut_off: Size, settled_at: Moment) 
 
 fn first_settled(log: [Entry], shut_off: Size, settled_at: Moment) -> Observation? {
   for position in (shut_off + 1)..log.size {
-    Entry { at, event, .. } = log[position]
+    Entry { at, event, estimated, .. } = log[position]
     if at >= settled_at and event is :reading(reading) {
-      return Observation { position, at, reading }
+      return Observation { position, at, reading, estimated }
     }
   }
 
   none
 }
 
-fn is_sudden_drop(before: Observation, after: Observation) -> Bool {
-  before.reading.top - after.reading.top > sudden_drop
-    or before.reading.bottom - after.reading.bottom > sudden_drop
+// Each level is held against its own last report, since an estimate confirms nothing.
+fn is_sudden_drop(earlier: [Entry], now: Reading) -> Bool {
+  (last_reading_of(earlier, :top) is some(then) and then.top - now.top > sudden_drop)
+    or (last_reading_of(earlier, :bottom) is some(then) and then.bottom - now.bottom > sudden_drop)
+}
+
+fn last_reading_of(log: [Entry], level: Level) -> Reading? {
+  for entry in reverse log {
+    if entry.event is :reading(reading) and entry.estimated != level { return reading }
+  }
+
+  none
 }
 
 // How long the kiln would take to get below the limit at the rate of its last two readings. Cooling

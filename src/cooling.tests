@@ -1,5 +1,5 @@
 import ./advice { Reason }
-import ./samples { minute, off_at, read_at, tiles_and_bowls }
+import ./samples { estimated_at, minute, off_at, read_at, tiles_and_bowls }
 
 // The kiln is shut off at minute 0 and has a lag of 10. The tiles may be opened below 100.
 fn advice_at(now: Int, later: [Entry]) -> Advice {
@@ -39,6 +39,28 @@ test "a sudden drop has to be confirmed" {
   expect reason_at(60, slip) == :sudden_drop
   expect reason_at(61, slip + [read_at(61, 950, 940)]) == :still_hot
   expect reason_at(61, slip + [read_at(61, 95, 94)]) == :cool
+}
+
+test "an estimate never shows that the kiln may be opened" {
+  (base, missing) = (read_at(570, 105, 102), each(Level.all))
+  cool = estimated_at(600, 95, 92, missing)
+  expect advice_at(600, [base, cool])
+    == Advice { reason: :needs_reading, next_reading_at: minute(600) }
+  expect reason_at(601, [base, cool, read_at(601, 95, 92)]) == :cool
+  expect reason_at(600, [read_at(599, 95, 92), cool]) == :needs_reading
+  expect reason_at(600, [read_at(599, 95, 92), estimated_at(600, 103, 100, missing)]) == :still_hot
+}
+
+test "nor does it confirm a sudden drop" {
+  slip = [read_at(30, 980, 975), estimated_at(60, 95, 90, each(Level.all)), read_at(61, 95, 90)]
+  expect reason_at(61, slip) == :sudden_drop
+  expect reason_at(62, slip + [read_at(62, 95, 90)]) == :cool
+}
+
+test "a level's drop counts from when it was last reported" {
+  (bottom, reason) = each((90, Reason.cool), (89, :sudden_drop))
+  log = [read_at(30, 200, 190), estimated_at(60, 140, 130, :bottom), read_at(90, 95, bottom)]
+  expect reason_at(90, log) == reason
 }
 
 test "the next reading is when the kiln could first be cool" {

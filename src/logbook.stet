@@ -54,7 +54,7 @@ pub const fresh_for = 10m
 // A reading from the future isn't fresh, since the clock has been set back and its age is unknown.
 pub fn is_fresh(taken_at: Moment, now: Moment) -> Bool { 0s <= now - taken_at <= fresh_for }
 
-pub data Observation { position: Size, at: Moment, reading: Reading }
+pub data Observation { position: Size, at: Moment, reading: Reading, estimated: Level? }
 
 pub spec fn is_last_reading(log: [Entry], position: Int) -> Bool {
   0 <= position < log.size
@@ -65,7 +65,7 @@ pub spec fn is_last_reading(log: [Entry], position: Int) -> Bool {
 pub fn latest_reading(log: [Entry]) -> Observation? {
   position = try log.find_last_where(entry => entry.event is :reading(_))
   :reading(reading) = log[position].event else panic("that entry is a reading")
-  Observation { position, at: log[position].at, reading }
+  Observation { position, at: log[position].at, reading, estimated: log[position].estimated }
 }
 
 // Where the last turn or shut-off left the dial. It starts at 0.

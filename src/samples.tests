@@ -3,7 +3,7 @@ import ./glaze { Glaze, Hold }
 import ./kiln { Kiln, LagMinutes }
 import ./logbook { Entry, Logged, Reading, Report, Turn, Waiver }
 import ./setup { Setup }
-import ./units { Celsius }
+import ./units { Celsius, Level }
 import ./ware { SlowZone, Ware, WareHold, WareHolds }
 
 pub const tile = Ware {
@@ -101,6 +101,10 @@ pub fn minute(count: Int) -> Moment { Moment.epoch() + 1m * count }
 
 pub fn read_at(at: Int, top: Celsius, bottom: Celsius) -> Entry {
   Entry { at: minute(at), by: "ann", event: :reading(Reading { top, bottom }) }
+}
+
+pub fn estimated_at(at: Int, top: Celsius, bottom: Celsius, estimated: Level) -> Entry {
+  Entry { ..read_at(at, top, bottom), estimated }
 }
 
 pub fn report_at(at: Int, top: Celsius?, bottom: Celsius?) -> Logged {

@@ -5,8 +5,8 @@ import ./accounts { apprentice_role }
 import ./kiln { LagMinutes }
 import ./logbook { Struck }
 import ./samples {
-  as_logged, bowl, dial_at, electric, majolica, off_at, read_at, report_at, tile, tiles_and_bowls,
-  waive_at,
+  as_logged, bowl, dial_at, electric, estimated_at, majolica, off_at, read_at, report_at, tile,
+  tiles_and_bowls, waive_at,
 }
 
 const reading = Report { top: 20, bottom: 21 }
@@ -79,7 +79,7 @@ test "a reading of one level never gains the other, even as it's struck out" {
     (:reading(filled), false),
   ]
   (event, is_fine) = each(may_become)
-  earlier = Entry { ..read_at(0, 25, 26), estimated: :bottom }
+  earlier = estimated_at(0, 25, 26, :bottom)
   expect is_allowed(master_role, state => state.log.put(("first", 2), entry(event)), [earlier])
     == is_fine
 }
@@ -199,6 +199,7 @@ test "a firing is recorded as opened only while that's advised" {
   expect not may_end(master_role, :opened, [cool])
   expect not may_end(master_role, :opened, [off, read_at(-11, 99, 99)])
   expect not may_end(master_role, :opened, [off, read_at(-10, 99, 100)])
+  expect not may_end(master_role, :opened, [off, estimated_at(-10, 90, 91, :bottom)])
   expect not may_end(master_role, :opened, [off, cool, dial_at(-5, 1)])
   expect not is_allowed(master_role, state => state.firings.put("new", firing(:opened)))
 }
