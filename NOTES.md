@@ -73,6 +73,8 @@ Readings of one level:
   base is struck out, the one before it takes over, however old. With none left, the levels are equal.
 - All but the log and opening go by the estimate: the dial, the plan, the maturity, the holds, shutting
   off, `check_off`, the comparison and the learned lag.
+- For rule 10, a reading is also held against the first settled one that has both levels, so an
+  estimate that was too high can't hide a kiln that isn't cooling.
 
 Holds:
 - A ware has up to five, each of 1 to 1,440 minutes, with `to` at least 10 above `from`.

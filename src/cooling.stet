@@ -36,6 +36,15 @@ pub spec fn is_first_settled(setup: Setup, log: [Entry], off: Int, position: Int
     and every earlier in 0..position { not is_settled(setup, log, off, earlier) }
 }
 
+// The first settled reading that has no estimate.
+spec fn is_first_settled_in_full(setup: Setup, log: [Entry], off: Int, position: Int) -> Bool {
+  is_settled(setup, log, off, position)
+    and log[position].estimated is none
+    and every earlier in 0..position {
+      if is_settled(setup, log, off, earlier) { log[earlier].estimated is not none }
+    }
+}
+
 // The log's last reading came after the shut-off at `off`, and is too hot or hasn't cooled.
 pub spec fn seems_on(setup: Setup, log: [Entry], off: Int) -> Bool {
   any last in 0..log.size {
@@ -43,7 +52,8 @@ pub spec fn seems_on(setup: Setup, log: [Entry], off: Int) -> Bool {
       and is_last_reading(log, last)
       and log[last].event is :reading(reading)
       and (is_too_hot(reading, setup.load) or any first in 0..log.size {
-        is_first_settled(setup, log, off, first)
+        (is_first_settled(setup, log, off, first)
+            or is_first_settled_in_full(setup, log, off, first))
           and log[first].event is :reading(settled)
           and log[last].at - log[first].at >= 20m
           and max(reading.top, reading.bottom) > max(settled.top, settled.bottom) - 5
@@ -104,14 +114,26 @@ fn needs_checking(load: Load, log: [Entry], shut_off: Size, settled_at: Moment) 
   if degrees >= max_temperature(load) { return true }
 
   first = first_settled(log, shut_off, settled_at) else return false
-  latest.at - first.at >= time_to_drop
-    and degrees >= opening_limit(load)
-    and first.reading.high() - degrees < least_drop
+
+  // An estimate that was too high would make every later reading look like cooling.
+  first_in_full = first_settled(log, shut_off, settled_at, needs_both: true) else first
+  degrees >= opening_limit(load)
+    and (has_not_cooled(first, latest) or has_not_cooled(first_in_full, latest))
 }
 
-fn first_settled(log: [Entry], shut_off: Size, settled_at: Moment) -> Observation? {
+fn has_not_cooled(first: Observation, latest: Observation) -> Bool {
+  latest.at - first.at >= time_to_drop and first.reading.high() - latest.reading.high() < least_drop
+}
+
+fn first_settled(
+  log: [Entry],
+  shut_off: Size,
+  settled_at: Moment,
+  needs_both: Bool = false,
+) -> Observation? {
   for position in (shut_off + 1)..log.size {
     Entry { at, event, estimated, .. } = log[position]
+    if needs_both and estimated is not none { continue }
     if at >= settled_at and event is :reading(reading) {
       return Observation { position, at, reading, estimated }
     }

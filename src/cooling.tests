@@ -87,6 +87,20 @@ test "the hotter level has to lose 5 degrees in the 20 minutes after the first s
   expect reason_at(90, start + [read_at(30, 1000, 1000), read_at(90, 1035, 1000)]) == :check_off
 }
 
+test "an estimate can show that a kiln needs checking" {
+  expect reason_at(5, [estimated_at(5, 1070, 1060, each(Level.all))]) == :check_off
+  first = each([read_at(10, 1039, 1036), estimated_at(10, 1039, 1036, :top)])
+  expect reason_at(30, [first, estimated_at(30, 1035, 1032, :top)]) == :check_off
+  expect reason_at(30, [first, estimated_at(30, 1034, 1031, :top)]) == :still_hot
+}
+
+test "an estimate that was too high doesn't hide that the kiln isn't cooling" {
+  start = [estimated_at(10, 1060, 1020, :top), read_at(40, 1040, 1030)]
+  expect reason_at(59, start + [read_at(59, 1040, 1035)]) == :still_hot
+  expect reason_at(60, start + [read_at(60, 1036, 1035)]) == :check_off
+  expect reason_at(60, start + [read_at(60, 1035, 1035)]) == :still_hot
+}
+
 test "a kiln that's cool enough to open needn't cool any further" {
   expect reason_at(40, [read_at(10, 100, 90), read_at(40, 100, 90)]) == :check_off
   expect reason_at(40, [read_at(10, 99, 90), read_at(40, 99, 90)]) == :cool
