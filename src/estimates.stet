@@ -3,6 +3,14 @@
 import ./logbook { Entry, Event, Logged, Reading, Report }
 import ./units { Celsius, Level, max_celsius, min_celsius }
 
+const oldest_base = 60m
+
+// Whether a reading that came now could leave out a level.
+pub fn has_recent_base(log: [Logged], now: Moment) -> Bool {
+  base = log.last_where(logged => logged.event is :reading(report) and report.has_both())
+  base is some(found) and now - found.at <= oldest_base
+}
+
 // The log with both levels in every reading. A missing one is as far from the other as it was in
 // the base, which is the last earlier reading that has both and isn't struck out.
 pub fn fill_in(take log: List<Logged>) -> List<Entry> {

@@ -1,5 +1,5 @@
 import ./logbook { Struck }
-import ./samples { as_logged, dial_at, estimated_at, report_at }
+import ./samples { as_logged, dial_at, estimated_at, minute, report_at }
 
 // The last entry's levels, and which of them is an estimate.
 fn last_shown(log: List<Logged>) -> (Int, Int, Level?) {
@@ -40,6 +40,13 @@ test "if the base is struck out, the one before takes over, or else the levels a
 test "a later reading changes no earlier estimate" {
   log = [report_at(0, 500, 490), report_at(10, 510, none), report_at(20, 520, 400)]
   expect fill_in(log)[1] == estimated_at(10, 510, 500, :bottom)
+}
+
+test "a base is recent for an hour, and isn't made too old by setting the clock back" {
+  log = [report_at(0, 500, 490), report_at(30, 510, none)]
+  expect has_recent_base(log, minute(each(-90, 0, 60)))
+  expect not has_recent_base(log, minute(60) + 1ms)
+  expect not has_recent_base(log[1..], minute(30))
 }
 
 test "all that was reported is kept, and can be told from the estimates" (log: List<Logged>) {

@@ -18,7 +18,8 @@ import ./waiting { is_unfinished }
 import ./ware { can_take, is_too_hot }
 import ./glaze
 
-pub data LatestReading { at: Moment, top: Int, bottom: Int }
+pub data LatestReading { at: Moment, top: Int, bottom: Int, estimated: Level? }
+pub LatestReading is Json { writes_null = true }
 
 // `hold_minutes` is what's left of the holds. `delay_minutes` is how much later it ends than the
 // plan from the first reading did.
@@ -243,7 +244,7 @@ pub fn guide(setup: Setup, log: [Entry], now: Moment) -> Guidance {
   if latest_reading(log) is some(latest) {
     work = replay(log).work(setup.glaze)
     Reading { top, bottom } = latest.reading
-    latest_shown = LatestReading { at: latest.at, top, bottom }
+    latest_shown = LatestReading { at: latest.at, top, bottom, estimated: latest.estimated }
     if shut_off is none and reason.action is not :shut_off {
       // Time in which nobody looked isn't counted as progress.
       starts_at = if next_reading_at <= now { now } else { latest.at }

@@ -7,6 +7,8 @@ import ./units { Celsius, Level, Levels }
 // The levels that someone read, which may be just one.
 pub data Report { top: Celsius?, bottom: Celsius? } where top is not none or bottom is not none
 
+pub fn Report.has_both(self) -> Bool { @top is not none and @bottom is not none }
+
 // Both levels, of which one may be an estimate.
 pub type Reading = Levels<Celsius>
 

@@ -52,6 +52,10 @@ fn report(client: TestClient, firing: Str, top: Int, bottom: Int) -> Reply {
   client.post("{firing}/readings", json.object().put("top", top).put("bottom", bottom).finish())
 }
 
+fn report_one(client: TestClient, firing: Str, level: Str, degrees: Int) -> Reply {
+  client.post("{firing}/readings", json.object().put(level, degrees).finish())
+}
+
 fn turn(client: TestClient, firing: Str, setting: Int) -> Reply {
   client.post("{firing}/dial", json.object().put("setting", setting).finish())
 }
@@ -178,7 +182,7 @@ test "the log says who reported what" {
 
     expect turn(ann, firing, 21).status() == 400
     expect report(ann, firing, 2001, 19).status() == 400
-    expect ann.post("{firing}/readings", `{"top":21}`).status() == 400
+    expect ann.post("{firing}/readings", `{}`).status() == 400
     expect report(ann, "/firings/other", 21, 19).status() == 404
 
     log = ann.get("{firing}/log")
@@ -582,6 +586,210 @@ test "an earlier success that was left over a weekend is compared in the same wa
   })
 }
 
+// Starts a firing with this reading, and returns its path.
+fn start_at(keeper: TestClient, top: Int, bottom: Int) -> Text {
+  firing = start_firing(keeper)
+  expect report(keeper, firing, top, bottom).status() == 201
+  firing
+}
+
+// The latest reading's top, its bottom and its `estimated`, as JSON.
+fn latest_shown(client: TestClient, firing: Str) -> Text {
+  told = client.get("{firing}/guidance")
+  ["top", "bottom", "estimated"].map(field => told.json_at("latest_reading.{field}")).join(" ")
+}
+
+test "a reading of one level is advised on by its estimate, and logged as it was reported" {
+  with_server(() => {
+    mara = stock_as_in_readme()
+    firing = start_at(mara, 21, 19)
+    expect turn(mara, firing, 1).json_at("guidance.latest_reading.estimated") == "null"
+
+    move_clock(10m)
+    told = report_one(mara, firing, "top", 25)
+    expect told.status() == 201 and advice_in(told) == ("hold", "settling", 1)
+    expect planned_time(told) == 679m - 10m
+    expect told.text_at("guidance.latest_reading.estimated") == "bottom"
+
+    for _ in 0..2 {
+      expect latest_shown(mara, firing) == `25 23 "bottom"`
+      expect mara.get("{firing}/log").json_at("entries.2.event") == `{"type":"reading","top":25}`
+      kill()
+      start([])
+    }
+  })
+}
+
+test "either level may be left out, and either may be the hotter" {
+  with_server(() => {
+    mara = stock_as_in_readme()
+    firing = start_at(mara, 500, 490)
+    move_clock(20m)
+    told = report_one(mara, firing, "top", 510)
+    expect latest_shown(mara, firing) == `510 500 "bottom"`
+    expect ["from", "to", "rate"].map(field => told.int_at("guidance.plan.legs.1.{field}"))
+      == [540, 610, 70]
+
+    move_clock(20m)
+    expect report_one(mara, firing, "bottom", 505).status() == 201
+    expect latest_shown(mara, firing) == `515 505 "top"`
+    expect mara.get("{firing}/log").json_at("entries.2.event") == `{"type":"reading","bottom":505}`
+    abandon_firing(mara, firing)
+
+    another = start_at(mara, 490, 500)
+    expect report_one(mara, another, "top", 495).status() == 201
+    expect latest_shown(mara, another) == `495 505 "bottom"`
+  })
+}
+
+test "a reading of one level needs a base that's at most an hour old" {
+  with_server(() => {
+    mara = stock_as_in_readme()
+    firing = start_firing(mara)
+    for bad in [`{}`, `{"top":2001}`, `{"bottom":-51}`, `{"top":21,"bottom":null}`] {
+      expect mara.post("{firing}/readings", bad).status() == 400
+    }
+
+    first = report_one(mara, firing, "top", 21)
+    expect first.status() == 409 and first.text_at("error") == "needs_both"
+
+    // Requests take a few milliseconds, so estimates.tests has the hour's very last one.
+    expect report(mara, firing, 500, 490).status() == 201
+    move_clock(60m - 100ms)
+    expect report_one(mara, firing, "top", 540).status() == 201
+    move_clock(1m)
+    late = report_one(mara, firing, "top", 541)
+    expect late.status() == 409 and late.text_at("error") == "needs_both"
+    expect mara.get("{firing}/log").int_at("entries.size") == 2
+
+    expect report(mara, firing, 541, 531).status() == 201
+    expect mara.delete("{firing}/readings/3").status() == 204
+    expect report_one(mara, firing, "bottom", 531).text_at("error") == "needs_both"
+  })
+}
+
+test "a level that's refused for want of a base still gets a warning if it's too hot" {
+  with_server(() => {
+    mara = stock_as_in_readme()
+    firing = start_firing(mara)
+    for level in ["top", "bottom"] {
+      for degrees in [1069, 1070] {
+        refused = report_one(mara, firing, level, degrees)
+        expect refused.text_at("error") == "needs_both"
+        expect refused.text_at("message").contains("shut the kiln off") == (degrees == 1070)
+      }
+    }
+  })
+}
+
+test "striking out a base changes the estimate, and never the log's figures" {
+  with_server(() => {
+    mara = stock_as_in_readme()
+    firing = start_at(mara, 500, 490)
+    move_clock(10m)
+    expect report(mara, firing, 510, 450).status() == 201
+    move_clock(10m)
+    expect report_one(mara, firing, "top", 520).status() == 201
+    expect latest_shown(mara, firing) == `520 460 "bottom"`
+
+    expect mara.delete("{firing}/readings/2").status() == 204
+    expect latest_shown(mara, firing) == `520 510 "bottom"`
+    expect mara.delete("{firing}/readings/1").status() == 204
+    expect latest_shown(mara, firing) == `520 520 "bottom"`
+    expect mara.delete("{firing}/readings/3").status() == 204
+    expect mara.get("{firing}/guidance").json_at("latest_reading") == "null"
+    expect mara.get("{firing}/log").json_at("entries.2.event")
+      == `{"type":"struck","reading":{"top":520},"struck_by":"mara"}`
+  })
+}
+
+test "a reading that comes as its base is struck out goes just one way" {
+  with_server(() => {
+    (mara, ann) = (stock_as_in_readme(), apprentice("ann"))
+    firing = start_at(ann, 500, 490)
+    (struck, reported) = simulate(only: [], () => {
+      tasks.all(() => mara.delete("{firing}/readings/1"), () => report_one(ann, firing, "top", 510))
+    })
+
+    expect struck.status() == 204
+    if reported.status() == 201 {
+      expect reported.int_at("guidance.latest_reading.bottom") == 500
+      expect latest_shown(ann, firing) == `510 510 "bottom"`
+    } else {
+      expect reported.text_at("error") == "needs_both"
+      expect ann.get("{firing}/log").int_at("entries.size") == 1
+    }
+  })
+}
+
+test "the maturity goes by the estimate" {
+  with_server(() => {
+    mara = stock_as_in_readme()
+    firing = start_at(mara, 1040, 1000)
+    move_clock(30m)
+    maturity = `{"top":50,"bottom":16}`
+    expect report_one(mara, firing, "top", 1040).json_at("guidance.maturity_percent") == maturity
+    expect mara.get("{firing}/comparison").json_at("firing.maturity_percent") == maturity
+  })
+}
+
+test "a hold's time and its top go by the estimate" {
+  with_server(() => {
+    mara = stock_with_green()
+    firing = start_load(mara, ["green"])
+    expect report(mara, firing, 90, 85).status() == 201 and turn(mara, firing, 1).status() == 201
+    move_clock(20m)
+    told = report_one(mara, firing, "bottom", 95)
+    expect advice_in(told) == ("turn_down", "for_hold", 0) and minutes_left(told) == [100]
+  })
+}
+
+test "one level is enough to show that the kiln is too hot" {
+  (level, degrees) = each(("top", 1070), ("bottom", 1060))
+  with_server(() => {
+    mara = stock_as_in_readme()
+    firing = start_at(mara, 1040, 1030)
+    move_clock(10m)
+    expect advice_in(report_one(mara, firing, level, degrees)) == ("shut_off", "too_hot", 0)
+  })
+}
+
+test "one level may be read while the kiln cools" {
+  with_server(() => {
+    mara = stock_as_in_readme()
+    firing = start_at(mara, 1040, 1030)
+    expect mara.post("{firing}/shut-off", "").status() == 201
+    move_clock(30m)
+    told = report_one(mara, firing, "top", 1000)
+    expect told.status() == 201 and advice_in(told) == ("keep_shut", "still_hot", 0)
+    expect latest_shown(mara, firing) == `1000 990 "bottom"`
+  })
+}
+
+test "a kiln isn't opened until both levels are read" {
+  with_server(() => {
+    mara = stock_as_in_readme()
+    firing = start_at(mara, 110, 105)
+    expect mara.post("{firing}/shut-off", "").status() == 201
+    move_clock(30m)
+    expect advice_in(report_one(mara, firing, "top", 95)) == ("look_again", "needs_reading", 0)
+    expect mara.post("{firing}/opened", "").text_at("error") == "keep_shut"
+
+    expect advice_in(report(mara, firing, 95, 92)) == ("open", "cool", 0)
+    expect mara.post("{firing}/opened", "").status() == 204
+    expect report_one(mara, firing, "top", 95).text_at("error") == "over"
+  })
+}
+
+test "an estimate is never below -50" {
+  with_server(() => {
+    mara = stock_as_in_readme()
+    firing = start_at(mara, 20, 0)
+    expect report_one(mara, firing, "top", -40).status() == 201
+    expect latest_shown(mara, firing) == `-40 -50 "bottom"`
+  })
+}
+
 test "the keeper can record the opening only while it's advised, and that frees the kiln" {
   with_server(() => {
     (_, ann, bo) = (stock_workshop(), apprentice("ann"), apprentice("bo"))
@@ -862,6 +1070,7 @@ fn set_up_crew(name: Str) -> Customer {
   for ending in ["opened", "abandon", ""] {
     firing = "/firings/{keeper.post("/firings", new).text_at("id")}"
     for _ in 0..2 { expect report(keeper, firing, 20, 20).status() == 201 }
+    expect report_one(keeper, firing, "top", 21).status() == 201
     expect keeper.delete("{firing}/readings/1").status() == 204
     expect turn(keeper, firing, 1).status() == 201
     expect mara.post("{firing}/waivers", drying_waiver).status() == 201

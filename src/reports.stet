@@ -32,9 +32,14 @@ fn record(edit state: State, edit tx: Tx, id: Str, event: Event<Report>) -> Resp
   Created(Recorded { number, guidance: state.guide(id, tx.now) }).respond()
 }
 
-data NewReading is Json { top: Celsius, bottom: Celsius }
+data NewReading { top: Celsius?, bottom: Celsius? }
+NewReading is Json { null_is_none = false }
 
 fn report_reading(crew: Crew, request: Request, id: Str, new: NewReading) -> Response {
+  error.check(
+    new.top is not none or new.bottom is not none,
+    "a reading needs `top`, `bottom` or both",
+  )
   database.write(request, crew.caller, (state, tx) => {
     record(edit state, edit tx, id, :reading(Report { top: new.top, bottom: new.bottom }))
   })

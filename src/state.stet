@@ -11,7 +11,7 @@ import ./lag { Measured }
 import ./logbook { Entry, Event, Logged, Note, Offer, Report, has_room_to_report, max_log_size }
 import ./setup { Setup }
 import ./units { Name }
-import ./ware { Ware }
+import ./ware { Ware, max_temperature }
 
 // A generous size for each of the master's lists.
 const max_catalog_size = 500
@@ -86,9 +86,9 @@ pub fn State.firing_under_way(self, id: Str) -> Firing {
   firing
 }
 
-pub fn State.entries(self, id: Str) -> List<Entry> {
-  estimates.fill_in(@log.all().under(id).values())
-}
+fn State.logged(self, id: Str) -> List<Logged> { @log.all().under(id).values() }
+
+pub fn State.entries(self, id: Str) -> List<Entry> { estimates.fill_in(@logged(id)) }
 
 pub fn State.guide(self, id: Str, now: Moment) -> Guidance {
   guidance.guide(@firing_under_way(id).setup, @entries(id), now)
@@ -96,7 +96,7 @@ pub fn State.guide(self, id: Str, now: Moment) -> Guidance {
 
 // Adds an entry to a firing's log, and returns its number.
 pub fn State.append(edit self, tx: Tx, id: Str, event: Event<Report>) -> Int {
-  _ = @firing_under_way(id)
+  firing = @firing_under_way(id)
   size = @log.count_under(id)
   has_room = if event is :shut_off { size < max_log_size } else { has_room_to_report(size) }
   if not has_room {
@@ -106,8 +106,30 @@ pub fn State.append(edit self, tx: Tx, id: Str, event: Event<Report>) -> Int {
     )
   }
 
+  if event is :reading(report)
+      and not report.has_both()
+      and not estimates.has_recent_base(@logged(id), tx.now) {
+    fail needs_both(report, firing.setup)
+  }
+
   @log.insert((id, size + 1), Logged { at: tx.now, by: accounts.name_in(tx), event })
   size + 1
+}
+
+// The guidance never hears of a refused report, so the refusal has to say if it's too hot.
+fn needs_both(report: Report, setup: Setup) -> error.Error {
+  degrees = report.top else report.bottom else panic("a report has a level")
+  if degrees >= max_temperature(setup.load) {
+    return error.conflict(
+      "that's too hot for the load, so shut the kiln off now, and then report both levels",
+      code: "needs_both",
+    )
+  }
+
+  error.conflict(
+    "report both levels, since no reading in the last hour has both",
+    code: "needs_both",
+  )
 }
 
 fn State.has_latest_limits(self, firing: Firing) -> Bool {
