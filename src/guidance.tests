@@ -466,3 +466,15 @@ test "a power cut in a hold takes the kiln over a limit by less than a step of t
   record.expect_held()
   expect record.worst_overshoot < 20.0
 }
+
+test "reading one level, and both only when that's asked for, still fires the load well" {
+  set_time_limit(120s)
+  setup = with_lag(with_holds([drying, burning_out]), each(3, 10, 20))
+  model = ModelKiln { ..model_of(setup.kiln, each(Response.all)), spread: each(-10.0, 0.0, 10.0) }
+  record = fire_load(setup, model, Mishaps { unread: each(Level.all) })
+  expect record.log.count(entry => entry.estimated is not none) > 50
+  record.expect_held()
+  record.expect_unharmed()
+  record.expect_ended_as_told()
+  expect not record.has_blamed_power()
+}

@@ -3,6 +3,7 @@ import ./history { replay }
 import ./kiln { Kiln }
 import ./practice { Mishaps, ModelKiln, Stretch, fire, model_of }
 import ./samples { dial_at, electric, read_at }
+import ./units { Level }
 import ./glaze
 
 test "one firing finds the lag to within a third, whatever the first guess was" {
@@ -14,6 +15,13 @@ test "one firing finds the lag to within a third, whatever the first guess was" 
   true_lag = lag + element - 2.0
   expect measure(replay(record.log)) is some(found)
     and (F64(found) - true_lag).abs() <= max(true_lag / 3.0, 2.0)
+}
+
+test "so does a firing in which most readings have one level" {
+  lag: LagMinutes = each(4, 19, 44)
+  model = model_of(Kiln { ..electric, lag_minutes: lag }, :gradual)
+  record = fire(electric, model, Mishaps { unread: each(Level.all) })
+  expect measure(replay(record.log)) is some(found) and (found - lag).abs() <= max(lag / 3, 2)
 }
 
 // A step of the dial takes nine minutes to add the 3 degrees that a reading may be off by, so the

@@ -3,14 +3,17 @@
 // and its readings may wander.
 import random
 import ./advice { Reason }
+import ./estimates { fill_in, has_recent_base }
 import ./glaze { Glaze, percent }
 import ./guidance { guide }
 import ./holds { Progress }
 import ./kiln { Kiln }
 import ./logbook { Entry, Reading }
-import ./samples { dial_at, majolica, minute, off_at, read_at, tiles_and_bowls }
+import ./samples {
+  as_logged, dial_at, majolica, minute, off_at, read_at, report_at, tiles_and_bowls,
+}
 import ./setup { Setup }
-import ./units { Celsius, Levels }
+import ./units { Celsius, Level, Levels }
 import ./ware { Ware }
 
 const room = 20.0
@@ -76,11 +79,12 @@ fn whole(degrees: F64) -> Celsius {
 pub data Stretch { from: Int = 0, to: Int = 0 }
 
 // After the shut-off, the kiln stays at its last setting for `stuck_minutes`, or until it's
-// checked.
+// checked. The level that's `unread` is reported only when the service insists on both.
 pub data Mishaps {
   absence: Stretch = Stretch {},
   outage: Stretch = Stretch {},
   stuck_minutes: Int = 0,
+  unread: Level? = none,
 }
 
 // What happened to the ware, by the model's own temperatures.
@@ -123,8 +127,7 @@ pub fn fire_load(setup: Setup, model: ModelKiln, mishaps: Mishaps = Mishaps {}) 
   var oven = copy model, record = Record { setup }, due = minute(0), dial = model.setting
   for now in 0..10_000 {
     if minute(now) >= due and not (mishaps.absence.from <= now < mishaps.absence.to) {
-      Reading { top, bottom } = oven.read()
-      record.log.push(read_at(now, top, bottom))
+      record.add_reading(now, oven.read(), mishaps.unread)
       told = guide(setup, record.log, minute(now))
       record.reasons.add(told.reason)
       record.unfinished = told.holds.filter(hold => hold.minutes_left > 0)
@@ -160,6 +163,22 @@ pub fn fire_load(setup: Setup, model: ModelKiln, mishaps: Mishaps = Mishaps {}) 
   }
 
   panic("the firing never ended")
+}
+
+fn Record.add_reading(edit self, now: Int, reading: Reading, unread: Level?) {
+  Reading { top, bottom } = reading
+  if unread is some(level) and not @reasons.has(:needs_reading) {
+    var logged = @log.map(entry => as_logged(entry))
+    if has_recent_base(logged, minute(now)) {
+      logged.push(
+        if level is :top { report_at(now, none, bottom) } else { report_at(now, top, none) }
+      )
+      @log = fill_in(logged)
+      return
+    }
+  }
+
+  @log.push(read_at(now, top, bottom))
 }
 
 fn Record.pass_minute(edit self, edit oven: ModelKiln) {

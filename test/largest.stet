@@ -85,10 +85,15 @@ fn main() {
   )
 
   // Readings that swing across the whole table are the most work to add up, and every later
-  // reply pays for them, so they come last.
+  // reply pays for them, so they come last. Two in three have only one level.
   for number in 3..log_size {
     degrees = if number > log_size - 500 and number % 2 == 1 { 20 } else { 1_999 }
-    reading = json.object().put("top", degrees).put("bottom", degrees).finish()
+    reading = match number % 3 {
+      0 => json.object().put("top", degrees).put("bottom", degrees).finish()
+      1 => json.object().put("top", degrees).finish()
+      else => json.object().put("bottom", degrees).finish()
+    }
+
     _ = send(api, "POST", "/firings/{id}/readings", reading)
   }
 
@@ -98,6 +103,7 @@ fn main() {
   check(refused is :response(response) and response.status == 409, "the log is full")
   told = json.parse(api.get("/firings/{id}/guidance").body)
   check(told.at("reason").text() == "log_full", "a full log is a reason to shut off")
+  check(told.at("latest_reading").at("estimated").text() == "bottom", "an estimate is marked")
   last = send(api, "POST", "/firings/{id}/shut-off")
   check(last.at("number").int() == log_size, "a full log still takes the shut-off")
   log = json.parse(api.get("/firings/{id}/log").body)
