@@ -5,8 +5,46 @@ import ./units { Celsius, Level, max_celsius, min_celsius }
 
 const oldest_base = 60m
 
+spec fn is_full_reading(logged: Logged) -> Bool {
+  logged.event is :reading(Report { top: some(_), bottom: some(_) })
+}
+
+// How far the top was above the bottom in the last reading that has both, or 0 if there's none.
+spec fn last_gap(log: [Logged]) -> Int {
+  last = log.last() else return 0
+  if last.event is :reading(Report { top: some(top), bottom: some(bottom) }) { return top - bottom }
+  last_gap(log[..log.size - 1])
+}
+
+// The entry says all that was logged, and adds nothing but a marked estimate that has this gap.
+spec fn stands_for(entry: Entry, logged: Logged, gap: Int) -> Bool {
+  entry.at == logged.at and entry.by == logged.by and match (logged.event, entry.event) {
+    (:reading(report), :reading(reading)) => match entry.estimated {
+      none => report.top == reading.top and report.bottom == reading.bottom
+      some(:top) => report.top is none
+        and report.bottom == reading.bottom
+        and reading.top == min(max(reading.bottom + gap, -50), 2_000)
+      some(:bottom) => report.bottom is none
+        and report.top == reading.top
+        and reading.bottom == min(max(reading.top - gap, -50), 2_000)
+    }
+    (:struck(given), :struck(kept)) => given == kept
+    (:dial(given), :dial(kept)) => given == kept
+    (:offered(given), :offered(kept)) => given == kept
+    (:waived(given), :waived(kept)) => given == kept
+    (:shut_off, :shut_off) | (:withdrawn, :withdrawn) | (:accepted, :accepted) => true
+    else => false
+  }
+}
+
 // Whether a reading that came now could leave out a level.
 pub fn has_recent_base(log: [Logged], now: Moment) -> Bool {
+  claim result == any base in 0..log.size {
+    is_full_reading(log[base])
+      and now - log[base].at <= 60m
+      and every later in (base + 1)..log.size { not is_full_reading(log[later]) }
+  }
+
   base = log.last_where(logged => logged.event is :reading(report) and report.has_both())
   base is some(found) and now - found.at <= oldest_base
 }
@@ -14,9 +52,19 @@ pub fn has_recent_base(log: [Logged], now: Moment) -> Bool {
 // The log with both levels in every reading. A missing one is as far from the other as it was in
 // the base, which is the last earlier reading that has both and isn't struck out.
 pub fn fill_in(take log: List<Logged>) -> List<Entry> {
+  claim result.size == (old log).size
+  claim every i in 0..result.size {
+    stands_for(result[i], (old log)[i], last_gap((old log)[..i]))
+  }
+
   var entries = List<Entry>(), top_above_bottom = 0
   entries.reserve(log.size)
-  for logged in take log {
+  for position, logged in take log {
+    invariant entries.size == position and top_above_bottom == last_gap((old log)[..position])
+    invariant every i in 0..position {
+      stands_for(entries[i], (old log)[i], last_gap((old log)[..i]))
+    }
+
     if logged.event is :reading(Report { top: some(top), bottom: some(bottom) }) {
       top_above_bottom = top - bottom
     }

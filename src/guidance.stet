@@ -2,12 +2,13 @@
 import json { Json }
 import ./advice { Action, Advice, Reason }
 import ./cooling { is_first_settled, is_settled, seems_on, shows_cool }
+import ./estimates { fill_in }
 import ./heating { has_been_too_hot, heeds }
 import ./history { no_work, replay }
 import ./holds { Progress, is_full_list }
 import ./logbook {
-  Entry, Reading, Setting, find_shut_off, is_last_reading, latest_reading, max_log_size,
-  reported_setting,
+  Entry, Logged, Reading, Report, Setting, find_shut_off, is_last_reading, latest_reading,
+  max_log_size, reported_setting,
 }
 import ./dial { is_gentle_setting }
 import ./maturity { least_done, most_done, track }
@@ -183,6 +184,14 @@ pub fn guide(setup: Setup, log: [Entry], now: Moment) -> Guidance {
     }
   }
 
+  claim every last in 0..log.size {
+    if is_last_reading(log, last) and log[last].event is :reading(reading) {
+      result.latest_reading is some(shown)
+        and (shown.top, shown.bottom) == (reading.top, reading.bottom)
+        and shown.estimated == log[last].estimated
+    }
+  }
+
   claim is_full_list(result.holds, setup)
   claim every hold in result.holds { hold.is_true_to(log) }
   claim if result.plan is some(plan) {
@@ -263,6 +272,20 @@ pub fn guide(setup: Setup, log: [Entry], now: Moment) -> Guidance {
     holds: progress,
     plan,
   }
+}
+
+// The guidance for a log as it was reported.
+pub fn guide_as_reported(setup: Setup, take log: List<Logged>, now: Moment) -> Guidance {
+  // Nobody is told to open on the strength of a figure that nobody read.
+  claim if result.action is :open {
+    any logged in old log {
+      logged.event is :reading(Report { top: some(top), bottom: some(bottom) })
+        and 0s <= now - logged.at <= 10m
+        and every ware in setup.load { top < ware.open_below and bottom < ware.open_below }
+    }
+  }
+
+  guide(setup, fill_in(log), now)
 }
 
 fn plan_from(

@@ -36,10 +36,15 @@ data NewReading { top: Celsius?, bottom: Celsius? }
 NewReading is Json { null_is_none = false }
 
 fn report_reading(crew: Crew, request: Request, id: Str, new: NewReading) -> Response {
+  claim before State.append(_, _, _, event) {
+    event is :reading(report) and report.top == new.top and report.bottom == new.bottom
+  }
+
   error.check(
     new.top is not none or new.bottom is not none,
     "a reading needs `top`, `bottom` or both",
   )
+
   database.write(request, crew.caller, (state, tx) => {
     record(edit state, edit tx, id, :reading(Report { top: new.top, bottom: new.bottom }))
   })

@@ -91,7 +91,7 @@ fn State.logged(self, id: Str) -> List<Logged> { @log.all().under(id).values() }
 pub fn State.entries(self, id: Str) -> List<Entry> { estimates.fill_in(@logged(id)) }
 
 pub fn State.guide(self, id: Str, now: Moment) -> Guidance {
-  guidance.guide(@firing_under_way(id).setup, @entries(id), now)
+  guidance.guide_as_reported(@firing_under_way(id).setup, @logged(id), now)
 }
 
 // Adds an entry to a firing's log, and returns its number.
@@ -244,7 +244,7 @@ pub State is saved_state.Stored {
       if old_firing?.status == later.status { return true }
       match later.status {
         :under_way => true
-        :opened => guidance.guide(later.setup, after.entries(id), tx.now).action is :open
+        :opened => guidance.guide_as_reported(later.setup, after.logged(id), tx.now).action is :open
         :abandoned => is_master and logbook.find_shut_off(after.entries(id)) is not none
       }
     })
