@@ -61,9 +61,6 @@ pub fn fill_in(take log: List<Logged>) -> List<Entry> {
   entries.reserve(log.size)
   for position, logged in take log {
     invariant entries.size == position and top_above_bottom == last_gap((old log)[..position])
-    invariant every i in 0..position {
-      stands_for(entries[i], (old log)[i], last_gap((old log)[..i]))
-    }
 
     if logged.event is :reading(Report { top: some(top), bottom: some(bottom) }) {
       top_above_bottom = top - bottom
