@@ -44,9 +44,29 @@ Each report is answered with its `number` in the log, and with `guidance`:
 | `reason`, `say` | Why, as a code and as a sentence |
 | `setting` | Where the dial should be. Report each turn, since the service can't see it |
 | `next_reading_at` | When to read again. Advice to open runs out then |
-| `latest_reading`, `maturity_percent` | Where each level stands |
+| `latest_reading`, `maturity_percent` | Where each level stands, and which one, if either, is `estimated` |
 | `holds` | The firing's holds, and what's left of each |
 | `plan` | The rest of the climb at the load's limits, the soak, the `hold_minutes` that are left, when those would end, and the delay so far |
+
+## A reading of one level
+If one pyrometer can't be read, report the other by itself. After the 21 and 19 above:
+
+    api POST /firings/$id/readings '{"top": 25}'
+
+    "latest_reading": {"at": "…", "top": 25, "bottom": 23, "estimated": "bottom"}
+
+The missing level is estimated from the *base*, which is the last earlier reading that has both levels
+and isn't struck out. It's as far above or below the reported level as it was there, within -50 to
+2000. The dial, the plan, the holds, the maturity and shutting off go by that estimate, and so do the
+comparison and the learned lag. The log shows only what was reported: `{"type": "reading", "top": 25}`.
+
+- **The estimate misses any change in the gap between the levels.** The unread level may be climbing
+  too fast, too hot, or outside a hold, and nothing shows that until it's read.
+- With no base, or one that's over 60 minutes old, the report gets 409 `needs_both` and isn't logged.
+  If that level is too hot for the load, the message says to shut off, but the guidance won't know.
+- If the base is struck out later, the one before it takes over, however old. With none left, the
+  levels are taken to be equal.
+- **Opening needs a reading of both levels.** If an estimate is cool enough, you're told `look_again`.
 
 ## Holds
 Raw ware has to wait while it dries, and thick ware while it burns out. A ware may have five `holds`,
@@ -134,19 +154,21 @@ stays where it's left, so a late reading can miss a slow zone or the end.
 
 ### After the shut-off
 A reading is *settled* if it came a full lag or more after the latest shut-off. You're told `shut_off`
-again, with the reason `check_off`, if the latest reading came after that shut-off and either:
-- has a level at or above a piece's maximum, or
+again, with the reason `check_off`, if the latest reading came after that shut-off and:
+- has a level at or above a piece's maximum,
 - came at least 20 minutes after the first settled reading, and its hotter level is at or above the
-  opening limit, and isn't at least 5 degrees below that reading's hotter level.
+  opening limit, and isn't at least 5 degrees below that reading's hotter level, or
+- does the same against the first settled reading that has both levels.
 
 Check that the kiln is really off, cut its power or fuel, and report the shut-off again, which starts
-afresh. Struck readings don't count. The rule has its limits:
+afresh. Struck readings don't count, and estimates do. The rule has its limits:
 - It's slow. Read as advised, a kiln that stays on below the maximum is noticed a lag and half an hour
   after its shut-off, which can be too late for the glaze. Each repeated shut-off restarts that wait.
 - It misses a kiln that's still on, but has lost 5 degrees since the first settled reading, even if it
   then levels off or climbs part of the way back. The next reading may be four hours away.
 - It can raise a false alarm, if a kiln that's off coasts up to the maximum, has a longer lag than is
   thought, or loses under 15 degrees an hour, as one that's nearly cool may. So can a wrong reading.
+- An estimate can raise a false alarm too, or miss that the unread level is too hot or isn't cooling.
 
 ### Maturity between readings
 A level is taken to move steadily from one reading to the next. But if the kiln was shut off at any
@@ -183,7 +205,12 @@ Send an `idempotency-key` header to retry a write safely.
 
 ## What's proved, and what isn't
 **Proved** of the guidance, for any limits, log and time that it's given. A kiln counts as on or off
-by what was reported.
+by what was reported. A reading's levels include any estimate, so what's proved of an unread level is
+proved of its estimate, and not of the kiln.
+- **Estimates.** The advice is given every entry as it was logged, and a reading that has both levels
+  is given unchanged. A missing level is estimated as above, and `latest_reading` has both figures and
+  says which is the estimate. The readings route logs just the levels that it was sent. That the log's
+  reply shows only those, and that a report with no recent base is refused, are only tested.
 - **The plan.** Once there's a reading, advice to turn or hold the dial always comes with a plan. It
   runs from the last reading to the peak and skips no degree. No leg is faster than any piece allows,
   at either level or between them, supposing that they stay as far apart as they are. Each leg has the
@@ -220,6 +247,7 @@ by what was reported.
   it, or now if that's later.
 - **Opening** is advised only if the kiln was shut off and not turned on again, and its last reading
   came after that, is at most ten minutes old, and has both levels below every piece's opening limit.
+  Both were reported, and neither is an estimate.
 
 **Proved** of every route, and checked again on every change:
 - Only a master changes the limits, and a firing that's under way has the latest for its wares and
@@ -258,6 +286,9 @@ master's lists have a limited size.
   or a power cut, can also take the climb over a limit, by less than one step of the dial, until the
   readings show it. The endings were also tried in kilns that lose heat half as fast, with lags of up
   to 30, and the climb with slow zones around the peak. None that went off was told `check_off`.
+- Reading one level, and both only when that's asked for. Model firings of the tiles with two holds,
+  lags of 3 to 20 and levels up to 1% apart kept every limit and hold, and ended as told. Their gap
+  changes slowly, and a real kiln's may not.
 - With a lag under 5, about one model firing in 2,000 entered a slow zone up to 2 degrees an hour too
   fast, since readings are whole degrees. That happens with holds or without.
 
