@@ -204,58 +204,67 @@ degrees an hour. That goes for old firings' comparisons too. It's an estimate, w
 Send an `idempotency-key` header to retry a write safely.
 
 ## What's proved, and what isn't
-**Proved** of the guidance, for any limits, log and time that it's given. A kiln counts as on or off
-by what was reported. A reading's levels include any estimate, so what's proved of an unread level is
-proved of its estimate, and not of the kiln.
-- **Estimates.** The advice is given every entry as it was logged, and a reading that has both levels
-  is given unchanged. A missing level is estimated as above, and `latest_reading` has both figures and
-  says which is the estimate. The readings route logs just the levels that it was sent. That the log's
-  reply shows only those, and that a report with no recent base is refused, are only tested.
+**Proved** of the guidance, for any limits, log and time that it's given. All of these rules share
+three gaps:
+- They speak of what was reported, and not of the kiln. It counts as on until a shut-off is reported,
+  and a report that was refused or struck out counts for nothing.
+- A level that the last reading left out counts as its estimate, even if it was reported alone a minute
+  before. So that level may really be too hot, too fast or past the top of a hold.
+- It's only tested that a report is stored as it was sent, and that the guidance is given the whole log
+  and the right time.
+
+The rules are:
+- **Estimates.** A missing level is estimated as "A reading of one level" says, and no reported figure
+  is changed by that. `latest_reading` has both figures, and says which is the estimate. It's only
+  tested that the log never shows an estimate, and that a report with no recent base is refused.
 - **The plan.** Once there's a reading, advice to turn or hold the dial always comes with a plan. It
   runs from the last reading to the peak and skips no degree. No leg is faster than any piece allows,
   at either level or between them, supposing that they stay as far apart as they are. Each leg has the
   minutes that its rate needs, so no delay can make a plan steeper.
-- **Its end.** A plan starts at the last reading, or now if another is due, and never over half an
-  hour ago. It ends after all of its legs, its soak and what's left of its holds. Its delay is how
+- **The plan's end.** A plan starts at the last reading, or now if another is due, and never over half
+  an hour ago. It ends after all of its legs, its soak and what's left of its holds. Its delay is how
   much later that is than a plan from the first reading. The soak's length is only tested.
 - **The setting.** It's 0 with advice to shut off, keep shut or open. Otherwise it's above, at or below
   the last one reported, as the action says. It's raised only on a reading that's at most ten minutes
-  old, and never past the end of the dial. Once there's a reading, any setting but 0 is expected to
-  give a rate that every piece can take at that reading's temperatures, and a degree below. That
-  expectation is the program's own estimate of the kiln, which is only tested, as is slowing down
-  ahead of a zone. With no reading, the setting times `rate_per_step` is a rate that every piece can
-  take at any temperature up to the peak. That it's turned down no further is only tested.
-- **Holds.** The list has just the load's holds that end by the peak, in order, and each has the minutes
-  left that the readings and waivers give it. If the last reading has a level at or above the top of
-  any unfinished one, the setting is 0. While the kiln is on, a higher dial is then told `for_hold` or
-  to shut off. Advice to leave the dial, once the hotter level is in the first unfinished hold, is
-  `holding` or `uneven` as above. While both levels are at or above its `from`, the next reading is due
-  within its minutes left of the last, or now. What's proved above of the plan and the setting holds
-  during and after a hold, so neither makes up its time. Easing off in time, staying in the range,
-  ever finishing and not blaming the power are only tested.
-- **Maturity.** Each level's percent is within what the master's table gives its readings: at least
-  the row at or below the cooler end of each interval, and at most the row at or above the hotter.
-  Where it falls between those is only tested, and so is the cooling after a shut-off.
-- **Shutting off.** A kiln that's on is told to shut off if any reading that isn't struck out has
-  reached a piece's maximum, if both levels are shown as mature, if either is shown as overfired, or
-  if the log has no room for another reading. The reason is never `mature` once a level has been too
-  hot or is shown as overfired. Shutting off sooner, to allow for the heat that's still in the kiln,
-  is only tested.
-- **Checking that it's off.** The reason is `check_off` exactly when the rule above says so. A last
-  reading that's too hot always gets `shut_off`, unless a shut-off was reported after it. If the last
-  reading is settled, and under 20 minutes after the first such, the next is due within 30 minutes of
-  it, or now if that's later.
+  old, and never past the end of the dial.
+- **The setting's rate.** Once there's a reading, any setting but 0 is expected to give a rate that
+  every piece can take at that reading's temperatures. How well the program foresees that rate is only
+  tested, as is slowing down ahead of a zone. With no reading, the setting times `rate_per_step` is a
+  rate that every piece can take at any temperature up to the peak.
+- **A hold's time.** Guidance lists just the load's holds that end by the peak, in order, each with the
+  minutes that the readings and waivers leave it. The rules on rates apply during and after a hold, so
+  no limit is raised to make up its time.
+- **A hold's top.** If the last reading has a level at or above the top of an unfinished hold, the
+  setting is 0, and a higher dial is told `for_hold` or to shut off. Easing off before then, staying in
+  the range and not blaming the power are only tested.
+- **In a hold.** Once the hotter level has reached the first unfinished hold, advice to leave the dial
+  has the reason `holding` or `uneven`, as "Holds" says. While the kiln is on and both levels have
+  reached it, the next reading is due by the time that the hold would end, or now if that's past.
+- **Maturity.** Each level's percent lies between two sums from the master's table. For each time between
+  readings, one takes the row at or below the cooler reading, and the other the row at or above the
+  hotter. Those can be far apart. Where it falls between them is only tested, and so is the cooling
+  after a shut-off.
+- **Shutting off.** A kiln that's on is told to shut off if any reading has reached a piece's maximum,
+  if both levels are shown as mature, if either is shown as overfired, or if the log has no room for
+  another reading. The reason is never `mature` once a level has been too hot or is shown as overfired.
+  **That `mature` leaves the glaze mature is only tested,** and so is shutting off early enough to allow
+  for the heat that's still in the kiln.
+- **Checking that it's off.** The reason is `check_off` exactly when the rule in "After the shut-off"
+  says so, and that rule can miss a kiln that's on. A last reading that's too hot always gets `shut_off`,
+  unless a shut-off was reported after it. Settled readings are asked for at most 30 minutes apart,
+  until one has come 20 minutes after the first.
 - **Opening** is advised only if the kiln was shut off and not turned on again, and its last reading
   came after that, is at most ten minutes old, and has both levels below every piece's opening limit.
-  Both were reported, and neither is an estimate.
+  Both were reported, and neither is an estimate. Waiting out the lag, and reading again after a sudden
+  drop, are only tested.
 
 **Proved** of every route, and checked again on every change:
 - Only a master changes the limits, and a firing that's under way has the latest for its wares and
   its glaze.
 - A firing keeps the wares, glaze and kiln that it started with, and that kiln's figures. Its limits
   don't change as it ends, or afterward.
-- A firing starts with a lag of at most 45 minutes or the master's figure, whichever is greater, and
-  with the figures that the program has for its kiln. Working those out is only tested.
+- A firing starts with a lag of at most 45 minutes or the master's figure, whichever is greater. That
+  it gets the master's dial figures and the right learned lag is only tested.
 - A firing is recorded as opened only if its stored log advises that at the time. Only a master
   abandons one, and only once it's shut off. None is removed or ends twice.
 - Only a master logs a waiver, and it's under their own name.
@@ -269,12 +278,14 @@ The proofs cover calls that return, and don't rule out a panic, which fails just
 master's lists have a limited size.
 
 **Only tested:**
-- That replies give the guidance the right log and time, that the rule on opening reads the whole
-  log, that routes accept good requests and refuse the other wrong callers, that a firing starts with
-  the wares, glaze and kiln that were asked for, and that reports survive crashes. No rule stops
-  a route from logging a report out of order, or any but a waiver under another name, though none does.
-- The other reading times, the comparison, that opening is ever advised, and that an advised turn
-  stands until the next reading.
+- That routes accept good requests and refuse the other wrong callers, that a firing starts with the
+  wares, glaze and kiln that were asked for, and that reports survive crashes.
+- That reports are logged in order and under the right name, and that the rules on opening and
+  abandoning read the whole log.
+- That a firing gets anywhere. Nothing proves that the dial is ever turned up, that the kiln gets
+  through a hold or its soak, or that opening is ever advised. A firing that peaks at the first row of
+  its glaze's table can be overfired or never end, which is a bug that REVIEWS.md describes.
+- The other reading times, the comparison, and that an advised turn stands until the next reading.
 - Learning the lag. It's usually within a third, or nine minutes if the readings wander, but a short
   firing in a sluggish kiln has given twice the true lag, and a brief power cut 1 minute for 5. With
   wandering readings, about half of the firings teach it nothing.
