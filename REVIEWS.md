@@ -61,3 +61,80 @@ Each of these follows a ticket, or is a gap that README.md or NOTES.md names, bu
    990/1000 a minute later still gets `too_hot`.
 6. **A hold that makes no progress fetches nobody.** In a hold from 790 to 800, 797/789 gets `holding`
    after five hours, with no minute counted. This is also set aside as separate work.
+
+## 2027-01-09, a second look
+Three more bugs, all in the dial's advice. The bug and the six gaps above still stand, since no code
+has changed.
+
+**Tried.** On the built server: data from two older versions with a firing under way, data files cut
+short, a second server on the same data, a stranger who takes a future master's name, an offer to someone
+who's then dismissed, misspelled and repeated fields, and odd pages and entry numbers. Those were all
+fine. Over 50,000 model firings ran against the guidance directly, with power cuts and sags, pauses and
+relighting, warm kilns, late, frequent and mistyped readings, 3 to 100 steps on the dial, fast and slow
+loads, peaks near the maximum, and lags learned from one firing for the next. Nothing was tried on a
+real kiln.
+
+Each input below then ran as a scene of the real server, with `white`, following the advice on time and
+with exact readings. The model is src/practice.tests' `ModelKiln { ..model_of(kiln, :gradual), spread:
+0.0 }`, so the master's figures are right. Kilns are given as steps / rate per step / lag. The counts
+are from the direct runs.
+
+### Bug: a short power cut before a slow zone takes the climb up to four steps over its limit
+**Input.** `tile`, from cold, with no power for the minutes below. The kiln is then at about 480 to 500.
+
+**Right answer.** The zone from 540 to 600 allows 70 degrees an hour. NOTES.md and README.md say that a
+power cut can take the climb over a limit "by less than a step", and the owner's decision rests on that.
+
+**What it did.** It never mentioned the power, and left the dial up or raised it until the kiln was in
+the zone. In the first row, 524 at minute 450 got `turn_up`.
+
+| Kiln | No power | Should be under | Climb in the zone |
+|-|-|-|-|
+| 40 / 10 / 5 | 419 to 429 | 80 | 110 |
+| 40 / 10 / 10 | 477 to 487 | 80 | 91 |
+| 20 / 20 / 5 | 450 to 455 | 90 | 92 |
+
+Of 3,800 cuts of 5 to 20 minutes, spread over the firing, those kilns went over by a step or more 16, 15
+and 7 times. `big` never did, and reached 88.
+
+### Bug: a firing can stick for good, hundreds of degrees below a slow zone
+**Input.** A ware of `{"max_rate": 300, "max_temperature": 1070, "open_below": 100, "slow_zones":
+[{"from": 900, "to": 960, "max_rate": 25}]}`, in a 20 / 20 / 20 kiln with a `heat_loss` of 0.96, from cold.
+
+**Right answer.** The kiln has the power and the load is accepted, so it should climb to the peak. The
+first plan takes six and a half hours. README.md warns of such stalls only with holds, or a lag over 30.
+
+**What it did.** It reached 729, fell back, and went round between 648 and 661 until the run was stopped
+at 100 hours. It said `losing_heat`, "Check its power or fuel", 110 times, with the dial at 5 and nothing
+wrong. It never said to fetch the master. A rate of 250 with 20 from 540 to 600, in a 30 / 20 / 20 kiln
+with a `heat_loss` of 1.4, stuck between 328 and 340.
+
+Of 24,000 firings with rates of 120 to 300 and one zone of 20 to 60, 16 never ended, all with rates of
+250 or more and lags of 20 or 30. The power was wrongly blamed in 1,471.
+
+### Bug: a firing that starts in a hot kiln is left to cool for 15 hours, and the power is blamed
+**Input.** `tile` in `big`, with the model starting at 500 and the dial at 0. The ticket's own cases start
+at 500 and at 1040.
+
+**Right answer.** `turn_up` until the kiln climbs. One step gives 20 degrees an hour where the kiln loses
+80, so it's bound to cool at that setting. The first plan takes under six hours.
+
+**What it did.** 500/500 got `turn_up` to 1. From 488/488 at minute 10, the next 55 readings got `hold`
+and `losing_heat`, "The kiln is cooling when it shouldn't", with a setting of 1. The dial was next raised
+at minute 890, at 185 degrees, and the shut-off came after 27 hours. Every start that was tried from 500
+to 1000 got at least 47 such warnings. Starts from 100 to 400 got one to four.
+
+### For the owner to decide
+7. **A firing can take three times its plan.** NOTES.md says that the dial stays "a little under the
+   planned rate". A rate of 200 with 30 from 540 to 600, in a 20 / 20 / 20 kiln, is planned at under 8
+   hours and takes 23. Nine of them go on climbing from 402 to 542, where 200 an hour is allowed, and the
+   reason is mostly `on_course`. Should the plan show what the dial will really do, so that shifts can be
+   arranged by it?
+8. **Weak power is chased, and the kiln races when it's back.** `tile` in `big`, with two thirds of its
+   power from minute 700 to 940, is turned up from 11 to 20 with no warning. It then climbs at 174 where
+   120 is allowed. NOTES.md only guards against that if the kiln cools. Should a dial that's far above
+   what it should need fetch the master?
+9. **The same reading sent twice confirms any drop.** After 1040/1030 and a shut-off, 20/20 at minute 10
+   gets `sudden_drop`. Sent again at once with no key, it gets `open`, and the opening is recorded. That's
+   NOTES.md's rule, but a double tap or a pyrometer that's been pulled out meets it, in a kiln that's
+   still at about 1000. Should a drop that no kiln could make need a wait, or a master?
