@@ -542,6 +542,60 @@ test "a kiln that hasn't cooled since its shut-off has to be checked" {
   })
 }
 
+// A firing that was shut off at 1040, and has just been read at minute 10.
+fn settled_at_peak(keeper: TestClient) -> Text {
+  firing = shut_off_at_peak(keeper)
+  move_clock(10m)
+  expect report(keeper, firing, 1039, 1036).status() == 201
+  firing
+}
+
+test "a kiln that has lost 5 degrees, but under 15 an hour, has to be checked" {
+  (top, bottom) = each((1034, 1031), (1032, 1029))
+  with_server(() => {
+    mara = stock_as_in_readme()
+    firing = settled_at_peak(mara)
+    move_clock(30m)
+    expect advice_in(report(mara, firing, top, bottom)) == ("shut_off", "check_off", 0)
+  })
+}
+
+test "a kiln that's still maturing its glaze is read every half hour, in case it levels off" {
+  with_server(() => {
+    mara = stock_as_in_readme()
+    firing = settled_at_peak(mara)
+    move_clock(30m)
+    sinking = report(mara, firing, 1031, 1028)
+    expect advice_in(sinking) == ("keep_shut", "still_hot", 0)
+    expect wait_after(mara, firing, sinking) == 30m
+
+    move_clock(30m)
+    expect advice_in(report(mara, firing, 1031, 1028)) == ("shut_off", "check_off", 0)
+  })
+}
+
+test "a kiln that stops cooling hours later has to be checked, if it's at 500 or more" {
+  (earlier, wait, later, reason) = each(
+    (504, 20m, 500, "check_off"),
+    (504, 19m, 500, "still_hot"),
+    (505, 20m, 500, "still_hot"),
+    (503, 20m, 499, "still_hot"),
+  )
+  with_server(() => {
+    mara = stock_as_in_readme()
+    firing = settled_at_peak(mara)
+    move_clock(30m)
+    cooling = report(mara, firing, 950, 945)
+    expect advice_in(cooling) == ("keep_shut", "still_hot", 0)
+    expect wait_after(mara, firing, cooling) == 240m
+
+    move_clock(240m)
+    expect report(mara, firing, earlier, earlier - 5).status() == 201
+    move_clock(wait)
+    expect report(mara, firing, later, later - 5).text_at("guidance.reason") == reason
+  })
+}
+
 test "a kiln that's too hot after its shut-off has to be checked, until that's reported again" {
   with_server(() => {
     mara = stock_as_in_readme()
