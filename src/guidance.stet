@@ -61,6 +61,15 @@ spec fn is_latest_shut_off(log: [Entry], position: Int) -> Bool {
     and every later in (position + 1)..log.size { log[later].event is not :shut_off }
 }
 
+// No reading from this position on has a level above these degrees.
+spec fn never_above(log: [Entry], since: Int, degrees: Int) -> Bool {
+  every position in 0..log.size {
+    if position >= since and log[position].event is :reading(reading) {
+      reading.top <= degrees and reading.bottom <= degrees
+    }
+  }
+}
+
 spec fn Plan.climb_minutes(self) -> Int { @legs.sum(leg => leg.minutes) }
 
 // The plan's end leaves room for all of it, unless that's past the last Moment there is.
@@ -103,6 +112,31 @@ pub fn guide(setup: Setup, log: [Entry], now: Moment) -> Guidance {
 
   claim (result.reason is :check_off)
     == any off in 0..log.size { is_latest_shut_off(log, off) and seems_on(setup, log, off) }
+
+  // However much it had cooled before, a kiln at 500 or more that has lost nothing in the last 20
+  // minutes or longer is never taken to be off.
+  claim every off in 0..log.size, since in 0..log.size, last in 0..log.size {
+    if is_latest_shut_off(log, off)
+        and is_settled(setup, log, off, since)
+        and is_last_reading(log, last)
+        and log[last].at - log[since].at >= 20m
+        and log[last].event is :reading(reading)
+        and max(reading.top, reading.bottom) >= 500
+        and never_above(log, since, max(reading.top, reading.bottom)) {
+      result.reason is :check_off
+    }
+  }
+
+  // Nor is a kiln that's still maturing its glaze left for over half an hour.
+  claim every off in 0..log.size, last in 0..log.size {
+    if is_latest_shut_off(log, off)
+        and is_last_reading(log, last)
+        and is_settled(setup, log, off, last)
+        and log[last].event is :reading(reading)
+        and max(reading.top, reading.bottom) >= setup.glaze.maturing[0].temperature {
+      result.next_reading_at <= max(log[last].at + 30m, now)
+    }
+  }
 
   // Until the readings can show whether the kiln is cooling, they're at most half an hour apart.
   claim every off in 0..log.size, first in 0..log.size, last in 0..log.size {

@@ -298,6 +298,17 @@ test "a kiln that stays on is found out within half an hour of its lag, unless i
   }
 }
 
+test "a kiln that stays on is always found out, however far it sinks first" (
+  number: SetupNumber,
+  lag: QuickLag,
+  response: Response,
+  loss: LossTenths,
+) {
+  setup = with_lag(setups[number], lag)
+  model = ModelKiln { ..model_of(setup.kiln, response), heat_loss: F64(loss) / 10.0 }
+  expect fire_load(setup, model, Mishaps { stuck_minutes: 2_000 }).check_off_minute is not none
+}
+
 // The white tiles, and a piece that could go much hotter and has this slow zone.
 fn with_stoneware(zone: SlowZone, lag: QuickLag) -> Setup {
   stoneware = Ware { max_rate: 150, slow_zones: [zone], max_temperature: 1300, open_below: 150 }
