@@ -10,9 +10,6 @@
   12's "both levels have had their time" may rest on an estimate of one of them.
 
 Decided, but left as separate work:
-- **A kiln that stops cooling should be checked too.** Each reading is held against the first settled
-  one, so rule 10 still misses a kiln that loses 5 degrees and then levels off. A model kiln that stuck
-  just after a turn down did that, and stayed at 1173 for good.
 - **A hold that makes no progress should fetch the master.** Levels that are nearly as far apart as its
   range is wide aren't `uneven`, but may never both be in it. The reason then stays `holding`.
 
@@ -29,8 +26,8 @@ Decided, but left as separate work:
 8. I'm never given a setting that's expected to be too fast for any piece, even before the first
    reading, or a higher one on a reading that isn't fresh.
 9. A firing is recorded as opened only while opening is advised.
-10. If my readings show that a kiln I shut off is too hot or isn't cooling, I'm told to check that it's
-    off. README.md says which readings show that.
+10. If my readings show that a kiln I shut off is too hot, hasn't begun to cool, or has stopped cooling
+    at 500 or more, I'm told to check that it's off. README.md says which readings show that.
 11. A firing keeps the wares, glaze and kiln that it started with, and that kiln's figures.
 12. I'm never told to keep heating a kiln that has reached the top of a hold, until both levels have
     had their time or a master has waived it.
@@ -109,7 +106,9 @@ And the rest:
   up, so that it doesn't race when the power returns.
 - Readings are 10 to 30 minutes apart while heating, or less at the end of a hold or of the firing,
   and 15 minutes to 4 hours apart while cooling, after a first one at the kiln's lag. They're at most
-  30 minutes apart until one has come 20 minutes after the first settled one.
+  30 minutes apart until one has come 20 minutes after the first settled one, and while the hotter level
+  is at or above the glaze's first row.
+- For the 15 degrees an hour that a kiln at 500 or more has to lose, time counts in whole seconds.
 - A dial at 0 is a pause, and only a shut-off starts the cooling. Turning the dial up afterward starts
   the heating again.
 - A kiln that's told `check_off` still counts as shut off, so it has no plan and can be abandoned.

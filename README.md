@@ -157,15 +157,21 @@ A reading is *settled* if it came a full lag or more after the latest shut-off. 
 again, with the reason `check_off`, if the latest reading came after that shut-off and:
 - has a level at or above a piece's maximum,
 - came at least 20 minutes after the first settled reading, and its hotter level is at or above the
-  opening limit, and isn't at least 5 degrees below that reading's hotter level, or
-- does the same against the first settled reading that has both levels.
+  opening limit, and isn't at least 5 degrees below that reading's hotter level,
+- does the same against the first settled reading that has both levels, or
+- has a hotter level of 500 or more, which has lost less than 15 degrees an hour since the last settled
+  reading that came at least 20 minutes before it.
+
+While a settled reading's hotter level is at or above the glaze's first row, the next is due within 30
+minutes.
 
 Check that the kiln is really off, cut its power or fuel, and report the shut-off again, which starts
 afresh. Struck readings don't count, and estimates do. The rule has its limits:
 - It's slow. Read as advised, a kiln that stays on below the maximum is noticed a lag and half an hour
-  after its shut-off, which can be too late for the glaze. Each repeated shut-off restarts that wait.
-- It misses a kiln that's still on, but has lost 5 degrees since the first settled reading, even if it
-  then levels off or climbs part of the way back. The next reading may be four hours away.
+  after its shut-off at the soonest, which can be too late for the glaze. One that's sinking isn't
+  noticed until that slows to 15 degrees an hour. Each repeated shut-off restarts the wait.
+- Below the glaze's table, the next reading may be four hours away. Below 500, it misses a kiln that's
+  still on, but has lost 5 degrees since the first settled reading.
 - It can raise a false alarm, if a kiln that's off coasts up to the maximum, has a longer lag than is
   thought, or loses under 15 degrees an hour, as one that's nearly cool may. So can a wrong reading.
 - An estimate can raise a false alarm too, or miss that the unread level is too hot or isn't cooling.
@@ -251,8 +257,10 @@ The rules are:
   for the heat that's still in the kiln.
 - **Checking that it's off.** The reason is `check_off` exactly when the rule in "After the shut-off"
   says so, and that rule can miss a kiln that's on. A last reading that's too hot always gets `shut_off`,
-  unless a shut-off was reported after it. Settled readings are asked for at most 30 minutes apart,
-  until one has come 20 minutes after the first.
+  unless a shut-off was reported after it. So does one at 500 or more, if no reading has been hotter since
+  a settled one that's at least 20 minutes older. Settled readings are asked for at most 30 minutes apart,
+  until one has come 20 minutes after the first, and while the hotter level is in the glaze's table or
+  above it.
 - **Opening** is advised only if the kiln was shut off and not turned on again, and its last reading
   came after that, is at most ten minutes old, and has both levels below every piece's opening limit.
   Both were reported, and neither is an estimate. Waiting out the lag, and reading again after a sudden

@@ -12,6 +12,9 @@ const sudden_drop = 100
 const least_drop = 5
 const time_to_drop = 20m
 
+// A kiln that's this hot goes on cooling at least that fast, however much it has cooled already.
+const cools_fast_from = 500
+
 // The entry is the log's last reading, is at most ten minutes old, and has both levels below every
 // piece's limit, with neither of them an estimate.
 pub spec fn shows_cool(log: [Entry], position: Int, load: [Ware], now: Moment) -> Bool {
@@ -45,20 +48,45 @@ spec fn is_first_settled_in_full(setup: Setup, log: [Entry], off: Int, position:
     }
 }
 
+// The entry is a settled reading that came at least 20 minutes before the one at `last`.
+spec fn is_well_before(setup: Setup, log: [Entry], off: Int, position: Int, last: Int) -> Bool {
+  is_settled(setup, log, off, position)
+    and 0 <= last < log.size
+    and log[last].at - log[position].at >= 20m
+}
+
+// The reading at `last` is at 500 or more, and has lost under 15 degrees an hour since the last
+// settled reading that came well before it.
+spec fn has_stopped_cooling(setup: Setup, log: [Entry], off: Int, last: Int) -> Bool {
+  any since in 0..log.size {
+    is_well_before(setup, log, off, since, last)
+      and (every later in (since + 1)..log.size {
+        not is_well_before(setup, log, off, later, last)
+      })
+      and log[since].event is :reading(then)
+      and log[last].event is :reading(now)
+      and max(now.top, now.bottom) >= 500
+      and (max(then.top, then.bottom) - max(now.top, now.bottom)) * 3600
+        < 15 * (log[last].at - log[since].at).seconds()
+  }
+}
+
 // The log's last reading came after the shut-off at `off`, and is too hot or hasn't cooled.
 pub spec fn seems_on(setup: Setup, log: [Entry], off: Int) -> Bool {
   any last in 0..log.size {
     last > off
       and is_last_reading(log, last)
       and log[last].event is :reading(reading)
-      and (is_too_hot(reading, setup.load) or any first in 0..log.size {
-        (is_first_settled(setup, log, off, first)
-            or is_first_settled_in_full(setup, log, off, first))
-          and log[first].event is :reading(settled)
-          and log[last].at - log[first].at >= 20m
-          and max(reading.top, reading.bottom) > max(settled.top, settled.bottom) - 5
-          and any ware in setup.load { max(reading.top, reading.bottom) >= ware.open_below }
-      })
+      and (is_too_hot(reading, setup.load)
+        or has_stopped_cooling(setup, log, off, last)
+        or any first in 0..log.size {
+          (is_first_settled(setup, log, off, first)
+              or is_first_settled_in_full(setup, log, off, first))
+            and log[first].event is :reading(settled)
+            and log[last].at - log[first].at >= 20m
+            and max(reading.top, reading.bottom) > max(settled.top, settled.bottom) - 5
+            and any ware in setup.load { max(reading.top, reading.bottom) >= ware.open_below }
+        })
   }
 }
 
@@ -76,7 +104,8 @@ pub fn advise(setup: Setup, log: [Entry], shut_off: Size, now: Moment) -> Advice
   // The temperature goes on rising for about the kiln's lag, so earlier readings can't show that
   // it's cooling.
   settled_at = log[shut_off].at + 1m * setup.kiln.lag_minutes
-  if needs_checking(setup.load, log, shut_off, settled_at) {
+  if needs_checking(setup.load, log, shut_off, settled_at)
+      or has_leveled_off(setup, log, shut_off) {
     return Advice { reason: :check_off, next_reading_at: now }
   }
 
@@ -92,7 +121,8 @@ pub fn advise(setup: Setup, log: [Entry], shut_off: Size, now: Moment) -> Advice
   if latest.reading.high() >= limit {
     first = first_settled(log, shut_off, settled_at) else panic("the latest reading is settled")
     var wait = time_to_wait(previous, latest, limit)
-    if latest.at - first.at < time_to_drop { wait = min(wait, 30m) }
+    is_maturing = latest.reading.high() >= setup.glaze.maturing[0].temperature
+    if is_maturing or latest.at - first.at < time_to_drop { wait = min(wait, 30m) }
     due = latest.at + wait
     return if now < due { Advice { reason: :still_hot, next_reading_at: due } } else { look_now }
   }
@@ -119,6 +149,29 @@ fn needs_checking(load: Load, log: [Entry], shut_off: Size, settled_at: Moment) 
   first_in_full = first_settled(log, shut_off, settled_at, needs_both: true) else first
   degrees >= opening_limit(load)
     and (has_not_cooled(first, latest) or has_not_cooled(first_in_full, latest))
+}
+
+// Whether a hot kiln has cooled too slowly since the last settled reading that's old enough to
+// tell. The time counts in whole seconds, so that a report's own delay doesn't decide it.
+fn has_leveled_off(setup: Setup, log: [Entry], shut_off: Size) -> Bool {
+  require shut_off < log.size
+  claim result
+    == (latest_reading(log) is some(last)
+      and has_stopped_cooling(setup, log, shut_off, last.position))
+
+  latest = latest_reading(log) else return false
+  if latest.reading.high() < cools_fast_from { return false }
+
+  settled_at = log[shut_off].at + 1m * setup.kiln.lag_minutes
+  since = log.find_last_where(entry => {
+    entry.event is :reading(_) and entry.at >= settled_at and latest.at - entry.at >= time_to_drop
+  }) else return false
+
+  if since <= shut_off { return false }
+
+  :reading(then) = log[since].event else panic("that entry is a reading")
+  drop = then.high() - latest.reading.high()
+  drop * time_to_drop.seconds() < least_drop * (latest.at - log[since].at).seconds()
 }
 
 fn has_not_cooled(first: Observation, latest: Observation) -> Bool {

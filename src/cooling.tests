@@ -107,13 +107,35 @@ test "a kiln that's cool enough to open needn't cool any further" {
 }
 
 test "settled readings are at most half an hour apart until they span 20 minutes" {
-  first = read_at(10, 1039, 1036)
-  expect advice_at(29, [first, read_at(29, 1030, 1030)]).next_reading_at == minute(59)
-  expect advice_at(30, [first, read_at(30, 1030, 1030)]).next_reading_at == minute(270)
+  first = read_at(10, 939, 936)
+  expect advice_at(29, [first, read_at(29, 930, 930)]).next_reading_at == minute(59)
+  expect advice_at(30, [first, read_at(30, 930, 930)]).next_reading_at == minute(270)
+}
+
+test "and while the hotter level is in the glaze's table, which starts at 960" {
+  (top, bottom, due) = each((960, 950, 70), (950, 960, 70), (959, 959, 280))
+  expect advice_at(40, [read_at(10, 1000, 1000), read_at(40, top, bottom)]).next_reading_at
+    == minute(due)
+}
+
+test "a kiln at 500 or more has to go on losing 15 degrees an hour" {
+  sinking = [read_at(10, 1039, 1036), read_at(40, 560, 555)]
+  expect reason_at(280, sinking + [read_at(280, 490, 501)]) == :check_off
+  expect reason_at(280, sinking + [read_at(280, 490, 500)]) == :still_hot
+  expect reason_at(300, sinking + [read_at(300, 500, 490)]) == :check_off
+  expect reason_at(300, sinking + [estimated_at(300, 500, 495, each(Level.all))]) == :check_off
+}
+
+test "that's since the last settled reading that's at least 20 minutes older" {
+  sinking = [read_at(10, 1039, 1036), estimated_at(280, 604, 600, :top), read_at(290, 650, 650)]
+  expect reason_at(299, sinking + [read_at(299, 600, 600)]) == :still_hot
+  expect reason_at(300, sinking + [read_at(300, 600, 600)]) == :check_off
+  expect reason_at(310, sinking + [read_at(310, 600, 600)]) == :still_hot
+  expect reason_at(29, [read_at(9, 600, 600), read_at(29, 600, 600)]) == :still_hot
 }
 
 // This is a limit of the rule, which README.md gives.
-test "a kiln that loses 5 degrees and then levels off isn't noticed" {
-  sinking = [read_at(10, 1039, 1036), read_at(40, 1034, 1031), read_at(280, 1034, 1031)]
-  expect reason_at(280, sinking) == :still_hot
+test "a kiln that loses 5 degrees and then levels off below 500 isn't noticed" {
+  sinking = [read_at(10, 1039, 1036), read_at(280, 499, 499), read_at(520, 499, 499)]
+  expect reason_at(520, sinking) == :still_hot
 }

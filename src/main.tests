@@ -538,7 +538,7 @@ test "a kiln that hasn't cooled since its shut-off has to be checked" {
     move_clock(30m)
     expect advice_in(report(mara, firing, 1035, 1030)) == ("shut_off", "check_off", 0)
     expect mara.delete("{firing}/readings/4").status() == 204
-    expect advice_in(report(mara, firing, 1034, 1031)) == ("keep_shut", "still_hot", 0)
+    expect advice_in(report(mara, firing, 1031, 1028)) == ("keep_shut", "still_hot", 0)
   })
 }
 
