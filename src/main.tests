@@ -736,6 +736,67 @@ test "a level that's refused for want of a base still gets a warning if it's too
   })
 }
 
+// A firing of the green tiles whose top has just been read alone, past its hold.
+fn top_past_hold(keeper: TestClient) -> Text {
+  firing = start_load(keeper, ["green"])
+  expect report(keeper, firing, 70, 70).status() == 201 and turn(keeper, firing, 1).status() == 201
+  move_clock(30m)
+  expect advice_in(report_one(keeper, firing, "top", 101)) == ("turn_down", "for_hold", 0)
+  move_clock(1m)
+  firing
+}
+
+test "a level that was read alone isn't forgotten for the other" {
+  with_server(() => {
+    mara = stock_with_green()
+    firing = top_past_hold(mara)
+    refused = report_one(mara, firing, "bottom", 76)
+    expect refused.status() == 409 and refused.text_at("error") == "needs_both"
+    expect refused.text_at("message").contains("both levels in one report")
+    expect mara.get("{firing}/log").int_at("entries.size") == 3
+    told = mara.get("{firing}/guidance")
+    expect told.text_at("reason") == "for_hold" and told.int_at("setting") == 0
+
+    expect advice_in(report(mara, firing, 101, 76)) == ("turn_down", "for_hold", 0)
+    expect report_one(mara, firing, "bottom", 77).status() == 201
+    expect latest_shown(mara, firing) == `102 77 "top"`
+  })
+}
+
+test "unless it was struck out" {
+  with_server(() => {
+    mara = stock_with_green()
+    firing = top_past_hold(mara)
+    expect mara.delete("{firing}/readings/3").status() == 204
+    expect report_one(mara, firing, "bottom", 76).status() == 201
+    expect latest_shown(mara, firing) == `76 76 "top"`
+  })
+}
+
+test "a level that's too hot is logged after the other alone, and with an old base or none" {
+  with_server(() => {
+    mara = stock_as_in_readme()
+    first = start_at(mara, 1040, 1030)
+    expect mara.post("{first}/shut-off", "").status() == 201
+    move_clock(15m)
+    expect report_one(mara, first, "bottom", 1030).status() == 201
+    move_clock(1m)
+    expect advice_in(report_one(mara, first, "top", 1075)) == ("shut_off", "check_off", 0)
+    abandon_firing(mara, first)
+
+    second = start_at(mara, 1000, 990)
+    move_clock(61m)
+    expect report_one(mara, second, "top", 1069).text_at("error") == "needs_both"
+    expect advice_in(report_one(mara, second, "top", 1070)) == ("shut_off", "too_hot", 0)
+    expect latest_shown(mara, second) == `1070 1060 "bottom"`
+    abandon_firing(mara, second)
+
+    third = start_firing(mara)
+    expect advice_in(report_one(mara, third, "top", 1070)) == ("shut_off", "too_hot", 0)
+    expect latest_shown(mara, third) == `1070 1070 "bottom"`
+  })
+}
+
 test "striking out a base changes the estimate, and never the log's figures" {
   with_server(() => {
     mara = stock_as_in_readme()
