@@ -49,6 +49,23 @@ pub fn has_recent_base(log: [Logged], now: Moment) -> Bool {
   base is some(found) and now - found.at <= oldest_base
 }
 
+// Whether this report leaves out a level that the last reading has by itself, and so would put an
+// estimate in its place.
+pub fn would_replace_level(log: [Logged], report: Report) -> Bool {
+  claim result == any last in 0..log.size {
+    log[last].event is :reading(earlier)
+      and (every later in (last + 1)..log.size { log[later].event is not :reading(_) })
+      and ((report.top is none and earlier.bottom is none)
+        or (report.bottom is none and earlier.top is none))
+  }
+
+  last = log.last_where(logged => logged.event is :reading(_)) else return false
+  last.event is :reading(earlier)
+    and missing_level(earlier) is some(unread)
+    and missing_level(report) is some(left_out)
+    and left_out != unread
+}
+
 // The log with both levels in every reading. A missing one is as far from the other as it was in
 // the base, which is the last earlier reading that has both and isn't struck out.
 pub fn fill_in(take log: List<Logged>) -> List<Entry> {

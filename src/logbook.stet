@@ -9,6 +9,11 @@ pub data Report { top: Celsius?, bottom: Celsius? } where top is not none or bot
 
 pub fn Report.has_both(self) -> Bool { @top is not none and @bottom is not none }
 
+// Whether a level that was read is this hot.
+pub fn Report.reaches(self, degrees: Int) -> Bool {
+  (@top is some(top) and top >= degrees) or (@bottom is some(bottom) and bottom >= degrees)
+}
+
 // Both levels, of which one may be an estimate.
 pub type Reading = Levels<Celsius>
 

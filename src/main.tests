@@ -8,6 +8,7 @@ import server/scenarios {
 }
 import ./practice { ModelKiln }
 import ./samples
+import ./units { Level }
 import ./ware { Ware, WareHold }
 
 with scenarios
@@ -794,6 +795,57 @@ test "a level that's too hot is logged after the other alone, and with an old ba
     third = start_firing(mara)
     expect advice_in(report_one(mara, third, "top", 1070)) == ("shut_off", "too_hot", 0)
     expect latest_shown(mara, third) == `1070 1070 "bottom"`
+  })
+}
+
+type Warmth = warm | warmer | too_hot
+type Visit = both(Warmth, Warmth) | one(Level, Warmth) | wait
+type Visits = List<Visit> where it.size <= 8
+
+fn Warmth.degrees(self) -> Int { [500, 1069, 1070][Int(self)] }
+
+test "whatever is reported, a level that was read alone stays shown until both are" (
+  visits: Visits,
+) {
+  with_server(() => {
+    mara = stock_as_in_readme()
+    firing = start_at(mara, 490, 480)
+    var alone: (Level, Int)? = none
+    var waits_since_both = 0
+    for visit in visits {
+      match visit {
+        :both(top, bottom) => {
+          expect report(mara, firing, top.degrees(), bottom.degrees()).status() == 201
+          (alone, waits_since_both) = (none, 0)
+        }
+        :one(level, warmth) => {
+          is_taken = warmth is :too_hot or (waits_since_both < 2 and (alone?.0 else level) == level)
+          status = report_one(mara, firing, level.name, warmth.degrees()).status()
+          expect status == if is_taken { 201 } else { 409 }
+          if is_taken { alone = (level, warmth.degrees()) }
+        }
+        :wait => {
+          move_clock(31m)
+          waits_since_both += 1
+        }
+      }
+
+      if alone is some((level, degrees)) {
+        expect mara.get("{firing}/guidance").int_at("latest_reading.{level.name}") == degrees
+      }
+    }
+  })
+}
+
+test "when two people each report a different level, only the first is taken" {
+  with_server(() => {
+    crew = [stock_as_in_readme(), apprentice("ann")]
+    firing = start_at(crew[0], 500, 490)
+    statuses = simulate(only: [], () => {
+      tasks.map_index(2, i => report_one(crew[i], firing, Level.all[i].name, 510).status())
+    })
+
+    expect statuses.sorted() == [201, 409]
   })
 }
 

@@ -231,6 +231,20 @@ pub State is saved_state.Stored {
     kept_is_dated = tx.keeps_rule("a report is dated when it arrives", is_dated)
     proved require kept_is_dated
 
+    keeps_levels = log.all_changes(before.log, (key, old_entry, new_entry) => {
+      (none, some(added)) = (old_entry, new_entry) else return true
+      :reading(report) = added.event else return true
+      report.has_both()
+        or not estimates.would_replace_level(before.logged(key.0), report)
+        or firings.get(key.0) is some(firing) and report.reaches(max_temperature(firing.setup.load))
+    })
+
+    kept_levels = tx.keeps_rule(
+      "a level that was read alone isn't replaced by an estimate, unless the kiln is too hot",
+      keeps_levels,
+    )
+    proved require kept_levels
+
     ends_once = firings.all_changes(before.firings, (_, old_firing, new_firing) => {
       earlier = old_firing else return true
       new_firing is some(later) and (earlier.status is :under_way or later.status == earlier.status)

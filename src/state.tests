@@ -84,6 +84,18 @@ test "a reading of one level never gains the other, even as it's struck out" {
     == is_fine
 }
 
+test "a level that was read alone isn't replaced by an estimate, unless the kiln is too hot" {
+  cases: List<(Logged, Bool)> = [
+    (report_at(0, 30, none), true),
+    (report_at(0, 30, 30), true),
+    (report_at(0, none, 1069), false),
+    (report_at(0, none, 1070), true),
+  ]
+  (added, is_fine) = each(cases)
+  top_alone = [estimated_at(0, 25, 26, :bottom), dial_at(0, 1)]
+  expect is_allowed(master_role, state => state.log.put(("first", 4), added), top_alone) == is_fine
+}
+
 test "a firing is never removed, and ends only once" {
   expect is_allowed(master_role, state => state.firings.put("first", firing(:abandoned)), [
     off_at(0),
