@@ -1,13 +1,10 @@
 # Notes
 
 ## Open questions about the spec
-- **May a reading of one level lead to opening?** No, since rule 3 asks for readings from both levels,
-  and an estimate isn't one. Where it would, the advice is `look_again`. That's so even if the other
-  level was read under ten minutes before, which rule 3 would allow.
-- **Should a level that's too hot be logged even with no recent base?** It gets 409 `needs_both`, as the
-  ticket says, so the guidance never hears of it. The refusal's message says to shut the kiln off.
-- **Should a hold's time count on an estimate?** It does, since the plan and the dial go by it. So rule
-  12's "both levels have had their time" may rest on an estimate of one of them.
+- **Should striking out a reading be able to bring back an estimate in place of a level that was read
+  alone?** It can, since readings that are already logged are estimated as before. After a top alone,
+  both levels and then a bottom alone, striking out the reading of both leaves the top estimated from an
+  older base. Rule 17 is kept as each report arrives.
 
 Decided, but left as separate work:
 - **A hold that makes no progress should fetch the master.** Levels that are nearly as far apart as its
@@ -30,11 +27,13 @@ Decided, but left as separate work:
     at 500 or more, I'm told to check that it's off. README.md says which readings show that.
 11. A firing keeps the wares, glaze and kiln that it started with, and that kiln's figures.
 12. I'm never told to keep heating a kiln that has reached the top of a hold, until both levels have
-    had their time or a master has waived it.
+    had their time or a master has waived it. That time counts on an estimate too.
 13. Only a master can waive a hold, and the log shows who did.
 14. Time spent in a hold is never made up by climbing faster.
 15. The log never shows an estimate as if I had reported it.
 16. If all of a firing's readings have both levels, no estimate has a say in its advice.
+17. A level that I've reported alone is never replaced by an estimate before I've reported both, unless
+    the kiln is too hot.
 
 ## Other rules
 The owner has decided these:
@@ -50,6 +49,7 @@ The owner has decided these:
   repeated after a weekend, before any reading, adds maturity on paper.
 - One server is one workshop, with any number of kilns.
 - The master gives an opening limit for each kind of ware, and a load goes by its lowest.
+- Opening needs both levels in one report. Where an estimate would allow it, the advice is `look_again`.
 - A fresh reading is at most ten minutes old. A report counts as taken when it arrives.
 - A kiln that climbs too quickly is told to turn down, though the spec doesn't list that, since
   holding wouldn't save the load.
@@ -66,6 +66,8 @@ Readings of one level:
 - Its base is the last earlier reading that has both levels and isn't struck out. With none, or one
   that's over 60 minutes old, it gets 409 `needs_both` and isn't logged. A base that's dated later,
   since the clock was set back, isn't too old.
+- It also gets that if the last reading that isn't struck out has only the other level.
+- Neither refusal applies if the reported level is at or above a piece's maximum.
 - The missing level is as far from the reported one as it was in the base, within -50 to 2000. If the
   base is struck out, the one before it takes over, however old. With none left, the levels are equal.
 - All but the log and opening go by the estimate: the dial, the plan, the maturity, the holds, shutting

@@ -63,9 +63,12 @@ comparison and the learned lag. The log shows only what was reported: `{"type": 
 - **The estimate misses any change in the gap between the levels.** The unread level may be climbing
   too fast, too hot, or outside a hold, and nothing shows that until it's read.
 - With no base, or one that's over 60 minutes old, the report gets 409 `needs_both` and isn't logged.
-  If that level is too hot for the load, the message says to shut off, but the guidance won't know.
+- So does a report of one level when the last unstruck reading has only the other. With one pyrometer
+  for both levels, send the two figures in one report.
+- A level that's at or above a piece's maximum is logged in spite of both those rules.
 - If the base is struck out later, the one before it takes over, however old. With none left, the
-  levels are taken to be equal.
+  levels are taken to be equal. Striking out a reading can also leave one level just after the other,
+  and then the earlier gives way to an estimate.
 - **Opening needs a reading of both levels.** If an estimate is cool enough, you're told `look_again`.
 
 ## Holds
@@ -78,7 +81,8 @@ each at least 10 degrees wide and of 1 to 1,440 minutes:
 
 A firing has the holds of all its wares, apart from any whose `to` is above the glaze's peak. Those
 with the same range become the longest of them. The time between two readings counts if both have both
-levels at or above `from`, but at most 30 minutes of it. Guidance lists them by `to` and then `from`:
+levels at or above `from`, even by an estimate, but at most 30 minutes of it. Guidance lists them by
+`to` and then `from`:
 
     "holds": [{"from": 80, "to": 100, "minutes": 120, "minutes_left": 110, "waived": false}]
 
@@ -214,8 +218,8 @@ Send an `idempotency-key` header to retry a write safely.
 three gaps:
 - They speak of what was reported, and not of the kiln. It counts as on until a shut-off is reported,
   and a report that was refused or struck out counts for nothing.
-- A level that the last reading left out counts as its estimate, even if it was reported alone a minute
-  before. So that level may really be too hot, too fast or past the top of a hold.
+- A level that the last reading left out counts as its estimate. So that level may really be too hot,
+  too fast or past the top of a hold.
 - It's only tested that a report is stored as it was sent, and that the guidance is given the whole log
   and the right time.
 
@@ -277,6 +281,8 @@ The rules are:
   abandons one, and only once it's shut off. None is removed or ends twice.
 - Only a master logs a waiver, and it's under their own name.
 - A firing passes only to the one who was offered it, by their own request.
+- A reading of one level is never logged when the last unstruck reading has only the other, unless it's
+  at or above a piece's maximum. That such a hot one is always taken is only tested.
 - An entry in the log is dated when it arrives, and is never changed or removed, apart from striking
   out a reading.
 

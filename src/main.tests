@@ -686,6 +686,8 @@ test "either level may be left out, and either may be the hotter" {
       == [540, 610, 70]
 
     move_clock(20m)
+    expect report_one(mara, firing, "bottom", 505).text_at("error") == "needs_both"
+    expect mara.delete("{firing}/readings/2").status() == 204
     expect report_one(mara, firing, "bottom", 505).status() == 201
     expect latest_shown(mara, firing) == `515 505 "top"`
     expect mara.get("{firing}/log").json_at("entries.2.event") == `{"type":"reading","bottom":505}`
@@ -723,17 +725,13 @@ test "a reading of one level needs a base that's at most an hour old" {
   })
 }
 
-test "a level that's refused for want of a base still gets a warning if it's too hot" {
+test "a level is refused for want of a base, unless it's too hot" {
+  level = each("top", "bottom")
   with_server(() => {
     mara = stock_as_in_readme()
     firing = start_firing(mara)
-    for level in ["top", "bottom"] {
-      for degrees in [1069, 1070] {
-        refused = report_one(mara, firing, level, degrees)
-        expect refused.text_at("error") == "needs_both"
-        expect refused.text_at("message").contains("shut the kiln off") == (degrees == 1070)
-      }
-    }
+    expect report_one(mara, firing, level, 1069).text_at("error") == "needs_both"
+    expect advice_in(report_one(mara, firing, level, 1070)) == ("shut_off", "too_hot", 0)
   })
 }
 
@@ -764,7 +762,7 @@ test "a level that was read alone isn't forgotten for the other" {
   })
 }
 
-test "unless it was struck out" {
+test "a level that was struck out doesn't keep the other from being read alone" {
   with_server(() => {
     mara = stock_with_green()
     firing = top_past_hold(mara)

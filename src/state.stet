@@ -106,30 +106,32 @@ pub fn State.append(edit self, tx: Tx, id: Str, event: Event<Report>) -> Int {
     )
   }
 
+  // A level that's too hot is taken whatever came before, so that the guidance hears of it.
   if event is :reading(report)
       and not report.has_both()
-      and not estimates.has_recent_base(@logged(id), tx.now) {
-    fail needs_both(report, firing.setup)
+      and not report.reaches(max_temperature(firing.setup.load)) {
+    check_estimate(@logged(id), report, tx.now)
   }
 
   @log.insert((id, size + 1), Logged { at: tx.now, by: accounts.name_in(tx), event })
   size + 1
 }
 
-// The guidance never hears of a refused report, so the refusal has to say if it's too hot.
-fn needs_both(report: Report, setup: Setup) -> error.Error {
-  degrees = report.top else report.bottom else panic("a report has a level")
-  if degrees >= max_temperature(setup.load) {
-    return error.conflict(
-      "that's too hot for the load, so shut the kiln off now, and then report both levels",
+// Fails unless the level that the report leaves out can be estimated.
+fn check_estimate(log: [Logged], report: Report, now: Moment) {
+  if estimates.would_replace_level(log, report) {
+    fail error.conflict(
+      "give both levels in one report, since the last reading has only the other",
       code: "needs_both",
     )
   }
 
-  error.conflict(
-    "report both levels, since no reading in the last hour has both",
-    code: "needs_both",
-  )
+  if not estimates.has_recent_base(log, now) {
+    fail error.conflict(
+      "report both levels, since no reading in the last hour has both",
+      code: "needs_both",
+    )
+  }
 }
 
 fn State.has_latest_limits(self, firing: Firing) -> Bool {

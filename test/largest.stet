@@ -85,13 +85,15 @@ fn main() {
   )
 
   // Readings that swing across the whole table are the most work to add up, and every later
-  // reply pays for them, so they come last. Two in three have only one level.
+  // reply pays for them, so they come last. Two in three have only one level, which changes
+  // after each that has both.
   for number in 3..log_size {
     degrees = if number > log_size - 500 and number % 2 == 1 { 20 } else { 1_999 }
-    reading = match number % 3 {
-      0 => json.object().put("top", degrees).put("bottom", degrees).finish()
-      1 => json.object().put("top", degrees).finish()
-      else => json.object().put("bottom", degrees).finish()
+    level = if number / 3 % 2 == 0 { "top" } else { "bottom" }
+    reading = if number % 3 == 0 {
+      json.object().put("top", degrees).put("bottom", degrees).finish()
+    } else {
+      json.object().put(level, degrees).finish()
     }
 
     _ = send(api, "POST", "/firings/{id}/readings", reading)
