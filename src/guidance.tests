@@ -489,3 +489,24 @@ test "reading one level, and both only when that's asked for, still fires the lo
   record.expect_ended_as_told()
   expect not record.has_blamed_power()
 }
+
+// The model that the reviews used: its levels are even, and the master's figures are right.
+fn even_model(kiln: Kiln) -> ModelKiln { ModelKiln { ..model_of(kiln, :gradual), spread: 0.0 } }
+
+const fine = Kiln { dial_steps: 40, rate_per_step: 10, lag_minutes: 10 }
+const low_white = Glaze { ..white_tiles.glaze, peak: 1000 }
+const single_row = Glaze { maturing: [Hold { temperature: 1040, minutes: 60 }], peak: 1040 }
+
+test "a glaze that peaks at its table's first row soaks and ends like any other" {
+  (fired, kiln, heat_loss) = each(
+    (low_white, fine, 1.02),
+    (low_white, fine, 1.07),
+    (low_white, Kiln { ..electric, lag_minutes: 5 }, 0.8),
+    (single_row, fine, 0.96),
+  )
+  setup = Setup { ..white_tiles, glaze: fired, kiln }
+  expect setup.mismatch() is none
+  record = fire_load(setup, ModelKiln { ..even_model(kiln), heat_loss })
+  record.expect_mature_within(20)
+  expect not record.reasons.has(:stalled) and record.hottest <= F64(fired.peak + 10)
+}

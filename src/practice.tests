@@ -226,3 +226,9 @@ pub fn Record.expect_ended_as_told(self, leeway_percent: Int = 0) {
   expect @shut_off_reason == :overfiring
     or @shut_off_reason == :mature and percent(@work.low()) >= 100
 }
+
+pub fn Record.expect_mature_within(self, hours: Int) {
+  expect @shut_off_reason == :mature
+  expect @shut_off_minute is some(minutes) and minutes <= hours * 60
+  @expect_ended_as_told()
+}
