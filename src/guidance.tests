@@ -510,3 +510,35 @@ test "a glaze that peaks at its table's first row soaks and ends like any other"
   record.expect_mature_within(20)
   expect not record.reasons.has(:stalled) and record.hottest <= F64(fired.peak + 10)
 }
+
+type SmallStep = Int where 4 <= it <= 20
+type LossPercent = Int where 50 <= it <= 110
+type AboveFirstRow = Int where 0 <= it <= 6
+type RoomAbovePeak = Int where 1 <= it <= 30
+
+fn kiln_with(rate_per_step: SmallStep, lag_minutes: LagMinutes) -> Kiln {
+  Kiln { dial_steps: 400 / rate_per_step, rate_per_step, lag_minutes }
+}
+
+test "a glaze that peaks at or near its first row is either refused, or soaked until it's mature" (
+  has_one_row: Bool,
+  above: AboveFirstRow,
+  room: RoomAbovePeak,
+  step: SmallStep,
+  lag: LagForHolds,
+  response: Response,
+  loss: LossPercent,
+) {
+  fired = if has_one_row { single_row } else { Glaze { ..low_white, peak: 1000 + above } }
+  piece = Ware { ..tile, max_temperature: fired.peak + room }
+  setup = Setup { load: [piece], glaze: fired, kiln: kiln_with(step, lag) }
+  if setup.mismatch() is not none {
+    expect piece.max_temperature <= fired.maturing[0].temperature + 15
+    return
+  }
+
+  model = ModelKiln { ..model_of(setup.kiln, response), spread: 0.0, heat_loss: F64(loss) / 100.0 }
+  record = fire_load(setup, model)
+  record.expect_mature_within(24)
+  expect not record.reasons.has(:stalled) and record.hottest < F64(piece.max_temperature)
+}
