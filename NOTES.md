@@ -92,6 +92,10 @@ And the rest:
 - A load is refused if its glaze peaks at or above a piece's maximum, or if one step of the dial is
   faster than its slowest limit on the way there. That includes the few degrees above the peak where
   the soak may settle. A slow zone that's hotter still counts only if the kiln gets there.
+- The soak levels out at least 7 degrees above the glaze's first row, even if the peak is lower, and is
+  turned up before it sinks to within 3. The plan still shows the peak.
+- A load with no room for that soak is refused only at the start. If new limits take the room away,
+  they're obeyed, and the firing may stall.
 - New limits are refused if they'd leave a firing that's under way peaking too hot. A kiln's figures
   can't be changed while it's in use. Wares, glazes and kilns are never removed.
 - A glaze doesn't mature below its table. Its speed follows a straight line between rows, and stays

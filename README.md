@@ -156,6 +156,25 @@ climb well over a limit, and one that's too long can underfire. A power cut just
 also overfire, and so can a kiln that loses less than about 70 degrees an hour at the peak. The dial
 stays where it's left, so a late reading can miss a slow zone or the end.
 
+### A glaze that peaks at its first row
+A glaze doesn't mature below its table, so whole degrees can't show what it gains in a kiln that hovers
+at the first row. So if the peak is less than 7 degrees above that row, as it is for any glaze with one
+row, the soak is kept between about 3 and 10 degrees above the row.
+
+Such a load gets 409 `no_room_to_soak` unless every piece's `max_temperature` is above the first row by
+at least 11 degrees, and by at least 3 + (`rate_per_step` + 6) × (`lag_minutes` + 10) / 60. That's 12 for
+`big`. It gets `dial_too_coarse` if a slow zone that starts within those degrees is slower than one step.
+
+Even model kilns with steps of up to 20 and lags of up to 20 ended `mature`, with 100 to 150%, in all but
+one firing in 10,000. Those had little room below the maximum, and fell short. The limits are:
+- **Coarse or sluggish kilns swing further.** `big` reached 10 degrees above the row, and 14 with a lag of
+  30. Steps of 40 reached 17.
+- **The levels have to be close.** A bottom that's 10 degrees cooler stays below the table, and gets
+  nothing before the top is `overfiring`. With 3 degrees, the bottom ended as low as 88% and the top as
+  high as 161%. A peak that's further into the table avoids that.
+- **So do the readings.** If they're up to 3 degrees off, a glaze with one row ended anywhere from
+  76 to 236%.
+
 ### After the shut-off
 A reading is *settled* if it came a full lag or more after the latest shut-off. You're told `shut_off`
 again, with the reason `check_off`, if the latest reading came after that shut-off and:
@@ -297,8 +316,7 @@ master's lists have a limited size.
 - That reports are logged in order and under the right name, and that the rules on opening and
   abandoning read the whole log.
 - That a firing gets anywhere. Nothing proves that the dial is ever turned up, that the kiln gets
-  through a hold or its soak, or that opening is ever advised. A firing that peaks at the first row of
-  its glaze's table can be overfired or never end, which is a bug that REVIEWS.md describes.
+  through a hold or its soak, or that opening is ever advised.
 - The other reading times, the comparison, and that an advised turn stands until the next reading.
 - Learning the lag. It's usually within a third, or nine minutes if the readings wander, but a short
   firing in a sluggish kiln has given twice the true lag, and a brief power cut 1 minute for 5. With

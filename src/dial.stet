@@ -7,9 +7,13 @@ import ./logbook { Reading, Setting }
 import ./setup { Setup }
 import ./units { Rate }
 import ./ware { can_take, max_temperature, safe_rate }
+import ./soak
 
 // Whole degrees over a shorter time say too little about the rate.
 const shortest_measure = 600
+
+// The most degrees an hour that rounding can add to a measured rate.
+pub const most_rounding = 3600 / shortest_measure
 
 // The temperature at which a kiln loses no heat.
 const room = 20
@@ -70,9 +74,10 @@ pub fn seconds_felt(history: History, kiln: Kiln, latest: Sample) -> Int {
 pub fn reaction_minutes(kiln: Kiln) -> Int { 2 * kiln.lag_minutes + 10 }
 
 // The temperature that the dial never aims to reach. It moves in steps, so the soak may settle half
-// of a step above the peak.
+// of a step above the peak, or higher if that's too near the first row of the glaze's table.
 pub fn ceiling(setup: Setup) -> Int {
-  setup.glaze.peak + setup.kiln.rate_per_step * reaction_minutes(setup.kiln) / 120 + 1
+  half_step = setup.kiln.rate_per_step * reaction_minutes(setup.kiln) / 120
+  max(setup.glaze.peak + half_step + 1, soak.ceiling(setup))
 }
 
 // The highest setting that's safe with no reading. The kiln could be anywhere on its way to the
@@ -94,7 +99,7 @@ pub fn planned_rate(setup: Setup, now: Reading, minutes: Size) -> Rate {
 }
 
 // The most that the kiln should climb: the planned rate, easing off so as to level out at the peak.
-fn wanted_rate(setup: Setup, now: Reading, planned: Rate) -> Int {
+fn wanted_rate(setup: Setup, now: Reading, trend: Trend, planned: Rate) -> Int {
   claim result <= planned
 
   Setup { load, glaze, kiln } = setup
@@ -105,7 +110,8 @@ fn wanted_rate(setup: Setup, now: Reading, planned: Rate) -> Int {
   slack = if glaze.speed_at(now.high()) > 0 { kiln.rate_per_step / 2 } else { kiln.rate_per_step }
   to_peak = (glaze.peak - now.high()) * 60 / minutes + slack
   to_spoiling = (max_temperature(load) - 1 - now.high()) * 60 / minutes
-  min(planned, min(to_peak, to_spoiling))
+  leveling = min(max(to_peak, soak.rate_to_aim(setup, now, minutes)), to_spoiling)
+  min(planned, max(leveling, soak.rate_to_lift(setup, now, trend.rate) else leveling))
 }
 
 // The most that the kiln should climb so as to level out with both levels in this hold.
@@ -120,7 +126,7 @@ pub fn rate_for_hold(kiln: Kiln, hold: Progress, now: Reading) -> Int {
 
   // No time counts yet, so a kiln that has leveled out has to be allowed one more step, if there's
   // room for that to go on until the next reading and through the lag.
-  one_step = kiln.rate_per_step + 3600 / shortest_measure
+  one_step = kiln.rate_per_step + most_rounding
   min(max(to_middle, one_step), above * 60 / (kiln.lag_minutes + 10))
 }
 
@@ -211,7 +217,7 @@ pub fn choose(
     return Choice { reason: if current > 0 { :for_hold } else { :holding }, setting: 0 }
   }
 
-  unheld = wanted_rate(setup, now, planned)
+  unheld = wanted_rate(setup, now, trend, planned)
   wanted = if hold is some(held) {
     min(unheld, rate_for_hold(setup.kiln, held, now))
   } else {

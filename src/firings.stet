@@ -62,6 +62,10 @@ fn look_up(state: State, new: NewFiring) -> Setup {
 fn refusal(mismatch: Mismatch) -> error.Error {
   match mismatch {
     :peak_too_hot => error.conflict("the glaze's peak is too hot for the load", code: "{mismatch}")
+    :no_room_to_soak => error.conflict(
+      "the glaze has to soak a little above its first row, and that's too hot for the load",
+      code: "{mismatch}",
+    )
     :dial_too_coarse =>
       error.conflict("one step of the dial heats too quickly for the load", code: "{mismatch}")
   }

@@ -542,3 +542,14 @@ test "a glaze that peaks at or near its first row is either refused, or soaked u
   record.expect_mature_within(24)
   expect not record.reasons.has(:stalled) and record.hottest < F64(piece.max_temperature)
 }
+
+test "that soak obeys a slow zone above the peak, or else the load is refused" {
+  (from, max_rate, is_refused) = each((1011, 19, true), (1012, 19, false), (1002, 25, false))
+  setup = Setup { ..with_stoneware(SlowZone { from, to: 1100, max_rate }, 10), glaze: low_white }
+  if is_refused {
+    expect setup.mismatch() == :dial_too_coarse
+  } else {
+    expect setup.mismatch() is none
+    fire_load(setup, even_model(setup.kiln)).expect_well_fired()
+  }
+}

@@ -162,6 +162,20 @@ test "a load that can't be fired safely isn't started" {
   })
 }
 
+test "a glaze that peaks at its first row needs room above it to start, though not to carry on" {
+  with_server(() => {
+    mara = stock_workshop()
+    expect mara.put("/glazes/white", majolica.replace(`"peak":1040`, `"peak":960`)).status() == 200
+    expect mara.put("/wares/tile", tile.replace("1070", "971")).status() == 200
+    refused = mara.post("/firings", tile_firing)
+    expect refused.status() == 409 and refused.text_at("error") == "no_room_to_soak"
+
+    expect mara.put("/wares/tile", tile.replace("1070", "972")).status() == 200
+    expect mara.post("/firings", tile_firing).status() == 201
+    expect mara.put("/wares/tile", tile.replace("1070", "961")).status() == 200
+  })
+}
+
 test "when two people start the same kiln, only one succeeds" {
   with_server(() => {
     crew = [stock_workshop(), apprentice("ann")]
