@@ -1,7 +1,7 @@
 import random
 import ./glaze { Glaze, Hold }
 import ./kiln { Kiln, LagMinutes }
-import ./practice { Mishaps, ModelKiln, Response, Stretch, fire, fire_load, model_of }
+import ./practice { Mishaps, ModelKiln, Record, Response, Stretch, fire, fire_load, model_of }
 import ./samples {
   burning_out, dial_at, drying, electric, enamels, minute, off_at, read_at, sculpture, setups,
   white_tiles, tile, tiles_and_bowls, waive_at, with_holds, with_lag,
@@ -552,4 +552,24 @@ test "that soak obeys a slow zone above the peak, or else the load is refused" {
     expect setup.mismatch() is none
     fire_load(setup, even_model(setup.kiln)).expect_well_fired()
   }
+}
+
+const quick_and_fine = Kiln { ..fine, lag_minutes: 5 }
+
+// Fires README.md's tiles in an even kiln that has no power for these minutes.
+fn fire_with_cut(kiln: Kiln, from: Int, minutes: Int) -> Record {
+  outage = Stretch { from, to: from + minutes }
+  fire_load(Setup { ..white_tiles, kiln }, even_model(kiln), Mishaps { outage })
+}
+
+test "a short power cut before a slow zone takes the climb less than a step over its limit" {
+  (kiln, from, minutes) =
+    each((quick_and_fine, 419, 10), (fine, 477, 10), (Kiln { ..electric, lag_minutes: 5 }, 450, 5))
+  expect fire_with_cut(kiln, from, minutes).worst_overshoot < F64(kiln.rate_per_step)
+}
+
+test "with steady power, the big kiln keeps every limit and is done within 17 hours" {
+  record = fire_load(white_tiles, even_model(electric))
+  record.expect_unharmed()
+  record.expect_mature_within(17)
 }
