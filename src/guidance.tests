@@ -568,6 +568,37 @@ test "a short power cut before a slow zone takes the climb less than a step over
   expect fire_with_cut(kiln, from, minutes).worst_overshoot < F64(kiln.rate_per_step)
 }
 
+test "a cut that starts anywhere from 470 to 510 degrees overshoots by less than a step" {
+  (kiln, minutes) = each((quick_and_fine, 10), (fine, 10), (Kiln { ..electric, lag_minutes: 5 }, 5))
+  steady = fire_with_cut(kiln, 0, 0)
+  for from in steady.last_minute_below(470)..steady.last_minute_below(540) {
+    expect fire_with_cut(kiln, from, minutes).worst_overshoot < F64(kiln.rate_per_step)
+  }
+}
+
+// The minute of the last reading before the climb reached these degrees.
+fn Record.last_minute_below(self, degrees: Int) -> Int {
+  reached = @log.find_where(entry => entry.event is :reading(reading) and reading.high() >= degrees)
+    else panic("the firing got there")
+  last = latest_reading(@log[..reached]) else panic("the firing started cold")
+  (last.at - minute(0)) / 1m
+}
+
+type UsualStep = Int where 10 <= it <= 20
+type CutMinutes = Int where 1 <= it <= 120
+
+test "a cut of any length, at any time in the climb, overshoots by less than a step" (
+  step: UsualStep,
+  lag: QuickLag,
+  minutes: CutMinutes,
+  offset: Gap,
+) {
+  kiln = kiln_with(step, lag)
+  for from in offset..1_000 by 41 {
+    expect fire_with_cut(kiln, from, minutes).worst_overshoot < F64(step)
+  }
+}
+
 test "with steady power, the big kiln keeps every limit and is done within 17 hours" {
   record = fire_load(white_tiles, even_model(electric))
   record.expect_unharmed()
