@@ -47,12 +47,15 @@ fn fit(history: History, spans: [Span], lag: LagMinutes) -> Fit {
   Fit { lag, unexplained: 1.0 - share }
 }
 
+// Those that start long after a shut-off are left out. That one turn would outweigh all the others,
+// and makes a sluggish kiln seem quicker than it is.
 fn spans_of(samples: [Sample]) -> List<Span> {
   var spans = List<Span>(), start = samples.first() else return []
   for end in samples {
     seconds = end.second - start.second
     if seconds < shortest_span { continue }
-    if seconds <= longest_span {
+    is_cooling = start.shut_off is some(off) and start.second - off >= shortest_span
+    if seconds <= longest_span and not is_cooling {
       (before, after) = (mean_degrees(start), mean_degrees(end))
       rate = (after - before) * 3600.0 / F64(seconds)
       spans.push(Span { from: start.second, to: end.second, degrees: (before + after) / 2.0, rate })
