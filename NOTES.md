@@ -43,7 +43,7 @@ The owner has decided these:
 - One step of the dial may equal a load's slowest limit, though the climb can then pass that limit by
   a degree or two an hour.
 - The dial keeps no step in hand, so bad readings and power cuts can take the climb over a limit, by
-  less than a step.
+  less than a step. Where the readings can't settle that, README.md gives the worst that was measured.
 - With two shut-offs between readings, the cooling counts from the latest, since the first may not
   have worked, and counting too little could overfire a relit kiln. So a shut-off that's needlessly
   repeated after a weekend, before any reading, adds maturity on paper.
@@ -109,7 +109,10 @@ And the rest:
   waiver.
 - The dial stays a little under the planned rate, so a firing usually ends later than its plan.
 - If the kiln cools when it shouldn't, the dial goes back to what that temperature needed on the way
-  up, so that it doesn't race when the power returns.
+  up, so that it doesn't race when the power returns. It allows for any slow zone that the kiln could
+  sink into in half an hour and a lag.
+- A climb that suddenly slows is taken for a dip in the power, as README.md says, and isn't chased. So a
+  kiln that really does need more heat gets it an hour or two late.
 - Readings are 10 to 30 minutes apart while heating, or less at the end of a hold or of the firing,
   and 15 minutes to 4 hours apart while cooling, after a first one at the kiln's lag. They're at most
   30 minutes apart until one has come 20 minutes after the first settled one, and while the hotter level
@@ -124,8 +127,8 @@ And the rest:
 - A repeated report gets 409 `already_done`, and not its first advice, which may be out of date.
 - A kiln's lag is the median of the last five that were measured, but at most 45 minutes or the
   master's figure, whichever is greater. Each is still listed as measured. One is measured when a
-  firing is opened, if its dial explains its readings and they rule out a much longer lag. Entering
-  the kiln again forgets them.
+  firing is opened, if its dial explains its readings and they rule out a much longer lag. Only the
+  start of its cooling counts. Entering the kiln again forgets them.
 - A firing is compared with the five latest successes before it that had the same kiln and glaze.
   Only a firing that was opened gets a verdict, which the master can change.
 - The sizes are 500 each of wares, glazes and kilns, 20 kinds of ware in a load, 20 slow zones, 40

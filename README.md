@@ -175,6 +175,24 @@ one firing in 10,000. Those had little room below the maximum, and fell short. T
 - **So do the readings.** If they're up to 3 degrees off, a glaze with one row ended anywhere from
   76 to 236%.
 
+### Power cuts
+A short cut looks just like a need for more heat, so the dial goes by one cautious rule. If a kiln that
+isn't cooling seems to lose over 20 degrees an hour more than it could by its last hour and a half of
+climbing, that's taken for a dip in the power. The dial is then set for the heat that it was losing
+before. The power is only named if the kiln cools, so a short cut may pass without a word.
+
+That can't settle every cut. A small dip hides in the rounding, and the rule has nothing to go by in a
+firing's first hour, or soon after a turn down. These are the most degrees an hour by which model kilns
+passed a limit, with one cut and exact readings. Kilns are given as steps / rate per step / lag:
+
+| Kilns | Cuts | Worst | Over by a step or more |
+|-|-|-|-|
+| `big`, 20 / 20 / 5, 40 / 10 / 5 and 40 / 10 / 10, with the tiles | Up to 4 hours | 5, 9, 5 and 4 | Never |
+| Steps of 10 to 20 and lags of 1 to 30, with the tiles | Up to 2 hours | 16 | None of 400,000 |
+| Those with five loads, and other losses and kinds of lag | Up to 20 minutes | 14 | 2 of 400,000 |
+| The same | Up to 4 hours | 23 | 35 of 400,000 |
+| The same, with steps of 4 to 9 | Up to 4 hours | 17 | 73 of 100,000 |
+
 ### After the shut-off
 A reading is *settled* if it came a full lag or more after the latest shut-off. You're told `shut_off`
 again, with the reason `check_off`, if the latest reading came after that shut-off and:
@@ -325,9 +343,9 @@ master's lists have a limited size.
   with four loads, lags of 3 to 30 minutes (and 45 for three of the loads), and levels up to 50 degrees
   apart. With exact readings, they kept to the limits, the hotter level matured without overfiring,
   and `mature` was true of both. Other glazes can leave both levels short, as shown above. With
-  readings up to 3 degrees off, the hotter level may get up to 8% more than it should. Those readings,
-  or a power cut, can also take the climb over a limit, by less than one step of the dial, until the
-  readings show it. The endings were also tried in kilns that lose heat half as fast, with lags of up
+  readings up to 3 degrees off, the hotter level may get up to 8% more than it should. Those readings
+  can also take the climb over a limit, by less than one step of the dial, and so can a power cut, as
+  "Power cuts" says. The endings were also tried in kilns that lose heat half as fast, with lags of up
   to 30, and the climb with slow zones around the peak. None that went off was told `check_off`.
 - Reading one level, and both only when that's asked for. Model firings of the tiles with two holds,
   lags of 3 to 20 and levels up to 1% apart kept every limit and hold, and ended as told. Their gap

@@ -1,5 +1,6 @@
 // Chooses the dial's setting while the kiln heats.
 import ./advice { Reason }
+import ./heating { longest_wait }
 import ./history { DialChange, History, Sample }
 import ./holds { Progress }
 import ./kiln { Kiln }
@@ -7,6 +8,7 @@ import ./logbook { Reading, Setting }
 import ./setup { Setup }
 import ./units { Rate }
 import ./ware { can_take, max_temperature, safe_rate }
+import ./power
 import ./soak
 
 // Whole degrees over a shorter time say too little about the rate.
@@ -16,15 +18,25 @@ const shortest_measure = 600
 pub const most_rounding = 3600 / shortest_measure
 
 // The temperature at which a kiln loses no heat.
-const room = 20
+pub const room = 20
 
 // How the faster level is moving, in degrees an hour. `at_zero` is what that would become with the
 // dial at 0, and `error` is how much of it may be the rounding of the readings.
 pub data Trend { rate: Int = 0, at_zero: Int = 0, error: Int = 0 }
 
+// A dip in the power would make every setting seem slower than it will be once that's over. So
+// after one, `at_zero` goes by the heat that the kiln was losing before. For as long as the kiln is
+// cooling, `usual_setting` keeps the dial down instead.
+pub fn trend(history: History, kiln: Kiln, latest: Sample) -> Trend {
+  shown = shown_trend(history, kiln, latest)
+  if shown.rate < 0 { return shown }
+  lost = power.loss_despite_dip(history, kiln, latest, shown) else return shown
+  Trend { ..shown, at_zero: -lost }
+}
+
 // Until there's a rate to measure, this supposes that the kiln loses no heat, which is the most
 // cautious guess.
-pub fn trend(history: History, kiln: Kiln, latest: Sample) -> Trend {
+fn shown_trend(history: History, kiln: Kiln, latest: Sample) -> Trend {
   measured = measure(history, kiln, latest) else return Trend {}
 
   // A turn since the reading says nothing new of the kiln. If it counted, following the advice
@@ -139,6 +151,13 @@ fn highest_needed(setup: Setup, now: Reading, planned: Rate) -> Int {
   min((planned + most_lost) / rate_per_step, dial_steps)
 }
 
+// The rate that will be safe if the power comes back before the next reading can tell. By then, a
+// kiln that's cooling may have sunk into a slow zone.
+fn rate_on_return(setup: Setup, now: Reading, trend: Trend, planned: Rate) -> Rate {
+  fall = max(-trend.rate, 0) * (longest_wait + setup.kiln.lag_minutes) / 60
+  min(planned, safe_rate(setup.load, now.low() - fall, now.high()))
+}
+
 // The setting that would give the planned rate if the kiln worked as it did when it was a little
 // cooler. Failing power looks like a need for more heat, and this keeps the dial from chasing it.
 fn usual_setting(history: History, kiln: Kiln, latest: Sample, planned: Rate) -> Int? {
@@ -227,7 +246,7 @@ pub fn choose(
   highest = highest_needed(setup, now, planned)
 
   allowed = max(min((wanted - trend.at_zero).floor_div(step), highest), 0)
-  usual = usual_setting(history, setup.kiln, latest, planned)
+  usual = usual_setting(history, setup.kiln, latest, rate_on_return(setup, now, trend, planned))
   if trend.rate < 0 and usual is some(setting) and setting <= min(current, allowed) {
     return Choice { reason: if setting < current { :has_cooled } else { :losing_heat }, setting }
   }

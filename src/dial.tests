@@ -80,3 +80,22 @@ test "a kiln that has fallen back to where it was an hour ago hasn't kept its he
   outage = [read_at(160, 435, 435), read_at(190, 390, 390)]
   expect choice_after(climb[..] + outage) == (:losing_heat, 8)
 }
+
+// An hour and a half at 90 degrees an hour with the dial at 8, which ends at 435.
+const climbing: List<Entry> = [
+  dial_at(0, 8),
+  read_at(70, 300, 300),
+  read_at(100, 345, 345),
+  read_at(130, 390, 390),
+  read_at(160, 435, 435),
+]
+
+test "a sudden dip in the climb isn't chased, and the kiln still slows for a zone" {
+  expect choice_after(climbing + [read_at(190, 455, 455)]) == (:on_course, 8)
+  expect choice_after(climbing + [read_at(190, 480, 480), read_at(220, 500, 500)]) == (:too_fast, 7)
+}
+
+test "a kiln that goes on climbing slowly does get more heat" {
+  slow = List.filled_by(4, i => read_at(190 + 30 * i, 445 + 10 * i, 445 + 10 * i))
+  expect choice_after(climbing + slow).0 == :too_slow
+}

@@ -160,7 +160,7 @@ fn could_overfire(
 }
 
 const shortest_wait = 10
-const longest_wait = 30
+pub const longest_wait = 30
 const degrees_between_readings = 30
 
 // Readings come more often for a faster load, after a turn, and before a slow zone, a hold or the

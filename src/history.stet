@@ -76,12 +76,20 @@ fn History.set_dial(edit self, second: Int, setting: Setting) {
 
 // The last sample that was taken at least this long before another.
 pub fn History.sample_before(self, later: Sample, seconds: Int) -> Sample? {
-  @samples.last_where(sample => sample.second <= later.second - seconds)
+  count = @samples.partition_point(sample => sample.second <= later.second - seconds)
+  @samples[..count].last()
 }
 
 // The changes of the dial that could have had an effect on this sample.
 pub fn History.changes_before(self, sample: Sample) -> [DialChange] {
   @changes[..@changes.partition_point(change => change.second < sample.second)]
+}
+
+// Whether the dial was turned down at any second in from..to.
+pub fn History.was_turned_down_in(self, from: Int, to: Int) -> Bool {
+  first = @changes.partition_point(change => change.second < from)
+  end = @changes.partition_point(change => change.second < to)
+  any i in max(first, 1)..end { @changes[i].setting < @changes[i - 1].setting }
 }
 
 // Where the dial is now. It starts at 0.
