@@ -604,3 +604,19 @@ test "with steady power, the big kiln keeps every limit and is done within 17 ho
   record.expect_unharmed()
   record.expect_mature_within(17)
 }
+
+test "a firing that starts in a hot kiln is turned up until it climbs" {
+  record = fire_load(white_tiles, ModelKiln { ..even_model(electric), top: each(500.0, 800.0) })
+  expect record.climbing_minute is some(minutes) and minutes <= 120
+  expect not record.has_blamed_power()
+  record.expect_unharmed()
+  record.expect_mature_within(12)
+}
+
+test "a hot kiln that has no power is found out, and doesn't race when that's back" {
+  outage = Stretch { from: 0, to: 180 }
+  record =
+    fire_load(white_tiles, ModelKiln { ..even_model(electric), top: 500.0 }, Mishaps { outage })
+  expect record.blamed_minute is some(minutes) and minutes <= 120
+  expect record.worst_overshoot < 20.0 and record.shut_off_reason == :mature
+}

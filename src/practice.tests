@@ -95,6 +95,8 @@ pub data Record {
   worst_share_of_limit: F64 = 0.0,
   worst_overshoot: F64 = 0.0,  // in degrees an hour
   work: Levels<Int> = Levels { top: 0, bottom: 0 },
+  climbing_minute: Int? = none,  // when the kiln first climbed
+  blamed_minute: Int? = none,    // when the power was first blamed
   shut_off_minute: Int? = none,
   shut_off_reason: Reason? = none,
   check_off_minute: Int? = none,
@@ -122,7 +124,7 @@ pub fn fire(figures: Kiln, model: ModelKiln, mishaps: Mishaps = Mishaps {}) -> R
   fire_load(Setup { ..tiles_and_bowls, kiln: figures }, model, mishaps)
 }
 
-// An apprentice does just as they're told, from a cold kiln to opening it.
+// An apprentice does just as they're told, from lighting the kiln to opening it.
 pub fn fire_load(setup: Setup, model: ModelKiln, mishaps: Mishaps = Mishaps {}) -> Record {
   var oven = copy model, record = Record { setup }, due = minute(0), dial = model.setting
   for now in 0..10_000 {
@@ -151,6 +153,7 @@ pub fn fire_load(setup: Setup, model: ModelKiln, mishaps: Mishaps = Mishaps {}) 
         :hold | :look_again | :keep_shut => {}
       }
 
+      if record.has_blamed_power() { record.blamed_minute = record.blamed_minute else now }
       (dial, due) = (told.setting, told.next_reading_at)
     }
 
@@ -159,7 +162,7 @@ pub fn fire_load(setup: Setup, model: ModelKiln, mishaps: Mishaps = Mishaps {}) 
       and record.check_off_minute is none
     if not is_stuck { oven.setting = dial }
     oven.has_power = not (mishaps.outage.from <= now < mishaps.outage.to)
-    record.pass_minute(edit oven)
+    record.pass_minute(now, edit oven)
   }
 
   panic("the firing never ended")
@@ -181,10 +184,11 @@ fn Record.add_reading(edit self, now: Int, reading: Reading, unread: Level?) {
   @log.push(read_at(now, top, bottom))
 }
 
-fn Record.pass_minute(edit self, edit oven: ModelKiln) {
+fn Record.pass_minute(edit self, now: Int, edit oven: ModelKiln) {
   (top, bottom) = (oven.top, oven.bottom())
   oven.pass_minute()
   rate = max(oven.top - top, oven.bottom() - bottom) * 60.0
+  if rate > 0.0 { @climbing_minute = @climbing_minute else now }
   limit = min(limit_at(@setup.load, oven.top), limit_at(@setup.load, oven.bottom()))
   @worst_share_of_limit = max(@worst_share_of_limit, rate / limit)
   @worst_overshoot = max(@worst_overshoot, rate - limit)
