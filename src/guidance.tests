@@ -620,3 +620,36 @@ test "a hot kiln that has no power is found out, and doesn't race when that's ba
   expect record.blamed_minute is some(minutes) and minutes <= 120
   expect record.worst_overshoot < 20.0 and record.shut_off_reason == :mature
 }
+
+type StartDegrees = Int where 20 <= it <= 1_040
+
+test "however hot the kiln starts, it soon climbs, and its power isn't blamed" (
+  start: StartDegrees,
+  response: Response,
+  loss: LossTenths,
+) {
+  model = model_of(electric, response)
+  record =
+    fire_load(white_tiles, ModelKiln { ..model, top: F64(start), heat_loss: F64(loss) / 10.0 })
+  expect record.climbing_minute is some(minutes) and minutes <= 120
+  expect not record.has_blamed_power()
+  record.expect_unharmed()
+}
+
+type HotStart = Int where 200 <= it <= 1_000
+type PowerlessMinutes = Int where 1 <= it <= 600
+
+test "however hot a kiln with no power starts, that's found out and it doesn't race later" (
+  start: HotStart,
+  response: Response,
+  minutes: PowerlessMinutes,
+) {
+  model = ModelKiln { ..model_of(electric, response), top: F64(start) }
+  record = fire_load(white_tiles, model, Mishaps { outage: Stretch { from: 0, to: minutes } })
+  if minutes >= 180 {
+    expect record.blamed_minute is some(blamed) and blamed <= 180
+  }
+
+  expect record.worst_overshoot < 20.0
+  expect record.climbing_minute is some(climbing) and climbing <= minutes + 120
+}
