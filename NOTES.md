@@ -111,6 +111,8 @@ And the rest:
 - If the kiln cools when it shouldn't, the dial goes back to what that temperature needed on the way
   up, so that it doesn't race when the power returns. It allows for any slow zone that the kiln could
   sink into in half an hour and a lag.
+- A kiln that has never been 15 degrees cooler has no way up to go by. It's turned up while it cools, and
+  its power is blamed only once the dial should give half of the planned rate and hasn't slowed that.
 - A climb that suddenly slows is taken for a dip in the power, as README.md says, and isn't chased. So a
   kiln that really does need more heat gets it an hour or two late.
 - Readings are 10 to 30 minutes apart while heating, or less at the end of a hold or of the firing,

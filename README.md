@@ -190,8 +190,24 @@ passed a limit, with one cut and exact readings. Kilns are given as steps / rate
 | `big`, 20 / 20 / 5, 40 / 10 / 5 and 40 / 10 / 10, with the tiles | Up to 4 hours | 5, 9, 5 and 4 | Never |
 | Steps of 10 to 20 and lags of 1 to 30, with the tiles | Up to 2 hours | 16 | None of 400,000 |
 | Those with five loads, and other losses and kinds of lag | Up to 20 minutes | 14 | 2 of 400,000 |
-| The same | Up to 4 hours | 23 | 35 of 400,000 |
-| The same, with steps of 4 to 9 | Up to 4 hours | 17 | 73 of 100,000 |
+| The same | Up to 4 hours | 23 | 34 of 400,000 |
+| The same, with steps of 4 to 9 | Up to 4 hours | 17 | 72 of 100,000 |
+
+### Starting in a hot kiln
+A hot kiln cools at first, since the first turn supposes that it loses no heat. It's then turned up until
+it climbs. Until the dial has slowed the cooling, it gets about as much as would be safe if the power had
+been off all along. If that makes no difference, you're told `losing_heat` or `has_cooled`.
+
+With exact readings and the tiles, a model of `big` climbed within two hours from any start, kept every
+limit, and was never blamed. With no power, from 200 or more, it was blamed within 130 minutes, and passed
+no limit by 8 degrees an hour when the power came back. The limits are:
+- **It takes several lags.** With other loads, the climb took up to 140 minutes and the warning 155. With
+  a lag of 30, they took four and five hours.
+- **Other kilns fare a little worse.** Under one start in 100 got a false warning or two, and steps of 10
+  passed a limit by up to 15 when the power came back. So did `big` by up to 30, with readings that are 3
+  degrees off.
+- **A kiln that's already being heated** when the firing starts can be wrongly blamed for some hours, if
+  that setting isn't reported.
 
 ### After the shut-off
 A reading is *settled* if it came a full lag or more after the latest shut-off. You're told `shut_off`
@@ -334,7 +350,9 @@ master's lists have a limited size.
 - That reports are logged in order and under the right name, and that the rules on opening and
   abandoning read the whole log.
 - That a firing gets anywhere. Nothing proves that the dial is ever turned up, that the kiln gets
-  through a hold or its soak, or that opening is ever advised.
+  through a hold or its soak, or that opening is ever advised. Rarely, a fast load with a very slow zone
+  sticks for good in a sluggish kiln, which is a bug that REVIEWS.md describes. A peak within a few
+  degrees of a piece's maximum can end as `too_hot`.
 - The other reading times, the comparison, and that an advised turn stands until the next reading.
 - Learning the lag. It's usually within a third, or nine minutes if the readings wander, but a short
   firing in a sluggish kiln has given twice the true lag, and a brief power cut 1 minute for 5. With

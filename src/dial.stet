@@ -161,19 +161,33 @@ fn rate_on_return(setup: Setup, now: Reading, trend: Trend, planned: Rate) -> Ra
 // The setting that would give the planned rate if the kiln worked as it did when it was a little
 // cooler. Failing power looks like a need for more heat, and this keeps the dial from chasing it.
 fn usual_setting(history: History, kiln: Kiln, latest: Sample, planned: Rate) -> Int? {
-  degrees = latest.reading.high()
-
   // A kiln that has kept its heat for an hour has power, and may simply need more than it did.
   if has_kept_its_heat(history, latest) { return none }
 
-  cooler = history.samples.last_where(each => each.reading.high() <= degrees - 15)
-  if cooler is some(sample) and measure(history, kiln, sample) is some(then) {
-    return max((planned - then.at_zero) / kiln.rate_per_step, 0)
+  then = power.measure_when_cooler(history, kiln, latest)
+    else return unproven_setting(history, kiln, latest, planned)
+  max((planned - then.at_zero) / kiln.rate_per_step, 0)
+}
+
+// With nothing to compare with, a kiln that's cooling may only have started hot. Until the dial
+// slows that cooling, it gets no more than would be safe if its power had been off all along.
+fn unproven_setting(history: History, kiln: Kiln, latest: Sample, planned: Rate) -> Int? {
+  // A turn up has to show first, even if it has been followed by a turn down since the reading.
+  turns = history.changes_before(latest).size
+  if any count in turns..=history.changes.size {
+    is_settling(history.changes[..count], kiln, latest)
+  } {
+    return none
   }
 
-  // With nothing to compare with, a kiln that's cooling gets no more than it has had.
-  if (try measure(history, kiln, latest)).rate >= 0 { return none }
-  history.changes.map(change => Int(change.setting)).max()
+  cooling = try power.unanswered_cooling(history, kiln, latest)
+  step = kiln.rate_per_step
+
+  // A kiln with power would climb at `enough`, so one that's been turned up that far needs no more
+  // to show that it has none. Even a coarse dial has to be tried there.
+  enough = (cooling + max(planned / 2, step)).ceil_div(step)
+  most = max((cooling + planned) / step, enough)
+  if turns > 1 and history.setting() >= enough { min(history.setting(), most) } else { most }
 }
 
 // Whether the kiln has stayed where it is for an hour. Every reading counts, since one that climbed
@@ -193,12 +207,17 @@ fn is_settling(changes: [DialChange], kiln: Kiln, latest: Sample) -> Bool {
   last.setting > previous and latest.second < last.second + wait
 }
 
-// Whether the kiln has only just stopped cooling, so that it's climbing faster than was measured.
+// Whether the kiln has only just stopped cooling, or first answered its dial, so that it's climbing
+// faster than was measured.
 fn is_picking_up(history: History, kiln: Kiln, latest: Sample) -> Bool {
   earlier = history.sample_before(latest, shortest_measure) else return false
-  measure(history, kiln, earlier) is some(before)
-    and before.rate < 0
-    and latest.reading.high() > earlier.reading.high()
+  before = measure(history, kiln, earlier) else return false
+  if before.rate >= 0 { return false }
+  if latest.reading.high() > earlier.reading.high() { return true }
+
+  power.measure_when_cooler(history, kiln, latest) is none
+    and power.unanswered_cooling(history, kiln, earlier) is not none
+    and power.unanswered_cooling(history, kiln, latest) is none
 }
 
 // Whether every piece, at either level or between them, can take the climb that's expected of this

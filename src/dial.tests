@@ -99,3 +99,22 @@ test "a kiln that goes on climbing slowly does get more heat" {
   slow = List.filled_by(4, i => read_at(190 + 30 * i, 445 + 10 * i, 445 + 10 * i))
   expect choice_after(climbing + slow).0 == :too_slow
 }
+
+test "a kiln that starts hot is turned up, until it should be climbing and isn't even slowing" {
+  start = [read_at(0, 400, 400), dial_at(0, 2), read_at(10, 390, 390)]
+  expect choice_after(start) == (:settling, 2)
+
+  turned = start[..] + [read_at(20, 380, 380)]
+  expect choice_after(turned) == (:too_slow, 5)
+
+  raised = turned + [dial_at(20, 6), read_at(30, 370, 370)]
+  expect choice_after(raised) == (:settling, 6)
+  expect choice_after(raised + [read_at(40, 361, 361)]) == (:losing_heat, 6)
+  expect choice_after(raised + [read_at(40, 368, 368)]) == (:settling, 6)
+}
+
+test "a turn down isn't advised twice for a warm kiln that was just turned up too far" {
+  log = [dial_at(0, 1), read_at(0, 72, 72), read_at(20, 71, 71), dial_at(20, 9)]
+  (reason, setting) = choice_after(log)
+  expect reason == :too_fast and choice_after(log + [dial_at(20, setting)]).1 == setting
+}

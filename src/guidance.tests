@@ -653,3 +653,16 @@ test "however hot a kiln with no power starts, that's found out and it doesn't r
   expect record.worst_overshoot < 20.0
   expect record.climbing_minute is some(climbing) and climbing <= minutes + 120
 }
+
+test "wandering readings don't make a hot kiln with no power seem to have some" {
+  (start, minutes) = (300 + 50 * each(0..15), each(70, 125, 180))
+  model = ModelKiln {
+    ..even_model(electric),
+    top: F64(start),
+    wander: 3,
+    rng: random.new(u64(start)),
+  }
+
+  outage = Stretch { from: 0, to: minutes }
+  expect fire_load(white_tiles, model, Mishaps { outage }).worst_overshoot < 20.0
+}

@@ -2,7 +2,7 @@ import ./samples {
   bowl, burning_out, dial_at, drying, minute, read_at, tile, tiles_and_bowls, with_holds,
 }
 import ./units { Celsius }
-import ./ware { SlowZone, WareHold }
+import ./ware { SlowZone, WareHold, WareHolds }
 
 fn advice_at(now: Int, log: [Entry]) -> Advice { advise(tiles_and_bowls, log, minute(now)) }
 
@@ -133,10 +133,17 @@ test "a hold changes nothing until there's a reading" {
   expect drying_at(5, log) == advise(with_holds([]), log, minute(5))
 }
 
+// A load that needs no more than one step of the dial.
+fn slow_with(holds: WareHolds) -> Setup {
+  Setup { ..with_holds(holds), load: [Ware { ..tile, max_rate: 25, holds }] }
+}
+
 // The kiln is turned down at the top of the hold, and up again as it sinks to the bottom.
 const sinking: List<Entry> = [
+  dial_at(-150, 1),
+  read_at(-120, 45, 45),
+  read_at(-90, 54, 54),
   read_at(0, 90, 85),
-  dial_at(0, 1),
   read_at(10, 100, 90),
   dial_at(10, 0),
   read_at(40, 94, 88),
@@ -146,15 +153,15 @@ const sinking: List<Entry> = [
 ]
 
 test "cooling that a hold asked for isn't blamed on the power, even once that hold is finished" {
-  setup = with_holds([WareHold { ..drying, minutes: each(100, 120) }])
+  setup = slow_with([WareHold { ..drying, minutes: each(100, 120) }])
   log = sinking + [read_at(110, 79, 78)]
   expect advise(setup, log, minute(110)).reason == :settling
-  expect advise(with_holds([]), log, minute(110)).reason == :losing_heat
+  expect advise(slow_with([]), log, minute(110)).reason == :losing_heat
 }
 
 test "cooling that goes on long after the dial was turned up again is" {
   log = sinking + [read_at(110, 79, 78), read_at(120, 78, 77), read_at(130, 76, 75)]
-  expect drying_at(130, log).reason == :losing_heat
+  expect advise(slow_with([drying]), log, minute(130)).reason == :losing_heat
 }
 
 test "nor does a hold excuse cooling if it's far ahead, or was finished long ago" {

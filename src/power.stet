@@ -2,7 +2,7 @@
 // against the heat that the kiln was losing earlier.
 import ./history { History, Sample }
 import ./kiln { Kiln }
-import ./dial { Trend, measure, room }
+import ./dial { Trend, measure, most_rounding, room }
 
 // The degrees an hour that a kiln may be losing.
 data Loss { least: Int, most: Int }
@@ -54,4 +54,33 @@ fn earlier_losses(history: History, kiln: Kiln, latest: Sample) -> List<Loss> {
   }
 
   losses
+}
+
+// How the kiln was moving when it was last a little cooler, if it has been.
+pub fn measure_when_cooler(history: History, kiln: Kiln, latest: Sample) -> Trend? {
+  degrees = latest.reading.high()
+  measure(
+    history,
+    kiln,
+    try history.samples.last_where(each => each.reading.high() <= degrees - 15),
+  )
+}
+
+// How fast the kiln is cooling, unless that's clearly slower than it once was, which only heat from
+// its dial could explain.
+pub fn unanswered_cooling(history: History, kiln: Kiln, latest: Sample) -> Int? {
+  now = try measure(history, kiln, latest)
+  cooling = -now.rate
+  if cooling <= 0 { return none }
+
+  // Readings that wander can seem to slow it a little, so a high dial has to do more than that.
+  from_dial = now.rate - now.at_zero
+  clearly = max(2 * most_rounding, from_dial / 4)
+  has_slowed = history.samples.any(earlier => {
+    earlier.second < latest.second
+      and measure(history, kiln, earlier) is some(then)
+      and cooling + clearly < carry(-then.rate, earlier, latest).least
+  })
+
+  if has_slowed { none } else { cooling }
 }
