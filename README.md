@@ -225,8 +225,9 @@ minutes.
 Check that the kiln is really off, cut its power or fuel, and report the shut-off again, which starts
 afresh. Struck readings don't count, and estimates do. The rule has its limits:
 - It's slow. Read as advised, a kiln that stays on below the maximum is noticed a lag and half an hour
-  after its shut-off at the soonest, which can be too late for the glaze. One that's sinking isn't
-  noticed until that slows to 15 degrees an hour. Each repeated shut-off restarts the wait.
+  after its shut-off at the soonest, which can be too late for the glaze. One that's sinking may not be
+  noticed until that slows to 15 degrees an hour. Of 2,520 model kilns that stayed on, all were noticed,
+  10 of them up to an hour later than that. Each repeated shut-off restarts the wait.
 - Below the glaze's table, the next reading may be four hours away. Below 500, it misses a kiln that's
   still on, but has lost 5 degrees since the first settled reading.
 - It can raise a false alarm, if a kiln that's off coasts up to the maximum, has a longer lag than is
@@ -314,10 +315,10 @@ The rules are:
   for the heat that's still in the kiln.
 - **Checking that it's off.** The reason is `check_off` exactly when the rule in "After the shut-off"
   says so, and that rule can miss a kiln that's on. A last reading that's too hot always gets `shut_off`,
-  unless a shut-off was reported after it. So does one at 500 or more, if no reading has been hotter since
-  a settled one that's at least 20 minutes older. Settled readings are asked for at most 30 minutes apart,
-  until one has come 20 minutes after the first, and while the hotter level is in the glaze's table or
-  above it.
+  unless a shut-off was reported after it. So does one at 500 or more that's as hot as a settled one
+  from at least 20 minutes before, and as every reading since. Settled readings are asked for at most 30
+  minutes apart, until one has come 20 minutes after the first, and while the hotter level is at or above
+  the glaze's first row.
 - **Opening** is advised only if the kiln was shut off and not turned on again, and its last reading
   came after that, is at most ten minutes old, and has both levels below every piece's opening limit.
   Both were reported, and neither is an estimate. Waiting out the lag, and reading again after a sudden
@@ -349,6 +350,7 @@ master's lists have a limited size.
   wares, glaze and kiln that were asked for, and that reports survive crashes.
 - That reports are logged in order and under the right name, and that the rules on opening and
   abandoning read the whole log.
+- All that "A glaze that peaks at its first row", "Power cuts" and "Starting in a hot kiln" say.
 - That a firing gets anywhere. Nothing proves that the dial is ever turned up, that the kiln gets
   through a hold or its soak, or that opening is ever advised. Rarely, a fast load with a very slow zone
   sticks for good in a sluggish kiln, which is a bug that REVIEWS.md describes. A peak within a few

@@ -28,6 +28,9 @@ pub data Trend { rate: Int = 0, at_zero: Int = 0, error: Int = 0 }
 // after one, `at_zero` goes by the heat that the kiln was losing before. For as long as the kiln is
 // cooling, `usual_setting` keeps the dial down instead.
 pub fn trend(history: History, kiln: Kiln, latest: Sample) -> Trend {
+  // Allowing for a dip never makes a setting seem gentler than the readings show it to be.
+  claim result.at_zero >= shown_trend(history, kiln, latest).at_zero
+
   shown = shown_trend(history, kiln, latest)
   if shown.rate < 0 { return shown }
   lost = power.loss_despite_dip(history, kiln, latest, shown) else return shown

@@ -275,15 +275,7 @@ test "however well the kiln holds its heat, the advice comes in time for the hot
   fire_load(setup, model).expect_ended_as_told()
 }
 
-fn hotter_level_at(log: [Entry], at: Int) -> Int {
-  for entry in log {
-    if entry.at == minute(at) and entry.event is :reading(reading) { return reading.high() }
-  }
-
-  panic("a reading was due then")
-}
-
-test "a kiln that stays on is found out within half an hour of its lag, unless it's sinking" (
+test "a kiln that stays on is found out within half an hour of its lag" (
   number: SetupNumber,
   lag: QuickLag,
   response: Response,
@@ -291,11 +283,7 @@ test "a kiln that stays on is found out within half an hour of its lag, unless i
   setup = with_lag(setups[number], lag)
   record = fire_load(setup, model_of(setup.kiln, response), Mishaps { stuck_minutes: 120 })
   settled = (record.shut_off_minute else panic("the kiln was shut off")) + lag
-  if record.check_off_minute is some(checked) {
-    expect checked <= settled + 30
-  } else {
-    expect hotter_level_at(record.log, settled + 30) <= hotter_level_at(record.log, settled) - 5
-  }
+  expect record.check_off_minute is some(checked) and checked <= settled + 30
 }
 
 test "a kiln that stays on is always found out, however far it sinks first" (

@@ -47,8 +47,8 @@ fn fit(history: History, spans: [Span], lag: LagMinutes) -> Fit {
   Fit { lag, unexplained: 1.0 - share }
 }
 
-// Those that start long after a shut-off are left out. That one turn would outweigh all the others,
-// and makes a sluggish kiln seem quicker than it is.
+// Spans that start long after a shut-off are left out. That one turn would outweigh all the others,
+// and make a sluggish kiln seem quicker than it is.
 fn spans_of(samples: [Sample]) -> List<Span> {
   var spans = List<Span>(), start = samples.first() else return []
   for end in samples {
