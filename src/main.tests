@@ -10,55 +10,16 @@ import ./practice { ModelKiln }
 import ./samples
 import ./units { Level }
 import ./ware { Ware, WareHold }
+import ./workshop {
+  abandon_firing, advice_in, apprentice, ask_to_start, drying_waiver, electric, green, latest_shown,
+  majolica, master, minutes_left, planned_time, report, report_one, shut_off, shut_off_at_peak,
+  signed_in, start_firing, stock_workshop, success, tile, turn, wait_after, white,
+}
 
 with scenarios
 
-fn with_server(scene: fn()) {
+pub fn with_server(scene: fn()) {
   scenarios.run(main, settings: ["MASTER_NAME=mara", "MASTER_PASSWORD=mara password"], scene)
-}
-
-fn signed_in(path: Str, name: Str) -> TestClient {
-  as_user(name).with_login(anonymous().post(path, "name={name}&password={name}+password", :form))
-}
-
-fn master() -> TestClient { signed_in("/login", "mara") }
-
-fn apprentice(name: Str) -> TestClient {
-  client = signed_in("/join", name)
-  expect master().put("/apprentices/{name}", "").status() == 204
-  client
-}
-
-const tile = json.encode(samples.tile)
-const green = json.encode(samples.green)
-const majolica = json.encode(samples.majolica)
-const electric = json.encode(samples.electric)
-const tile_firing = `{"kiln":"big","wares":["tile"],"glaze":"white"}`
-
-// Enters a ware, a glaze and a kiln, and returns the master.
-fn stock_workshop() -> TestClient {
-  mara = master()
-  expect mara.put("/wares/tile", tile).status() == 200
-  expect mara.put("/glazes/white", majolica).status() == 200
-  expect mara.put("/kilns/big", electric).status() == 200
-  mara
-}
-
-// Returns the firing's path.
-fn start_firing(keeper: TestClient) -> Text {
-  "/firings/{keeper.post("/firings", tile_firing).text_at("id")}"
-}
-
-fn report(client: TestClient, firing: Str, top: Int, bottom: Int) -> Reply {
-  client.post("{firing}/readings", json.object().put("top", top).put("bottom", bottom).finish())
-}
-
-fn report_one(client: TestClient, firing: Str, level: Str, degrees: Int) -> Reply {
-  client.post("{firing}/readings", json.object().put(level, degrees).finish())
-}
-
-fn turn(client: TestClient, firing: Str, setting: Int) -> Reply {
-  client.post("{firing}/dial", json.object().put("setting", setting).finish())
 }
 
 test "only the master enters a ware's limits" {
@@ -123,12 +84,12 @@ test "an account sees the workshop only while it's in the crew" {
 test "a glaze's table has to be in order, and to cover its peak" {
   with_server(() => {
     mara = master()
-    expect mara.put("/glazes/white", majolica).status() == 200
-    expect mara.get("/glazes").int_at("white.maturing.size") == 4
+    expect mara.put("/glazes/majolica", majolica).status() == 200
+    expect mara.get("/glazes").int_at("majolica.maturing.size") == 4
 
-    expect mara.put("/glazes/white", `{"maturing":[],"peak":1000}`).status() == 400
+    expect mara.put("/glazes/majolica", `{"maturing":[],"peak":1000}`).status() == 400
     for (good, bad) in [(":960", ":1000"), (":180", ":1800"), (`"peak":1040`, `"peak":1081`)] {
-      expect mara.put("/glazes/white", majolica.replace(good, bad)).status() == 400
+      expect mara.put("/glazes/majolica", majolica.replace(good, bad)).status() == 400
     }
   })
 }
@@ -142,7 +103,7 @@ test "whoever starts a firing keeps it, and the newest is listed first" {
     expect mara.put("/kilns/big", electric).text_at("error") == "kiln_busy"
 
     expect mara.put("/kilns/small", electric).status() == 200
-    expect mara.post("/firings", tile_firing.replace("big", "small")).status() == 201
+    expect ask_to_start(mara, kiln: "small").status() == 201
     first_page = ann.get("/firings?limit=1")
     expect first_page.text_at("firings.0.kiln") == "small"
     expect ann.get("/firings?from={first_page.text_at("next")}").text_at("firings.0.kiln") == "big"
@@ -152,26 +113,27 @@ test "whoever starts a firing keeps it, and the newest is listed first" {
 test "a load that can't be fired safely isn't started" {
   with_server(() => {
     mara = stock_workshop()
-    expect mara.post("/firings", tile_firing.replace("tile", "vase")).status() == 400
-    expect mara.post("/firings", tile_firing.replace(`"tile"`, "")).status() == 400
+    expect ask_to_start(mara, ["vase"]).status() == 400
+    expect ask_to_start(mara, []).status() == 400
 
     expect mara.put("/kilns/big", electric.replace(`step":20`, `step":61`)).status() == 200
-    expect mara.post("/firings", tile_firing).text_at("error") == "dial_too_coarse"
+    expect ask_to_start(mara).text_at("error") == "dial_too_coarse"
     expect mara.put("/wares/tile", tile.replace("1070", "1040")).status() == 200
-    expect mara.post("/firings", tile_firing).text_at("error") == "peak_too_hot"
+    expect ask_to_start(mara).text_at("error") == "peak_too_hot"
   })
 }
 
 test "a glaze that peaks at its first row needs room above it to start, though not to carry on" {
   with_server(() => {
     mara = stock_workshop()
-    expect mara.put("/glazes/white", majolica.replace(`"peak":1040`, `"peak":960`)).status() == 200
+    low = majolica.replace(`"peak":1040`, `"peak":960`)
+    expect mara.put("/glazes/low", low).status() == 200
     expect mara.put("/wares/tile", tile.replace("1070", "971")).status() == 200
-    refused = mara.post("/firings", tile_firing)
+    refused = ask_to_start(mara, glaze: "low")
     expect refused.status() == 409 and refused.text_at("error") == "no_room_to_soak"
 
     expect mara.put("/wares/tile", tile.replace("1070", "972")).status() == 200
-    expect mara.post("/firings", tile_firing).status() == 201
+    expect ask_to_start(mara, glaze: "low").status() == 201
     expect mara.put("/wares/tile", tile.replace("1070", "961")).status() == 200
   })
 }
@@ -179,10 +141,7 @@ test "a glaze that peaks at its first row needs room above it to start, though n
 test "when two people start the same kiln, only one succeeds" {
   with_server(() => {
     crew = [stock_workshop(), apprentice("ann")]
-    statuses = simulate(
-      only: [],
-      () => tasks.map_index(2, i => crew[i].post("/firings", tile_firing).status()),
-    )
+    statuses = simulate(only: [], () => tasks.map_index(2, i => ask_to_start(crew[i]).status()))
     expect statuses.sorted() == [201, 409]
   })
 }
@@ -193,7 +152,7 @@ test "the log says who reported what" {
     firing = start_firing(ann)
     expect report(ann, firing, 21, 19).int_at("number") == 1
     expect turn(ann, firing, 2).status() == 201
-    expect mara.post("{firing}/shut-off", "").status() == 201
+    expect shut_off(mara, firing).status() == 201
 
     expect turn(ann, firing, 21).status() == 400
     expect report(ann, firing, 2001, 19).status() == 400
@@ -269,7 +228,7 @@ test "each report is answered with advice, and a struck reading no longer counts
 
 test "before the first reading, the dial is kept within the load's slowest limit" {
   with_server(() => {
-    mara = stock_as_in_readme()
+    mara = stock_workshop()
     firing = start_firing(mara)
     for setting in [20, 4] {
       told = turn(mara, firing, setting)
@@ -285,7 +244,7 @@ test "advice to open isn't repeated once its reading is old" {
   with_server(() => {
     mara = stock_workshop()
     firing = start_firing(mara)
-    expect mara.post("{firing}/shut-off", "").text_at("guidance.action") == "keep_shut"
+    expect shut_off(mara, firing).text_at("guidance.action") == "keep_shut"
     move_clock(1h)
     keyed = mara.with_header("idempotency-key", "last")
     expect report(keyed, firing, 90, 80).text_at("guidance.action") == "open"
@@ -296,53 +255,16 @@ test "advice to open isn't repeated once its reading is old" {
   })
 }
 
-// Enters README.md's tile, white and big, and returns the master.
-fn stock_as_in_readme() -> TestClient {
-  mara = stock_workshop()
-  expect mara.put("/glazes/white", json.encode(samples.white_tiles.glaze)).status() == 200
-  mara
-}
-
-// Enters those and the green tiles, and returns the master.
-fn stock_with_green() -> TestClient {
-  mara = stock_as_in_readme()
-  expect mara.put("/wares/green", green).status() == 200
-  mara
-}
-
-// Starts a firing of these wares in the big kiln, and returns its path.
-fn start_load(keeper: TestClient, wares: List<Text>) -> Text {
-  new = json.object().put("kiln", "big").put("wares", wares).put("glaze", "white").finish()
-  "/firings/{keeper.post("/firings", new).text_at("id")}"
-}
-
-fn abandon_firing(mara: TestClient, firing: Str) {
-  expect mara.post("{firing}/shut-off", "").status() == 201
-  expect mara.post("{firing}/abandon", "").status() == 204
-}
-
-// What's left of each hold, in the answer to a report.
-fn minutes_left(reply: Reply) -> List<Int> {
-  count = Size(reply.int_at("guidance.holds.size"))
-  List.filled_by(count, i => reply.int_at("guidance.holds.{i}.minutes_left"))
-}
-
-// How long after a report its plan ends.
-fn planned_time(reply: Reply) -> Duration {
-  json.decode<Moment>(reply.json_at("guidance.plan.ends_at"))
-    - json.decode<Moment>(reply.json_at("guidance.latest_reading.at"))
-}
-
 test "a hold makes the plan longer, and changes neither its legs nor its soak" {
   with_server(() => {
-    mara = stock_with_green()
+    mara = stock_workshop()
     firing = start_firing(mara)
     plain = report(mara, firing, 21, 19)
     expect plain.json_at("guidance.holds") == "[]"
     expect plain.int_at("guidance.plan.hold_minutes") == 0 and planned_time(plain) == 673m
     abandon_firing(mara, firing)
 
-    held = report(mara, start_load(mara, ["green"]), 21, 19)
+    held = report(mara, start_firing(mara, ["green"]), 21, 19)
     expect held.json_at("guidance.holds")
       == `[{"from":80,"to":100,"minutes":120,"minutes_left":120,"waived":false}]`
     expect held.int_at("guidance.plan.hold_minutes") == 120 and planned_time(held) == 793m
@@ -355,8 +277,8 @@ test "a hold makes the plan longer, and changes neither its legs nor its soak" {
 
 test "a hold counts up to half an hour between readings that are both warm enough" {
   with_server(() => {
-    mara = stock_with_green()
-    firing = start_load(mara, ["green"])
+    mara = stock_workshop()
+    firing = start_firing(mara, ["green"])
     expect mara.get("{firing}/guidance").int_at("holds.0.minutes_left") == 120
     for (wait, top, bottom, left) in [
       (0m, 85, 79, 120),
@@ -375,8 +297,8 @@ test "a hold counts up to half an hour between readings that are both warm enoug
 
 test "a kiln that reaches the top of a hold is turned down to 0, unless it has to be shut off" {
   with_server(() => {
-    mara = stock_with_green()
-    firing = start_load(mara, ["green"])
+    mara = stock_workshop()
+    firing = start_firing(mara, ["green"])
     expect report(mara, firing, 90, 85).status() == 201 and turn(mara, firing, 1).status() == 201
     move_clock(10m)
     expect advice_in(report(mara, firing, 1070, 1060)) == ("shut_off", "too_hot", 0)
@@ -390,8 +312,8 @@ test "a kiln that reaches the top of a hold is turned down to 0, unless it has t
 
 test "a reading is due as the hold ends, and then the kiln is turned up with no delay" {
   with_server(() => {
-    mara = stock_with_green()
-    firing = start_load(mara, ["green"])
+    mara = stock_workshop()
+    firing = start_firing(mara, ["green"])
     for wait in [30m, 30m, 30m, 25m] {
       expect report(mara, firing, 90, 85).status() == 201
       move_clock(wait)
@@ -410,7 +332,7 @@ test "a reading is due as the hold ends, and then the kiln is turned up with no 
 
 test "a firing obeys a new hold at once, and its time so far counts" {
   with_server(() => {
-    mara = stock_as_in_readme()
+    mara = stock_workshop()
     firing = start_firing(mara)
     expect report(mara, firing, 90, 85).status() == 201 and turn(mara, firing, 2).status() == 201
     move_clock(30m)
@@ -423,12 +345,10 @@ test "a firing obeys a new hold at once, and its time so far counts" {
   })
 }
 
-const drying_waiver = `{"from":80,"to":100}`
-
 test "only a master waives a hold, for one firing, and the log says who" {
   with_server(() => {
-    (mara, ann) = (stock_with_green(), apprentice("ann"))
-    firing = start_load(ann, ["green"])
+    (mara, ann) = (stock_workshop(), apprentice("ann"))
+    firing = start_firing(ann, ["green"])
     expect advice_in(report(ann, firing, 100, 78)) == ("hold", "uneven", 0)
     expect ann.post("{firing}/waivers", drying_waiver).status() == 403
     expect mara.post("{firing}/waivers", `{"from":80,"to":110}`).status() == 404
@@ -448,15 +368,15 @@ test "only a master waives a hold, for one firing, and the log says who" {
       == `[{"from":80,"to":100,"minutes":200,"minutes_left":0,"waived":true}]`
 
     abandon_firing(mara, firing)
-    expect ann.get("{start_load(ann, ["green"])}/guidance").json_at("holds")
+    expect ann.get("{start_firing(ann, ["green"])}/guidance").json_at("holds")
       == `[{"from":80,"to":100,"minutes":200,"minutes_left":200,"waived":false}]`
   })
 }
 
 test "a waiver is handled like a report" {
   with_server(() => {
-    mara = stock_with_green()
-    firing = start_load(mara, ["green"])
+    mara = stock_workshop()
+    firing = start_firing(mara, ["green"])
     keyed = mara.with_header("idempotency-key", "waiver")
     expect keyed.post("{firing}/waivers", drying_waiver).int_at("number") == 1
     expect keyed.post("{firing}/waivers", drying_waiver).text_at("error") == "already_done"
@@ -471,8 +391,8 @@ test "a waiver is handled like a report" {
 
 test "a reading that comes with a waiver is answered by the order of the log" {
   with_server(() => {
-    (mara, ann) = (stock_with_green(), apprentice("ann"))
-    firing = start_load(ann, ["green"])
+    (mara, ann) = (stock_workshop(), apprentice("ann"))
+    firing = start_firing(ann, ["green"])
     (waived, reported) = simulate(only: [], () => {
       tasks.all(
         () => mara.post("{firing}/waivers", drying_waiver),
@@ -498,9 +418,9 @@ const thick = json.encode(Ware {
 
 test "a firing has the holds of all its wares, in order, and counts them at once" {
   with_server(() => {
-    mara = stock_with_green()
+    mara = stock_workshop()
     expect mara.put("/wares/thick", thick).status() == 200
-    firing = start_load(mara, ["green", "thick"])
+    firing = start_firing(mara, ["green", "thick"])
     told = report(mara, firing, 21, 19)
     listed = List.filled_by(Size(told.int_at("guidance.holds.size")), i => {
       ["from", "to", "minutes"].map(field => told.int_at("guidance.holds.{i}.{field}"))
@@ -511,39 +431,16 @@ test "a firing has the holds of all its wares, in order, and counts them at once
     expect mara.post("{firing}/waivers", `{"from":1030,"to":1060}`).status() == 404
     abandon_firing(mara, firing)
 
-    another = start_load(mara, ["green", "thick"])
+    another = start_firing(mara, ["green", "thick"])
     expect report(mara, another, 90, 75).status() == 201
     move_clock(30m)
     expect minutes_left(report(mara, another, 90, 75)) == [30, 180, 30]
   })
 }
 
-// A firing that has just been read at 1040, and shut off.
-fn shut_off_at_peak(keeper: TestClient) -> Text {
-  firing = start_firing(keeper)
-  expect report(keeper, firing, 1040, 1040).status() == 201
-  expect keeper.post("{firing}/shut-off", "").status() == 201
-  firing
-}
-
-// The action, the reason and the setting that a report was answered with.
-fn advice_in(reply: Reply) -> (Text, Text, Int) {
-  (
-    reply.text_at("guidance.action"),
-    reply.text_at("guidance.reason"),
-    reply.int_at("guidance.setting"),
-  )
-}
-
-// How long after a report the next reading is due.
-fn wait_after(client: TestClient, firing: Str, reply: Reply) -> Duration {
-  at = client.get("{firing}/log").json_at("entries.{reply.int_at("number") - 1}.at")
-  json.decode<Moment>(reply.json_at("guidance.next_reading_at")) - json.decode<Moment>(at)
-}
-
 test "a kiln that hasn't cooled since its shut-off has to be checked" {
   with_server(() => {
-    mara = stock_as_in_readme()
+    mara = stock_workshop()
     firing = shut_off_at_peak(mara)
     move_clock(10m)
     settled = report(mara, firing, 1039, 1036)
@@ -568,7 +465,7 @@ fn settled_at_peak(keeper: TestClient) -> Text {
 test "a kiln that has lost 5 degrees, but under 15 an hour, has to be checked" {
   (top, bottom) = each((1034, 1031), (1032, 1029))
   with_server(() => {
-    mara = stock_as_in_readme()
+    mara = stock_workshop()
     firing = settled_at_peak(mara)
     move_clock(30m)
     expect advice_in(report(mara, firing, top, bottom)) == ("shut_off", "check_off", 0)
@@ -577,7 +474,7 @@ test "a kiln that has lost 5 degrees, but under 15 an hour, has to be checked" {
 
 test "a kiln that's still maturing its glaze is read every half hour, in case it levels off" {
   with_server(() => {
-    mara = stock_as_in_readme()
+    mara = stock_workshop()
     firing = settled_at_peak(mara)
     move_clock(30m)
     sinking = report(mara, firing, 1031, 1028)
@@ -597,7 +494,7 @@ test "a kiln that stops cooling hours later has to be checked, if it's at 500 or
     (503, 20m, 499, "still_hot"),
   )
   with_server(() => {
-    mara = stock_as_in_readme()
+    mara = stock_workshop()
     firing = settled_at_peak(mara)
     move_clock(30m)
     cooling = report(mara, firing, 950, 945)
@@ -613,14 +510,14 @@ test "a kiln that stops cooling hours later has to be checked, if it's at 500 or
 
 test "a kiln that's too hot after its shut-off has to be checked, until that's reported again" {
   with_server(() => {
-    mara = stock_as_in_readme()
+    mara = stock_workshop()
     firing = shut_off_at_peak(mara)
     move_clock(5m)
     expect advice_in(report(mara, firing, 1069, 1060)) == ("keep_shut", "coasting", 0)
     expect advice_in(report(mara, firing, 1070, 1060)) == ("shut_off", "check_off", 0)
 
     move_clock(1m)
-    again = mara.post("{firing}/shut-off", "")
+    again = shut_off(mara, firing)
     expect advice_in(again) == ("keep_shut", "coasting", 0)
     expect wait_after(mara, firing, again) == 10m
   })
@@ -633,7 +530,7 @@ test "a kiln that's left after its shut-off has cooled by at least 50 degrees an
   ]
   (absence, degrees, maturity) = each(cases)
   with_server(() => {
-    mara = stock_as_in_readme()
+    mara = stock_workshop()
     firing = shut_off_at_peak(mara)
     move_clock(absence)
     expect report(mara, firing, degrees, degrees).json_at("guidance.maturity_percent") == maturity
@@ -643,7 +540,7 @@ test "a kiln that's left after its shut-off has cooled by at least 50 degrees an
 
 test "an earlier success that was left over a weekend is compared in the same way" {
   with_server(() => {
-    mara = stock_as_in_readme()
+    mara = stock_workshop()
     earlier = shut_off_at_peak(mara)
     move_clock(62h)
     for _ in 0..2 { expect report(mara, earlier, 20, 20).status() == 201 }
@@ -655,23 +552,10 @@ test "an earlier success that was left over a weekend is compared in the same wa
   })
 }
 
-// Starts a firing with this reading, and returns its path.
-fn start_at(keeper: TestClient, top: Int, bottom: Int) -> Text {
-  firing = start_firing(keeper)
-  expect report(keeper, firing, top, bottom).status() == 201
-  firing
-}
-
-// The latest reading's top, its bottom and its `estimated`, as JSON.
-fn latest_shown(client: TestClient, firing: Str) -> Text {
-  told = client.get("{firing}/guidance")
-  ["top", "bottom", "estimated"].map(field => told.json_at("latest_reading.{field}")).join(" ")
-}
-
 test "a reading of one level is advised on by its estimate, and logged as it was reported" {
   with_server(() => {
-    mara = stock_as_in_readme()
-    firing = start_at(mara, 21, 19)
+    mara = stock_workshop()
+    firing = start_firing(mara, first_reading: (21, 19))
     expect turn(mara, firing, 1).json_at("guidance.latest_reading.estimated") == "null"
 
     move_clock(10m)
@@ -691,8 +575,8 @@ test "a reading of one level is advised on by its estimate, and logged as it was
 
 test "either level may be left out, and either may be the hotter" {
   with_server(() => {
-    mara = stock_as_in_readme()
-    firing = start_at(mara, 500, 490)
+    mara = stock_workshop()
+    firing = start_firing(mara, first_reading: (500, 490))
     move_clock(20m)
     told = report_one(mara, firing, "top", 510)
     expect latest_shown(mara, firing) == `510 500 "bottom"`
@@ -707,7 +591,7 @@ test "either level may be left out, and either may be the hotter" {
     expect mara.get("{firing}/log").json_at("entries.2.event") == `{"type":"reading","bottom":505}`
     abandon_firing(mara, firing)
 
-    another = start_at(mara, 490, 500)
+    another = start_firing(mara, first_reading: (490, 500))
     expect report_one(mara, another, "top", 495).status() == 201
     expect latest_shown(mara, another) == `495 505 "bottom"`
   })
@@ -715,7 +599,7 @@ test "either level may be left out, and either may be the hotter" {
 
 test "a reading of one level needs a base that's at most an hour old" {
   with_server(() => {
-    mara = stock_as_in_readme()
+    mara = stock_workshop()
     firing = start_firing(mara)
     for bad in [`{}`, `{"top":2001}`, `{"bottom":-51}`, `{"top":21,"bottom":null}`] {
       expect mara.post("{firing}/readings", bad).status() == 400
@@ -742,7 +626,7 @@ test "a reading of one level needs a base that's at most an hour old" {
 test "a level is refused for want of a base, unless it's too hot" {
   level = each("top", "bottom")
   with_server(() => {
-    mara = stock_as_in_readme()
+    mara = stock_workshop()
     firing = start_firing(mara)
     expect report_one(mara, firing, level, 1069).text_at("error") == "needs_both"
     expect advice_in(report_one(mara, firing, level, 1070)) == ("shut_off", "too_hot", 0)
@@ -751,8 +635,8 @@ test "a level is refused for want of a base, unless it's too hot" {
 
 // A firing of the green tiles whose top has just been read alone, past its hold.
 fn top_past_hold(keeper: TestClient) -> Text {
-  firing = start_load(keeper, ["green"])
-  expect report(keeper, firing, 70, 70).status() == 201 and turn(keeper, firing, 1).status() == 201
+  firing = start_firing(keeper, ["green"], first_reading: (70, 70))
+  expect turn(keeper, firing, 1).status() == 201
   move_clock(30m)
   expect advice_in(report_one(keeper, firing, "top", 101)) == ("turn_down", "for_hold", 0)
   move_clock(1m)
@@ -761,7 +645,7 @@ fn top_past_hold(keeper: TestClient) -> Text {
 
 test "a level that was read alone isn't forgotten for the other" {
   with_server(() => {
-    mara = stock_with_green()
+    mara = stock_workshop()
     firing = top_past_hold(mara)
     refused = report_one(mara, firing, "bottom", 76)
     expect refused.status() == 409 and refused.text_at("error") == "needs_both"
@@ -778,7 +662,7 @@ test "a level that was read alone isn't forgotten for the other" {
 
 test "a level that was struck out doesn't keep the other from being read alone" {
   with_server(() => {
-    mara = stock_with_green()
+    mara = stock_workshop()
     firing = top_past_hold(mara)
     expect mara.delete("{firing}/readings/3").status() == 204
     expect report_one(mara, firing, "bottom", 76).status() == 201
@@ -788,16 +672,16 @@ test "a level that was struck out doesn't keep the other from being read alone" 
 
 test "a level that's too hot is logged after the other alone, and with an old base or none" {
   with_server(() => {
-    mara = stock_as_in_readme()
-    first = start_at(mara, 1040, 1030)
-    expect mara.post("{first}/shut-off", "").status() == 201
+    mara = stock_workshop()
+    first = start_firing(mara, first_reading: (1040, 1030))
+    expect shut_off(mara, first).status() == 201
     move_clock(15m)
     expect report_one(mara, first, "bottom", 1030).status() == 201
     move_clock(1m)
     expect advice_in(report_one(mara, first, "top", 1075)) == ("shut_off", "check_off", 0)
     abandon_firing(mara, first)
 
-    second = start_at(mara, 1000, 990)
+    second = start_firing(mara, first_reading: (1000, 990))
     move_clock(61m)
     expect report_one(mara, second, "top", 1069).text_at("error") == "needs_both"
     expect advice_in(report_one(mara, second, "top", 1070)) == ("shut_off", "too_hot", 0)
@@ -820,8 +704,8 @@ test "whatever is reported, a level that was read alone stays shown until both a
   visits: Visits,
 ) {
   with_server(() => {
-    mara = stock_as_in_readme()
-    firing = start_at(mara, 490, 480)
+    mara = stock_workshop()
+    firing = start_firing(mara, first_reading: (490, 480))
     var alone: (Level, Int)? = none
     var waits_since_both = 0
     for visit in visits {
@@ -851,8 +735,8 @@ test "whatever is reported, a level that was read alone stays shown until both a
 
 test "when two people each report a different level, only the first is taken" {
   with_server(() => {
-    crew = [stock_as_in_readme(), apprentice("ann")]
-    firing = start_at(crew[0], 500, 490)
+    crew = [stock_workshop(), apprentice("ann")]
+    firing = start_firing(crew[0], first_reading: (500, 490))
     statuses = simulate(only: [], () => {
       tasks.map_index(2, i => report_one(crew[i], firing, Level.all[i].name, 510).status())
     })
@@ -863,8 +747,8 @@ test "when two people each report a different level, only the first is taken" {
 
 test "striking out a base changes the estimate, and never the log's figures" {
   with_server(() => {
-    mara = stock_as_in_readme()
-    firing = start_at(mara, 500, 490)
+    mara = stock_workshop()
+    firing = start_firing(mara, first_reading: (500, 490))
     move_clock(10m)
     expect report(mara, firing, 510, 450).status() == 201
     move_clock(10m)
@@ -884,8 +768,8 @@ test "striking out a base changes the estimate, and never the log's figures" {
 
 test "a reading that comes as its base is struck out goes just one way" {
   with_server(() => {
-    (mara, ann) = (stock_as_in_readme(), apprentice("ann"))
-    firing = start_at(ann, 500, 490)
+    (mara, ann) = (stock_workshop(), apprentice("ann"))
+    firing = start_firing(ann, first_reading: (500, 490))
     (struck, reported) = simulate(only: [], () => {
       tasks.all(() => mara.delete("{firing}/readings/1"), () => report_one(ann, firing, "top", 510))
     })
@@ -903,8 +787,8 @@ test "a reading that comes as its base is struck out goes just one way" {
 
 test "the maturity goes by the estimate" {
   with_server(() => {
-    mara = stock_as_in_readme()
-    firing = start_at(mara, 1040, 1000)
+    mara = stock_workshop()
+    firing = start_firing(mara, first_reading: (1040, 1000))
     move_clock(30m)
     maturity = `{"top":50,"bottom":16}`
     expect report_one(mara, firing, "top", 1040).json_at("guidance.maturity_percent") == maturity
@@ -914,8 +798,8 @@ test "the maturity goes by the estimate" {
 
 test "a hold's time and its top go by the estimate" {
   with_server(() => {
-    mara = stock_with_green()
-    firing = start_load(mara, ["green"])
+    mara = stock_workshop()
+    firing = start_firing(mara, ["green"])
     expect report(mara, firing, 90, 85).status() == 201 and turn(mara, firing, 1).status() == 201
     move_clock(20m)
     told = report_one(mara, firing, "bottom", 95)
@@ -926,8 +810,8 @@ test "a hold's time and its top go by the estimate" {
 test "one level is enough to show that the kiln is too hot" {
   (level, degrees) = each(("top", 1070), ("bottom", 1060))
   with_server(() => {
-    mara = stock_as_in_readme()
-    firing = start_at(mara, 1040, 1030)
+    mara = stock_workshop()
+    firing = start_firing(mara, first_reading: (1040, 1030))
     move_clock(10m)
     expect advice_in(report_one(mara, firing, level, degrees)) == ("shut_off", "too_hot", 0)
   })
@@ -935,9 +819,9 @@ test "one level is enough to show that the kiln is too hot" {
 
 test "one level may be read while the kiln cools" {
   with_server(() => {
-    mara = stock_as_in_readme()
-    firing = start_at(mara, 1040, 1030)
-    expect mara.post("{firing}/shut-off", "").status() == 201
+    mara = stock_workshop()
+    firing = start_firing(mara, first_reading: (1040, 1030))
+    expect shut_off(mara, firing).status() == 201
     move_clock(30m)
     told = report_one(mara, firing, "top", 1000)
     expect told.status() == 201 and advice_in(told) == ("keep_shut", "still_hot", 0)
@@ -947,9 +831,9 @@ test "one level may be read while the kiln cools" {
 
 test "a kiln isn't opened until both levels are read" {
   with_server(() => {
-    mara = stock_as_in_readme()
-    firing = start_at(mara, 110, 105)
-    expect mara.post("{firing}/shut-off", "").status() == 201
+    mara = stock_workshop()
+    firing = start_firing(mara, first_reading: (110, 105))
+    expect shut_off(mara, firing).status() == 201
     move_clock(30m)
     expect advice_in(report_one(mara, firing, "top", 95)) == ("look_again", "needs_reading", 0)
     expect mara.post("{firing}/opened", "").text_at("error") == "keep_shut"
@@ -962,8 +846,8 @@ test "a kiln isn't opened until both levels are read" {
 
 test "an estimate is never below -50" {
   with_server(() => {
-    mara = stock_as_in_readme()
-    firing = start_at(mara, 20, 0)
+    mara = stock_workshop()
+    firing = start_firing(mara, first_reading: (20, 0))
     expect report_one(mara, firing, "top", -40).status() == 201
     expect latest_shown(mara, firing) == `-40 -50 "bottom"`
   })
@@ -973,7 +857,7 @@ test "the keeper can record the opening only while it's advised, and that frees 
   with_server(() => {
     (_, ann, bo) = (stock_workshop(), apprentice("ann"), apprentice("bo"))
     firing = start_firing(ann)
-    expect ann.post("{firing}/shut-off", "").status() == 201
+    expect shut_off(ann, firing).status() == 201
     move_clock(1h)
     expect report(ann, firing, 100, 80).status() == 201
     expect ann.post("{firing}/opened", "").text_at("error") == "keep_shut"
@@ -983,7 +867,7 @@ test "the keeper can record the opening only while it's advised, and that frees 
     expect ann.post("{firing}/opened", "").status() == 204
     expect ann.get(firing).text_at("status") == "opened"
     expect report(ann, firing, 99, 80).text_at("error") == "over"
-    expect ann.post("/firings", tile_firing).status() == 201
+    expect ask_to_start(ann).status() == 201
   })
 }
 
@@ -992,7 +876,7 @@ test "a master can abandon a firing once it's shut off" {
     (mara, ann) = (stock_workshop(), apprentice("ann"))
     firing = start_firing(ann)
     expect mara.post("{firing}/abandon", "").text_at("error") == "still_on"
-    expect ann.post("{firing}/shut-off", "").status() == 201
+    expect shut_off(ann, firing).status() == 201
     expect ann.post("{firing}/abandon", "").status() == 403
     expect mara.post("{firing}/abandon", "").status() == 204
     expect ann.get("{firing}/guidance").text_at("error") == "over"
@@ -1001,7 +885,7 @@ test "a master can abandon a firing once it's shut off" {
 
 // Fires the model through the server, doing as it says, and returns the firing's path.
 fn fire_as_told(keeper: TestClient, model: ModelKiln) -> Text {
-  firing = start_firing(keeper)
+  firing = start_firing(keeper, glaze: "majolica")
   var oven = copy model
   loop {
     reading = oven.read()
@@ -1009,7 +893,7 @@ fn fire_as_told(keeper: TestClient, model: ModelKiln) -> Text {
     oven.setting = told.int_at("guidance.setting")
     match told.text_at("guidance.action") {
       "turn_up" | "turn_down" => expect turn(keeper, firing, oven.setting).status() == 201
-      "shut_off" => expect keeper.post("{firing}/shut-off", "").status() == 201
+      "shut_off" => expect shut_off(keeper, firing).status() == 201
       "open" => break
       else => {}
     }
@@ -1029,14 +913,14 @@ test "the next firing uses the lag that was learned, until the master enters the
   set_time_limit(120s)
   with_server(() => {
     mara = stock_workshop()
+    expect mara.put("/glazes/majolica", majolica).status() == 200
     _ = fire_as_told(mara, ModelKiln { lag_minutes: 30.0 })
     learned = mara.get("/kilns").int_at("big.measured_lags.0")
     expect 20 <= learned <= 40
 
     next = start_firing(mara)
     expect mara.get(next).int_at("setup.kiln.lag_minutes") == learned
-    expect mara.post("{next}/shut-off", "").status() == 201
-    expect mara.post("{next}/abandon", "").status() == 204
+    abandon_firing(mara, next)
     expect mara.put("/kilns/big", electric).status() == 200
     expect mara.get("/kilns").int_at("big.lag_minutes") == 10
   })
@@ -1058,7 +942,7 @@ fn fire_sluggishly(keeper: TestClient) {
     move_clock(30m)
   }
 
-  expect keeper.post("{firing}/shut-off", "").status() == 201
+  expect shut_off(keeper, firing).status() == 201
   move_clock(2h)
   for _ in 0..2 { expect report(keeper, firing, 20, 20).status() == 201 }
   expect keeper.post("{firing}/opened", "").status() == 204
@@ -1067,7 +951,7 @@ fn fire_sluggishly(keeper: TestClient) {
 test "a learned lag is used up to 45 minutes or the master's figure, and is listed as measured" {
   (entered, used) = each((10, 45), (50, 50), (70, 62))
   with_server(() => {
-    mara = stock_as_in_readme()
+    mara = stock_workshop()
     expect mara.put("/kilns/big", electric.replace(":10", ":{entered}")).status() == 200
     fire_sluggishly(mara)
 
@@ -1085,14 +969,13 @@ test "a firing obeys new limits at once, and keeps its own once it's over" {
     expect report(mara, firing, 20, 20).int_at("guidance.plan.legs.0.rate") == 60
 
     expect mara.put("/wares/tile", tile.replace(":120", ":15")).status() == 200
-    expect mara.put("/glazes/white", majolica.replace(`"peak":1040`, `"peak":1020`)).status() == 200
+    expect mara.put("/glazes/white", white.replace(`"peak":1040`, `"peak":1020`)).status() == 200
     told = mara.get("{firing}/guidance")
     expect told.int_at("plan.legs.0.rate") == 15 and told.int_at("plan.legs.0.to") == 1020
     expect told.text_at("reason") == "stalled"
     expect mara.put("/wares/tile", tile.replace("1070", "1020")).text_at("error") == "peak_too_hot"
 
-    expect mara.post("{firing}/shut-off", "").status() == 201
-    expect mara.post("{firing}/abandon", "").status() == 204
+    abandon_firing(mara, firing)
     expect mara.put("/wares/tile", tile).status() == 200
     expect mara.get(firing).int_at("setup.load.0.max_rate") == 15
   })
@@ -1136,11 +1019,10 @@ fn hand_over(mara: TestClient, firing: Str) -> TestClient {
 
 test "a firing that's handed over still obeys every ware that was loaded" {
   with_server(() => {
-    mara = stock_as_in_readme()
+    mara = stock_workshop()
     bowl = `{"max_rate":40,"max_temperature":1070,"open_below":100}`
     expect mara.put("/wares/bowl", bowl).status() == 200
-    started = mara.post("/firings", `{"kiln":"big","wares":["tile","bowl"],"glaze":"white"}`)
-    firing = "/firings/{started.text_at("id")}"
+    firing = start_firing(mara, ["tile", "bowl"])
     bo = hand_over(mara, firing)
 
     expect bo.get(firing).json_at("wares") == `["tile","bowl"]`
@@ -1152,7 +1034,7 @@ test "a firing that's handed over still obeys every ware that was loaded" {
 
 test "a firing that's handed over keeps its kiln's figures" {
   with_server(() => {
-    mara = stock_as_in_readme()
+    mara = stock_workshop()
     firing = start_firing(mara)
     bo = hand_over(mara, firing)
 
@@ -1197,14 +1079,12 @@ fn short_firing(keeper: TestClient, degrees: Int) -> Text {
   expect report(keeper, firing, 20, 20).status() == 201 and turn(keeper, firing, 2).status() == 201
   move_clock(1h)
   expect report(keeper, firing, degrees, degrees).status() == 201
-  expect keeper.post("{firing}/shut-off", "").status() == 201
+  expect shut_off(keeper, firing).status() == 201
   move_clock(1h)
   expect report(keeper, firing, 50, 50).status() == 201
   expect keeper.post("{firing}/opened", "").status() == 204
   firing
 }
-
-const success = `{"outcome":"success","note":"The blues came out bright."}`
 
 test "a firing is compared with the latest earlier successes of its kiln and glaze" {
   with_server(() => {
@@ -1231,8 +1111,8 @@ test "a firing is compared with the latest earlier successes of its kiln and gla
     expect ann.get("{past[1]}/comparison").int_at("successes.size") == 1
 
     expect mara.put("/kilns/small", electric).status() == 200
-    elsewhere = ann.post("/firings", tile_firing.replace("big", "small")).text_at("id")
-    expect ann.get("/firings/{elsewhere}/comparison").int_at("successes.size") == 0
+    elsewhere = start_firing(ann, kiln: "small")
+    expect ann.get("{elsewhere}/comparison").int_at("successes.size") == 0
   })
 }
 
@@ -1245,9 +1125,8 @@ fn set_up_crew(name: Str) -> Customer {
   expect mara.put("/glazes/{name}", majolica).status() == 200
   expect mara.put("/kilns/{name}", electric).status() == 200
 
-  new = json.object().put("kiln", name).put("wares", [name]).put("glaze", name).finish()
   for ending in ["opened", "abandon", ""] {
-    firing = "/firings/{keeper.post("/firings", new).text_at("id")}"
+    firing = start_firing(keeper, [name], glaze: name, kiln: name)
     for _ in 0..2 { expect report(keeper, firing, 20, 20).status() == 201 }
     expect report_one(keeper, firing, "top", 21).status() == 201
     expect keeper.delete("{firing}/readings/1").status() == 204
@@ -1259,7 +1138,7 @@ fn set_up_crew(name: Str) -> Customer {
     expect keeper.delete("{firing}/handover").status() == 204
     expect keeper.post("{firing}/handover", `{"to":"mara"}`).status() == 204
     expect mara.post("{firing}/handover/accept", "").status() == 204
-    expect keeper.post("{firing}/shut-off", "").status() == 201
+    expect shut_off(keeper, firing).status() == 201
     move_clock(11m)
     expect report(keeper, firing, 20, 20).status() == 201
     expect mara.post("{firing}/{ending}", "").status() == 204
