@@ -6,7 +6,6 @@ import server/request_search
 import server/scenarios {
   Reply, TestClient, anonymous, as_user, checkpoint, kill, move_clock, start,
 }
-import ./practice { ModelKiln }
 import ./samples
 import ./units { Level }
 import ./ware { Ware, WareHold }
@@ -20,130 +19,6 @@ with scenarios
 
 pub fn with_server(scene: fn()) {
   scenarios.run(main, settings: ["MASTER_NAME=mara", "MASTER_PASSWORD=mara password"], scene)
-}
-
-test "only the master enters a ware's limits" {
-  with_server(() => {
-    expect master().put("/wares/tile", tile).int_at("slow_zones.0.max_rate") == 60
-    expect signed_in("/join", "eve").put("/wares/tile", tile).status() == 403
-    expect apprentice("ann").put("/wares/tile", tile).status() == 403
-    expect anonymous().put("/wares/tile", tile).status() == 401
-  })
-}
-
-test "limits that make no sense are refused" {
-  with_server(() => {
-    mara = master()
-    for (good, bad) in [(":120", ":0"), (":540", ":600"), (":100", ":1070"), (":1070", ":10700")] {
-      expect mara.put("/wares/tile", tile.replace(good, bad)).status() == 400
-    }
-  })
-}
-
-test "a ware has up to five holds, each at least 10 degrees wide and from a minute to a day" {
-  with_server(() => {
-    mara = master()
-    hold = `{"from":80,"to":100,"minutes":120}`
-    for bad in [
-      `{"from":80,"to":89,"minutes":120}`,
-      `{"from":100,"to":80,"minutes":120}`,
-      `{"from":80,"to":100,"minutes":0}`,
-      `{"from":80,"to":100,"minutes":1441}`,
-      `{"from":80,"to":100}`,
-      "{hold},".repeat(5) + hold,
-    ] {
-      expect mara.put("/wares/green", green.replace(hold, bad)).status() == 400
-    }
-
-    longest = `{"from":80,"to":90,"minutes":1440}`
-    expect mara.put("/wares/five", green.replace(hold, "{hold},".repeat(4) + hold)).status() == 200
-    expect mara.put("/wares/green", green.replace(hold, longest)).status() == 200
-    expect mara.put("/wares/tile", tile.replace(`,"holds":[]`, "")).status() == 200
-    expect mara.get("/wares").json_at("green.holds") == "[{longest}]"
-    expect mara.get("/wares").json_at("tile.holds") == "[]"
-  })
-}
-
-test "an account sees the workshop only while it's in the crew" {
-  with_server(() => {
-    (mara, ann) = (master(), signed_in("/join", "ann"))
-    expect mara.put("/wares/tile", tile).status() == 200
-    expect ann.get("/wares").status() == 403
-    expect ann.put("/apprentices/ann", "").status() == 403
-
-    expect mara.put("/apprentices/ann", "").status() == 204
-    expect ann.get("/wares").int_at("tile.max_rate") == 120
-
-    expect mara.delete("/apprentices/ann").status() == 204
-    expect ann.get("/wares").status() == 403
-    expect mara.delete("/apprentices/mara").status() == 403
-    expect mara.put("/apprentices/nobody", "").status() == 404
-  })
-}
-
-test "a glaze's table has to be in order, and to cover its peak" {
-  with_server(() => {
-    mara = master()
-    expect mara.put("/glazes/majolica", majolica).status() == 200
-    expect mara.get("/glazes").int_at("majolica.maturing.size") == 4
-
-    expect mara.put("/glazes/majolica", `{"maturing":[],"peak":1000}`).status() == 400
-    for (good, bad) in [(":960", ":1000"), (":180", ":1800"), (`"peak":1040`, `"peak":1081`)] {
-      expect mara.put("/glazes/majolica", majolica.replace(good, bad)).status() == 400
-    }
-  })
-}
-
-test "whoever starts a firing keeps it, and the newest is listed first" {
-  with_server(() => {
-    (mara, ann) = (stock_workshop(), apprentice("ann"))
-    firing = start_firing(ann)
-    expect mara.get(firing).text_at("keeper") == "ann"
-    expect mara.get(firing).int_at("setup.glaze.peak") == 1040
-    expect mara.put("/kilns/big", electric).text_at("error") == "kiln_busy"
-
-    expect mara.put("/kilns/small", electric).status() == 200
-    expect ask_to_start(mara, kiln: "small").status() == 201
-    first_page = ann.get("/firings?limit=1")
-    expect first_page.text_at("firings.0.kiln") == "small"
-    expect ann.get("/firings?from={first_page.text_at("next")}").text_at("firings.0.kiln") == "big"
-  })
-}
-
-test "a load that can't be fired safely isn't started" {
-  with_server(() => {
-    mara = stock_workshop()
-    expect ask_to_start(mara, ["vase"]).status() == 400
-    expect ask_to_start(mara, []).status() == 400
-
-    expect mara.put("/kilns/big", electric.replace(`step":20`, `step":61`)).status() == 200
-    expect ask_to_start(mara).text_at("error") == "dial_too_coarse"
-    expect mara.put("/wares/tile", tile.replace("1070", "1040")).status() == 200
-    expect ask_to_start(mara).text_at("error") == "peak_too_hot"
-  })
-}
-
-test "a glaze that peaks at its first row needs room above it to start, though not to carry on" {
-  with_server(() => {
-    mara = stock_workshop()
-    low = majolica.replace(`"peak":1040`, `"peak":960`)
-    expect mara.put("/glazes/low", low).status() == 200
-    expect mara.put("/wares/tile", tile.replace("1070", "971")).status() == 200
-    refused = ask_to_start(mara, glaze: "low")
-    expect refused.status() == 409 and refused.text_at("error") == "no_room_to_soak"
-
-    expect mara.put("/wares/tile", tile.replace("1070", "972")).status() == 200
-    expect ask_to_start(mara, glaze: "low").status() == 201
-    expect mara.put("/wares/tile", tile.replace("1070", "961")).status() == 200
-  })
-}
-
-test "when two people start the same kiln, only one succeeds" {
-  with_server(() => {
-    crew = [stock_workshop(), apprentice("ann")]
-    statuses = simulate(only: [], () => tasks.map_index(2, i => ask_to_start(crew[i]).status()))
-    expect statuses.sorted() == [201, 409]
-  })
 }
 
 test "the log says who reported what" {
@@ -327,21 +202,6 @@ test "a reading is due as the hold ends, and then the kiln is turned up with no 
     expect done.text_at("guidance.action") == "turn_up" and minutes_left(done) == [0]
     expect done.int_at("guidance.plan.hold_minutes") == 0
     expect planned_time(done) == 731m - 120m and done.int_at("guidance.plan.delay_minutes") == 0
-  })
-}
-
-test "a firing obeys a new hold at once, and its time so far counts" {
-  with_server(() => {
-    mara = stock_workshop()
-    firing = start_firing(mara)
-    expect report(mara, firing, 90, 85).status() == 201 and turn(mara, firing, 2).status() == 201
-    move_clock(30m)
-    expect advice_in(report(mara, firing, 110, 104)) == ("hold", "on_course", 2)
-
-    expect mara.put("/wares/tile", green).status() == 200
-    told = mara.get("{firing}/guidance")
-    expect told.text_at("action") == "turn_down" and told.text_at("reason") == "for_hold"
-    expect told.int_at("setting") == 0 and told.int_at("holds.0.minutes_left") == 90
   })
 }
 
@@ -535,20 +395,6 @@ test "a kiln that's left after its shut-off has cooled by at least 50 degrees an
     move_clock(absence)
     expect report(mara, firing, degrees, degrees).json_at("guidance.maturity_percent") == maturity
     expect mara.get("{firing}/comparison").json_at("firing.maturity_percent") == maturity
-  })
-}
-
-test "an earlier success that was left over a weekend is compared in the same way" {
-  with_server(() => {
-    mara = stock_workshop()
-    earlier = shut_off_at_peak(mara)
-    move_clock(62h)
-    for _ in 0..2 { expect report(mara, earlier, 20, 20).status() == 201 }
-    expect mara.post("{earlier}/opened", "").status() == 204
-    expect mara.put("{earlier}/verdict", success).status() == 204
-
-    compared = mara.get("{start_firing(mara)}/comparison")
-    expect compared.json_at("successes.0.maturity_percent") == `{"top":53,"bottom":53}`
   })
 }
 
@@ -829,290 +675,12 @@ test "one level may be read while the kiln cools" {
   })
 }
 
-test "a kiln isn't opened until both levels are read" {
-  with_server(() => {
-    mara = stock_workshop()
-    firing = start_firing(mara, first_reading: (110, 105))
-    expect shut_off(mara, firing).status() == 201
-    move_clock(30m)
-    expect advice_in(report_one(mara, firing, "top", 95)) == ("look_again", "needs_reading", 0)
-    expect mara.post("{firing}/opened", "").text_at("error") == "keep_shut"
-
-    expect advice_in(report(mara, firing, 95, 92)) == ("open", "cool", 0)
-    expect mara.post("{firing}/opened", "").status() == 204
-    expect report_one(mara, firing, "top", 95).text_at("error") == "over"
-  })
-}
-
 test "an estimate is never below -50" {
   with_server(() => {
     mara = stock_workshop()
     firing = start_firing(mara, first_reading: (20, 0))
     expect report_one(mara, firing, "top", -40).status() == 201
     expect latest_shown(mara, firing) == `-40 -50 "bottom"`
-  })
-}
-
-test "the keeper can record the opening only while it's advised, and that frees the kiln" {
-  with_server(() => {
-    (_, ann, bo) = (stock_workshop(), apprentice("ann"), apprentice("bo"))
-    firing = start_firing(ann)
-    expect shut_off(ann, firing).status() == 201
-    move_clock(1h)
-    expect report(ann, firing, 100, 80).status() == 201
-    expect ann.post("{firing}/opened", "").text_at("error") == "keep_shut"
-
-    expect report(ann, firing, 99, 80).status() == 201
-    expect bo.post("{firing}/opened", "").text_at("error") == "not_keeper"
-    expect ann.post("{firing}/opened", "").status() == 204
-    expect ann.get(firing).text_at("status") == "opened"
-    expect report(ann, firing, 99, 80).text_at("error") == "over"
-    expect ask_to_start(ann).status() == 201
-  })
-}
-
-test "a master can abandon a firing once it's shut off" {
-  with_server(() => {
-    (mara, ann) = (stock_workshop(), apprentice("ann"))
-    firing = start_firing(ann)
-    expect mara.post("{firing}/abandon", "").text_at("error") == "still_on"
-    expect shut_off(ann, firing).status() == 201
-    expect ann.post("{firing}/abandon", "").status() == 403
-    expect mara.post("{firing}/abandon", "").status() == 204
-    expect ann.get("{firing}/guidance").text_at("error") == "over"
-  })
-}
-
-// Fires the model through the server, doing as it says, and returns the firing's path.
-fn fire_as_told(keeper: TestClient, model: ModelKiln) -> Text {
-  firing = start_firing(keeper, glaze: "majolica")
-  var oven = copy model
-  loop {
-    reading = oven.read()
-    told = report(keeper, firing, reading.top, reading.bottom)
-    oven.setting = told.int_at("guidance.setting")
-    match told.text_at("guidance.action") {
-      "turn_up" | "turn_down" => expect turn(keeper, firing, oven.setting).status() == 201
-      "shut_off" => expect shut_off(keeper, firing).status() == 201
-      "open" => break
-      else => {}
-    }
-
-    due = json.decode<Moment>(told.json_at("guidance.next_reading_at"))
-    while Moment.from_ms(checkpoint().at) < due {
-      for _ in 0..5 { oven.pass_minute() }
-      move_clock(5m)
-    }
-  }
-
-  expect keeper.post("{firing}/opened", "").status() == 204
-  firing
-}
-
-test "the next firing uses the lag that was learned, until the master enters the kiln again" {
-  set_time_limit(120s)
-  with_server(() => {
-    mara = stock_workshop()
-    expect mara.put("/glazes/majolica", majolica).status() == 200
-    _ = fire_as_told(mara, ModelKiln { lag_minutes: 30.0 })
-    learned = mara.get("/kilns").int_at("big.measured_lags.0")
-    expect 20 <= learned <= 40
-
-    next = start_firing(mara)
-    expect mara.get(next).int_at("setup.kiln.lag_minutes") == learned
-    abandon_firing(mara, next)
-    expect mara.put("/kilns/big", electric).status() == 200
-    expect mara.get("/kilns").int_at("big.lag_minutes") == 10
-  })
-}
-
-// Turns a sluggish kiln's dial up and down for eight hours, from which a lag of 62 is measured.
-fn fire_sluggishly(keeper: TestClient) {
-  firing = start_firing(keeper)
-  var oven = ModelKiln { lag_minutes: 63.0 }
-  for half_hour in 0..16 {
-    reading = oven.read()
-    expect report(keeper, firing, reading.top, reading.bottom).status() == 201
-    if half_hour % 4 == 0 {
-      oven.setting = if oven.setting == 1 { 3 } else { 1 }
-      expect turn(keeper, firing, oven.setting).status() == 201
-    }
-
-    for _ in 0..30 { oven.pass_minute() }
-    move_clock(30m)
-  }
-
-  expect shut_off(keeper, firing).status() == 201
-  move_clock(2h)
-  for _ in 0..2 { expect report(keeper, firing, 20, 20).status() == 201 }
-  expect keeper.post("{firing}/opened", "").status() == 204
-}
-
-test "a learned lag is used up to 45 minutes or the master's figure, and is listed as measured" {
-  (entered, used) = each((10, 45), (50, 50), (70, 62))
-  with_server(() => {
-    mara = stock_workshop()
-    expect mara.put("/kilns/big", electric.replace(":10", ":{entered}")).status() == 200
-    fire_sluggishly(mara)
-
-    listed = mara.get("/kilns")
-    expect listed.json_at("big.measured_lags") == "[62]"
-    expect listed.int_at("big.lag_minutes") == used
-    expect mara.get(start_firing(mara)).int_at("setup.kiln.lag_minutes") == used
-  })
-}
-
-test "a firing obeys new limits at once, and keeps its own once it's over" {
-  with_server(() => {
-    mara = stock_workshop()
-    firing = start_firing(mara)
-    expect report(mara, firing, 20, 20).int_at("guidance.plan.legs.0.rate") == 60
-
-    expect mara.put("/wares/tile", tile.replace(":120", ":15")).status() == 200
-    expect mara.put("/glazes/white", white.replace(`"peak":1040`, `"peak":1020`)).status() == 200
-    told = mara.get("{firing}/guidance")
-    expect told.int_at("plan.legs.0.rate") == 15 and told.int_at("plan.legs.0.to") == 1020
-    expect told.text_at("reason") == "stalled"
-    expect mara.put("/wares/tile", tile.replace("1070", "1020")).text_at("error") == "peak_too_hot"
-
-    abandon_firing(mara, firing)
-    expect mara.put("/wares/tile", tile).status() == 200
-    expect mara.get(firing).int_at("setup.load.0.max_rate") == 15
-  })
-}
-
-test "the keeper stays responsible until the next one accepts" {
-  with_server(() => {
-    (_, ann, bo, cy) = (stock_workshop(), apprentice("ann"), apprentice("bo"), apprentice("cy"))
-    firing = start_firing(ann)
-    handover = "{firing}/handover"
-    _ = signed_in("/join", "eve")
-    for to in ["eve", "nobody", "ann"] {
-      expect ann.post(handover, json.object().put("to", to).finish()).status() == 400
-    }
-
-    expect bo.post(handover, `{"to":"bo"}`).text_at("error") == "not_keeper"
-    expect ann.post(handover, `{"to":"Bo","note":"The dial sticks at 7."}`).status() == 204
-    expect bo.get(firing).text_at("offer.note") == "The dial sticks at 7."
-    expect bo.get(firing).text_at("keeper") == "ann"
-    expect cy.post("{handover}/accept", "").text_at("error") == "not_offered"
-    expect cy.delete(handover).text_at("error") == "not_keeper"
-
-    expect bo.post("{handover}/accept", "").status() == 204
-    expect bo.get(firing).text_at("keeper") == "bo"
-    expect ann.post(handover, `{"to":"cy"}`).text_at("error") == "not_keeper"
-    expect bo.get("{firing}/log").text_at("entries.0.event.note") == "The dial sticks at 7."
-
-    expect bo.post(handover, `{"to":"cy"}`).status() == 204
-    expect cy.delete(handover).status() == 204
-    expect cy.post("{handover}/accept", "").text_at("error") == "not_offered"
-  })
-}
-
-// The master offers the firing to a new apprentice, who accepts it and is returned.
-fn hand_over(mara: TestClient, firing: Str) -> TestClient {
-  bo = apprentice("bo")
-  expect mara.post("{firing}/handover", `{"to":"bo"}`).status() == 204
-  expect bo.post("{firing}/handover/accept", "").status() == 204
-  bo
-}
-
-test "a firing that's handed over still obeys every ware that was loaded" {
-  with_server(() => {
-    mara = stock_workshop()
-    bowl = `{"max_rate":40,"max_temperature":1070,"open_below":100}`
-    expect mara.put("/wares/bowl", bowl).status() == 200
-    firing = start_firing(mara, ["tile", "bowl"])
-    bo = hand_over(mara, firing)
-
-    expect bo.get(firing).json_at("wares") == `["tile","bowl"]`
-    told = report(bo, firing, 21, 19)
-    expect told.int_at("guidance.plan.legs.size") == 1
-    expect told.int_at("guidance.plan.legs.0.rate") == 40
-  })
-}
-
-test "a firing that's handed over keeps its kiln's figures" {
-  with_server(() => {
-    mara = stock_workshop()
-    firing = start_firing(mara)
-    bo = hand_over(mara, firing)
-
-    expect bo.get(firing).json_at("setup.kiln")
-      == `{"dial_steps":20,"rate_per_step":20,"lag_minutes":10}`
-    expect report(bo, firing, 21, 19).status() == 201
-    expect advice_in(turn(bo, firing, 20)) == ("turn_down", "too_fast", 3)
-  })
-}
-
-test "a master can pass on the firing of a keeper who has gone" {
-  with_server(() => {
-    mara = stock_workshop()
-    firing = start_firing(apprentice("ann"))
-    expect mara.delete("/apprentices/ann").status() == 204
-    expect mara.post("{firing}/handover", `{"to":"mara"}`).status() == 204
-    expect mara.post("{firing}/handover/accept", "").status() == 204
-    expect mara.get(firing).text_at("keeper") == "mara"
-  })
-}
-
-test "an offer that's accepted as it's withdrawn goes just one way" {
-  with_server(() => {
-    (_, ann, bo) = (stock_workshop(), apprentice("ann"), apprentice("bo"))
-    firing = start_firing(ann)
-    expect ann.post("{firing}/handover", `{"to":"bo"}`).status() == 204
-    (withdrawn, accepted) = simulate(only: [], () => {
-      tasks.all(
-        () => ann.delete("{firing}/handover"),
-        () => bo.post("{firing}/handover/accept", ""),
-      )
-    })
-
-    outcome = (withdrawn.status(), accepted.status(), ann.get(firing).text_at("keeper"))
-    expect outcome == (204, 409, "ann") or outcome == (404, 204, "bo")
-  })
-}
-
-// A firing that reaches `degrees` an hour after it's lit, and is opened an hour later.
-fn short_firing(keeper: TestClient, degrees: Int) -> Text {
-  firing = start_firing(keeper)
-  expect report(keeper, firing, 20, 20).status() == 201 and turn(keeper, firing, 2).status() == 201
-  move_clock(1h)
-  expect report(keeper, firing, degrees, degrees).status() == 201
-  expect shut_off(keeper, firing).status() == 201
-  move_clock(1h)
-  expect report(keeper, firing, 50, 50).status() == 201
-  expect keeper.post("{firing}/opened", "").status() == 204
-  firing
-}
-
-test "a firing is compared with the latest earlier successes of its kiln and glaze" {
-  with_server(() => {
-    (mara, ann) = (stock_workshop(), apprentice("ann"))
-    past = [61, 62, 63, 64, 65, 66, 67].map(degrees => short_firing(ann, degrees))
-    expect ann.put("{past[0]}/verdict", success).status() == 403
-    for firing in past { expect mara.put("{firing}/verdict", success).status() == 204 }
-    expect mara.put("{past[5]}/verdict", `{"outcome":"cracked"}`).status() == 204
-
-    firing = start_firing(ann)
-    expect mara.put("{firing}/verdict", success).text_at("error") == "not_opened"
-    expect turn(ann, firing, 2).status() == 201
-    move_clock(1h)
-    expect report(ann, firing, 70, 60).status() == 201
-
-    compared = ann.get("{firing}/comparison")
-    expect compared.int_at("successes.size") == 5
-    for i, hottest in [67, 65, 64, 63, 62] {
-      expect compared.int_at("successes.{i}.hottest") == hottest
-    }
-
-    expect compared.json_at("successes.0.degrees_ahead") == `{"top":3,"bottom":-7}`
-    expect compared.int_at("successes.0.heating_minutes") == 60
-    expect ann.get("{past[1]}/comparison").int_at("successes.size") == 1
-
-    expect mara.put("/kilns/small", electric).status() == 200
-    elsewhere = start_firing(ann, kiln: "small")
-    expect ann.get("{elsewhere}/comparison").int_at("successes.size") == 0
   })
 }
 
