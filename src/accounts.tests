@@ -1,7 +1,7 @@
-// Joining the crew and leaving it.
-import server/scenarios
+// Joining the crew and leaving it, logging out, and adding a master.
+import server/scenarios { kill, start }
 import ./main { with_server }
-import ./workshop { master, signed_in, tile }
+import ./workshop { apprentice, master, signed_in, tile }
 
 with scenarios
 
@@ -19,5 +19,24 @@ test "an account sees the workshop only while it's in the crew" {
     expect ann.get("/wares").status() == 403
     expect mara.delete("/apprentices/mara").status() == 403
     expect mara.put("/apprentices/nobody", "").status() == 404
+  })
+}
+
+test "logging out ends that token" {
+  with_server(() => {
+    ann = apprentice("ann")
+    expect ann.get("/wares").status() == 200
+    expect ann.post("/logout", "").status() == 204
+    expect ann.get("/wares").status() == 401
+  })
+}
+
+test "starting with another master's name adds that master, and keeps the first" {
+  with_server(() => {
+    kill()
+    start(["MASTER_NAME=otto", "MASTER_PASSWORD=otto password"])
+    for name in ["mara", "otto"] {
+      expect signed_in("/login", name).put("/wares/tile", tile).status() == 200
+    }
   })
 }

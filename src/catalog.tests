@@ -2,8 +2,8 @@
 import server/scenarios { anonymous, move_clock }
 import ./main { with_server }
 import ./workshop {
-  abandon_firing, advice_in, apprentice, green, majolica, master, report, signed_in, start_firing,
-  stock_workshop, tile, turn, white,
+  abandon_firing, advice_in, apprentice, conflict_in, green, majolica, master, report, signed_in,
+  start_firing, stock_workshop, tile, turn, white,
 }
 
 with scenarios
@@ -79,6 +79,19 @@ test "a firing obeys new limits at once, and keeps its own once it's over" {
     abandon_firing(mara, firing)
     expect mara.put("/wares/tile", tile).status() == 200
     expect mara.get(firing).int_at("setup.load.0.max_rate") == 15
+  })
+}
+
+test "a glaze's new peak is refused, and not kept, if it's too hot for a firing that's under way" {
+  with_server(() => {
+    mara = stock_workshop()
+    firing = start_firing(mara)
+    too_hot = mara.put("/glazes/white", white.replace(`"peak":1040`, `"peak":1070`))
+    expect conflict_in(too_hot) == "peak_too_hot"
+    expect mara.get("/glazes").int_at("white.peak") == 1040
+
+    expect mara.put("/glazes/white", white.replace(`"peak":1040`, `"peak":1069`)).status() == 200
+    expect mara.get(firing).int_at("setup.glaze.peak") == 1069
   })
 }
 

@@ -3,7 +3,7 @@ import tasks
 import server/scenarios
 import ./main { with_server }
 import ./workshop {
-  apprentice, ask_to_start, electric, majolica, start_firing, stock_workshop, tile,
+  apprentice, ask_to_start, electric, majolica, master, start_firing, stock_workshop, tile,
 }
 
 with scenarios
@@ -21,6 +21,15 @@ test "whoever starts a firing keeps it, and the newest is listed first" {
     first_page = ann.get("/firings?limit=1")
     expect first_page.text_at("firings.0.kiln") == "small"
     expect ann.get("/firings?from={first_page.text_at("next")}").text_at("firings.0.kiln") == "big"
+  })
+}
+
+test "a page has from 1 to 200 firings" {
+  with_server(() => {
+    mara = master()
+    for (limit, status) in [(0, 400), (1, 200), (200, 200), (201, 400)] {
+      expect mara.get("/firings?limit={limit}").status() == status
+    }
   })
 }
 

@@ -3,7 +3,10 @@ import json
 import tasks
 import server/scenarios { TestClient }
 import ./main { with_server }
-import ./workshop { advice_in, apprentice, report, signed_in, start_firing, stock_workshop, turn }
+import ./workshop {
+  abandon_firing, advice_in, apprentice, conflict_in, report, signed_in, start_firing,
+  stock_workshop, success, turn,
+}
 
 with scenarios
 
@@ -43,6 +46,28 @@ test "a master can pass on the firing of a keeper who has gone" {
     expect mara.post("{firing}/handover", `{"to":"mara"}`).status() == 204
     expect mara.post("{firing}/handover/accept", "").status() == 204
     expect mara.get(firing).text_at("keeper") == "mara"
+  })
+}
+
+fn offer_with_note(to: Str, bytes: Size) -> Text {
+  json.object().put("to", to).put("note", "x".repeat(bytes)).finish()
+}
+
+test "an offer has a note of up to 4,000 bytes, and lasts until the next or the firing's end" {
+  with_server(() => {
+    (mara, ann, bo) = (stock_workshop(), apprentice("ann"), apprentice("bo"))
+    firing = start_firing(mara)
+    handover = "{firing}/handover"
+    expect mara.post(handover, offer_with_note("ann", 4_001)).status() == 400
+    expect mara.post(handover, offer_with_note("ann", 4_000)).status() == 204
+    expect mara.post(handover, `{"to":"bo"}`).status() == 204
+    expect conflict_in(ann.post("{handover}/accept", "")) == "not_offered"
+
+    abandon_firing(mara, firing)
+    ended = mara.get(firing)
+    expect not ended.body.contains("offer") and ended.text_at("keeper") == "mara"
+    expect conflict_in(bo.post("{handover}/accept", "")) == "over"
+    expect conflict_in(mara.put("{firing}/verdict", success)) == "not_opened"
   })
 }
 

@@ -119,6 +119,23 @@ test "a reading is due as the hold ends, and then the kiln is turned up with no 
   })
 }
 
+// This is a limit, which README.md gives.
+test "levels that are nearly as far apart as a hold is wide are told to wait, and get nowhere" {
+  with_server(() => {
+    mara = stock_workshop()
+    narrow = Ware { ..samples.tile, holds: [WareHold { from: 790, to: 800, minutes: 30 }] }
+    expect mara.put("/wares/tile", json.encode(narrow)).status() == 200
+    firing = start_firing(mara)
+    for _ in 0..30 {
+      expect report(mara, firing, 797, 789).status() == 201
+      move_clock(10m)
+    }
+
+    last = report(mara, firing, 797, 789)
+    expect advice_in(last) == ("hold", "holding", 0) and minutes_left(last) == [30]
+  })
+}
+
 // Waivers
 
 test "only a master waives a hold, for one firing, and the log says who" {

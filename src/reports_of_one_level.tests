@@ -87,6 +87,20 @@ test "striking out a base changes the estimate, and never the log's figures" {
   })
 }
 
+test "striking out a reading of both levels may bring back an estimate of one that was read" {
+  with_server(() => {
+    mara = stock_workshop()
+    firing = start_firing(mara, first_reading: (500, 490))
+    expect report_one(mara, firing, "top", 530).status() == 201
+    expect report(mara, firing, 530, 495).status() == 201
+    expect report_one(mara, firing, "bottom", 496).status() == 201
+    expect latest_shown(mara, firing) == `531 496 "top"`
+
+    expect mara.delete("{firing}/readings/3").status() == 204
+    expect latest_shown(mara, firing) == `506 496 "top"`
+  })
+}
+
 test "a reading that comes as its base is struck out goes just one way" {
   with_server(() => {
     (mara, ann) = (stock_workshop(), apprentice("ann"))
@@ -137,6 +151,20 @@ test "one level is enough to show that the kiln is too hot" {
     firing = start_firing(mara, first_reading: (1040, 1030))
     move_clock(10m)
     expect advice_in(report_one(mara, firing, level, degrees)) == ("shut_off", "too_hot", 0)
+  })
+}
+
+// This is a limit, which README.md gives.
+test "an estimate that was too hot stands after a full reading, until it's struck out" {
+  with_server(() => {
+    mara = stock_workshop()
+    firing = start_firing(mara, first_reading: (900, 980))
+    expect advice_in(report_one(mara, firing, "top", 990)) == ("shut_off", "too_hot", 0)
+    expect latest_shown(mara, firing) == `990 1070 "bottom"`
+    expect advice_in(report(mara, firing, 990, 1000)) == ("shut_off", "too_hot", 0)
+
+    expect mara.delete("{firing}/readings/2").status() == 204
+    expect mara.get("{firing}/guidance").text_at("action") == "turn_up"
   })
 }
 

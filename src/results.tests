@@ -9,9 +9,9 @@ import ./workshop {
 with scenarios
 
 // A firing that reaches `degrees` an hour after it's lit, and is opened an hour later.
-fn short_firing(keeper: TestClient, degrees: Int) -> Text {
-  firing = start_firing(keeper)
-  expect report(keeper, firing, 20, 20).status() == 201 and turn(keeper, firing, 2).status() == 201
+fn short_firing(keeper: TestClient, degrees: Int, wares: List<Text> = ["tile"]) -> Text {
+  firing = start_firing(keeper, wares, first_reading: (20, 20))
+  expect turn(keeper, firing, 2).status() == 201
   move_clock(1h)
   expect report(keeper, firing, degrees, degrees).status() == 201
   expect shut_off(keeper, firing).status() == 201
@@ -48,6 +48,21 @@ test "a firing is compared with the latest earlier successes of its kiln and gla
     expect mara.put("/kilns/small", electric).status() == 200
     elsewhere = start_firing(ann, kiln: "small")
     expect ann.get("{elsewhere}/comparison").int_at("successes.size") == 0
+  })
+}
+
+test "a comparison gives a success's note, and says whether it had the same wares, in any order" {
+  cases: List<(List<Text>, Text)> = [(["green", "tile"], "true"), (["tile"], "false")]
+  (wares, has_same_wares) = each(cases)
+  with_server(() => {
+    mara = stock_workshop()
+    earlier = short_firing(mara, 60, ["tile", "green"])
+    expect mara.put("{earlier}/verdict", `{"outcome":"success","note":"Bright."}`).status() == 204
+
+    compared = mara.get("{start_firing(mara, wares)}/comparison")
+    expect "/firings/{compared.text_at("successes.0.id")}" == earlier
+    expect compared.text_at("successes.0.note") == "Bright."
+    expect compared.json_at("successes.0.has_same_wares") == has_same_wares
   })
 }
 

@@ -87,6 +87,12 @@ pub fn abandon_firing(mara: TestClient, firing: Str) {
   expect mara.post("{firing}/abandon", "").status() == 204
 }
 
+// The code of a request that got 409.
+pub fn conflict_in(reply: Reply) -> Text {
+  expect reply.status() == 409
+  reply.text_at("error")
+}
+
 // The action, the reason and the setting that a report was answered with.
 pub fn advice_in(reply: Reply) -> (Text, Text, Int) {
   (
