@@ -1,6 +1,6 @@
 // Whole firings in a model kiln. It's unlike the program's own idea of one: its heat arrives
 // gradually instead of after a fixed lag, it loses heat faster and faster, its levels drift apart,
-// and its readings may wander.
+// and its readings may wander. The files named practice_… have the firings, by subject.
 import random
 import ./advice { Reason }
 import ./estimates { fill_in, has_recent_base }
@@ -49,6 +49,14 @@ pub fn model_of(figures: Kiln, response: Response) -> ModelKiln {
     :half_silent => ModelKiln { ..model, silent_minutes: half, lag_minutes: rest }
   }
 }
+
+// The same with a gradual response, and with both levels at one temperature.
+pub fn even_model(figures: Kiln) -> ModelKiln {
+  ModelKiln { ..model_of(figures, :gradual), spread: 0.0 }
+}
+
+// From half of the usual model's loss, to about the most that the dial can make up for.
+pub type LossTenths = Int where 5 <= it <= 11
 
 fn ModelKiln.bottom(self) -> F64 { @top - @spread * (@top - room) / 1000.0 }
 

@@ -37,6 +37,17 @@ pub const majolica = Glaze {
 
 pub const electric = Kiln { dial_steps: 20, rate_per_step: 20, lag_minutes: 10 }
 
+pub const fine = Kiln { dial_steps: 40, rate_per_step: 10, lag_minutes: 10 }
+
+pub type LagUpTo20 = Int where 1 <= it <= 20
+pub type LagUpTo30 = Int where 1 <= it <= 30
+pub type SmallStep = Int where 4 <= it <= 20
+
+// A kiln that has about the power of `electric`.
+pub fn kiln_with(rate_per_step: SmallStep, lag_minutes: LagMinutes) -> Kiln {
+  Kiln { dial_steps: 400 / rate_per_step, rate_per_step, lag_minutes }
+}
+
 pub const tiles_and_bowls = Setup { load: [bowl, tile], glaze: majolica, kiln: electric }
 
 // The tiles and the glaze of README.md.
@@ -95,6 +106,12 @@ pub fn with_lag(setup: Setup, lag_minutes: LagMinutes) -> Setup {
 // The tiles and the glaze of README.md, with these holds.
 pub fn with_holds(holds: WareHolds) -> Setup {
   Setup { ..white_tiles, load: [Ware { ..tile, holds }] }
+}
+
+// The white tiles, and a piece that could go much hotter and has this slow zone.
+pub fn with_stoneware(zone: SlowZone, lag: LagMinutes) -> Setup {
+  stoneware = Ware { max_rate: 150, slow_zones: [zone], max_temperature: 1300, open_below: 150 }
+  with_lag(Setup { ..white_tiles, load: [tile, stoneware] }, lag)
 }
 
 pub fn minute(count: Int) -> Moment { Moment.epoch() + 1m * count }
