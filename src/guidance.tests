@@ -91,6 +91,26 @@ type SampleLag = Int where 1 <= it <= 45
 data Visit { gap: Gap, rise: Rise, turn: SampleSetting? }
 type Visits = List<Visit> where it.size <= 20
 
+// Logs the visits one at a time, and gives `examine` the log so far and the minute.
+fn after_each_visit(start: Degrees, visits: Visits, examine: fn([Entry], Int)) {
+  var log = List<Entry>(), now = 0, degrees = Int(start)
+  for visit in visits {
+    (now, degrees) = (now + visit.gap, (degrees + visit.rise).clamp(0, 1_100))
+    log.push(read_at(now, degrees, degrees))
+    if visit.turn is some(setting) { log.push(dial_at(now, setting)) }
+    examine(log, now)
+  }
+}
+
+// If a turn is advised now, and reported `wait` minutes later, no other is advised then.
+fn expect_turn_to_stand(setup: Setup, log: [Entry], now: Int, wait: Int) {
+  told = guide(setup, log, minute(now))
+  if told.action is :turn_up | :turn_down {
+    reply = guide(setup, log + [dial_at(now + wait, told.setting)], minute(now + wait))
+    expect reply.action is :hold | :look_again
+  }
+}
+
 test "once an advised turn is reported, the dial stays there until the next reading" (
   lag: SampleLag,
   start: Degrees,
@@ -98,18 +118,7 @@ test "once an advised turn is reported, the dial stays there until the next read
   wait: Gap,
 ) {
   setup = with_lag(tiles_and_bowls, lag)
-  var log = List<Entry>(), now = 0, degrees = Int(start)
-  for visit in visits {
-    (now, degrees) = (now + visit.gap, (degrees + visit.rise).clamp(0, 1_100))
-    log.push(read_at(now, degrees, degrees))
-    if visit.turn is some(setting) { log.push(dial_at(now, setting)) }
-
-    told = guide(setup, log, minute(now))
-    if told.action is :turn_up | :turn_down {
-      reply = guide(setup, log + [dial_at(now + wait, told.setting)], minute(now + wait))
-      expect reply.action is :hold | :look_again
-    }
-  }
+  after_each_visit(start, visits, (log, now) => expect_turn_to_stand(setup, log, now, wait))
 }
 
 type HoldOffset = Int where -60 <= it <= 150
@@ -131,19 +140,10 @@ test "holds never raise the dial, and don't undo an advised turn either" (
   })
 
   (setup, unheld) = (with_lag(with_holds(held), lag), with_lag(white_tiles, lag))
-  var log = List<Entry>(), now = 0, degrees = Int(start)
-  for visit in visits {
-    (now, degrees) = (now + visit.gap, (degrees + visit.rise).clamp(0, 1_100))
-    log.push(read_at(now, degrees, degrees))
-    if visit.turn is some(setting) { log.push(dial_at(now, setting)) }
-
-    told = guide(setup, log, minute(now))
-    expect told.setting <= guide(unheld, log, minute(now)).setting
-    if told.action is :turn_up | :turn_down {
-      reply = guide(setup, log + [dial_at(now + wait, told.setting)], minute(now + wait))
-      expect reply.action is :hold | :look_again
-    }
-  }
+  after_each_visit(start, visits, (log, now) => {
+    expect guide(setup, log, minute(now)).setting <= guide(unheld, log, minute(now)).setting
+    expect_turn_to_stand(setup, log, now, wait)
+  })
 }
 
 test "a cool kiln may be opened only while it's shut off" {
