@@ -6,12 +6,12 @@ import ./units { Celsius, max_celsius }
 pub const mature = 1_000_000_000
 
 // From a minute to a week.
-pub type HoldMinutes = Int where 1 <= it <= 10_080
+pub type MaturingMinutes = Int where 1 <= it <= 10_080
 
 // The glaze matures if it's held at this temperature for this long.
-pub data Hold { temperature: Celsius, minutes: HoldMinutes }
+pub data MaturingRow { temperature: Celsius, minutes: MaturingMinutes }
 
-pub type MaturingTable = List<Hold>
+pub type MaturingTable = List<MaturingRow>
   where 1 <= it.size <= 40 and is_in_order(it),
     "needs 1 to 40 rows, each hotter and no slower than the one before"
 
@@ -25,9 +25,9 @@ pub data Glaze { maturing: MaturingTable, peak: Celsius, overfired_percent: Over
 
 pub Glaze is Json
 
-fn is_in_order(holds: [Hold]) -> Bool {
-  every i in 1..holds.size {
-    holds[i - 1].temperature < holds[i].temperature and holds[i - 1].minutes >= holds[i].minutes
+fn is_in_order(rows: [MaturingRow]) -> Bool {
+  every i in 1..rows.size {
+    rows[i - 1].temperature < rows[i].temperature and rows[i - 1].minutes >= rows[i].minutes
   }
 }
 
@@ -36,15 +36,15 @@ pub fn percent(work: Int) -> Int { work / (mature / 100) }
 // The heat work that overfires the glaze.
 pub fn Glaze.overfired(self) -> Int { @overfired_percent * (mature / 100) }
 
-// Rounded up, so that the hold's minutes are enough.
-fn Hold.speed(self) -> Int { mature.ceil_div(@minutes * 60) }
+// Rounded up, so that the row's minutes are enough.
+fn MaturingRow.speed(self) -> Int { mature.ceil_div(@minutes * 60) }
 
 // What the master's table says of a second at this temperature, however its gaps are filled in.
 // It's worth at least as much as in the row below, and at most as much as in the row above.
 pub spec fn Glaze.least_speed(self, temperature: Int) -> Int {
   claim result >= 0
 
-  row = @maturing.find_last_where(hold => hold.temperature <= temperature) else return 0
+  row = @maturing.find_last_where(each => each.temperature <= temperature) else return 0
   mature.ceil_div(@maturing[row].minutes * 60)
 }
 
@@ -52,22 +52,22 @@ pub spec fn Glaze.most_speed(self, temperature: Int) -> Int {
   claim result >= 0
 
   if temperature < @maturing[0].temperature { return 0 }
-  row = @maturing.find_where(hold => hold.temperature >= temperature) else (@maturing.size - 1)
+  row = @maturing.find_where(each => each.temperature >= temperature) else (@maturing.size - 1)
   mature.ceil_div(@maturing[row].minutes * 60)
 }
 
-proof fn rows_get_quicker(holds: MaturingTable) {
-  claim every later in 0..holds.size {
+proof fn rows_get_quicker(rows: MaturingTable) {
+  claim every later in 0..rows.size {
     every earlier in 0..later {
-      holds[earlier].temperature < holds[later].temperature
-        and holds[earlier].speed() <= holds[later].speed()
+      rows[earlier].temperature < rows[later].temperature
+        and rows[earlier].speed() <= rows[later].speed()
     }
   }
 
-  prove every later in 0..holds.size {
+  prove every later in 0..rows.size {
     every earlier in 0..later {
-      holds[earlier].temperature < holds[later].temperature
-        and holds[earlier].speed() <= holds[later].speed()
+      rows[earlier].temperature < rows[later].temperature
+        and rows[earlier].speed() <= rows[later].speed()
     }
   }
 }
@@ -79,7 +79,7 @@ pub fn Glaze.speed_at(self, temperature: Int) -> Int {
   claim @least_speed(temperature) <= result <= @most_speed(temperature)
 
   proof rows_get_quicker(@maturing)
-  row = @maturing.find_last_where(hold => hold.temperature <= temperature) else return 0
+  row = @maturing.find_last_where(each => each.temperature <= temperature) else return 0
   @speed_from_row(row, temperature)
 }
 
@@ -118,18 +118,18 @@ fn Glaze.mean_speed(self, low: Int, high: Int) -> Int {
   // The area under the speed, as a trapezoid for each row.
   var twice_area = 0
   spec var covered = 0
-  for row, hold in @maturing {
+  for position, row in @maturing {
     invariant covered == max(
-      min(high, @maturing.get(row)?.temperature else max_celsius)
+      min(high, @maturing.get(position)?.temperature else max_celsius)
         - max(low, @maturing[0].temperature),
       0,
     )
     invariant 2 * least * covered <= twice_area <= 2 * most * covered
 
-    start = max(low, hold.temperature)
-    end = min(high, @maturing.get(row + 1)?.temperature else max_celsius)
+    start = max(low, row.temperature)
+    end = min(high, @maturing.get(position + 1)?.temperature else max_celsius)
     if start < end {
-      sides = @speed_from_row(row, start) + @speed_from_row(row, end)
+      sides = @speed_from_row(position, start) + @speed_from_row(position, end)
       prove 2 * least <= sides <= 2 * most
       twice_area += sides * (end - start)
       spec covered += end - start

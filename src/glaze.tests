@@ -2,8 +2,8 @@ import ./history { replay }
 import ./logbook { Entry }
 import ./samples { dial_at, majolica, minute, off_at, read_at }
 
-test "each row's hold just matures the glaze" {
-  for Hold { temperature, minutes } in majolica.maturing {
+test "each row's minutes just mature the glaze" {
+  for MaturingRow { temperature, minutes } in majolica.maturing {
     expect majolica.work(temperature, temperature, minutes * 60) >= mature
     expect majolica.work(temperature, temperature, minutes * 60 - 5) < mature
   }
@@ -15,19 +15,19 @@ test "time below the table counts for nothing, and above it as the last row" {
 }
 
 test "halfway between two rows, the speed is halfway too" {
-  // An hour is a third of the hold at 1000, and all of it at 1040.
+  // An hour is a third of the time at 1000, and all of it at 1040.
   expect percent(majolica.work(1020, 1020, 3600)) == 66
 }
 
 // The share of maturity that a minute adds, worked out from the table's own words.
-fn share_per_minute(holds: [Hold], temperature: F64) -> F64 {
+fn share_per_minute(rows: [MaturingRow], temperature: F64) -> F64 {
   var share = 0.0
-  for i, hold in holds {
-    (start, own) = (F64(hold.temperature), 1.0 / F64(hold.minutes))
+  for i, row in rows {
+    (start, own) = (F64(row.temperature), 1.0 / F64(row.minutes))
     if temperature < start { break }
     share = own
-    if holds.get(i + 1) is some(next) {
-      part = (temperature - start) / F64(next.temperature - hold.temperature)
+    if rows.get(i + 1) is some(next) {
+      part = (temperature - start) / F64(next.temperature - row.temperature)
       share += (1.0 / F64(next.minutes) - own) * part
     }
   }
@@ -51,25 +51,25 @@ type Step = Int where 1 <= it <= 60
 type Few = List<(Step, Step)> where it.size <= 5
 type Readings = List<(Step, Hot, Hot)> where it.size <= 6
 
-// Each step is how much hotter the next row is, and by what percent its hold is shorter.
+// Each step is how much hotter the next row is, and by what percent its time is shorter.
 fn glaze_of(steps: Few) -> Glaze {
-  var holds: List<Hold> = [Hold { temperature: 950, minutes: 600 }]
+  var rows: List<MaturingRow> = [MaturingRow { temperature: 950, minutes: 600 }]
   for (degrees, shorter) in steps {
-    Hold { temperature, minutes } = holds[holds.size - 1]
-    holds.push(Hold {
+    MaturingRow { temperature, minutes } = rows[rows.size - 1]
+    rows.push(MaturingRow {
       temperature: temperature + degrees,
       minutes: minutes * (100 - shorter) / 100,
     })
   }
 
-  Glaze { maturing: holds, peak: 950 }
+  Glaze { maturing: rows, peak: 950 }
 }
 
-fn share_of_climb(holds: [Hold], from: Int, to: Int, minutes: Int) -> F64 {
+fn share_of_climb(rows: [MaturingRow], from: Int, to: Int, minutes: Int) -> F64 {
   var share = 0.0, degrees = F64(min(from, to))
-  if from == to { return share_per_minute(holds, degrees) * F64(minutes) }
+  if from == to { return share_per_minute(rows, degrees) * F64(minutes) }
   for _ in 0..(to - from).abs() {
-    share += share_per_minute(holds, degrees + 0.5) * F64(minutes) / F64((to - from).abs())
+    share += share_per_minute(rows, degrees + 0.5) * F64(minutes) / F64((to - from).abs())
     degrees += 1.0
   }
 
@@ -117,28 +117,28 @@ fn log_of(reports: Reports) -> List<Entry> {
 
 // A level stays at `from` for `kept_minutes`, and then falls 50 degrees an hour. This goes by
 // sixths of a degree, which are fifths of a minute.
-fn share_of_cooling(holds: [Hold], from: Int, kept_minutes: Int, minutes: Int) -> F64 {
-  var share = share_per_minute(holds, F64(from)) * F64(kept_minutes)
+fn share_of_cooling(rows: [MaturingRow], from: Int, kept_minutes: Int, minutes: Int) -> F64 {
+  var share = share_per_minute(rows, F64(from)) * F64(kept_minutes)
   for step in 0..((minutes - kept_minutes) * 5) {
-    share += share_per_minute(holds, F64(from) - (F64(step) + 0.5) / 6.0) / 5.0
+    share += share_per_minute(rows, F64(from) - (F64(step) + 0.5) / 6.0) / 5.0
   }
 
   share
 }
 
-fn share_of_log(holds: [Hold], log: [Entry], level: fn(logbook.Reading) -> Int) -> F64 {
+fn share_of_log(rows: [MaturingRow], log: [Entry], level: fn(logbook.Reading) -> Int) -> F64 {
   var share = 0.0
   for position, entry in log {
     :reading(reading) = entry.event else continue
     earlier = logbook.latest_reading(log[..position]) else continue
     (from, to, minutes) = (level(earlier.reading), level(reading), (entry.at - earlier.at) / 1m)
-    var gain = share_of_climb(holds, from, to, minutes)
+    var gain = share_of_climb(rows, from, to, minutes)
 
     was_off = logbook.find_shut_off(log[..earlier.position]) is not none
     later_off = log[earlier.position..position].last_where(each => each.event is :shut_off)
-    if (was_off or later_off is not none) and to < holds[0].temperature {
+    if (was_off or later_off is not none) and to < rows[0].temperature {
       kept_minutes = ((later_off?.at else earlier.at) - earlier.at) / 1m
-      gain = min(gain, share_of_cooling(holds, from, kept_minutes, minutes))
+      gain = min(gain, share_of_cooling(rows, from, kept_minutes, minutes))
     }
 
     share += gain

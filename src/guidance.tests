@@ -3,7 +3,7 @@ import ./samples {
   dial_at, drying, minute, off_at, read_at, tiles_and_bowls, waive_at, white_tiles, with_holds,
   with_lag,
 }
-import ./ware { WareHold }
+import ./ware { Hold }
 
 fn guide_at(now: Int, log: [Entry]) -> Guidance { guide(tiles_and_bowls, log, minute(now)) }
 
@@ -136,7 +136,7 @@ test "holds never raise the dial, and don't undo an advised turn either" (
 ) {
   held = nearby.map(hold => {
     from = max(start + hold.above_start, 0)
-    WareHold { from, to: from + hold.width, minutes: hold.minutes }
+    Hold { from, to: from + hold.width, minutes: hold.minutes }
   })
 
   (setup, unheld) = (with_lag(with_holds(held), lag), with_lag(white_tiles, lag))

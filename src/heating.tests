@@ -2,7 +2,7 @@ import ./samples {
   bowl, burning_out, dial_at, drying, minute, read_at, tile, tiles_and_bowls, with_holds,
 }
 import ./units { Celsius }
-import ./ware { SlowZone, WareHold, WareHolds }
+import ./ware { Hold, Holds, SlowZone }
 
 fn advice_at(now: Int, log: [Entry]) -> Advice { advise(tiles_and_bowls, log, minute(now)) }
 
@@ -114,7 +114,7 @@ test "levels are uneven if the hotter is in the hold, and the cooler can't be as
 }
 
 test "the next reading is due as a hold ends, if its time is counting" {
-  setup = with_holds([WareHold { ..drying, minutes: 3 }])
+  setup = with_holds([Hold { ..drying, minutes: 3 }])
   log = [read_at(0, 100, 80)]
   expect advise(setup, log, minute(0)).next_reading_at == minute(3)
   expect advise(setup, log, minute(4))
@@ -123,7 +123,7 @@ test "the next reading is due as a hold ends, if its time is counting" {
 }
 
 test "a glaze that's done is shut off in the middle of a hold" {
-  setup = with_holds([WareHold { from: 1020, to: 1040, minutes: 600 }])
+  setup = with_holds([Hold { from: 1020, to: 1040, minutes: 600 }])
   soak = [dial_at(0, 12), read_at(100, 1040, 1040), read_at(160, 1040, 1040)]
   expect advise(setup, soak, minute(160)).reason == :mature
 }
@@ -134,7 +134,7 @@ test "a hold changes nothing until there's a reading" {
 }
 
 // A load that needs no more than one step of the dial.
-fn slow_with(holds: WareHolds) -> Setup {
+fn slow_with(holds: Holds) -> Setup {
   Setup { ..with_holds(holds), load: [Ware { ..tile, max_rate: 25, holds }] }
 }
 
@@ -153,7 +153,7 @@ const sinking: List<Entry> = [
 ]
 
 test "cooling that a hold asked for isn't blamed on the power, even once that hold is finished" {
-  setup = slow_with([WareHold { ..drying, minutes: each(100, 120) }])
+  setup = slow_with([Hold { ..drying, minutes: each(100, 120) }])
   log = sinking + [read_at(110, 79, 78)]
   expect advise(setup, log, minute(110)).reason == :settling
   expect advise(slow_with([]), log, minute(110)).reason == :losing_heat
@@ -165,7 +165,7 @@ test "cooling that goes on long after the dial was turned up again is" {
 }
 
 test "nor does a hold excuse cooling if it's far ahead, or was finished long ago" {
-  setup = with_holds([each(burning_out, WareHold { ..drying, minutes: 30 })])
+  setup = with_holds([each(burning_out, Hold { ..drying, minutes: 30 })])
   climb = [dial_at(0, 6), read_at(100, 300, 300), read_at(130, 345, 345), read_at(160, 390, 390)]
   log = climb[..] + [read_at(190, 435, 435), dial_at(210, 8), read_at(220, 400, 400)]
   expect advise(setup, log, minute(220)).reason is :has_cooled | :losing_heat

@@ -3,7 +3,7 @@ import ./logbook { Entry, Reading }
 import ./setup { Setup }
 import ./units { Celsius }
 import ./waiting { is_unfinished, is_waived, last_warm_at, micros_counted }
-import ./ware { WareHold, WareHoldMinutes }
+import ./ware { Hold, HoldMinutes }
 
 // Nobody knows what the kiln did in a longer gap between readings.
 const most_counted = 30m
@@ -12,7 +12,7 @@ const most_counted = 30m
 pub data Progress {
   from: Celsius,
   to: Celsius,
-  minutes: WareHoldMinutes,
+  minutes: HoldMinutes,
   minutes_left: Int,
   waived: Bool,
 }
@@ -52,11 +52,11 @@ pub spec fn is_full_list(shown: [Progress], setup: Setup) -> Bool {
   is_ordered and adds_none and misses_none
 }
 
-spec fn is_in_order(holds: [WareHold]) -> Bool {
+spec fn is_in_order(holds: [Hold]) -> Bool {
   every later in 0..holds.size, earlier in 0..later { comes_before(holds[earlier], holds[later]) }
 }
 
-spec fn covers(holds: [WareHold], hold: WareHold) -> Bool {
+spec fn covers(holds: [Hold], hold: Hold) -> Bool {
   any other in holds {
     other.from == hold.from and other.to == hold.to and other.minutes >= hold.minutes
   }
@@ -64,7 +64,7 @@ spec fn covers(holds: [WareHold], hold: WareHold) -> Bool {
 
 // The holds of all the wares that end by the peak, in order of `to` and then `from`. Of those with
 // the same range, only the longest is kept.
-pub fn of_firing(setup: Setup) -> List<WareHold> {
+pub fn of_firing(setup: Setup) -> List<Hold> {
   claim is_in_order(result)
   claim every hold in result {
     hold.to <= setup.glaze.peak and any ware in setup.load { ware.holds.has(hold) }
@@ -76,7 +76,7 @@ pub fn of_firing(setup: Setup) -> List<WareHold> {
     }
   }
 
-  var holds = List<WareHold>()
+  var holds = List<Hold>()
   for ware in setup.load {
     for hold in ware.holds {
       if hold.to <= setup.glaze.peak { merge(edit holds, hold) }
@@ -86,10 +86,10 @@ pub fn of_firing(setup: Setup) -> List<WareHold> {
   holds
 }
 
-fn merge(edit holds: List<WareHold>, hold: WareHold) {
+fn merge(edit holds: List<Hold>, hold: Hold) {
   claim if is_in_order(old holds) { is_in_order(holds) }
   claim covers(holds, hold)
-  claim every other: WareHold {
+  claim every other: Hold {
     if covers(old holds, other) { covers(holds, other) }
   }
 
@@ -103,7 +103,7 @@ fn merge(edit holds: List<WareHold>, hold: WareHold) {
   }
 }
 
-fn comes_before(first: WareHold, second: WareHold) -> Bool {
+fn comes_before(first: Hold, second: Hold) -> Bool {
   first.to < second.to or first.to == second.to and first.from < second.from
 }
 
@@ -136,11 +136,11 @@ pub fn Progress.is_uneven(self, now: Reading) -> Bool {
 // Holds that overlap count at once, so they may take less time than this.
 pub fn total_left(holds: [Progress]) -> Int { holds.sum(hold => hold.minutes_left) }
 
-fn progress_of(hold: WareHold, log: [Entry]) -> Progress {
+fn progress_of(hold: Hold, log: [Entry]) -> Progress {
   claim (result.from, result.to, result.minutes) == (hold.from, hold.to, hold.minutes)
   claim result.is_true_to(log)
 
-  WareHold { from, to, minutes } = hold
+  Hold { from, to, minutes } = hold
   waived =
     log.any(entry => entry.event is :waived(waiver) and waiver.from == from and waiver.to == to)
 

@@ -5,12 +5,12 @@ import ./ware { Ware }
 fn left_after(log: [Entry]) -> Int { progress(with_holds([drying]), log)[0].minutes_left }
 
 test "a hold may end at the peak, but not above it" {
-  at_peak = WareHold { from: 1020, to: 1040, minutes: 5 }
-  expect of_firing(with_holds([WareHold { ..at_peak, to: 1041 }, at_peak])) == [at_peak]
+  at_peak = Hold { from: 1020, to: 1040, minutes: 5 }
+  expect of_firing(with_holds([Hold { ..at_peak, to: 1041 }, at_peak])) == [at_peak]
 }
 
 test "holds with the same range become the longest of them, whichever comes first" {
-  longer = Ware { ..tile, holds: [WareHold { ..drying, minutes: 121 }] }
+  longer = Ware { ..tile, holds: [Hold { ..drying, minutes: 121 }] }
   (first, second) = each((green, longer), (longer, green))
   expect of_firing(Setup { ..with_holds([]), load: [first, second, first] }) == longer.holds
 }

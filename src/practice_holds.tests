@@ -3,7 +3,7 @@ import ./kiln { Kiln, LagMinutes }
 import ./practice { LossTenths, ModelKiln, Response, fire_load, model_of }
 import ./samples { LagUpTo20, burning_out, drying, tile, white_tiles, with_holds, with_lag }
 import ./setup { Setup }
-import ./ware { Ware, WareHold }
+import ./ware { Hold, Ware }
 
 test "following the advice finishes both holds below their tops, and keeps every limit" {
   set_time_limit(120s)
@@ -33,7 +33,7 @@ test "holds of any length are finished below their tops, however fast the load m
   spread: Spread,
   loss: LossTenths,
 ) {
-  both = [WareHold { ..drying, minutes: minutes.0 }, WareHold { ..burning_out, minutes: minutes.1 }]
+  both = [Hold { ..drying, minutes: minutes.0 }, Hold { ..burning_out, minutes: minutes.1 }]
   piece = Ware { ..tile, max_rate, slow_zones: [], holds: both }
   setup = with_lag(Setup { ..white_tiles, load: [piece] }, lag)
   model = ModelKiln {
@@ -59,11 +59,8 @@ test "a coarse dial's swings in a hold aren't blamed on the power" {
 
 // These are the cases that README.md says are finished.
 test "a narrow hold, or one in a sluggish kiln, is still finished below its top" {
-  narrow = [
-    WareHold { from: 80, to: 90, minutes: 60 },
-    WareHold { from: 790, to: 805, minutes: 60 },
-  ]
-  cases: List<(List<WareHold>, LagMinutes)> = [
+  narrow = [Hold { from: 80, to: 90, minutes: 60 }, Hold { from: 790, to: 805, minutes: 60 }]
+  cases: List<(List<Hold>, LagMinutes)> = [
     (narrow, 3),
     (narrow, 10),
     (narrow, 20),

@@ -10,7 +10,7 @@ import ./samples {
   with_holds,
 }
 import ./setup { Setup }
-import ./ware { WareHold }
+import ./ware { Hold }
 
 test "the kiln doesn't race when its power comes back" {
   (from, minutes) = (each(60, 200, 400, 650, 930), each(30, 120, 250, 900))
@@ -80,14 +80,14 @@ test "a cut of any length, at any time in the climb, overshoots by less than a s
 // Cuts in a hold
 
 test "a long power cut in a hold is still blamed on the power" {
-  setup = with_holds([WareHold { ..burning_out, minutes: 300 }])
+  setup = with_holds([Hold { ..burning_out, minutes: 300 }])
   outage = Stretch { from: 900, to: 1_020 }
   expect fire_load(setup, model_of(setup.kiln, :gradual), Mishaps { outage }).has_blamed_power()
 }
 
 test "a power cut in a hold takes the kiln over a limit by less than a step of the dial" {
   from = each(130, 180, 230, 930, 980, 1_030)
-  setup = with_holds([drying, WareHold { ..burning_out, minutes: 120 }])
+  setup = with_holds([drying, Hold { ..burning_out, minutes: 120 }])
   outage = Stretch { from, to: from + each(15, 40, 120) }
   record = fire_load(setup, model_of(setup.kiln, :gradual), Mishaps { outage })
   record.expect_held()

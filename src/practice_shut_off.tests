@@ -1,5 +1,5 @@
 // Model firings that show how the glaze ends up, and whether a kiln that stays on is noticed.
-import ./glaze { Glaze, Hold, percent }
+import ./glaze { Glaze, MaturingRow, percent }
 import ./kiln { LagMinutes }
 import ./practice { LossTenths, Mishaps, ModelKiln, Response, fire_load, model_of }
 import ./samples { LagUpTo30, enamels, sculpture, setups, tiles_and_bowls, white_tiles, with_lag }
@@ -40,9 +40,9 @@ test "however well the kiln holds its heat, the advice comes in time for the hot
 
 const quick_glaze = Glaze {
   maturing: [
-    Hold { temperature: 1000, minutes: 60 },
-    Hold { temperature: 1040, minutes: 20 },
-    Hold { temperature: 1080, minutes: 8 },
+    MaturingRow { temperature: 1000, minutes: 60 },
+    MaturingRow { temperature: 1040, minutes: 20 },
+    MaturingRow { temperature: 1080, minutes: 8 },
   ],
   peak: 1040,
 }

@@ -1,5 +1,5 @@
 // Model firings of a glaze that peaks at or near the first row of its table.
-import ./glaze { Glaze, Hold }
+import ./glaze { Glaze, MaturingRow }
 import ./kiln { Kiln }
 import ./practice { ModelKiln, Response, even_model, fire_load, model_of }
 import ./samples {
@@ -9,7 +9,7 @@ import ./setup { Setup }
 import ./ware { SlowZone, Ware }
 
 const low_white = Glaze { ..white_tiles.glaze, peak: 1000 }
-const single_row = Glaze { maturing: [Hold { temperature: 1040, minutes: 60 }], peak: 1040 }
+const single_row = Glaze { maturing: [MaturingRow { temperature: 1040, minutes: 60 }], peak: 1040 }
 
 test "a glaze that peaks at its table's first row soaks and ends like any other" {
   (fired, kiln, heat_loss) = each(

@@ -3,7 +3,7 @@ import json
 import tasks
 import server/scenarios { kill, move_clock, start }
 import ./main { with_server }
-import ./ware { Ware, WareHold }
+import ./ware { Hold, Ware }
 import ./workshop {
   abandon_firing, advice_in, apprentice, drying_waiver, green, minutes_left, planned_time, report,
   start_firing, stock_workshop, turn, wait_after,
@@ -35,10 +35,10 @@ test "a hold makes the plan longer, and changes neither its legs nor its soak" {
 const thick = json.encode(Ware {
   ..samples.tile,
   holds: [
-    WareHold { from: 780, to: 820, minutes: 30 },
-    WareHold { from: 1030, to: 1060, minutes: 20 },
-    WareHold { from: 80, to: 100, minutes: 180 },
-    WareHold { from: 70, to: 100, minutes: 60 },
+    Hold { from: 780, to: 820, minutes: 30 },
+    Hold { from: 1030, to: 1060, minutes: 20 },
+    Hold { from: 80, to: 100, minutes: 180 },
+    Hold { from: 70, to: 100, minutes: 60 },
   ],
 })
 
@@ -123,7 +123,7 @@ test "a reading is due as the hold ends, and then the kiln is turned up with no 
 test "levels that are nearly as far apart as a hold is wide are told to wait, and get nowhere" {
   with_server(() => {
     mara = stock_workshop()
-    narrow = Ware { ..samples.tile, holds: [WareHold { from: 790, to: 800, minutes: 30 }] }
+    narrow = Ware { ..samples.tile, holds: [Hold { from: 790, to: 800, minutes: 30 }] }
     expect mara.put("/wares/tile", json.encode(narrow)).status() == 200
     firing = start_firing(mara)
     for _ in 0..30 {

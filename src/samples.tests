@@ -1,10 +1,10 @@
 // What several modules' tests share.
-import ./glaze { Glaze, Hold }
+import ./glaze { Glaze, MaturingRow }
 import ./kiln { Kiln, LagMinutes }
 import ./logbook { Entry, Logged, Reading, Report, Turn, Waiver }
 import ./setup { Setup }
 import ./units { Celsius, Level }
-import ./ware { SlowZone, Ware, WareHold, WareHolds }
+import ./ware { Hold, Holds, SlowZone, Ware }
 
 pub const tile = Ware {
   max_rate: 120,
@@ -16,9 +16,9 @@ pub const tile = Ware {
   open_below: 100,
 }
 
-pub const drying = WareHold { from: 80, to: 100, minutes: 120 }
+pub const drying = Hold { from: 80, to: 100, minutes: 120 }
 
-pub const burning_out = WareHold { from: 780, to: 820, minutes: 30 }
+pub const burning_out = Hold { from: 780, to: 820, minutes: 30 }
 
 // A tile that's still raw.
 pub const green = Ware { ..tile, holds: [drying] }
@@ -27,10 +27,10 @@ pub const bowl = Ware { max_rate: 100, max_temperature: 1100, open_below: 150 }
 
 pub const majolica = Glaze {
   maturing: [
-    Hold { temperature: 960, minutes: 600 },
-    Hold { temperature: 1000, minutes: 180 },
-    Hold { temperature: 1040, minutes: 60 },
-    Hold { temperature: 1080, minutes: 20 },
+    MaturingRow { temperature: 960, minutes: 600 },
+    MaturingRow { temperature: 1000, minutes: 180 },
+    MaturingRow { temperature: 1040, minutes: 60 },
+    MaturingRow { temperature: 1080, minutes: 20 },
   ],
   peak: 1040,
 }
@@ -72,9 +72,9 @@ pub const sculpture = Setup {
   ],
   glaze: Glaze {
     maturing: [
-      Hold { temperature: 1080, minutes: 900 },
-      Hold { temperature: 1200, minutes: 150 },
-      Hold { temperature: 1260, minutes: 90 },
+      MaturingRow { temperature: 1080, minutes: 900 },
+      MaturingRow { temperature: 1200, minutes: 150 },
+      MaturingRow { temperature: 1260, minutes: 90 },
     ],
     peak: 1200,
     overfired_percent: 300,
@@ -87,9 +87,9 @@ pub const enamels = Setup {
   load: [Ware { max_rate: 200, max_temperature: 860, open_below: 150 }],
   glaze: Glaze {
     maturing: [
-      Hold { temperature: 680, minutes: 300 },
-      Hold { temperature: 740, minutes: 60 },
-      Hold { temperature: 800, minutes: 20 },
+      MaturingRow { temperature: 680, minutes: 300 },
+      MaturingRow { temperature: 740, minutes: 60 },
+      MaturingRow { temperature: 800, minutes: 20 },
     ],
     peak: 800,
     overfired_percent: 200,
@@ -104,9 +104,7 @@ pub fn with_lag(setup: Setup, lag_minutes: LagMinutes) -> Setup {
 }
 
 // The tiles and the glaze of README.md, with these holds.
-pub fn with_holds(holds: WareHolds) -> Setup {
-  Setup { ..white_tiles, load: [Ware { ..tile, holds }] }
-}
+pub fn with_holds(holds: Holds) -> Setup { Setup { ..white_tiles, load: [Ware { ..tile, holds }] } }
 
 // The white tiles, and a piece that could go much hotter and has this slow zone.
 pub fn with_stoneware(zone: SlowZone, lag: LagMinutes) -> Setup {

@@ -1,7 +1,7 @@
 // What the log says of a firing's holds, for claims to hold the program's
 // own count against. So nothing here may call the code that does that count.
 import ./logbook { Entry }
-import ./ware { WareHold }
+import ./ware { Hold }
 
 // When the log's last reading was taken, if it has both levels at or above `from`.
 pub spec fn last_warm_at(log: [Entry], from: Int) -> Moment? {
@@ -33,7 +33,7 @@ pub spec fn is_waived(log: [Entry], from: Int, to: Int) -> Bool {
   }
 }
 
-pub spec fn is_unfinished(hold: WareHold, log: [Entry]) -> Bool {
+pub spec fn is_unfinished(hold: Hold, log: [Entry]) -> Bool {
   micros_counted(log, hold.from) < hold.minutes * 60_000_000
     and not is_waived(log, hold.from, hold.to)
 }

@@ -10,20 +10,20 @@ pub data SlowZone { from: Celsius, to: Celsius, max_rate: Rate }
 pub type SlowZones = List<SlowZone> where it.size <= 20
 
 // From a minute to a day.
-pub type WareHoldMinutes = Int where 1 <= it <= 1_440
+pub type HoldMinutes = Int where 1 <= it <= 1_440
 
 // The ware needs these minutes at or above `from`, before it's heated to `to`.
-pub data WareHold { from: Celsius, to: Celsius, minutes: WareHoldMinutes }
+pub data Hold { from: Celsius, to: Celsius, minutes: HoldMinutes }
   where from + 10 <= to, "must end at least 10 degrees above where it starts"
 
-pub type WareHolds = List<WareHold> where it.size <= 5
+pub type Holds = List<Hold> where it.size <= 5
 
 pub data Ware {
   max_rate: Rate,
   slow_zones: SlowZones = [],
   max_temperature: Celsius,
   open_below: Celsius,
-  holds: WareHolds = [],
+  holds: Holds = [],
 } where open_below < max_temperature, "open_below must be less than max_temperature"
 
 pub Ware is Json

@@ -8,18 +8,18 @@ import web
 const log_size = 5_000
 
 data Zone is Json { from: Int, to: Int, max_rate: Int }
-data WareHold is Json { from: Int, to: Int, minutes: Int }
+data Hold is Json { from: Int, to: Int, minutes: Int }
 
 data Ware is Json {
   max_rate: Int,
   slow_zones: List<Zone>,
-  holds: List<WareHold>,
+  holds: List<Hold>,
   max_temperature: Int,
   open_below: Int,
 }
 
-data Hold is Json { temperature: Int, minutes: Int }
-data Glaze is Json { maturing: List<Hold>, peak: Int }
+data MaturingRow is Json { temperature: Int, minutes: Int }
+data Glaze is Json { maturing: List<MaturingRow>, peak: Int }
 data NewFiring is Json { kiln: Text, wares: List<Text>, glaze: Text }
 
 fn start() -> exec.Child {
@@ -53,12 +53,12 @@ fn stock(api: web.Client) -> NewFiring {
     })
 
     // No two holds are the same, and every reading counts toward them all.
-    holds = List.filled_by(5, j => WareHold { from: 0, to: 1_800 - (i * 5 + j), minutes: 1_440 })
+    holds = List.filled_by(5, j => Hold { from: 0, to: 1_800 - (i * 5 + j), minutes: 1_440 })
     ware = Ware { max_rate: 200, slow_zones, holds, max_temperature: 2_000, open_below: 100 }
     _ = send(api, "PUT", "/wares/{name}", json.encode(ware))
   }
 
-  maturing = List.filled_by(40, i => Hold { temperature: 100 + i * 45, minutes: 10_080 - i })
+  maturing = List.filled_by(40, i => MaturingRow { temperature: 100 + i * 45, minutes: 10_080 - i })
   _ = send(api, "PUT", "/glazes/slow", json.encode(Glaze { maturing, peak: 1_800 }))
   _ = send(api, "PUT", "/kilns/big", `{"dial_steps":100,"rate_per_step":5,"lag_minutes":90}`)
   NewFiring { kiln: "big", wares, glaze: "slow" }
