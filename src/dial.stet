@@ -18,7 +18,7 @@ const shortest_measure = 600
 pub const most_rounding = 3600 / shortest_measure
 
 // The temperature at which a kiln loses no heat.
-pub const room = 20
+pub const room_temperature = 20
 
 // How the faster level is moving, in degrees an hour. `at_zero` is what that would become with the
 // dial at 0, and `error` is how much of it may be the rounding of the readings.
@@ -149,8 +149,8 @@ pub fn rate_for_hold(kiln: Kiln, hold: Progress, now: Reading) -> Int {
 // cooler. If it seems to, its power has failed, and it would race when that came back.
 fn highest_needed(setup: Setup, now: Reading, planned: Rate) -> Int {
   Kiln { dial_steps, rate_per_step, .. } = setup.kiln
-  most_lost =
-    dial_steps * rate_per_step * max(now.high() - room, 0) / max(setup.glaze.peak - room, 1)
+  most_lost = dial_steps * rate_per_step * max(now.high() - room_temperature, 0)
+    / max(setup.glaze.peak - room_temperature, 1)
   min((planned + most_lost) / rate_per_step, dial_steps)
 }
 
@@ -168,13 +168,13 @@ fn usual_setting(history: History, kiln: Kiln, latest: Sample, planned: Rate) ->
   if has_kept_its_heat(history, latest) { return none }
 
   then = power.measure_when_cooler(history, kiln, latest)
-    else return unproven_setting(history, kiln, latest, planned)
+    else return hot_start_setting(history, kiln, latest, planned)
   max((planned - then.at_zero) / kiln.rate_per_step, 0)
 }
 
 // With nothing to compare with, a kiln that's cooling may only have started hot. Until the dial
 // slows that cooling, it gets no more than would be safe if its power had been off all along.
-fn unproven_setting(history: History, kiln: Kiln, latest: Sample, planned: Rate) -> Int? {
+fn hot_start_setting(history: History, kiln: Kiln, latest: Sample, planned: Rate) -> Int? {
   // A turn up has to show first, even if it has been followed by a turn down since the reading.
   turns = history.changes_before(latest).size
   if any count in turns..=history.changes.size {

@@ -11,11 +11,11 @@ import ./logbook {
   max_log_size, reported_setting,
 }
 import ./dial { is_gentle_setting }
-import ./maturity { least_done, most_done, track }
+import ./maturity_spec { least_done, most_done, track }
 import ./schedule { Leg, is_safe_climb, is_time_enough }
 import ./setup { Setup }
 import ./units { Celsius, Level, Levels }
-import ./waiting { is_unfinished }
+import ./holds_spec { is_unfinished }
 import ./ware { can_take, is_too_hot }
 import ./glaze
 

@@ -3,7 +3,7 @@
 import ./glaze { Glaze }
 import ./kiln { slowest_cooling }
 import ./logbook { Entry, Reading, Setting, is_last_reading, reported_setting }
-import ./maturity { Point, is_fair_sum, micros_spanned, track }
+import ./maturity_spec { Point, is_fair_sum, micros_spanned, track }
 import ./units { Level, Levels }
 
 pub const no_work = Levels<Int> { top: 0, bottom: 0 }

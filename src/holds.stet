@@ -2,7 +2,7 @@
 import ./logbook { Entry, Reading }
 import ./setup { Setup }
 import ./units { Celsius }
-import ./waiting { is_unfinished, is_waived, last_warm_at, micros_counted }
+import ./holds_spec { is_unfinished, is_waived, last_warm_at, micros_counted }
 import ./ware { Hold, HoldMinutes }
 
 // Nobody knows what the kiln did in a longer gap between readings.

@@ -2,7 +2,7 @@
 // against the heat that the kiln was losing earlier.
 import ./history { History, Sample }
 import ./kiln { Kiln }
-import ./dial { Trend, measure, most_rounding, room }
+import ./dial { Trend, measure, most_rounding, room_temperature }
 
 // The degrees an hour that a kiln may be losing.
 data Loss { least: Int, most: Int }
@@ -10,7 +10,8 @@ data Loss { least: Int, most: Int }
 // What a loss at one sample becomes at another. It goes with the kiln's rise above the room, or at
 // most with the square of that.
 fn carry(lost: Int, from: Sample, to: Sample) -> Loss {
-  (then, now) = (max(from.reading.high() - room, 1), max(to.reading.high() - room, 1))
+  then = max(from.reading.high() - room_temperature, 1)
+  now = max(to.reading.high() - room_temperature, 1)
   (in_step, squared) = (max(lost, 0) * now / then, max(lost, 0) * now * now / (then * then))
   Loss { least: min(in_step, squared), most: max(in_step, squared) }
 }

@@ -16,7 +16,7 @@ import ./setup { Setup }
 import ./units { Celsius, Level, Levels }
 import ./ware { Ware }
 
-const room = 20.0
+const room_temperature = 20.0
 
 pub data ModelKiln {
   rate_per_step: F64 = 20.0,
@@ -32,7 +32,7 @@ pub data ModelKiln {
   supplied: Deque<F64> = Deque(),
   element: F64 = 0.0,
   heat: F64 = 0.0,  // the degrees an hour that are reaching the ware
-  top: F64 = room,
+  top: F64 = room_temperature,
 }
 
 // How a turn of the dial gets through the lag.
@@ -58,7 +58,7 @@ pub fn even_model(figures: Kiln) -> ModelKiln {
 // From half of the usual model's loss, to about the most that the dial can make up for.
 pub type LossTenths = Int where 5 <= it <= 11
 
-fn ModelKiln.bottom(self) -> F64 { @top - @spread * (@top - room) / 1000.0 }
+fn ModelKiln.bottom(self) -> F64 { @top - @spread * (@top - room_temperature) / 1000.0 }
 
 pub fn ModelKiln.pass_minute(edit self) {
   @supplied.push_back(if @has_power { F64(@setting) * @rate_per_step } else { 0.0 })
@@ -69,7 +69,7 @@ pub fn ModelKiln.pass_minute(edit self) {
 
   @element += (supply - @element) / @element_minutes
   @heat += (@element - @heat) / @lag_minutes
-  rise = (@top - room) / 1000.0
+  rise = (@top - room_temperature) / 1000.0
   @top += (@heat - @heat_loss * (150.0 * rise + 70.0 * rise.powi(3))) / 60.0
 }
 

@@ -6,10 +6,10 @@ import ./ware { max_temperature }
 import ./dial
 
 // In degrees above the first row: the soak is kept from sinking below `floor`, levels out at `aim`
-// or higher, and may use all of `room`.
+// or higher, and may use all of `headroom`.
 const floor = 3
 const aim = 7
-const room = 10
+const headroom = 10
 
 fn first_row(setup: Setup) -> Int { setup.glaze.maturing[0].temperature }
 
@@ -20,10 +20,10 @@ fn one_step(setup: Setup) -> Int { setup.kiln.rate_per_step + dial.most_rounding
 fn minutes_unchecked(setup: Setup) -> Int { setup.kiln.lag_minutes + 10 }
 
 // The temperature that keeping clear of the first row never aims to reach. A coarse or sluggish
-// kiln needs more than `room` for its step.
+// kiln needs more than `headroom` for its step.
 pub fn ceiling(setup: Setup) -> Int {
   one_step_gains = (one_step(setup) * minutes_unchecked(setup)).ceil_div(60)
-  first_row(setup) + max(room + 1, floor + one_step_gains)
+  first_row(setup) + max(headroom + 1, floor + one_step_gains)
 }
 
 // Whether the soak has to be hotter than the glaze's peak, and a piece can't take that.

@@ -1,5 +1,5 @@
-// What the log says of a firing's holds, for claims to hold the program's
-// own count against. So nothing here may call the code that does that count.
+// What the log says of a firing's holds, for claims to hold the program's own count against. So
+// nothing here may call the code that does that count.
 import ./logbook { Entry }
 import ./ware { Hold }
 
