@@ -5,7 +5,8 @@ import ./history { History, Sample }
 import ./kiln { slowest_cooling }
 import ./setup { Setup }
 import ./units { Levels }
-import ./dial
+import ./dial/power
+import ./dial/trends
 
 // The rate is carried a long way ahead, so it's measured over more seconds than the dial's is.
 const steady_measure = 1800
@@ -21,7 +22,7 @@ pub fn least_work(setup: Setup, history: History, latest: Sample) -> Levels<Int>
 
   kiln = setup.kiln
   coast = Coast {
-    rate: min(dial.trend(history, kiln, latest).rate, 0),
+    rate: min(power.expected_trend(history, kiln, latest).rate, 0),
     at_zero: -max(kiln.full_rate(), slowest_cooling),
     silent_minutes: 0,
     gradual_minutes: kiln.lag_minutes,
@@ -37,8 +38,8 @@ pub fn most_work(setup: Setup, history: History, latest: Sample, minutes: Size) 
   claim result.top >= 0 and result.bottom >= 0
 
   lag = setup.kiln.lag_minutes
-  trend = dial.measure(history, setup.kiln, latest, steady_measure)
-    else dial.trend(history, setup.kiln, latest)
+  trend = trends.measure(history, setup.kiln, latest, steady_measure)
+    else power.expected_trend(history, setup.kiln, latest)
   coast = Coast {
     rate: min(trend.rate, setup.kiln.full_rate()),  // Any more is a mistaken reading.
     at_zero: min(trend.at_zero * 3 / 4, -slowest_cooling),

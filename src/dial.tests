@@ -8,7 +8,8 @@ fn choice_after(log: [Entry], hold: Progress? = none) -> (Reason, Int) {
   (setup, history) = (tiles_and_bowls, replay(log))
   latest = history.samples.last() else panic("the test has a reading")
   planned = planned_rate(setup, latest.reading, reaction_minutes(setup.kiln))
-  choice = choose(setup, history, latest, trend(history, setup.kiln, latest), planned, hold)
+  trend = power.expected_trend(history, setup.kiln, latest)
+  choice = choose(setup, history, latest, trend, planned, hold)
   (choice.reason, choice.setting)
 }
 

@@ -10,6 +10,9 @@ import ./units { Levels, Rate }
 import ./ware { Ware, is_too_hot, max_temperature }
 import ./coasting
 import ./dial
+import ./dial/feedback { longest_wait, reaction_minutes, shortest_wait }
+import ./dial/power
+import ./dial/trends
 import ./holds { Progress }
 
 pub spec fn has_been_too_hot(log: [Entry], load: [Ware]) -> Bool {
@@ -82,10 +85,16 @@ pub fn advise(setup: Setup, log: [Entry], now: Moment) -> Advice {
     return Advice { reason: :overfiring, next_reading_at: now }
   }
 
-  planned = dial.planned_rate(setup, latest.reading, dial.reaction_minutes(setup.kiln))
+  planned = dial.planned_rate(setup, latest.reading, reaction_minutes(setup.kiln))
   hold = holds.current(setup, log)
-  choice =
-    dial.choose(setup, history, sample, dial.trend(history, setup.kiln, sample), planned, hold)
+  choice = dial.choose(
+    setup,
+    history,
+    sample,
+    power.expected_trend(history, setup.kiln, sample),
+    planned,
+    hold,
+  )
   is_turning = choice.setting != history.setting()
     or history.changes.last() is some(change) and change.second >= sample.second
   var wait = minutes_to_wait(setup, latest.reading, to_mature, planned, hold, is_turning)
@@ -128,7 +137,7 @@ fn has_cooled_for_hold(
   planned: Rate,
   usual: Setting,
 ) -> Bool {
-  seconds = dial.seconds_felt(history, setup.kiln, latest)
+  seconds = trends.seconds_felt(history, setup.kiln, latest)
   if history.dial_seconds_in(latest.second - seconds, latest.second) >= max(usual, 1) * seconds {
     return false
   }
@@ -159,8 +168,6 @@ fn could_overfire(
   max(done.top + most.top, done.bottom + most.bottom) >= setup.glaze.overfired()
 }
 
-const shortest_wait = 10
-pub const longest_wait = 30
 const degrees_between_readings = 30
 
 // Readings come more often for a faster load, after a turn, and before a slow zone, a hold or the
@@ -174,7 +181,7 @@ fn minutes_to_wait(
   is_turning: Bool,
 ) -> Int {
   glaze = setup.glaze
-  outlook = dial.reaction_minutes(setup.kiln) + longest_wait
+  outlook = reaction_minutes(setup.kiln) + longest_wait
   needs_watching = is_turning
     or dial.planned_rate(setup, now, outlook) < planned
     or now.high() + planned * outlook / 60 >= glaze.peak

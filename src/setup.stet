@@ -4,7 +4,7 @@ import ./glaze { Glaze }
 import ./kiln { Kiln }
 import ./ware { Load }
 import ./dial
-import ./soak
+import ./dial/soak
 
 pub data Setup { load: Load, glaze: Glaze, kiln: Kiln }
 pub Setup is Json

@@ -1,9 +1,9 @@
 // Keeps the soak clear of the first row of the glaze's table. The glaze matures at that row and not
 // at all just below it, so whole degrees can't show how much it gains in a kiln that hovers there.
-import ./logbook { Reading }
-import ./setup { Setup }
-import ./ware { max_temperature }
-import ./dial
+import ../logbook { Reading }
+import ../setup { Setup }
+import ../ware { max_temperature }
+import ./feedback { minutes_unchecked, one_more_step }
 
 // In degrees above the first row: the soak is kept from sinking below `floor`, levels out at `aim`
 // or higher, and may use all of `headroom`.
@@ -13,16 +13,10 @@ const headroom = 10
 
 fn first_row(setup: Setup) -> Int { setup.glaze.maturing[0].temperature }
 
-// The rate that the dial has to be allowed if a kiln that has leveled out is to get one more step.
-fn one_step(setup: Setup) -> Int { setup.kiln.rate_per_step + dial.most_rounding }
-
-// How long a setting goes on for, until the next reading and then through the lag.
-fn minutes_unchecked(setup: Setup) -> Int { setup.kiln.lag_minutes + 10 }
-
 // The temperature that keeping clear of the first row never aims to reach. A coarse or sluggish
 // kiln needs more than `headroom` for its step.
 pub fn ceiling(setup: Setup) -> Int {
-  one_step_gains = (one_step(setup) * minutes_unchecked(setup)).ceil_div(60)
+  one_step_gains = (one_more_step(setup.kiln) * minutes_unchecked(setup.kiln)).ceil_div(60)
   first_row(setup) + max(headroom + 1, floor + one_step_gains)
 }
 
@@ -38,8 +32,8 @@ pub fn rate_to_aim(setup: Setup, now: Reading, minutes: Int) -> Int {
 
 // The rate that's allowed so as to lift a kiln that's too near the first row, or is sinking to it.
 pub fn rate_to_lift(setup: Setup, now: Reading, rate: Int) -> Int? {
-  minutes = minutes_unchecked(setup)
+  minutes = minutes_unchecked(setup.kiln)
   if now.high() + min(rate, 0) * minutes / 60 >= first_row(setup) + floor { return none }
   limit = min(ceiling(setup), max_temperature(setup.load))
-  min(one_step(setup), (limit - 1 - now.high()) * 60 / minutes)
+  min(one_more_step(setup.kiln), (limit - 1 - now.high()) * 60 / minutes)
 }
