@@ -5,6 +5,7 @@ import json { Json }
 import server/http { Request, Response }
 import server/verbs { Verbs }
 import ./accounts { Crew, Master }
+import ./dial/limits { mismatch }
 import ./glaze { Glaze }
 import ./kiln { Kiln, LagMinutes }
 import ./lag { Measured }
@@ -66,7 +67,7 @@ fn update_firings(edit state: State) {
     firing.setup.load =
       firing.wares.map(name => state.wares.get(name) else panic("a ware is never removed"))
     firing.setup.glaze = state.glazes.get(firing.glaze) else panic("a glaze is never removed")
-    if firing.setup.mismatch() == :peak_too_hot {
+    if mismatch(firing.setup) == :peak_too_hot {
       fail error.conflict(
         "a firing that's under way would peak too hot for its load, so lower its glaze's peak first",
         code: "peak_too_hot",

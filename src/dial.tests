@@ -1,3 +1,4 @@
+import ./dial/feedback { reaction_minutes }
 import ./history { replay }
 import ./logbook { Entry }
 import ./samples { dial_at, read_at, tiles_and_bowls }
@@ -7,7 +8,7 @@ import ./samples { dial_at, read_at, tiles_and_bowls }
 fn choice_after(log: [Entry], hold: Progress? = none) -> (Reason, Int) {
   (setup, history) = (tiles_and_bowls, replay(log))
   latest = history.samples.last() else panic("the test has a reading")
-  planned = planned_rate(setup, latest.reading, reaction_minutes(setup.kiln))
+  planned = limits.planned_rate(setup, latest.reading, reaction_minutes(setup.kiln))
   trend = power.expected_trend(history, setup.kiln, latest)
   choice = choose(setup, history, latest, trend, planned, hold)
   (choice.reason, choice.setting)

@@ -5,8 +5,9 @@ import json { Json }
 import server/http { Created, Reply, Request, Response }
 import server/verbs { Verbs }
 import ./accounts { Crew }
+import ./dial/limits { Mismatch }
 import ./logbook { Offer }
-import ./setup { Mismatch, Setup }
+import ./setup { Setup }
 import ./state { Firing, State, Status, Verdict, WareNames, database }
 import ./units { Name }
 
@@ -38,7 +39,7 @@ data NewFiring is Json { kiln: Name, wares: WareNames, glaze: Name }
 fn start(crew: Crew, request: Request, new: NewFiring) -> Response {
   database.write(request, crew.caller, (state, tx) => {
     setup = look_up(state, new)
-    if setup.mismatch() is some(mismatch) { fail refusal(mismatch) }
+    if limits.mismatch(setup) is some(mismatch) { fail refusal(mismatch) }
     if state.is_busy(new.kiln) {
       fail error.conflict("that kiln is in use", code: "kiln_busy")
     }

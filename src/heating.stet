@@ -11,6 +11,7 @@ import ./ware { Ware, is_too_hot, max_temperature }
 import ./coasting
 import ./dial
 import ./dial/feedback { longest_wait, reaction_minutes, shortest_wait }
+import ./dial/limits
 import ./dial/power
 import ./dial/trends
 import ./holds { Progress }
@@ -68,7 +69,7 @@ pub fn advise(setup: Setup, log: [Entry], now: Moment) -> Advice {
   history = replay(log)
   look_now = Advice { reason: :needs_reading, setting: history.setting(), next_reading_at: now }
   latest = latest_reading(log) else {
-    allowed = dial.highest_unread(setup)
+    allowed = limits.highest_unread(setup)
     if history.setting() <= allowed { return look_now }
     return Advice { reason: :too_fast, setting: allowed, next_reading_at: now }
   }
@@ -85,7 +86,7 @@ pub fn advise(setup: Setup, log: [Entry], now: Moment) -> Advice {
     return Advice { reason: :overfiring, next_reading_at: now }
   }
 
-  planned = dial.planned_rate(setup, latest.reading, reaction_minutes(setup.kiln))
+  planned = limits.planned_rate(setup, latest.reading, reaction_minutes(setup.kiln))
   hold = holds.current(setup, log)
   choice = dial.choose(
     setup,
@@ -146,7 +147,7 @@ fn has_cooled_for_hold(
   start = log.find_last_where(entry => entry.event is :reading(_) and entry.at <= since) else 0
   hold = holds.current(setup, log[..start]) else return false
   log[start..].any(entry => {
-    entry.event is :reading(reading) and dial.rate_for_hold(setup.kiln, hold, reading) < planned
+    entry.event is :reading(reading) and limits.rate_for_hold(setup.kiln, hold, reading) < planned
   })
 }
 
@@ -183,7 +184,7 @@ fn minutes_to_wait(
   glaze = setup.glaze
   outlook = reaction_minutes(setup.kiln) + longest_wait
   needs_watching = is_turning
-    or dial.planned_rate(setup, now, outlook) < planned
+    or limits.planned_rate(setup, now, outlook) < planned
     or now.high() + planned * outlook / 60 >= glaze.peak
     or hold is some(held) and now.high() + planned * outlook / 60 >= held.from
   usual = (degrees_between_readings * 60 / planned).clamp(shortest_wait, longest_wait)

@@ -1,5 +1,6 @@
 // Model firings with steady power, which have to keep to the limits and get to the peak.
 import random
+import ./dial/limits { mismatch }
 import ./kiln { Kiln }
 import ./practice { Mishaps, ModelKiln, Response, Stretch, even_model, fire, fire_load, model_of }
 import ./samples {
@@ -62,7 +63,7 @@ test "no load is harmed when the levels are far apart, whichever is hotter" {
 
 test "a slow zone above the peak doesn't keep the kiln from getting there" {
   setup = with_stoneware(SlowZone { from: 1060, to: 1200, max_rate: 15 }, 30)
-  expect setup.mismatch() is none
+  expect mismatch(setup) is none
   fire_load(setup, even_model(setup.kiln)).expect_well_fired()
 }
 
@@ -80,7 +81,7 @@ test "wherever its slow zone is, a load that's accepted gets fired" (
   lag: LagUpTo30,
 ) {
   setup = with_stoneware(SlowZone { from, to: from + 50, max_rate }, lag)
-  if setup.mismatch() is not none {
+  if mismatch(setup) is not none {
     // A load is only refused for a zone that the dial can't obey, and that the soak could reach.
     expect max_rate < setup.kiln.rate_per_step and from < setup.glaze.peak + 15
     return

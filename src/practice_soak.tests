@@ -1,4 +1,5 @@
 // Model firings of a glaze that peaks at or near the first row of its table.
+import ./dial/limits { mismatch }
 import ./glaze { Glaze, MaturingRow }
 import ./kiln { Kiln }
 import ./practice { ModelKiln, Response, even_model, fire_load, model_of }
@@ -19,7 +20,7 @@ test "a glaze that peaks at its table's first row soaks and ends like any other"
     (single_row, fine, 0.96),
   )
   setup = Setup { ..white_tiles, glaze: fired, kiln }
-  expect setup.mismatch() is none
+  expect mismatch(setup) is none
   record = fire_load(setup, ModelKiln { ..even_model(kiln), heat_loss })
   record.expect_mature_within(20)
   expect not record.reasons.has(:stalled) and record.hottest <= F64(fired.peak + 10)
@@ -41,7 +42,7 @@ test "a glaze that peaks at or near its first row is either refused, or soaked u
   fired = if has_one_row { single_row } else { Glaze { ..low_white, peak: 1000 + above } }
   piece = Ware { ..tile, max_temperature: fired.peak + to_spare }
   setup = Setup { load: [piece], glaze: fired, kiln: kiln_with(step, lag) }
-  if setup.mismatch() is not none {
+  if mismatch(setup) is not none {
     expect piece.max_temperature <= fired.maturing[0].temperature + 15
     return
   }
@@ -56,9 +57,9 @@ test "that soak obeys a slow zone above the peak, or else the load is refused" {
   (from, max_rate, is_refused) = each((1011, 19, true), (1012, 19, false), (1002, 25, false))
   setup = Setup { ..with_stoneware(SlowZone { from, to: 1100, max_rate }, 10), glaze: low_white }
   if is_refused {
-    expect setup.mismatch() == :dial_too_coarse
+    expect mismatch(setup) == :dial_too_coarse
   } else {
-    expect setup.mismatch() is none
+    expect mismatch(setup) is none
     fire_load(setup, even_model(setup.kiln)).expect_well_fired()
   }
 }
