@@ -1,6 +1,5 @@
 import ./dial/feedback { reaction_minutes }
 import ./history { replay }
-import ./logbook { Entry }
 import ./samples { dial_at, read_at, tiles_and_bowls }
 
 // A step adds 20 degrees an hour, ten minutes after the turn. The load takes 100 an hour, but 60
@@ -9,8 +8,7 @@ fn choice_after(log: [Entry], hold: Progress? = none) -> (Reason, Int) {
   (setup, history) = (tiles_and_bowls, replay(log))
   latest = history.samples.last() else panic("the test has a reading")
   planned = limits.planned_rate(setup, latest.reading, reaction_minutes(setup.kiln))
-  trend = power.expected_trend(history, setup.kiln, latest)
-  choice = choose(setup, history, latest, trend, planned, hold)
+  choice = choose(setup, log, history, latest, planned, hold)
   (choice.reason, choice.setting)
 }
 

@@ -276,12 +276,12 @@ pub fn guide(setup: Setup, log: [Entry], now: Moment) -> Guidance {
   }
 
   shut_off = find_shut_off(log)
+  progress = holds.progress(setup, log)
   Advice { reason, setting, next_reading_at } = match shut_off {
     some(position) => cooling.advise(setup, log, position, now)
-    none => heating.advise(setup, log, now)
+    none => heating.advise(setup, log, holds.first_unfinished(progress), now)
   }
 
-  progress = holds.progress(setup, log)
   var work = no_work
   var latest_shown: LatestReading? = none, plan: Plan? = none
   if latest_reading(log) is some(latest) {

@@ -1,10 +1,8 @@
 // The advice for a kiln that hasn't been shut off.
-import ./advice { Advice, Reason }
+import ./advice { Advice }
 import ./glaze { mature }
 import ./history { History, Sample, replay }
-import ./logbook {
-  Entry, Reading, Setting, has_room_to_report, is_fresh, latest_reading, reported_setting,
-}
+import ./logbook { Entry, Reading, has_room_to_report, is_fresh, latest_reading, reported_setting }
 import ./setup { Setup }
 import ./units { Levels, Rate }
 import ./ware { Ware, is_too_hot, max_temperature }
@@ -12,8 +10,6 @@ import ./coasting
 import ./dial
 import ./dial/feedback { longest_wait, reaction_minutes, shortest_wait }
 import ./dial/limits
-import ./dial/power
-import ./dial/trends
 import ./holds { Progress }
 
 pub spec fn has_been_too_hot(log: [Entry], load: [Ware]) -> Bool {
@@ -43,7 +39,8 @@ pub spec fn heeds(
   stops_at_top and says_why and looks_in_time
 }
 
-pub fn advise(setup: Setup, log: [Entry], now: Moment) -> Advice {
+// `hold` is the first that's unfinished.
+pub fn advise(setup: Setup, log: [Entry], hold: Progress?, now: Moment) -> Advice {
   claim result.reason.action is not :open
   claim if has_been_too_hot(log, setup.load) { result.reason.action is :shut_off }
   claim if latest_reading(log) is not none and replay(log).work(setup.glaze).low() >= mature {
@@ -55,7 +52,7 @@ pub fn advise(setup: Setup, log: [Entry], now: Moment) -> Advice {
     result.reason.action is :shut_off
   }
 
-  claim if latest_reading(log) is some(last) and holds.current(setup, log) is some(first) {
+  claim if latest_reading(log) is some(last) and hold is some(first) {
     heeds(result, first, last.reading, last.at, reported_setting(log), now)
   }
 
@@ -87,15 +84,7 @@ pub fn advise(setup: Setup, log: [Entry], now: Moment) -> Advice {
   }
 
   planned = limits.planned_rate(setup, latest.reading, reaction_minutes(setup.kiln))
-  hold = holds.current(setup, log)
-  choice = dial.choose(
-    setup,
-    history,
-    sample,
-    power.expected_trend(history, setup.kiln, sample),
-    planned,
-    hold,
-  )
+  choice = dial.choose(setup, log, history, sample, planned, hold)
   is_turning = choice.setting != history.setting()
     or history.changes.last() is some(change) and change.second >= sample.second
   var wait = minutes_to_wait(setup, latest.reading, to_mature, planned, hold, is_turning)
@@ -115,40 +104,7 @@ pub fn advise(setup: Setup, log: [Entry], now: Moment) -> Advice {
     else => if not (latest.at <= now < due) { return look_now }
   }
 
-  var reason = choice.reason
-  if reason is :has_cooled | :losing_heat
-      and has_cooled_for_hold(setup, log, history, sample, planned, choice.setting) {
-    reason = if reason is :has_cooled { :too_fast } else { :settling }
-  }
-
-  if reason.action is :hold and hold is some(held) and latest.reading.high() >= held.from {
-    reason = if held.is_uneven(latest.reading) { :uneven } else { :holding }
-  }
-
-  Advice { reason, setting: choice.setting, next_reading_at: max(due, now) }
-}
-
-// Whether a hold has lately kept the dial below `usual`, the setting at which the kiln should
-// climb, so that cooling is no sign of failing power. That hold may be finished by now.
-fn has_cooled_for_hold(
-  setup: Setup,
-  log: [Entry],
-  history: History,
-  latest: Sample,
-  planned: Rate,
-  usual: Setting,
-) -> Bool {
-  seconds = trends.seconds_felt(history, setup.kiln, latest)
-  if history.dial_seconds_in(latest.second - seconds, latest.second) >= max(usual, 1) * seconds {
-    return false
-  }
-
-  since = (latest_reading(log) else panic("the log has a reading")).at - 1s * seconds
-  start = log.find_last_where(entry => entry.event is :reading(_) and entry.at <= since) else 0
-  hold = holds.current(setup, log[..start]) else return false
-  log[start..].any(entry => {
-    entry.event is :reading(reading) and limits.rate_for_hold(setup.kiln, hold, reading) < planned
-  })
+  Advice { reason: choice.reason, setting: choice.setting, next_reading_at: max(due, now) }
 }
 
 // The heat work that the level that's further behind still needs before the shut-off.

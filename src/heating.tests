@@ -1,10 +1,15 @@
+import ./advice { Reason }
 import ./samples {
   bowl, burning_out, dial_at, drying, minute, read_at, tile, tiles_and_bowls, with_holds,
 }
 import ./units { Celsius }
 import ./ware { Hold, Holds, SlowZone }
 
-fn advice_at(now: Int, log: [Entry]) -> Advice { advise(tiles_and_bowls, log, minute(now)) }
+fn advice_for(setup: Setup, log: [Entry], now: Int) -> Advice {
+  advise(setup, log, holds.current(setup, log), minute(now))
+}
+
+fn advice_at(now: Int, log: [Entry]) -> Advice { advice_for(tiles_and_bowls, log, now) }
 
 test "a new firing starts with a reading" { expect advice_at(0, []).reason == :needs_reading }
 
@@ -21,9 +26,9 @@ test "with no reading, the dial is held to any slow zone that the kiln could mee
   (from, max_rate, setting) = each(cases)
   fragile = Ware { ..bowl, slow_zones: [SlowZone { from, to: from + 10, max_rate }] }
   setup = Setup { ..tiles_and_bowls, load: [tile, fragile] }
-  expect advise(setup, [dial_at(0, setting + 1)], minute(5))
+  expect advice_for(setup, [dial_at(0, setting + 1)], 5)
     == Advice { reason: :too_fast, setting, next_reading_at: minute(5) }
-  expect advise(setup, [dial_at(0, setting)], minute(5))
+  expect advice_for(setup, [dial_at(0, setting)], 5)
     == Advice { reason: :needs_reading, setting, next_reading_at: minute(5) }
 }
 
@@ -89,7 +94,7 @@ test "a jump that no dial could give isn't expected to carry on and overfire the
   expect advice_at(10, [read_at(0, 0, 0), read_at(10, 0, 564)]).reason.action == :hold
 }
 
-fn drying_at(now: Int, log: [Entry]) -> Advice { advise(with_holds([drying]), log, minute(now)) }
+fn drying_at(now: Int, log: [Entry]) -> Advice { advice_for(with_holds([drying]), log, now) }
 
 test "a kiln at the top of a hold gets no heat, however old the reading is" {
   (top, bottom, now) = each((100, 90, 10), (90, 100, 10), (600, 600, 10), (100, 90, 500))
@@ -116,21 +121,20 @@ test "levels are uneven if the hotter is in the hold, and the cooler can't be as
 test "the next reading is due as a hold ends, if its time is counting" {
   setup = with_holds([Hold { ..drying, minutes: 3 }])
   log = [read_at(0, 100, 80)]
-  expect advise(setup, log, minute(0)).next_reading_at == minute(3)
-  expect advise(setup, log, minute(4))
-    == Advice { reason: :needs_reading, next_reading_at: minute(4) }
-  expect advise(setup, [read_at(0, 100, 79)], minute(0)).next_reading_at >= minute(10)
+  expect advice_for(setup, log, 0).next_reading_at == minute(3)
+  expect advice_for(setup, log, 4) == Advice { reason: :needs_reading, next_reading_at: minute(4) }
+  expect advice_for(setup, [read_at(0, 100, 79)], 0).next_reading_at >= minute(10)
 }
 
 test "a glaze that's done is shut off in the middle of a hold" {
   setup = with_holds([Hold { from: 1020, to: 1040, minutes: 600 }])
   soak = [dial_at(0, 12), read_at(100, 1040, 1040), read_at(160, 1040, 1040)]
-  expect advise(setup, soak, minute(160)).reason == :mature
+  expect advice_for(setup, soak, 160).reason == :mature
 }
 
 test "a hold changes nothing until there's a reading" {
   log = [dial_at(0, each(0, 3, 4))]
-  expect drying_at(5, log) == advise(with_holds([]), log, minute(5))
+  expect drying_at(5, log) == advice_for(with_holds([]), log, 5)
 }
 
 // A load that needs no more than one step of the dial.
@@ -155,19 +159,19 @@ const sinking: List<Entry> = [
 test "cooling that a hold asked for isn't blamed on the power, even once that hold is finished" {
   setup = slow_with([Hold { ..drying, minutes: each(100, 120) }])
   log = sinking + [read_at(110, 79, 78)]
-  expect advise(setup, log, minute(110)).reason == :settling
-  expect advise(slow_with([]), log, minute(110)).reason == :losing_heat
+  expect advice_for(setup, log, 110).reason == :settling
+  expect advice_for(slow_with([]), log, 110).reason == :losing_heat
 }
 
 test "cooling that goes on long after the dial was turned up again is" {
   log = sinking + [read_at(110, 79, 78), read_at(120, 78, 77), read_at(130, 76, 75)]
-  expect advise(slow_with([drying]), log, minute(130)).reason == :losing_heat
+  expect advice_for(slow_with([drying]), log, 130).reason == :losing_heat
 }
 
 test "nor does a hold excuse cooling if it's far ahead, or was finished long ago" {
   setup = with_holds([each(burning_out, Hold { ..drying, minutes: 30 })])
   climb = [dial_at(0, 6), read_at(100, 300, 300), read_at(130, 345, 345), read_at(160, 390, 390)]
   log = climb[..] + [read_at(190, 435, 435), dial_at(210, 8), read_at(220, 400, 400)]
-  expect advise(setup, log, minute(220)).reason is :has_cooled | :losing_heat
-  expect advise(setup, log, minute(220)) == advise(with_holds([]), log, minute(220))
+  expect advice_for(setup, log, 220).reason is :has_cooled | :losing_heat
+  expect advice_for(setup, log, 220) == advice_for(with_holds([]), log, 220)
 }

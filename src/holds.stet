@@ -125,7 +125,11 @@ pub fn current(setup: Setup, log: [Entry]) -> Progress? {
     }
   }
 
-  progress(setup, log).first_where(hold => hold.minutes_left > 0)
+  first_unfinished(progress(setup, log))
+}
+
+pub fn first_unfinished(holds: [Progress]) -> Progress? {
+  holds.first_where(hold => hold.minutes_left > 0)
 }
 
 // Whether the cooler level can't get into this hold without the hotter passing its top.

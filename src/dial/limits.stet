@@ -46,8 +46,17 @@ pub fn planned_rate(setup: Setup, now: Reading, minutes: Size) -> Rate {
   safe_rate(setup.load, now.low() - 1, max(furthest, now.high() + 1))
 }
 
-// The most that the kiln should climb: the planned rate, easing off so as to level out at the peak.
-pub fn rate_for_peak(setup: Setup, now: Reading, trend: Trend, planned: Rate) -> Int {
+// The most that the kiln should climb now, and what keeps that below the planned rate.
+pub data Pace { rate: Int, is_eased_for_peak: Bool, is_eased_for_hold: Bool }
+
+pub fn pace(setup: Setup, now: Reading, trend: Trend, planned: Rate, hold: Progress?) -> Pace {
+  for_peak = rate_for_peak(setup, now, trend, planned)
+  rate = min(for_peak, hold.map(held => rate_for_hold(setup.kiln, held, now)) else for_peak)
+  Pace { rate, is_eased_for_peak: for_peak < planned, is_eased_for_hold: rate < for_peak }
+}
+
+// The planned rate, easing off so as to level out at the peak.
+fn rate_for_peak(setup: Setup, now: Reading, trend: Trend, planned: Rate) -> Int {
   claim result <= planned
 
   Setup { load, glaze, kiln } = setup

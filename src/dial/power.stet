@@ -2,12 +2,14 @@
 // against the heat that the kiln was losing earlier.
 import ../history { History, Sample }
 import ../kiln { Kiln }
-import ../logbook { Reading }
+import ../logbook { Entry, Reading, Setting, latest_reading }
 import ../setup { Setup }
 import ../units { Rate }
 import ../ware { safe_rate }
 import ./feedback { longest_wait, most_rounding, shortest_measure }
-import ./trends { Trend, is_settling, measure, shown_trend }
+import ./limits { rate_for_hold }
+import ./trends { Trend, is_settling, measure, seconds_felt, shown_trend }
+import ../holds
 
 // The temperature at which a kiln loses no heat.
 const room_temperature = 20
@@ -93,18 +95,25 @@ pub fn highest_needed(setup: Setup, now: Reading, planned: Rate) -> Int {
 
 // The setting that would give the planned rate if the kiln worked as it did when it was a little
 // cooler. Failing power looks like a need for more heat, and this keeps the dial from chasing it.
-pub fn usual_setting(history: History, kiln: Kiln, latest: Sample, planned: Rate) -> Int? {
+pub fn usual_setting(
+  setup: Setup,
+  history: History,
+  latest: Sample,
+  trend: Trend,
+  planned: Rate,
+) -> Int? {
   // A kiln that has kept its heat for an hour has power, and may simply need more than it did.
   if has_kept_its_heat(history, latest) { return none }
 
-  then = measure_when_cooler(history, kiln, latest)
-    else return hot_start_setting(history, kiln, latest, planned)
-  max((planned - then.at_zero) / kiln.rate_per_step, 0)
+  rate = rate_on_return(setup, latest.reading, trend, planned)
+  then = measure_when_cooler(history, setup.kiln, latest)
+    else return hot_start_setting(history, setup.kiln, latest, rate)
+  max(then.setting_for(setup.kiln, rate), 0)
 }
 
 // The rate that will be safe if the power comes back before the next reading can tell. By then, a
 // kiln that's cooling may have sunk into a slow zone.
-pub fn rate_on_return(setup: Setup, now: Reading, trend: Trend, planned: Rate) -> Rate {
+fn rate_on_return(setup: Setup, now: Reading, trend: Trend, planned: Rate) -> Rate {
   fall = max(-trend.rate, 0) * (longest_wait + setup.kiln.lag_minutes) / 60
   min(planned, safe_rate(setup.load, now.low() - fall, now.high()))
 }
@@ -126,6 +135,29 @@ fn measure_when_cooler(history: History, kiln: Kiln, latest: Sample) -> Trend? {
     kiln,
     try history.samples.last_where(each => each.reading.high() <= degrees - 15),
   )
+}
+
+// Whether a hold has lately kept the dial below `usual`, the setting at which the kiln should
+// climb, so that cooling is no sign of failing power. That hold may be finished by now.
+pub fn has_cooled_for_hold(
+  setup: Setup,
+  log: [Entry],
+  history: History,
+  latest: Sample,
+  planned: Rate,
+  usual: Setting,
+) -> Bool {
+  seconds = seconds_felt(history, setup.kiln, latest)
+  if history.dial_seconds_in(latest.second - seconds, latest.second) >= max(usual, 1) * seconds {
+    return false
+  }
+
+  since = (latest_reading(log) else panic("the log has a reading")).at - 1s * seconds
+  start = log.find_last_where(entry => entry.event is :reading(_) and entry.at <= since) else 0
+  hold = holds.current(setup, log[..start]) else return false
+  log[start..].any(entry => {
+    entry.event is :reading(reading) and rate_for_hold(setup.kiln, hold, reading) < planned
+  })
 }
 
 // Whether the kiln has only just stopped cooling, or first answered its dial, so that it's climbing

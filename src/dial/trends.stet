@@ -7,6 +7,11 @@ import ./feedback { shortest_measure }
 // dial at 0, and `error` is how much of it may be the rounding of the readings.
 pub data Trend { rate: Int = 0, at_zero: Int = 0, error: Int = 0 }
 
+// The highest setting that would give no more than this rate. It may be off either end of the dial.
+pub fn Trend.setting_for(self, kiln: Kiln, rate: Int) -> Int {
+  (rate - @at_zero).floor_div(kiln.rate_per_step)
+}
+
 // Until there's a rate to measure, this supposes that the kiln loses no heat, which is the most
 // cautious guess.
 pub fn shown_trend(history: History, kiln: Kiln, latest: Sample) -> Trend {
