@@ -1,7 +1,7 @@
 // All that a potter is told about a firing that's under way.
 import json { Json }
 import ./advice { Action, Advice, Reason }
-import ./cooling { is_first_settled, is_settled, seems_on, shows_cool }
+import ./cooling_spec { is_first_settled, is_settled, seems_on, shows_cool }
 import ./estimates { fill_in }
 import ./heating { has_been_too_hot, heeds }
 import ./history { no_work, replay }
@@ -17,6 +17,7 @@ import ./setup { Setup }
 import ./units { Celsius, Level, Levels }
 import ./holds_spec { is_unfinished }
 import ./ware { can_take, is_too_hot }
+import ./cooling
 import ./glaze
 
 pub data LatestReading { at: Moment, top: Int, bottom: Int, estimated: Level? }
