@@ -4,17 +4,25 @@ import ./cooling_spec { has_stopped_cooling, seems_on, shows_cool }
 import ./logbook { Entry, Observation, Reading, is_fresh, latest_reading }
 import ./setup { Setup }
 import ./units { Level }
-import ./ware { Load, max_temperature, opening_limit }
+import ./ware { max_temperature, opening_limit }
 
 // A missed digit makes a hot kiln look cool, so a drop of more than this has to be confirmed.
 const sudden_drop = 100
 
-// Once its lag has passed, a kiln that's really off loses this many degrees in this time.
-const least_drop = 5
-const time_to_drop = 20m
+// Readings have to be this far apart to show whether the kiln is cooling.
+const shortest_span = 20m
 
-// A kiln that's this hot goes on cooling at least that fast, however much it has cooled already.
+// A kiln that's really off is this many degrees below its first settled reading, however long that
+// has taken.
+const least_first_drop = 5
+
+// One that's at `cools_fast_from` or more also goes on losing this many degrees an hour, however
+// much it has cooled already.
+const least_hourly_drop = 15
 const cools_fast_from = 500
+
+// A firing that was shut off at this position in its log.
+data Cooling { setup: read Setup, log: [Entry], shut_off: Size } where shut_off < log.size
 
 // `shut_off` is the position in the log at which the kiln was shut off.
 pub fn advise(setup: Setup, log: [Entry], shut_off: Size, now: Moment) -> Advice {
@@ -26,29 +34,24 @@ pub fn advise(setup: Setup, log: [Entry], shut_off: Size, now: Moment) -> Advice
   }
 
   look_now = Advice { reason: :needs_reading, next_reading_at: now }
+  cooling = Cooling { setup, log, shut_off }
+  if cooling.needs_checking() { return Advice { reason: :check_off, next_reading_at: now } }
 
-  // The temperature goes on rising for about the kiln's lag, so earlier readings can't show that
-  // it's cooling.
-  settled_at = log[shut_off].at + 1m * setup.kiln.lag_minutes
-  if needs_checking(setup.load, log, shut_off, settled_at)
-      or has_leveled_off(setup, log, shut_off) {
-    return Advice { reason: :check_off, next_reading_at: now }
-  }
-
-  if now < settled_at {
-    return Advice { reason: :coasting, next_reading_at: settled_at }
+  settles_at = cooling.settles_at()
+  if now < settles_at {
+    return Advice { reason: :coasting, next_reading_at: settles_at }
   }
 
   latest = latest_reading(log) else return look_now
-  if latest.position <= shut_off or not (settled_at <= latest.at <= now) { return look_now }
+  if cooling.settled(latest.position) is none or latest.at > now { return look_now }
 
   previous = latest_reading(log[..latest.position])
   limit = opening_limit(setup.load)
   if latest.reading.high() >= limit {
-    first = first_settled(log, shut_off, settled_at) else panic("the latest reading is settled")
+    first = cooling.first_settled(_ => true) else panic("the latest reading is settled")
     var wait = time_to_wait(previous, latest, limit)
     is_maturing = latest.reading.high() >= setup.glaze.maturing[0].temperature
-    if is_maturing or latest.at - first.at < time_to_drop { wait = min(wait, 30m) }
+    if is_maturing or not spans_enough(first, latest) { wait = min(wait, 30m) }
     due = latest.at + wait
     return if now < due { Advice { reason: :still_hot, next_reading_at: due } } else { look_now }
   }
@@ -62,60 +65,76 @@ pub fn advise(setup: Setup, log: [Entry], shut_off: Size, now: Moment) -> Advice
   Advice { reason: :cool, next_reading_at: latest.at + logbook.fresh_for }
 }
 
-// Whether the latest reading since the shut-off is too hot, or shows that the kiln isn't cooling.
-fn needs_checking(load: Load, log: [Entry], shut_off: Size, settled_at: Moment) -> Bool {
-  latest = latest_reading(log) else return false
-  if latest.position <= shut_off { return false }
-  degrees = latest.reading.high()
-  if degrees >= max_temperature(load) { return true }
+// Whether the latest reading since the shut-off shows that the kiln may still be on.
+fn Cooling.needs_checking(self) -> Bool {
+  latest = latest_reading(@log) else return false
+  if latest.position <= @shut_off { return false }
 
-  first = first_settled(log, shut_off, settled_at) else return false
+  latest.reading.high() >= max_temperature(@setup.load)
+    or @has_not_begun_to_cool(latest)
+    or @has_leveled_off(latest)
+}
 
-  // An estimate that was too high would make every later reading look like cooling.
-  first_in_full = first_settled(log, shut_off, settled_at, needs_both: true) else first
-  degrees >= opening_limit(load)
-    and (has_not_cooled(first, latest) or has_not_cooled(first_in_full, latest))
+// Whether a kiln that's too hot to open has lost too little since its first settled reading. An
+// estimate that was too high would make every later reading look like cooling, so the first that
+// has no estimate counts too.
+fn Cooling.has_not_begun_to_cool(self, latest: Observation) -> Bool {
+  if latest.reading.high() < opening_limit(@setup.load) { return false }
+
+  first = @first_settled(_ => true) else return false
+  first_in_full = @first_settled(each => each.estimated is none) else first
+  [first, first_in_full].any(since => {
+    spans_enough(since, latest) and drop(since, latest) < least_first_drop
+  })
 }
 
 // Whether a hot kiln has cooled too slowly since the last settled reading that's old enough to
 // tell. The time counts in whole seconds, so that a report's own delay doesn't decide it.
-fn has_leveled_off(setup: Setup, log: [Entry], shut_off: Size) -> Bool {
-  require shut_off < log.size
-  claim result
-    == (latest_reading(log) is some(last)
-      and has_stopped_cooling(setup, log, shut_off, last.position))
+fn Cooling.has_leveled_off(self, latest: Observation) -> Bool {
+  claim if latest_reading(@log) == latest {
+    result == has_stopped_cooling(@setup, @log, @shut_off, latest.position)
+  }
 
-  latest = latest_reading(log) else return false
   if latest.reading.high() < cools_fast_from { return false }
 
-  settled_at = log[shut_off].at + 1m * setup.kiln.lag_minutes
-  since = log.find_last_where(entry => {
-    entry.event is :reading(_) and entry.at >= settled_at and latest.at - entry.at >= time_to_drop
-  }) else return false
-
-  if since <= shut_off { return false }
-
-  :reading(then) = log[since].event else panic("that entry is a reading")
-  drop = then.high() - latest.reading.high()
-  drop * time_to_drop.seconds() < least_drop * (latest.at - log[since].at).seconds()
+  since = @last_settled(each => spans_enough(each, latest)) else return false
+  drop(since, latest) * 3600 < least_hourly_drop * (latest.at - since.at).seconds()
 }
 
-fn has_not_cooled(first: Observation, latest: Observation) -> Bool {
-  latest.at - first.at >= time_to_drop and first.reading.high() - latest.reading.high() < least_drop
+fn spans_enough(since: Observation, latest: Observation) -> Bool {
+  latest.at - since.at >= shortest_span
 }
 
-fn first_settled(
-  log: [Entry],
-  shut_off: Size,
-  settled_at: Moment,
-  needs_both: Bool = false,
-) -> Observation? {
-  for position in (shut_off + 1)..log.size {
-    Entry { at, event, estimated, .. } = log[position]
-    if needs_both and estimated is not none { continue }
-    if at >= settled_at and event is :reading(reading) {
-      return Observation { position, at, reading, estimated }
-    }
+// The degrees that the hotter level has lost.
+fn drop(since: Observation, latest: Observation) -> Int {
+  since.reading.high() - latest.reading.high()
+}
+
+// The temperature goes on rising for about the kiln's lag, so earlier readings can't show that it's
+// cooling. Those from this moment on are called settled.
+fn Cooling.settles_at(self) -> Moment { @log[@shut_off].at + 1m * @setup.kiln.lag_minutes }
+
+// The log's entry at this position, if it's a settled reading.
+fn Cooling.settled(self, position: Size) -> Observation? {
+  require position < @log.size
+
+  Entry { at, event, estimated, .. } = @log[position]
+  :reading(reading) = event else return none
+  if position <= @shut_off or at < @settles_at() { return none }
+  Observation { position, at, reading, estimated }
+}
+
+fn Cooling.first_settled(self, suits: fn(Observation) -> Bool) -> Observation? {
+  for position in (@shut_off + 1)..@log.size {
+    if @settled(position) is some(found) and suits(found) { return found }
+  }
+
+  none
+}
+
+fn Cooling.last_settled(self, suits: fn(Observation) -> Bool) -> Observation? {
+  for position in reverse (@shut_off + 1)..@log.size {
+    if @settled(position) is some(found) and suits(found) { return found }
   }
 
   none
@@ -139,7 +158,7 @@ fn last_reading_of(log: [Entry], level: Level) -> Reading? {
 // slows down, so that's never too late to look.
 fn time_to_wait(previous: Observation?, latest: Observation, limit: Int) -> Duration {
   before = previous else return 30m
-  drop = before.reading.high() - latest.reading.high()
-  if drop <= 0 { return 30m }
-  ((latest.at - before.at) * (latest.reading.high() - limit + 1) / drop).clamp(15m, 4h)
+  lost = drop(before, latest)
+  if lost <= 0 { return 30m }
+  ((latest.at - before.at) * (latest.reading.high() - limit + 1) / lost).clamp(15m, 4h)
 }
