@@ -160,17 +160,13 @@ pub fn has_cooled_for_hold(
   })
 }
 
-// Whether the kiln has only just stopped cooling, or first answered its dial, so that it's climbing
-// faster than was measured.
+// Whether the kiln was cooling until just now, and has since risen or first answered its dial. It's
+// then climbing faster than was measured.
 pub fn is_picking_up(history: History, kiln: Kiln, latest: Sample) -> Bool {
   earlier = history.sample_before(latest, shortest_measure) else return false
-  before = measure(history, kiln, earlier) else return false
-  if before.rate >= 0 { return false }
-  if latest.reading.high() > earlier.reading.high() { return true }
-
-  measure_when_cooler(history, kiln, latest) is none
-    and unanswered_cooling(history, kiln, earlier) is not none
-    and unanswered_cooling(history, kiln, latest) is none
+  was_cooling = measure(history, kiln, earlier) is some(then) and then.rate < 0
+  has_risen = latest.reading.high() > earlier.reading.high()
+  was_cooling and (has_risen or has_first_answered(history, kiln, earlier, latest))
 }
 
 // Kilns that may have started hot
@@ -194,6 +190,15 @@ fn hot_start_setting(history: History, kiln: Kiln, latest: Sample, planned: Rate
   enough = (cooling + max(planned / 2, step)).ceil_div(step)
   most = max((cooling + planned) / step, enough)
   if turns > 1 and history.setting() >= enough { min(history.setting(), most) } else { most }
+}
+
+// Whether a kiln that may have started hot first answered its dial between these samples.
+fn has_first_answered(history: History, kiln: Kiln, earlier: Sample, latest: Sample) -> Bool {
+  may_have_started_hot = measure_when_cooler(history, kiln, latest) is none
+  if not may_have_started_hot { return false }
+
+  was_unanswered = unanswered_cooling(history, kiln, earlier) is not none
+  was_unanswered and unanswered_cooling(history, kiln, latest) is none
 }
 
 // How fast the kiln is cooling, unless that's clearly slower than it once was, which only heat from
