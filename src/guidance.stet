@@ -57,6 +57,10 @@ spec fn stays_off_from(log: [Entry], position: Int) -> Bool {
     }
 }
 
+spec fn is_off(log: [Entry]) -> Bool {
+  any position in 0..log.size { stays_off_from(log, position) }
+}
+
 spec fn is_latest_shut_off(log: [Entry], position: Int) -> Bool {
   stays_off_from(log, position)
     and every later in (position + 1)..log.size { log[later].event is not :shut_off }
@@ -90,17 +94,142 @@ spec fn most_percent(setup: Setup, log: [Entry], level: Level) -> Int {
   most_done(setup.glaze, track(log, level)) * 100 / glaze.mature
 }
 
+// Its claims are in the order of the rules in NOTES.md that they keep.
 pub fn guide(setup: Setup, log: [Entry], now: Moment) -> Guidance {
-  claim if result.action is :open {
-    any off in 0..log.size {
-      stays_off_from(log, off)
-        and any position in (off + 1)..log.size { shows_cool(log, position, setup.load, now) }
+  // Rules 1 and 2: the plan keeps to the load's rates, and a delay or a hold only makes it longer.
+
+  // Whenever it's time to heat, there's a plan that starts from the last reading. Without one, the
+  // dial can only be turned down.
+  claim if result.action is :turn_up | :hold | :turn_down and result.plan is none {
+    result.action is :turn_down and not log.any(entry => entry.event is :reading(_))
+  }
+
+  claim if result.plan is some(plan) {
+    any position in 0..log.size {
+      is_last_reading(log, position)
+        and log[position].event is :reading(reading)
+        and is_safe_climb(plan.legs, setup.load, reading.top, reading.bottom, setup.glaze.peak)
+        and is_time_enough(
+          plan.climb_minutes(),
+          setup.load,
+          max(reading.top, reading.bottom),
+          setup.glaze.peak,
+        )
+        and plan.starts_at == if result.next_reading_at <= now { now } else { log[position].at }
     }
   }
 
-  claim if has_been_too_hot(log, setup.load) {
-    result.action is :shut_off or any off in 0..log.size { stays_off_from(log, off) }
+  // A plan never counts on more than half an hour in which nobody looked.
+  claim if result.plan is some(plan) { now - plan.starts_at <= 30m }
+
+  claim if result.plan is some(plan) {
+    plan.adds_up() and plan.delay_minutes == (plan.ends_at - first_planned_end(setup, log)) / 1m
   }
+
+  claim if result.plan is some(plan) {
+    plan.hold_minutes == result.holds.sum(hold => hold.minutes_left)
+  }
+
+  // Rule 3: no setting is too fast, or is raised on an old reading.
+
+  // The setting says what the action does.
+  claim match result.action {
+    :turn_up => reported_setting(log) < result.setting <= setup.kiln.dial_steps
+    :turn_down => result.setting < reported_setting(log)
+    :hold | :look_again => result.setting == reported_setting(log)
+    :shut_off | :keep_shut | :open => result.setting == 0
+  }
+
+  claim if result.setting > reported_setting(log) {
+    any position in 0..log.size {
+      is_last_reading(log, position) and 0s <= now - log[position].at <= 10m
+    }
+  }
+
+  // Even while a reading is overdue, the dial isn't left where the last one showed it's too high.
+  claim if result.setting > 0 and log.any(entry => entry.event is :reading(_)) {
+    is_gentle_setting(setup, replay(log), result.setting)
+  }
+
+  // With no reading, the kiln could be at any temperature, and may be losing no heat.
+  claim if not log.any(entry => entry.event is :reading(_)) {
+    every temperature: Celsius {
+      if temperature <= setup.glaze.peak {
+        can_take(setup.load, result.setting * setup.kiln.rate_per_step, temperature)
+      }
+    }
+  }
+
+  // Rule 4: holds.
+
+  // No piece is heated at the top of one of its holds, until that's had its time or been waived.
+  claim every last in 0..log.size {
+    if is_last_reading(log, last) and log[last].event is :reading(reading) {
+      every ware in setup.load {
+        every hold in ware.holds {
+          if hold.to <= min(max(reading.top, reading.bottom), setup.glaze.peak)
+              and is_unfinished(hold, log) {
+            result.setting == 0
+          }
+        }
+      }
+    }
+  }
+
+  claim is_full_list(result.holds, setup)
+
+  claim every hold in result.holds { hold.is_true_to(log) }
+
+  // What's said of the first unfinished hold, while the kiln is on.
+  claim every last in 0..log.size {
+    if is_last_reading(log, last)
+        and log[last].event is :reading(reading)
+        and result.holds.first_where(each => each.minutes_left > 0) is some(hold)
+        and not is_off(log) {
+      told = Advice {
+        reason: result.reason,
+        setting: result.setting,
+        next_reading_at: result.next_reading_at,
+      }
+
+      heeds(told, hold, reading, log[last].at, reported_setting(log), now)
+    }
+  }
+
+  // Rule 5: shutting off, and the maturity that it goes by.
+
+  claim if has_been_too_hot(log, setup.load) { result.action is :shut_off or is_off(log) }
+
+  claim if result.maturity_percent.top >= 100 and result.maturity_percent.bottom >= 100 {
+    result.action is :shut_off or is_off(log)
+  }
+
+  claim if max(result.maturity_percent.top, result.maturity_percent.bottom)
+      >= setup.glaze.overfired_percent {
+    result.action is :shut_off or is_off(log)
+  }
+
+  // A kiln is only kept on while the log has room for another report, and then for the shut-off.
+  claim if log.size + 2 > max_log_size { result.action is :shut_off or is_off(log) }
+
+  // Nobody is told that all is well once either level is shown as spoiled.
+  claim if result.reason is :mature {
+    max(result.maturity_percent.top, result.maturity_percent.bottom) < setup.glaze.overfired_percent
+      and not has_been_too_hot(log, setup.load)
+  }
+
+  claim least_percent(setup, log, :top)
+    <= result.maturity_percent.top
+    <= most_percent(setup, log, :top)
+
+  claim least_percent(setup, log, :bottom)
+    <= result.maturity_percent.bottom
+    <= most_percent(setup, log, :bottom)
+
+  // Rule 6: checking that the kiln is off.
+
+  claim (result.reason is :check_off)
+    == any off in 0..log.size { is_latest_shut_off(log, off) and seems_on(setup, log, off) }
 
   // Whatever was reported before it, a last reading that's too hot is never left unanswered.
   claim every last in 0..log.size {
@@ -110,9 +239,6 @@ pub fn guide(setup: Setup, log: [Entry], now: Moment) -> Guidance {
       result.action is :shut_off or any off in (last + 1)..log.size { stays_off_from(log, off) }
     }
   }
-
-  claim (result.reason is :check_off)
-    == any off in 0..log.size { is_latest_shut_off(log, off) and seems_on(setup, log, off) }
 
   // However much it had cooled before, a kiln at 500 or more that has lost nothing in the last 20
   // minutes or longer is never taken to be off.
@@ -150,74 +276,16 @@ pub fn guide(setup: Setup, log: [Entry], now: Moment) -> Guidance {
     }
   }
 
-  claim if result.maturity_percent.top >= 100 and result.maturity_percent.bottom >= 100 {
-    result.action is :shut_off or any off in 0..log.size { stays_off_from(log, off) }
-  }
+  // Rule 7: opening.
 
-  claim if max(result.maturity_percent.top, result.maturity_percent.bottom)
-      >= setup.glaze.overfired_percent {
-    result.action is :shut_off or any off in 0..log.size { stays_off_from(log, off) }
-  }
-
-  // A kiln is only kept on while the log has room for another report, and then for the shut-off.
-  claim if log.size + 2 > max_log_size {
-    result.action is :shut_off or any off in 0..log.size { stays_off_from(log, off) }
-  }
-
-  // Nobody is told that all is well once either level is shown as spoiled.
-  claim if result.reason is :mature {
-    max(result.maturity_percent.top, result.maturity_percent.bottom) < setup.glaze.overfired_percent
-      and not has_been_too_hot(log, setup.load)
-  }
-
-  claim least_percent(setup, log, :top)
-    <= result.maturity_percent.top
-    <= most_percent(setup, log, :top)
-  claim least_percent(setup, log, :bottom)
-    <= result.maturity_percent.bottom
-    <= most_percent(setup, log, :bottom)
-
-  // The setting says what the action does.
-  claim match result.action {
-    :turn_up => reported_setting(log) < result.setting <= setup.kiln.dial_steps
-    :turn_down => result.setting < reported_setting(log)
-    :hold | :look_again => result.setting == reported_setting(log)
-    :shut_off | :keep_shut | :open => result.setting == 0
-  }
-
-  claim if result.setting > reported_setting(log) {
-    any position in 0..log.size {
-      is_last_reading(log, position) and 0s <= now - log[position].at <= 10m
+  claim if result.action is :open {
+    any off in 0..log.size {
+      stays_off_from(log, off)
+        and any position in (off + 1)..log.size { shows_cool(log, position, setup.load, now) }
     }
   }
 
-  // Even while a reading is overdue, the dial isn't left where the last one showed it's too high.
-  claim if result.setting > 0 and log.any(entry => entry.event is :reading(_)) {
-    is_gentle_setting(setup, replay(log), result.setting)
-  }
-
-  // With no reading, the kiln could be at any temperature, and may be losing no heat.
-  claim if not log.any(entry => entry.event is :reading(_)) {
-    every temperature: Celsius {
-      if temperature <= setup.glaze.peak {
-        can_take(setup.load, result.setting * setup.kiln.rate_per_step, temperature)
-      }
-    }
-  }
-
-  // No piece is heated at the top of one of its holds, until that's had its time or been waived.
-  claim every last in 0..log.size {
-    if is_last_reading(log, last) and log[last].event is :reading(reading) {
-      every ware in setup.load {
-        every hold in ware.holds {
-          if hold.to <= min(max(reading.top, reading.bottom), setup.glaze.peak)
-              and is_unfinished(hold, log) {
-            result.setting == 0
-          }
-        }
-      }
-    }
-  }
+  // Rule 11: an estimate is marked as one.
 
   claim every last in 0..log.size {
     if is_last_reading(log, last) and log[last].event is :reading(reading) {
@@ -225,55 +293,6 @@ pub fn guide(setup: Setup, log: [Entry], now: Moment) -> Guidance {
         and (shown.top, shown.bottom) == (reading.top, reading.bottom)
         and shown.estimated == log[last].estimated
     }
-  }
-
-  claim is_full_list(result.holds, setup)
-  claim every hold in result.holds { hold.is_true_to(log) }
-  claim if result.plan is some(plan) {
-    plan.hold_minutes == result.holds.sum(hold => hold.minutes_left)
-  }
-
-  // What's said of the first unfinished hold, while the kiln is on.
-  claim every last in 0..log.size {
-    if is_last_reading(log, last)
-        and log[last].event is :reading(reading)
-        and result.holds.first_where(each => each.minutes_left > 0) is some(hold)
-        and not (any off in 0..log.size { stays_off_from(log, off) }) {
-      told = Advice {
-        reason: result.reason,
-        setting: result.setting,
-        next_reading_at: result.next_reading_at,
-      }
-
-      heeds(told, hold, reading, log[last].at, reported_setting(log), now)
-    }
-  }
-
-  // Whenever it's time to heat, there's a plan that starts from the last reading. Without one, the
-  // dial can only be turned down.
-  claim if result.action is :turn_up | :hold | :turn_down and result.plan is none {
-    result.action is :turn_down and not log.any(entry => entry.event is :reading(_))
-  }
-
-  claim if result.plan is some(plan) {
-    any position in 0..log.size {
-      is_last_reading(log, position)
-        and log[position].event is :reading(reading)
-        and is_safe_climb(plan.legs, setup.load, reading.top, reading.bottom, setup.glaze.peak)
-        and is_time_enough(
-          plan.climb_minutes(),
-          setup.load,
-          max(reading.top, reading.bottom),
-          setup.glaze.peak,
-        )
-        and plan.starts_at == if result.next_reading_at <= now { now } else { log[position].at }
-    }
-  }
-
-  // A plan never counts on more than half an hour in which nobody looked.
-  claim if result.plan is some(plan) { now - plan.starts_at <= 30m }
-  claim if result.plan is some(plan) {
-    plan.adds_up() and plan.delay_minutes == (plan.ends_at - first_planned_end(setup, log)) / 1m
   }
 
   shut_off = find_shut_off(log)
@@ -311,7 +330,7 @@ pub fn guide(setup: Setup, log: [Entry], now: Moment) -> Guidance {
 
 // The guidance for a log as it was reported.
 pub fn guide_as_reported(setup: Setup, take log: List<Logged>, now: Moment) -> Guidance {
-  // Nobody is told to open on the strength of a figure that nobody read.
+  // Rule 7: nobody is told to open on the strength of a figure that nobody read.
   claim if result.action is :open {
     any logged in old log {
       logged.event is :reading(Report { top: some(top), bottom: some(bottom) })
