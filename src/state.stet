@@ -13,8 +13,7 @@ import ./setup { Setup }
 import ./units { Name }
 import ./ware { Ware, max_temperature }
 
-// A generous size for each of the master's lists.
-const max_catalog_size = 500
+part state_rules
 
 pub type WareNames = List<Name> where 1 <= it.size <= 20
 
@@ -134,167 +133,89 @@ fn check_estimate(log: [Logged], report: Report, now: Moment) {
   }
 }
 
-fn State.has_latest_limits(self, firing: Firing) -> Bool {
-  @glazes.get(firing.glaze) == firing.setup.glaze
-    and firing.wares.filter_map(name => @wares.get(name)) == firing.setup.load
-}
-
-// If this firing is under way, it has what the master last entered for its glaze and each ware.
-pub spec fn State.is_up_to_date(self, id: Str) -> Bool {
-  if @firings.row(id) is some(firing) and firing.status is :under_way {
-    @glazes.row(firing.glaze) == firing.setup.glaze
-      and firing.setup.load.size == firing.wares.size
-      and every i, name in firing.wares { @wares.row(name) == firing.setup.load[i] }
-  }
-}
-
-pub spec fn State.is_all_up_to_date(self) -> Bool {
-  every id: Text { @is_up_to_date(id) }
-}
-
-pub proof fn new_state_is_up_to_date() { claim State {}.is_all_up_to_date() }
-
-fn is_struck_out(before: Logged, after: Logged) -> Bool {
-  before.event is :reading(reading)
-    and after.event is :struck(struck)
-    and (after.at, after.by, struck.reading) == (before.at, before.by, reading)
-}
-
 pub State is saved_state.Stored {
   keeps_members = true
 
+  // The numbers are those of NOTES.md, and state_rules.stet has what each rule tests.
   fn rules(before: State, after: State, edit tx: Tx) {
     // A new table won't compile until it's listed here.
-    State { wares, glazes, kilns, lags: _, firings, log } = after
+    State { wares: _, glazes: _, kilns: _, lags: _, firings: _, log: _ } = after
 
-    is_master = tx.role >= master_role
-    only_master = wares.all_changes(before.wares, (_, _, _) => is_master)
-      and glazes.all_changes(before.glazes, (_, _, _) => is_master)
-      and kilns.all_changes(before.kilns, (_, _, _) => is_master)
-    kept_only_master = tx.keeps_rule("only a master changes the limits", only_master)
+    // The catalog: rule 8.
+    kept_only_master =
+      tx.keeps_rule("only a master changes the limits", only_master_edits(before, after, tx))
     proved require kept_only_master
 
-    under_way = firings.all_by(it => it.busy_kiln).values()
-    is_current = under_way.all(firing => after.has_latest_limits(firing))
-    tx.guard_rule("a firing that's under way has the latest limits", is_current)
+    tx.guard_rule("a firing that's under way has the latest limits", limits_are_latest(after))
     if not tx.skips_proof {
       proved require if before.is_all_up_to_date() { after.is_all_up_to_date() }
     }
 
-    // While it's under way, the rule above ties its limits to these names.
-    load_stays = firings.all_changes(before.firings, (_, old_firing, new_firing) => {
-      (some(earlier), some(later)) = (old_firing, new_firing) else return true
-      later.wares == earlier.wares
-        and later.glaze == earlier.glaze
-        and (later.status is :under_way
-          or later.setup.load == earlier.setup.load and later.setup.glaze == earlier.setup.glaze)
-    })
+    tx.guard_rule(
+      "the catalog has a limited size",
+      catalog_fits(after),
+      message: "The workshop has too many of those.",
+    )
 
-    kept_load_stays =
-      tx.keeps_rule("a firing keeps its wares and glaze, and its limits once it ends", load_stays)
-    proved require kept_load_stays
+    // What a firing is made of: rule 9.
+    kept_load = tx.keeps_rule(
+      "a firing keeps its wares and glaze, and its limits once it ends",
+      load_stays(before, after),
+    )
+    proved require kept_load
 
-    kiln_stays = firings.all_changes(before.firings, (_, old_firing, new_firing) => {
-      later = new_firing else return true
-      earlier = old_firing else return after.kiln_as_learned(later.kiln) == later.setup.kiln
-      later.kiln == earlier.kiln and later.setup.kiln == earlier.setup.kiln
-    })
+    kept_kiln = tx.keeps_rule(
+      "a firing starts with its kiln's figures, and keeps both",
+      kiln_stays(before, after),
+    )
+    proved require kept_kiln
 
-    kept_kiln_stays =
-      tx.keeps_rule("a firing starts with its kiln's figures, and keeps both", kiln_stays)
-    proved require kept_kiln_stays
-
-    lag_is_reliable = firings.all_changes(before.firings, (_, old_firing, new_firing) => {
-      (none, some(added)) = (old_firing, new_firing) else return true
-      kilns.get(added.kiln) is some(entered)
-        and added.setup.kiln.lag_minutes <= max(45, entered.lag_minutes)
-    })
-
-    kept_lag_is_reliable = tx.keeps_rule(
+    kept_lag = tx.keeps_rule(
       "a firing starts with a lag of at most 45 minutes, or what the master entered",
-      lag_is_reliable,
+      lag_is_reliable(before, after),
     )
-    proved require kept_lag_is_reliable
+    proved require kept_lag
 
-    log_stands = log.all_changes(before.log, (_, old_entry, new_entry) => {
-      earlier = old_entry else return true
-      new_entry is some(later) and is_struck_out(earlier, later)
-    })
-
-    kept_log_stands =
-      tx.keeps_rule("the log only grows, though a reading can be struck out", log_stands)
-    proved require kept_log_stands
-
-    is_dated = log.all_changes(before.log, (_, old_entry, new_entry) => {
-      (none, some(added)) = (old_entry, new_entry) else return true
-      added.at == tx.now
-    })
-
-    kept_is_dated = tx.keeps_rule("a report is dated when it arrives", is_dated)
-    proved require kept_is_dated
-
-    keeps_levels = log.all_changes(before.log, (key, old_entry, new_entry) => {
-      (none, some(added)) = (old_entry, new_entry) else return true
-      :reading(report) = added.event else return true
-      report.has_both()
-        or not estimates.would_replace_level(before.logged(key.0), report)
-        or firings.get(key.0) is some(firing) and report.reaches(max_temperature(firing.setup.load))
-    })
-
-    kept_levels = tx.keeps_rule(
-      "a level that was read alone isn't replaced by an estimate, unless the kiln is too hot",
-      keeps_levels,
+    // Its keeper: rule 10.
+    kept_keeper = tx.keeps_rule(
+      "a firing only passes to the one who was offered it and accepts",
+      keeper_accepts(before, after, tx),
     )
-    proved require kept_levels
+    proved require kept_keeper
 
-    ends_once = firings.all_changes(before.firings, (_, old_firing, new_firing) => {
-      earlier = old_firing else return true
-      new_firing is some(later) and (earlier.status is :under_way or later.status == earlier.status)
-    })
-
-    kept_ends_once = tx.keeps_rule("a firing is never removed, and ends only once", ends_once)
-    proved require kept_ends_once
-
-    ends_safely = firings.all_changes(before.firings, (id, old_firing, new_firing) => {
-      later = new_firing else return true
-      if old_firing?.status == later.status { return true }
-      match later.status {
-        :under_way => true
-        :opened => guidance.guide_as_reported(later.setup, after.logged(id), tx.now).action is :open
-        :abandoned => is_master and logbook.find_shut_off(after.entries(id)) is not none
-      }
-    })
-
+    // Its end: rule 7.
     kept_ends_safely = tx.keeps_rule(
       "a firing is opened only on advice, and abandoned only once it's off",
-      ends_safely,
+      ends_safely(before, after, tx),
     )
     proved require kept_ends_safely
 
-    caller = tx.members.get(tx.user_id)?.name
-    is_accepted = firings.all_changes(before.firings, (_, old_firing, new_firing) => {
-      (some(earlier), some(later)) = (old_firing, new_firing) else return true
-      later.keeper == earlier.keeper
-        or (earlier.offer?.to == later.keeper and caller == later.keeper)
-    })
+    kept_ends_once =
+      tx.keeps_rule("a firing is never removed, and ends only once", ends_once(before, after))
+    proved require kept_ends_once
 
-    kept_is_accepted =
-      tx.keeps_rule("a firing only passes to the one who was offered it and accepts", is_accepted)
-    proved require kept_is_accepted
-
-    master_waives = log.all_changes(before.log, (_, _, new_entry) => {
-      added = new_entry else return true
-      added.event is not :waived(_) or (is_master and caller == added.by)
-    })
-
-    kept_master_waives =
-      tx.keeps_rule("only a master waives a hold, under their own name", master_waives)
-    proved require kept_master_waives
-
-    tx.guard_rule(
-      "the catalog has a limited size",
-      [wares.size(), glazes.size(), kilns.size()].all(size => size <= max_catalog_size),
-      message: "The workshop has too many of those.",
+    // The log: rule 11.
+    kept_log = tx.keeps_rule(
+      "the log only grows, though a reading can be struck out",
+      log_stands(before, after),
     )
+    proved require kept_log
+
+    kept_dates = tx.keeps_rule("a report is dated when it arrives", is_dated(before, after, tx))
+    proved require kept_dates
+
+    // Its waivers: rule 12.
+    kept_waivers = tx.keeps_rule(
+      "only a master waives a hold, under their own name",
+      only_master_waives(before, after, tx),
+    )
+    proved require kept_waivers
+
+    // Its readings of one level: rule 13.
+    kept_levels = tx.keeps_rule(
+      "a level that was read alone isn't replaced by an estimate, unless the kiln is too hot",
+      level_stays(before, after),
+    )
+    proved require kept_levels
   }
 }

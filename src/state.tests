@@ -47,6 +47,8 @@ fn is_allowed(role: Int, make_edit: fn(edit State), later_entries: List<Entry> =
   tx.broken_rule is none
 }
 
+// The catalog
+
 test "only a master changes the limits" {
   role = each(0..=master_role)
   is_master = role == master_role
@@ -54,54 +56,6 @@ test "only a master changes the limits" {
   expect is_allowed(role, state => state.wares.remove("unused")) == is_master
   expect is_allowed(role, state => state.glazes.put("blue", majolica)) == is_master
   expect is_allowed(role, state => state.kilns.put("new", electric)) == is_master
-}
-
-test "the catalog has a limited size" {
-  expect is_allowed(master_role, state => for i in 3..500 { state.wares.put("{i}", tile) })
-  expect not is_allowed(master_role, state => for i in 3..501 { state.wares.put("{i}", tile) })
-}
-
-test "the log only grows, though a reading can be struck out" {
-  struck = Struck { reading, struck_by: "bo" }
-  altered = Struck { ..struck, reading: Report { top: 0, bottom: 0 } }
-  expect is_allowed(master_role, state => state.log.put(("first", 2), entry(:shut_off)))
-  expect is_allowed(master_role, state => state.log.put(("first", 1), entry(:struck(struck))))
-  expect not is_allowed(master_role, state => state.log.put(("first", 1), entry(:struck(altered))))
-  expect not is_allowed(master_role, state => state.log.put(("first", 1), entry(:shut_off)))
-  expect not is_allowed(master_role, state => state.log.remove(("first", 1)))
-}
-
-test "a reading of one level never gains the other, even as it's struck out" {
-  (reported, filled) = (Report { top: 25, bottom: none }, Report { top: 25, bottom: 26 })
-  may_become: List<(Event<Report>, Bool)> = [
-    (:struck(Struck { reading: reported, struck_by: "bo" }), true),
-    (:struck(Struck { reading: filled, struck_by: "bo" }), false),
-    (:reading(filled), false),
-  ]
-  (event, is_fine) = each(may_become)
-  earlier = estimated_at(0, 25, 26, :bottom)
-  expect is_allowed(master_role, state => state.log.put(("first", 2), entry(event)), [earlier])
-    == is_fine
-}
-
-test "a level that was read alone isn't replaced by an estimate, unless the kiln is too hot" {
-  cases: List<(Logged, Bool)> = [
-    (report_at(0, 30, none), true),
-    (report_at(0, 30, 30), true),
-    (report_at(0, none, 1069), false),
-    (report_at(0, none, 1070), true),
-  ]
-  (added, is_fine) = each(cases)
-  top_alone = [estimated_at(0, 25, 26, :bottom), dial_at(0, 1)]
-  expect is_allowed(master_role, state => state.log.put(("first", 4), added), top_alone) == is_fine
-}
-
-test "a firing is never removed, and ends only once" {
-  expect is_allowed(master_role, state => state.firings.put("first", firing(:abandoned)), [
-    off_at(0),
-  ])
-  expect not is_allowed(master_role, state => state.firings.put("old", firing(:abandoned)))
-  expect not is_allowed(master_role, state => state.firings.remove("old"))
 }
 
 test "a firing that's under way has the latest limits" {
@@ -113,6 +67,13 @@ test "a firing that's under way has the latest limits" {
     _ = state.firings.update("first", row => { row.setup.glaze = cooler })
   })
 }
+
+test "the catalog has a limited size" {
+  expect is_allowed(master_role, state => for i in 3..500 { state.wares.put("{i}", tile) })
+  expect not is_allowed(master_role, state => for i in 3..501 { state.wares.put("{i}", tile) })
+}
+
+// The firings
 
 fn may_edit(id: Str, make_edit: fn(edit Firing)) -> Bool {
   is_allowed(
@@ -195,11 +156,7 @@ test "nobody is made a firing's keeper without accepting it" {
     state.firings.update("first", row => { row.keeper = "bo" }))
 }
 
-test "a report is dated when it arrives" {
-  at = each(-1, 0, 1)
-  expect is_allowed(master_role, state => state.log.put(("first", 2), report_at(at, 20, 20)))
-    == (at == 0)
-}
+// Their endings
 
 fn may_end(role: Int, status: Status, later_entries: List<Entry>) -> Bool {
   is_allowed(role, state => state.firings.put("first", firing(status)), later_entries)
@@ -223,6 +180,45 @@ test "only a master abandons a firing, and only once it's off" {
   expect not may_end(master_role, :abandoned, [off_at(0), dial_at(0, 1)])
 }
 
+test "a firing is never removed, and ends only once" {
+  expect is_allowed(master_role, state => state.firings.put("first", firing(:abandoned)), [
+    off_at(0),
+  ])
+  expect not is_allowed(master_role, state => state.firings.put("old", firing(:abandoned)))
+  expect not is_allowed(master_role, state => state.firings.remove("old"))
+}
+
+// The log
+
+test "the log only grows, though a reading can be struck out" {
+  struck = Struck { reading, struck_by: "bo" }
+  altered = Struck { ..struck, reading: Report { top: 0, bottom: 0 } }
+  expect is_allowed(master_role, state => state.log.put(("first", 2), entry(:shut_off)))
+  expect is_allowed(master_role, state => state.log.put(("first", 1), entry(:struck(struck))))
+  expect not is_allowed(master_role, state => state.log.put(("first", 1), entry(:struck(altered))))
+  expect not is_allowed(master_role, state => state.log.put(("first", 1), entry(:shut_off)))
+  expect not is_allowed(master_role, state => state.log.remove(("first", 1)))
+}
+
+test "a reading of one level never gains the other, even as it's struck out" {
+  (reported, filled) = (Report { top: 25, bottom: none }, Report { top: 25, bottom: 26 })
+  may_become: List<(Event<Report>, Bool)> = [
+    (:struck(Struck { reading: reported, struck_by: "bo" }), true),
+    (:struck(Struck { reading: filled, struck_by: "bo" }), false),
+    (:reading(filled), false),
+  ]
+  (event, is_fine) = each(may_become)
+  earlier = estimated_at(0, 25, 26, :bottom)
+  expect is_allowed(master_role, state => state.log.put(("first", 2), entry(event)), [earlier])
+    == is_fine
+}
+
+test "a report is dated when it arrives" {
+  at = each(-1, 0, 1)
+  expect is_allowed(master_role, state => state.log.put(("first", 2), report_at(at, 20, 20)))
+    == (at == 0)
+}
+
 // Whether the rules let the member called mara, with this role, log a waiver under this name.
 fn may_waive(role: Int, name: Str) -> Bool {
   var sign_up = saved_state.fake_tx("", Moment.epoch())
@@ -238,4 +234,16 @@ test "only a master waives a hold, under their own name" {
   expect may_waive(master_role, "mara")
   expect not may_waive(apprentice_role, "mara")
   expect not may_waive(master_role, "ann")
+}
+
+test "a level that was read alone isn't replaced by an estimate, unless the kiln is too hot" {
+  cases: List<(Logged, Bool)> = [
+    (report_at(0, 30, none), true),
+    (report_at(0, 30, 30), true),
+    (report_at(0, none, 1069), false),
+    (report_at(0, none, 1070), true),
+  ]
+  (added, is_fine) = each(cases)
+  top_alone = [estimated_at(0, 25, 26, :bottom), dial_at(0, 1)]
+  expect is_allowed(master_role, state => state.log.put(("first", 4), added), top_alone) == is_fine
 }
