@@ -1,7 +1,7 @@
 // The advice for a kiln that has been shut off.
 import ./advice { Advice }
-import ./cooling_spec { has_stopped_cooling, seems_on, shows_cool }
-import ./logbook { Entry, Observation, Reading, is_fresh, latest_reading }
+import ./cooling_spec { has_stopped_cooling, is_first_settled, is_settled, seems_on, shows_cool }
+import ./logbook { Entry, Observation, Reading, is_fresh, is_last_reading, latest_reading }
 import ./setup { Setup }
 import ./units { Level }
 import ./ware { max_temperature, opening_limit }
@@ -31,6 +31,15 @@ pub fn advise(setup: Setup, log: [Entry], shut_off: Size, now: Moment) -> Advice
   claim (result.reason is :check_off) == seems_on(setup, log, shut_off)
   claim if result.reason.action is :open {
     any position in (shut_off + 1)..log.size { shows_cool(log, position, setup.load, now) }
+  }
+
+  claim every first in 0..log.size, last in 0..log.size {
+    if is_first_settled(setup, log, shut_off, first)
+        and is_last_reading(log, last)
+        and is_settled(setup, log, shut_off, last)
+        and log[last].at - log[first].at < 20m {
+      result.next_reading_at <= max(log[last].at + 30m, now)
+    }
   }
 
   look_now = Advice { reason: :needs_reading, next_reading_at: now }
@@ -67,6 +76,8 @@ pub fn advise(setup: Setup, log: [Entry], shut_off: Size, now: Moment) -> Advice
 
 // Whether the latest reading since the shut-off shows that the kiln may still be on.
 fn Cooling.needs_checking(self) -> Bool {
+  claim result == seems_on(@setup, @log, @shut_off)
+
   latest = latest_reading(@log) else return false
   if latest.position <= @shut_off { return false }
 

@@ -78,3 +78,36 @@ pub spec fn seems_on(setup: Setup, log: [Entry], off: Int) -> Bool {
         })
   }
 }
+
+// No reading from this position on has a level above these degrees.
+pub spec fn never_above(log: [Entry], since: Int, degrees: Int) -> Bool {
+  every position in 0..log.size {
+    if position >= since and log[position].event is :reading(reading) {
+      reading.top <= degrees and reading.bottom <= degrees
+    }
+  }
+}
+
+// The rule can't miss a kiln at 500 or more that has lost nothing for 20 minutes.
+pub proof fn no_loss_seems_on(setup: Setup, log: [Entry], off: Int) {
+  claim every since in 0..log.size, last in 0..log.size {
+    if is_well_before(setup, log, off, since, last)
+        and is_last_reading(log, last)
+        and log[last].event is :reading(reading)
+        and max(reading.top, reading.bottom) >= 500
+        and never_above(log, since, max(reading.top, reading.bottom)) {
+      seems_on(setup, log, off)
+    }
+  }
+
+  last = log.find_last_where(entry => entry.event is :reading(_)) else return
+  if not (0 <= off < log.size) { return }
+  nearest = log.find_last_where(entry => {
+    entry.event is :reading(_)
+      and entry.at >= log[off].at + 1m * setup.kiln.lag_minutes
+      and log[last].at - entry.at >= 20m
+  }) else return
+
+  prove if nearest > off { is_well_before(setup, log, off, nearest, last) }
+  prove every later in (nearest + 1)..log.size { not is_well_before(setup, log, off, later, last) }
+}

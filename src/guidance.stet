@@ -1,7 +1,9 @@
 // All that a potter is told about a firing that's under way.
 import json { Json }
 import ./advice { Action, Advice, Reason }
-import ./cooling_spec { is_first_settled, is_settled, seems_on, shows_cool }
+import ./cooling_spec {
+  is_first_settled, is_settled, never_above, no_loss_seems_on, seems_on, shows_cool,
+}
 import ./estimates { fill_in }
 import ./heating { has_been_too_hot, heeds }
 import ./history { no_work, replay }
@@ -64,15 +66,6 @@ spec fn is_off(log: [Entry]) -> Bool {
 spec fn is_latest_shut_off(log: [Entry], position: Int) -> Bool {
   stays_off_from(log, position)
     and every later in (position + 1)..log.size { log[later].event is not :shut_off }
-}
-
-// No reading from this position on has a level above these degrees.
-spec fn never_above(log: [Entry], since: Int, degrees: Int) -> Bool {
-  every position in 0..log.size {
-    if position >= since and log[position].event is :reading(reading) {
-      reading.top <= degrees and reading.bottom <= degrees
-    }
-  }
 }
 
 spec fn Plan.climb_minutes(self) -> Int { @legs.sum(leg => leg.minutes) }
@@ -296,6 +289,10 @@ pub fn guide(setup: Setup, log: [Entry], now: Moment) -> Guidance {
   }
 
   shut_off = find_shut_off(log)
+  if shut_off is some(off) {
+    proof no_loss_seems_on(setup, log, off)
+  }
+
   progress = holds.progress(setup, log)
   Advice { reason, setting, next_reading_at } = match shut_off {
     some(position) => cooling.advise(setup, log, position, now)
