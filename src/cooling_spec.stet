@@ -99,15 +99,4 @@ pub proof fn no_loss_seems_on(setup: Setup, log: [Entry], off: Int) {
       seems_on(setup, log, off)
     }
   }
-
-  last = log.find_last_where(entry => entry.event is :reading(_)) else return
-  if not (0 <= off < log.size) { return }
-  nearest = log.find_last_where(entry => {
-    entry.event is :reading(_)
-      and entry.at >= log[off].at + 1m * setup.kiln.lag_minutes
-      and log[last].at - entry.at >= 20m
-  }) else return
-
-  prove if nearest > off { is_well_before(setup, log, off, nearest, last) }
-  prove every later in (nearest + 1)..log.size { not is_well_before(setup, log, off, later, last) }
 }
