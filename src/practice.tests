@@ -28,7 +28,7 @@ pub data ModelKiln {
   wander: Size = 0,            // the most that a reading is off by
   rng: random.Rng = random.new(1),
   setting: Int = 0,
-  has_power: Bool = true,
+  power: F64 = 1.0,  // as a share of what the dial should give
   supplied: Deque<F64> = Deque(),
   element: F64 = 0.0,
   heat: F64 = 0.0,  // the degrees an hour that are reaching the ware
@@ -61,7 +61,7 @@ pub type LossTenths = Int where 5 <= it <= 11
 fn ModelKiln.bottom(self) -> F64 { @top - @spread * (@top - room_temperature) / 1000.0 }
 
 pub fn ModelKiln.pass_minute(edit self) {
-  @supplied.push_back(if @has_power { F64(@setting) * @rate_per_step } else { 0.0 })
+  @supplied.push_back(F64(@setting) * @rate_per_step * @power)
   var supply = 0.0
   if @supplied.size > @silent_minutes {
     supply = @supplied.pop_front() else panic("it isn't empty")
@@ -86,11 +86,13 @@ fn whole(degrees: F64) -> Celsius {
 // The minutes from..to of a firing.
 pub data Stretch { from: Int = 0, to: Int = 0 }
 
-// After the shut-off, the kiln stays at its last setting for `stuck_minutes`, or until it's
-// checked. The level that's `unread` is reported only when the service insists on both.
+// In an outage, the kiln has the share `power_in_outage` of its power. After the shut-off, it stays
+// at its last setting for `stuck_minutes`, or until it's checked. The level that's `unread` is
+// reported only when the service insists on both.
 pub data Mishaps {
   absence: Stretch = Stretch {},
   outage: Stretch = Stretch {},
+  power_in_outage: F64 = 0.0,
   stuck_minutes: Int = 0,
   unread: Level? = none,
 }
@@ -134,8 +136,20 @@ pub fn fire(figures: Kiln, model: ModelKiln, mishaps: Mishaps = Mishaps {}) -> R
 
 // An apprentice does just as they're told, from lighting the kiln to opening it.
 pub fn fire_load(setup: Setup, model: ModelKiln, mishaps: Mishaps = Mishaps {}) -> Record {
+  record = fire_for(10_000, setup, model, mishaps)
+  if not record.reasons.has(:cool) { panic("the firing never ended") }
+  record
+}
+
+// The same, but the apprentice gives up after these minutes.
+pub fn fire_for(
+  minutes: Int,
+  setup: Setup,
+  model: ModelKiln,
+  mishaps: Mishaps = Mishaps {},
+) -> Record {
   var oven = copy model, record = Record { setup }, due = minute(0), dial = model.setting
-  for now in 0..10_000 {
+  for now in 0..minutes {
     if minute(now) >= due and not (mishaps.absence.from <= now < mishaps.absence.to) {
       record.add_reading(now, oven.read(), mishaps.unread)
       told = guide(setup, record.log, minute(now))
@@ -169,11 +183,12 @@ pub fn fire_load(setup: Setup, model: ModelKiln, mishaps: Mishaps = Mishaps {}) 
       and now < off + mishaps.stuck_minutes
       and record.check_off_minute is none
     if not is_stuck { oven.setting = dial }
-    oven.has_power = not (mishaps.outage.from <= now < mishaps.outage.to)
+    is_out = mishaps.outage.from <= now < mishaps.outage.to
+    oven.power = if is_out { mishaps.power_in_outage } else { 1.0 }
     record.pass_minute(now, edit oven)
   }
 
-  panic("the firing never ended")
+  record
 }
 
 fn Record.add_reading(edit self, now: Int, reading: Reading, unread: Level?) {

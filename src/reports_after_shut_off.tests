@@ -1,4 +1,4 @@
-// What readings are told after a shut-off: whether to check that it's off, and the maturity.
+// What readings are told after a shut-off: checking that it's off, the maturity, and opening.
 import server/scenarios { TestClient, move_clock }
 import ./main { with_server }
 import ./workshop { advice_in, report, shut_off, shut_off_at_peak, stock_workshop, wait_after }
@@ -102,5 +102,16 @@ test "a kiln that's left after its shut-off has cooled by at least 50 degrees an
     move_clock(absence)
     expect report(mara, firing, degrees, degrees).json_at("guidance.maturity_percent") == maturity
     expect mara.get("{firing}/comparison").json_at("firing.maturity_percent") == maturity
+  })
+}
+
+// This is a limit, which README.md gives.
+test "a false cool reading that's sent twice is taken at its word" {
+  with_server(() => {
+    mara = stock_workshop()
+    firing = shut_off_at_peak(mara)
+    move_clock(10m)
+    expect advice_in(report(mara, firing, 20, 20)) == ("look_again", "sudden_drop", 0)
+    expect advice_in(report(mara, firing, 20, 20)) == ("open", "cool", 0)
   })
 }

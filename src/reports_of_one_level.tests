@@ -144,6 +144,21 @@ test "a hold's time and its top go by the estimate" {
   })
 }
 
+// This is a limit, which README.md gives.
+test "time that was counted on an estimate stands after a full reading has cast doubt on it" {
+  with_server(() => {
+    mara = stock_workshop()
+    firing = start_firing(mara, ["green"], first_reading: (85, 82))
+    for wait in [30m, 29m] {
+      move_clock(wait)
+      expect report_one(mara, firing, "top", 88).status() == 201
+    }
+
+    move_clock(1m)
+    expect minutes_left(report(mara, firing, 88, 60)) == [120 - 59]
+  })
+}
+
 test "one level is enough to show that the kiln is too hot" {
   (level, degrees) = each(("top", 1070), ("bottom", 1060))
   with_server(() => {
