@@ -53,8 +53,8 @@ Loads and limits:
 - A load is refused if its glaze peaks at or above a piece's maximum, or if one step of the dial is
   faster than its slowest limit on the way there. That includes the few degrees above the peak where
   the soak may settle. A slow zone that's hotter still counts only if the kiln gets there.
-- A load with no room for its soak is refused only at the start. If new limits take the room away,
-  they're obeyed, and the firing may stall.
+- A load is refused if it has no room to soak clear of its glaze's first row, by the figures in LIMITS.md.
+  If new limits take that room away later, they're obeyed, and the firing may stall.
 - New limits are refused if they'd leave a firing that's under way peaking too hot. A kiln's figures
   can't be changed while it's in use. Wares, glazes and kilns are never removed.
 - A glaze doesn't mature below its table. Its speed follows a straight line between rows, and stays
@@ -87,6 +87,8 @@ Cooling:
   the heating again.
 - The first reading is due at the kiln's lag, and the others are 15 minutes to 4 hours apart.
 - For the 15 degrees an hour that a kiln at 500 or more has to lose, time counts in whole seconds.
+- A level that's found below the glaze's table after a shut-off has matured no more than if it had cooled
+  50 degrees an hour since then, as LIMITS.md says.
 - A kiln that's told `check_off` still counts as shut off, so it has no plan and can be abandoned.
 - A reading counts toward opening only if it comes a full lag after the shut-off. If a level has
   dropped by over 100 degrees since it was last reported, it has to be read once more.

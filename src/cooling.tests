@@ -134,7 +134,7 @@ test "that's since the last settled reading that's at least 20 minutes older" {
   expect reason_at(29, [read_at(9, 600, 600), read_at(29, 600, 600)]) == :still_hot
 }
 
-// This is a limit of the rule, which README.md gives.
+// This is a limit of the rule, which LIMITS.md gives.
 test "a kiln that loses 5 degrees and then levels off below 500 isn't noticed" {
   sinking = [read_at(10, 1039, 1036), read_at(280, 499, 499), read_at(520, 499, 499)]
   expect reason_at(520, sinking) == :still_hot

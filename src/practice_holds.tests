@@ -57,7 +57,7 @@ test "a coarse dial's swings in a hold aren't blamed on the power" {
   expect not record.has_blamed_power()
 }
 
-// These are the cases that README.md says are finished.
+// These are the cases that LIMITS.md says are finished.
 test "a narrow hold, or one in a sluggish kiln, is still finished below its top" {
   narrow = [Hold { from: 80, to: 90, minutes: 60 }, Hold { from: 790, to: 805, minutes: 60 }]
   cases: List<(List<Hold>, LagMinutes)> = [

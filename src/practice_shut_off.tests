@@ -47,7 +47,7 @@ const quick_glaze = Glaze {
   peak: 1040,
 }
 
-// These are README.md's figures. At the peak, the model loses 227 degrees an hour times
+// These are LIMITS.md's figures. At the peak, the model loses 227 degrees an hour times
 // `heat_loss`.
 test "both levels of an even kiln may fall short when it's shut off as overfiring" {
   tight_glaze = Glaze { ..white_tiles.glaze, overfired_percent: 110 }
