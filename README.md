@@ -23,7 +23,7 @@ Starting it with another `MASTER_NAME` adds another master.
 
 In a second terminal, define three helpers and log in:
 
-    api() { curl -s -X "$1" "127.0.0.1:8080$2" -H "Authorization: Bearer $token" --json "${3-}"; }
+    api() { curl -s -X "$1" "127.0.0.1:8080$2" -H "Authorization: Bearer $token" --json "${3-}"; echo; }
     field() { python3 -c "import json, sys; print(json.load(sys.stdin)['$1'])"; }
     advice() { python3 -c "import json, sys; g = json.load(sys.stdin)['guidance']; print(g['action'], g['setting'], g['say'])"; }
     token=$(curl -s 127.0.0.1:8080/login --json '{"name": "mara", "password": "a long password"}' | field token)
